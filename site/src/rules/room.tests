@@ -1,0 +1,24 @@
+fn sample(shape: Shape, width: Int, height: Int) -> Room {
+  Room { floor: 0, area: Area { left: 10, top: 20, width, height }, shape, kind: :kitchen, seed: 0 }
+}
+
+// Draws a doorway as D, any other usable square as a dot, and the rest of the room as o.
+fn picture(room: Room) -> List<Text> {
+  room.area.squares()
+    .map(square => {
+      if room.doorways().any(doorway => doorway.inside == square) { return "D" }
+      if room.usable_squares().has(square) { "." } else if room.has(square) { "o" } else { " " }
+    })
+    .chunks(room.area.width)
+    .map(row => row.join(""))
+}
+
+expect picture(sample(:hall, 5, 3)) == ["DDDDD", "D.o.D", "DDDDD"]
+expect picture(sample(:cross, 5, 5)) == [" DDD ", "D...D", "D.o.D", "D...D", " DDD "]
+expect picture(sample(:round, 5, 5)) == [" oDo ", "o...o", "D.o.D", "o...o", " oDo "]
+
+test "every doorway leads out of the room's area" (shape: Shape) {
+  room = sample(shape, each(5..=9), each(5..=9))
+  expect Set.of(room.doorways().map(doorway => doorway.facing)).size == 4
+  expect room.doorways().all(doorway => not room.area.has(doorway.outside()))
+}
