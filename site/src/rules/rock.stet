@@ -54,18 +54,19 @@ pub fn Rock.dig(edit self, area: Area) {
   }
 }
 
+pub fn Rock.dig_corridor(edit self, squares: [Square]) {
+  last = squares.size - 1
+  @taken.extend([squares[0], squares[last]])
+  for square in squares[1..last] { @dig(Area.of(square)) }
+}
+
 pub fn dig_link(edit floors: [Rock], link: Link) {
   match link.way {
     :stairs(square) => {
       floors[link.floor].taken.push(square)
       floors[link.floor + 1].taken.push(square)
     }
-    :corridor(squares) => {
-      edit rock = floors[link.floor]
-      last = squares.size - 1
-      rock.taken.extend([squares[0], squares[last]])
-      for square in squares[1..last] { rock.dig(Area.of(square)) }
-    }
+    :corridor(squares) => floors[link.floor].dig_corridor(squares)
   }
 }
 

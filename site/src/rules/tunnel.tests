@@ -1,5 +1,4 @@
 import ./link { Link }
-import ./rock { dig_link }
 
 const site = Area { left: 0, top: 0, width: 24, height: 16 }
 
@@ -39,10 +38,9 @@ test "a corridor keeps a square of rock between itself and another room" {
 }
 
 test "corridors don't cross" {
-  var floors = [dug([west, east])]
-  wall = List.filled_by(18, i => Square { x: 9, y: i - 1 })
-  dig_link(edit floors, Link { from: 0, to: 0, floor: 0, way: :corridor(wall) })
-  expect find_corridor(floors[0], west, east, 99) is none
+  var floor = dug([west, east])
+  floor.dig_corridor(List.filled_by(18, i => Square { x: 9, y: i - 1 }))
+  expect find_corridor(floor, west, east, 99) is none
 }
 
 test "a corridor is given up, and not bent, if a secret room is in its way" {

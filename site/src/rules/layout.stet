@@ -1,0 +1,44 @@
+// The rooms that anyone can find, and how they're joined. Nothing here is secret.
+import ./grid { Area, Square, floor_count }
+import ./link { Link }
+import ./rock { Rock, dig_link }
+import ./room { Room }
+
+// `rooms` is in the order of discovery. The entrance runs from inside the first one to the outside,
+// and `ways_in` has the link by which each of the others is first reached.
+pub data Layout {
+  site: Area,
+  rooms: List<Room>,
+  entrance: List<Square>,
+  ways_in: List<Link>,
+  loops: List<Link> = [],
+} where reach_every_room(ways_in, rooms) and loops.all(link => link.joins(rooms))
+
+// Whether each room after the first can be walked to from an earlier one.
+pub fn reach_every_room(ways_in: [Link], rooms: [Room]) -> Bool {
+  for i, link in ways_in {
+    if not (link.from <= i and link.to == i + 1 and link.joins(rooms)) { return false }
+  }
+
+  rooms.size == ways_in.size + 1
+}
+
+pub fn Layout.links(self) -> List<Link> { @ways_in + @loops }
+
+// The three floors with all of this dug out of them, ready for more.
+pub fn Layout.excavate(self, spared: [Room]) -> List<Rock> {
+  var floors = break_ground(@site, @rooms, spared)
+  floors[0].dig_corridor(@entrance)
+  for link in @links() { dig_link(edit floors, link) }
+  floors
+}
+
+// Three floors that have only these rooms so far.
+pub fn break_ground(site: Area, rooms: [Room], spared: [Room]) -> List<Rock> {
+  var floors = List.filled_by(
+    floor_count,
+    floor => Rock(site, spared: spared.filter(room => room.floor == floor).map(room => room.area)),
+  )
+  for room in rooms { floors[room.floor].dig(room.area) }
+  floors
+}
