@@ -56,7 +56,7 @@ fn Dig.with_best_floor(self, steps: [Step], floor: Floor, edit rng: Rng) -> Dig?
 }
 
 fn Dig.with_floor(self, steps: [Step], floor: Floor, edit rng: Rng) -> Dig? {
-  var dig = self
+  var dig = copy self
   positions = positions_on(steps, floor)
   for done, position in positions {
     // Once the floor has only as many steps left as pins, there are no more new rooms.

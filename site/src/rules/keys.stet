@@ -1,0 +1,140 @@
+// Locks doors and hides their keys, with the proof that the keys can be reached.
+import random { Rng }
+import ./grid { Floor, Square }
+import ./layout { Layout }
+
+// A locked door, on the way in to the room that it `guards`.
+pub data Lock { floor: Floor, door: Square, guards: Int, key_room: Int }
+
+// The key's room is discovered before any room whose way in crosses the door's square.
+pub spec fn is_fair(layout: Layout, lock: Lock) -> Bool {
+  0 <= lock.key_room <= layout.ways_in.size
+    and every i in 0..lock.key_room { not layout.ways_in[i].passes(lock.floor, lock.door) }
+}
+
+// Locks the way in to each of the `guarded` rooms, which has to be a corridor.
+pub fn hide_keys(layout: Layout, guarded: [Int], edit rng: Rng) -> List<Lock> {
+  claim result.map(lock => lock.guards) == guarded
+  claim every lock in result { is_fair(layout, lock) }
+
+  var locks = List<Lock>()
+  for guards in guarded {
+    way_in = layout.ways_in[guards - 1]
+    :corridor(squares) = way_in.way else panic("stairs have no door")
+    (floor, door) = (way_in.floor, squares[1])
+    latest = layout.ways_in.find_where(link => link.passes(floor, door))
+      else panic("the door is on its own corridor")
+    locks.push(Lock { floor, door, guards, key_room: hiding_room(layout, locks, latest, edit rng) })
+  }
+
+  locks
+}
+
+// The most appealing of the rooms up to `latest`.
+fn hiding_room(layout: Layout, locks: [Lock], latest: Size, edit rng: Rng) -> Int {
+  claim 0 <= result <= latest
+
+  var best = 0, best_appeal = Int.min_value()
+  for room in 0..=latest {
+    rolled = appeal(layout, locks, latest, room) + rng.below(4)
+    if rolled > best_appeal { (best, best_appeal) = (room, rolled) }
+  }
+
+  best
+}
+
+// A key should have a room to itself, and reward a trip down a side branch that isn't too far back.
+fn appeal(layout: Layout, locks: [Lock], latest: Int, room: Int) -> Int {
+  if locks.any(lock => lock.key_room == room) { return -1000 }
+  if room == layout.ways_in[latest].from { return -100 }
+  is_dead_end = not layout.ways_in.any(link => link.from == room)
+  room - latest + if is_dead_end { 6 } else { 0 }
+}
+
+// Whether someone who sets out from the first room can get to `room` by at most `moves` links,
+// without stepping on the square of `lock`'s door.
+spec fn can_reach_without(layout: Layout, lock: Lock, room: Int, moves: Int) -> Bool {
+  decreases moves
+
+  room == 0
+    or (moves > 0 and any link in layout.ways_in {
+      link.to == room
+        and link.joins(layout.rooms)
+        and not link.passes(lock.floor, lock.door)
+        and can_reach_without(layout, lock, link.from, moves - 1)
+    })
+}
+
+// Whether a party that sets out with no keys can get to `room`, if it can only step on a locked
+// door's square once it has been to that door's key.
+spec fn can_explore(layout: Layout, locks: [Lock], room: Int, moves: Int) -> Bool {
+  decreases moves
+
+  room == 0
+    or (moves > 0 and any link in layout.ways_in {
+      link.to == room
+        and link.joins(layout.rooms)
+        and can_explore(layout, locks, link.from, moves - 1)
+        and every lock in locks {
+          if link.passes(lock.floor, lock.door) {
+            can_explore(layout, locks, lock.key_room, moves - 1)
+          }
+        }
+    })
+}
+
+// The brief's rule: every key can be reached without passing its own door.
+pub spec fn keys_are_outside_their_doors(layout: Layout, locks: [Lock]) -> Bool {
+  every lock in locks {
+    can_reach_without(layout, lock, lock.key_room, layout.rooms.size)
+  }
+}
+
+// That rule would still allow two keys that are each behind the other's door. This doesn't.
+pub spec fn nobody_gets_stuck(layout: Layout, locks: [Lock]) -> Bool {
+  every room in 0..layout.rooms.size { can_explore(layout, locks, room, layout.rooms.size) }
+}
+
+pub proof fn fair_locks_can_be_opened(layout: Layout, locks: [Lock]) {
+  require every lock in locks { is_fair(layout, lock) }
+  claim keys_are_outside_their_doors(layout, locks)
+  claim nobody_gets_stuck(layout, locks)
+
+  prove every lock in locks {
+    can_reach_without(layout, lock, lock.key_room, layout.rooms.size)
+  } by {
+    reaches_rooms_before_key(layout, lock, lock.key_room, layout.rooms.size)
+  }
+
+  prove every room in 0..layout.rooms.size {
+    can_explore(layout, locks, room, layout.rooms.size)
+  } by {
+    explores_in_order(layout, locks, room, layout.rooms.size)
+  }
+}
+
+proof fn reaches_rooms_before_key(layout: Layout, lock: Lock, room: Int, moves: Int) {
+  require is_fair(layout, lock) and 0 <= room <= lock.key_room and room <= moves
+  decreases room
+  claim can_reach_without(layout, lock, room, moves)
+
+  if room > 0 {
+    reaches_rooms_before_key(layout, lock, layout.ways_in[room - 1].from, moves - 1)
+  }
+}
+
+proof fn explores_in_order(layout: Layout, locks: [Lock], room: Int, moves: Int) {
+  require every lock in locks { is_fair(layout, lock) }
+  require 0 <= room < layout.rooms.size and room <= moves
+  decreases room
+  claim can_explore(layout, locks, room, moves)
+
+  if room == 0 { return }
+  way_in = layout.ways_in[room - 1]
+  explores_in_order(layout, locks, way_in.from, moves - 1)
+  prove every lock in locks {
+    if way_in.passes(lock.floor, lock.door) { can_explore(layout, locks, lock.key_room, moves - 1) }
+  } by {
+    explores_in_order(layout, locks, lock.key_room, moves - 1)
+  }
+}
