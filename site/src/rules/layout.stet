@@ -1,5 +1,5 @@
 // The rooms that anyone can find, and how they're joined. Nothing here is secret.
-import ./grid { Area, Square, floor_count }
+import ./grid { Area, Floor, Square, floor_count }
 import ./link { Link }
 import ./rock { Rock, dig_link }
 import ./room { Room }
@@ -24,6 +24,10 @@ pub fn reach_every_room(ways_in: [Link], rooms: [Room]) -> Bool {
 }
 
 pub fn Layout.links(self) -> List<Link> { @ways_in + @loops }
+
+pub fn Layout.positions_on(self, floor: Floor) -> List<Int> {
+  List.filled_by(@rooms.size, i => Int(i)).filter(i => @rooms[i].floor == floor)
+}
 
 // The three floors with all of this dug out of them, ready for more.
 pub fn Layout.excavate(self, spared: [Room]) -> List<Rock> {

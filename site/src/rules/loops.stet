@@ -1,0 +1,75 @@
+// Adds second ways between rooms that are already joined the long way round.
+import random { Rng }
+import ./layout { Layout }
+import ./link { Link }
+import ./rock { Rock, dig_link, find_stairwell }
+import ./room { Room }
+import ./tunnel { find_corridor }
+
+pub type LoopCount = Int where 0 <= it <= 12
+
+const longest_corridor = 22
+
+// For each room, the last locked room on the way to it, or else 0. Rooms that have the same number
+// are behind exactly the same locks.
+pub fn zones(layout: Layout, guarded: [Int]) -> List<Int> {
+  var found: List<Int> = [0]
+  for link in layout.ways_in {
+    found.push(if guarded.has(link.to) { link.to } else { found[link.from] })
+  }
+
+  found
+}
+
+// Finds as many loops as fit, up to `count`. Each stays in one zone, so it can't get round a lock.
+pub fn find_loops(
+  layout: Layout,
+  guarded: [Int],
+  spared: [Room],
+  count: LoopCount,
+  edit rng: Rng,
+) -> List<Link> {
+  zone = zones(layout, guarded)
+  var floors = layout.excavate(spared), loops = List<Link>()
+  for (from, to) in unjoined_pairs(layout, edit rng) {
+    if loops.size == count { break }
+    if zone[from] != zone[to] { continue }
+    link = find_link(floors, layout.rooms, from, to) else continue
+    dig_link(edit floors, link)
+    loops.push(link)
+  }
+
+  loops
+}
+
+// Pairs of rooms that have no link yet, with the nearer ones tending to come first. Each pair is on
+// one floor, or has its second room directly below its first.
+pub fn unjoined_pairs(layout: Layout, edit rng: Rng) -> List<(Int, Int)> {
+  links = layout.links()
+  var ranked = List<(Int, Int, Int)>()
+  for from, a in layout.rooms {
+    for to, b in layout.rooms {
+      is_beside = a.floor == b.floor and from < to
+      is_above = a.floor + 1 == b.floor and a.area.touches(b.area)
+      if not (is_beside or is_above) or links.any(link => link.is_between(from, to)) { continue }
+      distance = if is_above { 6 } else { a.area.gap(b.area) }
+      ranked.push((distance + rng.below(12), from, to))
+    }
+  }
+
+  ranked.sorted().map(((_, from, to)) => (from, to))
+}
+
+pub fn find_link(floors: [Rock], rooms: [Room], from: Int, to: Int) -> Link? {
+  (a, b) = (rooms[from], rooms[to])
+  if a.floor != b.floor {
+    return Link { from, to, floor: a.floor, way: :stairs(try find_stairwell(floors, a, b)) }
+  }
+
+  Link {
+    from,
+    to,
+    floor: a.floor,
+    way: :corridor(try find_corridor(floors[a.floor], a, b, longest_corridor)),
+  }
+}

@@ -1,0 +1,96 @@
+// Secret rooms and passages. They're dug last, into whatever rock is left, so that nothing else in
+// the dungeon is shaped by them.
+import random { Rng }
+import ./grid { Floor, Square, floor_count }
+import ./layout { Layout }
+import ./link { Link }
+import ./loops { find_link, unjoined_pairs }
+import ./rock { Rock, dig_link }
+import ./room { Room }
+import ./sketch
+import ./tunnel { find_corridor }
+
+pub type SecretCount = Int where 0 <= it <= 9
+
+const tries_for_a_room = 80
+
+// Each secret is one passage. It runs from an open room either to another, or to a secret room. The
+// secret rooms' positions carry on from those of the layout's.
+pub data Secrets { rooms: List<Room> = [], passages: List<Link> = [] }
+
+type Burrow { floors: List<Rock>, secrets: Secrets = Secrets {} }
+
+// Digs the pinned rooms, and then as many more secrets as fit, up to `count`. Returns none if
+// there's no way through to one that's pinned.
+pub fn dig_secrets(layout: Layout, pins: [Room], count: SecretCount, edit rng: Rng) -> Secrets? {
+  var burrow = Burrow { floors: layout.excavate([]) }
+  for room in pins {
+    if not burrow.floors[room.floor].has_space_for(room.area) { return none }
+    burrow.floors[room.floor].dig(room.area)
+  }
+
+  for room in pins {
+    if not burrow.reach_pinned(layout, room) { return none }
+  }
+
+  // Rooms and shortcuts take turns, and so do the floors.
+  pairs = unjoined_pairs(layout, edit rng)
+  for turn in 0..2 * floor_count * count {
+    if burrow.secrets.passages.size >= count { break }
+    floor = turn % floor_count
+    if turn % 2 == 0 {
+      burrow.add_room(layout, floor, edit rng)
+    } else {
+      burrow.add_shortcut(layout, floor, pairs)
+    }
+  }
+
+  burrow.secrets
+}
+
+fn Burrow.reach_pinned(edit self, layout: Layout, room: Room) -> Bool {
+  nearest =
+    layout.positions_on(room.floor).sorted_by(from => layout.rooms[from].area.gap(room.area))
+  for from in nearest {
+    squares = find_corridor(@floors[room.floor], layout.rooms[from], room, 40) else continue
+    @record_room(layout, from, room, squares)
+    return true
+  }
+
+  false
+}
+
+fn Burrow.add_room(edit self, layout: Layout, floor: Floor, edit rng: Rng) {
+  kind = sketch.roll_kind(:hidden, @secrets.rooms, edit rng)
+  for _ in 0..tries_for_a_room {
+    from = sketch.one_of(layout.positions_on(floor), edit rng)
+    idea = sketch.roll_room(floor, kind, false, edit rng)
+    room = sketch.beside(idea, layout.rooms[from].area, edit rng)
+    if not @floors[floor].has_space_for(room.area) { continue }
+
+    var rock = copy @floors[floor]
+    rock.dig(room.area)
+    squares = find_corridor(rock, layout.rooms[from], room, 8) else continue
+    @floors[floor] = rock
+    return @record_room(layout, from, room, squares)
+  }
+}
+
+fn Burrow.record_room(edit self, layout: Layout, from: Int, room: Room, squares: [Square]) {
+  to = layout.rooms.size + @secrets.rooms.size
+  @secrets.rooms.push(room)
+  @record(Link { from, to, floor: room.floor, way: :corridor(squares) })
+}
+
+fn Burrow.add_shortcut(edit self, layout: Layout, floor: Floor, pairs: [(Int, Int)]) {
+  for (from, to) in pairs {
+    if layout.rooms[from].floor != floor or layout.rooms[to].floor != floor { continue }
+    if @secrets.passages.any(link => link.is_between(from, to)) { continue }
+    return @record(find_link(@floors, layout.rooms, from, to) else continue)
+  }
+}
+
+fn Burrow.record(edit self, link: Link) {
+  dig_link(edit @floors, link)
+  @secrets.passages.push(link)
+}
