@@ -1,0 +1,88 @@
+// Grows a whole dungeon from a recipe: the plan, the rooms, the loops, the keys and the secrets.
+import random { Rng }
+import ./fit { fit }
+import ./grid { Area, floor_count }
+import ./keys { Lock }
+import ./layout { Layout }
+import ./loops { find_loops }
+import ./plan { Step }
+import ./recipe { OpenRecipe, Pins, Recipe, site_of }
+import ./room { Room }
+import ./secrets { SecretCount, Secrets, dig_secrets }
+
+pub type Dungeon {
+  pub readonly seed: u32,
+  pub readonly layout: Layout,
+  pub readonly locks: List<Lock>,
+  pub readonly secrets: Secrets,
+}
+  claim keys.keys_are_outside_their_doors(@layout, @locks)
+  claim keys.nobody_gets_stuck(@layout, @locks)
+
+// The open rooms in the order of discovery, and then the secret ones.
+pub fn Dungeon.rooms(self) -> List<Room> { @layout.rooms + @secrets.rooms }
+
+const attempts = 16
+
+// Each stage rolls its own dice, so that turning one dial disturbs the others' work very little.
+type Stage = fitting | looping | hiding_keys | digging_secrets
+
+fn dice(seed: u32, stage: Stage) -> Rng { random.stream(seed, Int(stage)) }
+
+// Returns none if the pinned rooms can't all be joined up.
+pub fn grow(recipe: Recipe) -> Dungeon? {
+  open = try grow_open(recipe.open)
+  var rng = dice(open.seed, :digging_secrets)
+  Dungeon {
+    ..open,
+    secrets: try dig_secrets(open.layout, recipe.secret_pins, recipe.secrets, edit rng),
+  }
+}
+
+// A dungeon that has no secrets yet.
+fn grow_open(recipe: OpenRecipe) -> Dungeon? {
+  (layout, guarded) = try lay_out(recipe)
+  var rng = dice(recipe.seed, :hiding_keys)
+  locks = keys.hide_keys(layout, guarded, edit rng)
+  proof keys.fair_locks_can_be_opened(layout, locks)
+  Dungeon { seed: recipe.seed, layout, locks, secrets: Secrets {} }
+}
+
+// Returns a layout, and the rooms to lock. If the rooms don't fit, it tries again on a larger site,
+// and in the end with spare rooms to go between the pinned ones.
+fn lay_out(recipe: OpenRecipe) -> (Layout, List<Int>)? {
+  var fitting = dice(recipe.seed, :fitting), looping = dice(recipe.seed, :looping)
+  spared = recipe.pins.filter(Room.is_secret)
+  for attempt in 0..attempts {
+    counts = rooms_by_floor(recipe, spare: attempt / 6)
+    steps = plan.plan(recipe.seed, counts, recipe.branching, recipe.locks)
+    site = site_for(counts, recipe.pins, slack: attempt / 2)
+    tree = fit(steps, site, recipe.pins, edit fitting) else continue
+
+    guarded = tree.ways_in.map(link => link.to).filter(room => steps[room].is_locked)
+    layout = Layout { ..tree, loops: find_loops(tree, guarded, spared, recipe.loops, edit looping) }
+    if dig_secrets(layout, spared, 0, edit looping) is not none { return (layout, guarded) }
+  }
+
+  none
+}
+
+fn rooms_by_floor(recipe: OpenRecipe, spare: Int = 0) -> List<Int> {
+  needs = List.filled_by(
+    floor_count,
+    floor => recipe.pins.count(room => room.floor == floor and not room.is_secret()) + spare,
+  )
+  plan.share_rooms(recipe.rooms, needs)
+}
+
+// The smallest site that has about 100 squares for each room of the fullest floor, and every pin.
+fn site_for(counts: [Int], pins: Pins, slack: Int = 0) -> Area {
+  squares = 140 + 96 * (counts.max() else 0)
+  var half_height = 9
+  while half_height * half_height * 16 / 3 < squares
+      or not pins.all(room => site_of(half_height).encloses(room.area)) {
+    half_height += 1
+  }
+
+  site_of(half_height + slack)
+}

@@ -1,0 +1,59 @@
+// All that decides a dungeon. The same recipe always grows the same one.
+import json { Json }
+import ./grid { Area }
+import ./loops { LoopCount }
+import ./plan { Branching, LockCount, RoomCount }
+import ./room { Room }
+import ./secrets { SecretCount }
+
+const largest_half_height = 26
+
+// Every site is centered on the same square, so a pinned room keeps its place as the size changes.
+pub fn site_of(half_height: Int) -> Area {
+  down = min(half_height, largest_half_height)
+  across = down * 4 / 3
+  Area { left: -across, top: -down, width: 2 * across, height: 2 * down }
+}
+
+// Pins can arrive in a link, so they're checked to be rooms that one dungeon could have.
+pub type Pins = List<Room> where can_coexist(it)
+
+fn can_coexist(rooms: [Room]) -> Bool {
+  rooms.size <= 99
+    and rooms.all(is_buildable)
+    and rooms.all(room => rooms.count(other => other.touches(room)) == 1)
+}
+
+fn is_buildable(room: Room) -> Bool {
+  (area, site) = (room.area, site_of(largest_half_height))
+  shortest = if room.shape == :hall { 3 } else { 5 }
+  shortest <= area.width <= 10
+    and shortest <= area.height <= 10
+    and site.left <= area.left <= site.right() - area.width
+    and site.top <= area.top <= site.bottom() - area.height
+}
+
+// The part of a recipe that decides what the players can see.
+pub data OpenRecipe is Json {
+  seed: u32 = 1,
+  rooms: RoomCount = 24,
+  branching: Branching = 5,
+  loops: LoopCount = 4,
+  locks: LockCount = 3,
+  // The open rooms among these are used, and the secret ones' rock is left alone.
+  pins: Pins = [],
+}
+
+pub data Recipe is Json {
+  open: OpenRecipe = OpenRecipe {},
+  secrets: SecretCount = 5,
+  secret_pins: Pins = [],
+}
+
+pub fn Recipe.around(self, pins: Pins) -> Recipe {
+  Recipe {
+    open: OpenRecipe { ..@open, pins },
+    secrets: @secrets,
+    secret_pins: pins.filter(Room.is_secret),
+  }
+}
