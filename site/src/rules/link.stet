@@ -11,6 +11,10 @@ pub data Link { from: Int, to: Int, floor: Floor, way: Way }
 
 pub fn Link.is_stairs(self) -> Bool { @way is :stairs(_) }
 
+pub fn Link.corridor(self) -> List<Square>? {
+  if @way is :corridor(squares) { squares } else { none }
+}
+
 pub fn Link.is_between(self, a: Int, b: Int) -> Bool {
   (@from, @to) == (a, b) or (@from, @to) == (b, a)
 }

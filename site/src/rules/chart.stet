@@ -1,0 +1,126 @@
+// What one floor's map shows. The ink is given a Chart and nothing else, so whatever isn't in it
+// can't affect a single stroke.
+import ./dungeon { Dungeon }
+import ./grid { Area, Floor, Square }
+import ./keys { Lock }
+import ./layout { Layout }
+import ./link { Link }
+import ./room { Doorway, Room }
+import ./stairs { Stair, stairs_on }
+
+pub data Chamber { position: Int, room: Room }
+pub type DoorKind = plain | locked | secret
+pub data Door { doorway: Doorway, kind: DoorKind }
+
+// A place that's marked with the letter of a lock, which is given by its position.
+pub data Tag { square: Square, lock: Int }
+
+pub data Chart {
+  seed: u32,
+  floor: Floor,
+  site: Area,
+  chambers: List<Chamber>,
+  entrance: List<Square>?,
+  corridors: List<List<Square>>,
+  doors: List<Door>,
+  stairs: List<Stair>,
+  // The rest are only on the game master's map.
+  secret_passages: List<List<Square>> = [],
+  lock_tags: List<Tag> = [],
+  key_tags: List<Tag> = [],
+}
+
+// The players' copy isn't made by rubbing things out. It's made from what was there before the
+// secrets were dug, and the game master's map adds to it.
+pub fn players_chart(dungeon: Dungeon, floor: Floor) -> Chart {
+  claim result.stairs == stairs_on(dungeon.layout, floor) and result.site == dungeon.layout.site
+
+  open_chart(dungeon.seed, dungeon.layout, dungeon.locks, floor)
+}
+
+fn open_chart(seed: u32, layout: Layout, locks: [Lock], floor: Floor) -> Chart {
+  links = layout.links().filter(link => link.floor == floor)
+  Chart {
+    seed,
+    floor,
+    site: layout.site,
+    chambers: chambers_on(layout.rooms, floor),
+    entrance: if floor == 0 { layout.entrance } else { none },
+    corridors: links.filter_map(Link.corridor),
+    doors: links.flat_map(link => open_doors(link, layout.rooms, locks)),
+    stairs: stairs_on(layout, floor),
+  }
+}
+
+pub fn masters_chart(dungeon: Dungeon, floor: Floor) -> Chart {
+  claim result.stairs == stairs_on(dungeon.layout, floor) and result.site == dungeon.layout.site
+
+  open = players_chart(dungeon, floor)
+  rooms = dungeon.rooms()
+  passages = dungeon.secrets.passages.filter(link => link.floor == floor)
+  var lock_tags = List<Tag>(), key_tags = List<Tag>()
+  for i, lock in dungeon.locks {
+    if lock.floor == floor { lock_tags.push(Tag { square: lock.door, lock: i }) }
+    room = rooms[lock.key_room]
+    if room.floor == floor {
+      key_tags.push(Tag { square: key_square(room, open), lock: i })
+    }
+  }
+
+  Chart {
+    ..open,
+    chambers: chambers_on(rooms, floor),
+    doors: open.doors + passages.flat_map(link => secret_doors(link, rooms)),
+    secret_passages: passages.filter_map(Link.corridor),
+    lock_tags,
+    key_tags,
+  }
+}
+
+fn chambers_on(rooms: [Room], floor: Floor) -> List<Chamber> {
+  all = List.filled_by(rooms.size, position => Chamber { position, room: rooms[position] })
+  all.filter(chamber => chamber.room.floor == floor)
+}
+
+// The doorways at the start and the end of a corridor.
+pub fn ends(squares: [Square]) -> (Doorway, Doorway) {
+  last = squares.size - 1
+  (
+    Doorway { inside: squares[0], facing: squares[0].direction_to(squares[1]) },
+    Doorway { inside: squares[last], facing: squares[last].direction_to(squares[last - 1]) },
+  )
+}
+
+// Caves have no doors unless they're locked, and a very short corridor has just one.
+fn open_doors(link: Link, rooms: [Room], locks: [Lock]) -> List<Door> {
+  squares = link.corridor() else return []
+  (near, far) = ends(squares)
+  var doors = List<Door>()
+  if locks.any(lock => lock.floor == link.floor and lock.door == near.outside()) {
+    doors.push(Door { doorway: near, kind: :locked })
+  } else if rooms[link.from].shape != :cave {
+    doors.push(Door { doorway: near, kind: :plain })
+  }
+
+  if rooms[link.to].shape != :cave and (doors.is_empty() or squares.size > 5) {
+    doors.push(Door { doorway: far, kind: :plain })
+  }
+
+  doors
+}
+
+fn secret_doors(link: Link, rooms: [Room]) -> List<Door> {
+  (near, far) = ends(link.corridor() else return [])
+  doorways: List<Doorway> = if rooms[link.to].is_secret() { [near] } else { [near, far] }
+  doorways.map(doorway => Door { doorway, kind: :secret })
+}
+
+// A key is marked as far as it can be from the room's number, and from the stairs and doors.
+fn key_square(room: Room, chart: Chart) -> Square {
+  busy = chart.stairs.map(stair => stair.square)
+    + chart.doors.map(door => door.doorway.outside())
+    + [room.area.middle()]
+  farthest =
+    room.usable_squares().max_by(square => busy.map(other => other.distance(square)).min() else 0)
+  farthest else panic("every room has a usable square")
+}
