@@ -59,6 +59,10 @@ fn lay_out(recipe: OpenRecipe) -> (Layout, List<Int>)? {
     site = site_for(counts, recipe.pins, slack: attempt / 2)
     tree = fit(steps, site, recipe.pins, edit fitting) else continue
 
+    // With only a few pins in the way, it's worth holding out for a layout that's true to the plan.
+    is_true_to_plan = tree.ways_in.all(link => link.from == steps[link.to].from)
+    if not is_true_to_plan and attempt < 5 and recipe.pins.size <= 3 { continue }
+
     guarded = tree.ways_in.map(link => link.to).filter(room => steps[room].is_locked)
     layout = Layout { ..tree, loops: find_loops(tree, guarded, spared, recipe.loops, edit looping) }
     if dig_secrets(layout, spared, 0, edit looping) is not none { return (layout, guarded) }

@@ -56,7 +56,10 @@ test "at the usual size, there's space for the usual loops and secrets" {
 }
 
 test "with no branching, the rooms make one chain" {
-  dungeon = grown(Recipe { open: OpenRecipe { seed: u32(each(0..20)), branching: 0 } })
+  dungeon = grown(Recipe {
+    open: OpenRecipe { seed: u32(each(0..20)), rooms: each(9, 24, 42), branching: 0 },
+  })
+
   expect dungeon.layout.ways_in.all(link => link.to == link.from + 1)
 }
 

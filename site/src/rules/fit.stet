@@ -10,7 +10,7 @@ import ./room { Room }
 import ./sketch
 import ./tunnel { find_corridor, find_entrance }
 
-const tries_for_a_floor = 12
+const tries_for_a_floor = 20
 const tries_for_a_room = 40
 
 // These are lengths of corridor, in squares.
@@ -128,11 +128,19 @@ fn Dig.attach(edit self, from: Int, to: Int, floor: Floor, ideas: [Room], edit r
     sketch.over(room, origin.area.middle(), edit rng)
   })
 
-  fitting = placed.filter(room => @floors[floor].has_space_for(room.area))
+  var fitting = placed.filter(room => @floors[floor].has_space_for(room.area))
+
+  // The least crowded of the first few goes first, which spreads the floor over its sheet.
+  neighbors = (@rooms.values() + pins).filter(room => room.floor == floor)
+  fitting[..min(4, fitting.size)].sort_by(room => crowding(room, neighbors))
 
   @join_first(from, to, pins, next_door)
     or @join_first(from, to, fitting, short_walk)
     or @join_first(from, to, pins, long_walk)
+}
+
+fn crowding(room: Room, neighbors: [Room]) -> Int {
+  neighbors.sum(other => max(20 - other.area.middle().distance(room.area.middle()), 0))
 }
 
 fn Dig.join_first(edit self, from: Int, to: Int, choices: [Room], longest: Int) -> Bool {
