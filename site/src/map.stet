@@ -1,5 +1,6 @@
 // Shows a drawing.
 import ./ink/drawing { Drawing, view_box }
+import ./ink/pen { hundredths, paper, typeface }
 
 pub view InkedMap(drawing: Drawing, label: Str) {
   <svg class="map" viewBox={view_box(drawing.frame)} role="img" aria-label={label}>
@@ -20,5 +21,27 @@ pub view Ink(drawing: Drawing) {
         stroke-dasharray={pen.dashes}
       />
     }
+    <g
+      font-family={typeface}
+      font-weight="bold"
+      text-anchor="middle"
+      paint-order="stroke"
+      stroke={paper}
+    >
+      for i, label in drawing.labels key i {
+        style = label.lettering
+        <text
+          class="label-{style.name}"
+          x={hundredths(label.at.x)}
+          y={hundredths(label.at.y)}
+          dy="0.34em"
+          font-size={style.size}
+          fill={style.color}
+          stroke-width={style.halo}
+        >
+          {label.text}
+        </text>
+      }
+    </g>
   </g>
 }

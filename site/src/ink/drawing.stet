@@ -1,35 +1,53 @@
 // Inks a chart.
-import ../rules/chart { Chart }
-import ../rules/grid { Area, Square }
+import ../rules/chart { Chart, players_chart }
+import ../rules/dungeon { Dungeon, grow }
+import ../rules/grid { Area, Floor, Square }
+import ../rules/recipe { Recipe }
 import ./geometry { Point, center_of, heading, rectangle }
 import ./hatching { hatch }
-import ./pen { Layer, shapes }
-import ./walls { corridor_outline, grid_lines, room_outline }
+import ./pen { Label, Layer, Sheet }
+import ./symbols
+import ./walls { corridor_outline, room_outline, rule_grid }
 
 const margin = 2
 
-pub data Drawing { frame: Area, layers: List<Layer> }
+pub data Drawing { frame: Area, layers: List<Layer>, labels: List<Label> }
 
 pub fn view_box(frame: Area) -> Text {
   [frame.left, frame.top, frame.width, frame.height].map(squares => "{squares * 100}").join(" ")
 }
 
-// Every outline is stroked first and filled afterward, which leaves a wall only where there's rock.
 pub fn draw(chart: Chart) -> Drawing {
-  open = outlines(chart, chart.corridors + [chart.entrance].filter_map(it => it), is_secret: false)
+  var sheet = Sheet()
+  draw_stone(edit sheet, chart)
+  symbols.mark(edit sheet, chart)
+  Drawing { frame: chart.site.grown(margin), layers: sheet.used_layers(), labels: sheet.labels }
+}
+
+// The brief's rule: the players' copy gives no hint of a secret. Whatever secrets are asked for,
+// including none at all, every stroke and label of it comes out the same.
+pub proof fn secrets_leave_no_trace(a: Recipe, b: Recipe, floor: Floor) {
+  require identical(a.open, b.open)
+  claim if grow(a) is some(one) and grow(b) is some(other) {
+    identical(draw(players_chart(one, floor)), draw(players_chart(other, floor)))
+  }
+}
+
+// Every outline is stroked first and filled afterward, which leaves a wall only where there's rock.
+fn draw_stone(edit sheet: Sheet, chart: Chart) {
+  var open = outlines(chart, chart.corridors, is_secret: false)
   secret = outlines(chart, chart.secret_passages, is_secret: true)
-  all = open + secret
-  layers: List<Layer> = [
-    shapes(:wash, all),
-    hatch(all, Int(chart.seed) + 3 * chart.floor),
-    shapes(:wall, all),
-    shapes(:secret_floor, secret),
-    shapes(:floor, open + [chart.entrance].filter_map(it => it.map(mouth))),
-    grid_lines(all),
-  ]
-  Drawing {
-    frame: chart.site.grown(margin),
-    layers: layers.filter(layer => not layer.path.is_empty()),
+  if chart.entrance is some(entrance) {
+    open.push(corridor_outline(entrance, false))
+    sheet.pen(:floor).shape(mouth(entrance))
+  }
+
+  hatch(edit sheet.pen(:hatching), open + secret, Int(chart.seed) + 3 * chart.floor)
+  for i, outline in open + secret {
+    sheet.pen(:wash).shape(outline)
+    sheet.pen(:wall).shape(outline)
+    sheet.pen(if i < open.size { :floor } else { :secret_floor }).shape(outline)
+    rule_grid(edit sheet.pen(:grid), outline)
   }
 }
 
@@ -42,9 +60,9 @@ fn outlines(chart: Chart, corridors: [List<Square>], is_secret: Bool = false) ->
 fn mouth(entrance: [Square]) -> List<Point> {
   outward = heading(entrance[0].direction_to(entrance[1]))
   rectangle(
-    center_of(entrance[entrance.size - 1]).moved(outward, 0.5),
+    center_of(entrance[entrance.size - 1]).moved(outward, 0.4),
     outward,
-    0.8,
+    0.6,
     walls.corridor_half_width,
   )
 }

@@ -5,6 +5,9 @@ pub const full_turn = 6.283185307179586
 
 pub data Point { x: F64, y: F64 }
 
+pub const east = Point { x: 1.0, y: 0.0 }
+pub const south = Point { x: 0.0, y: 1.0 }
+
 pub fn at(x: F64, y: F64) -> Point { Point { x, y } }
 pub fn center_of(square: Square) -> Point { at(F64(square.x) + 0.5, F64(square.y) + 0.5) }
 pub fn heading(direction: Direction) -> Point { at(F64(direction.dx), F64(direction.dy)) }

@@ -8,10 +8,8 @@ const stroke_spacing = 0.16
 
 data Cell { column: Int, row: Int }
 
-pub fn hatch(outlines: [List<Point>], seed: Int) -> Layer {
-  var layer = Layer { pen: :hatching }
+pub fn hatch(edit layer: Layer, outlines: [List<Point>], seed: Int) {
   for cell in cells_near(outlines, seed) { ink_cell(edit layer, cell, seed) }
-  layer
 }
 
 fn Cell.center(self, seed: Int) -> Point {

@@ -1,8 +1,10 @@
 // The pens that a map is drawn with, and the strokes that they make.
-import ./geometry { Point }
+import ./geometry { Point, at }
 
 const ink: Literal = "#26201a"
-const paper: Literal = "#fffdf7"
+pub const paper: Literal = "#fffdf7"
+const stair_blue: Literal = "#1d5a85"
+const lock_red: Literal = "#a3271c"
 
 // Widths are in hundredths of a square, as are all the numbers in a path.
 pub table Pen  | fill: Literal | stroke: Literal | width: Int | dashes: Literal {
@@ -12,7 +14,33 @@ pub table Pen  | fill: Literal | stroke: Literal | width: Int | dashes: Literal 
   floor        | paper         | "none"          | 0          | "none"
   secret_floor | "#e4d7f3"     | "none"          | 0          | "none"
   grid         | "none"        | "#b9b09f"       | 3          | "9 11"
+  water        | "#d5e6ea"     | ink             | 5          | "none"
+  object       | paper         | ink             | 5          | "none"
+  detail       | "none"        | ink             | 4          | "none"
+  solid        | ink           | "none"          | 0          | "none"
+  door         | paper         | ink             | 7          | "none"
+  locked_door  | lock_red      | ink             | 7          | "none"
+  secret_door  | "none"        | ink             | 13         | "none"
+  stairs_down  | "#dcebf5"     | stair_blue      | 7          | "none"
+  stairs_up    | "#dcebf5"     | stair_blue      | 7          | "none"
+  signpost     | stair_blue    | paper           | 5          | "none"
+  shackle      | "none"        | lock_red        | 13         | "none"
+  padlock      | lock_red      | paper           | 5          | "none"
+  brass        | "#f2c14b"     | ink             | 5          | "none"
 }
+
+pub const typeface: Literal = "Palatino, Palatino Linotype, Times New Roman, serif"
+
+pub table Lettering | size: Int | color: Literal | halo: Int {
+  room_number       | 105       | ink            | 22
+  secret_mark       | 85        | "#5c2f96"      | 0
+  stair_sign        | 52        | paper          | 0
+  lock_letter       | 64        | paper          | 0
+  key_letter        | 56        | ink            | 0
+  ruler             | 38        | "#857a68"      | 0
+}
+
+pub data Label { at: Point, text: Text, lettering: Lettering }
 
 // All that one pen draws, as an SVG path.
 pub data Layer { key pen: Pen, path: Text = "" }
@@ -35,8 +63,21 @@ pub fn Layer.shape(edit self, points: [Point]) {
   @path.add("Z")
 }
 
-pub fn shapes(pen: Pen, outlines: [List<Point>]) -> Layer {
-  var layer = Layer { pen }
-  for outline in outlines { layer.shape(outline) }
-  layer
+pub fn Layer.circle(edit self, center: Point, radius: F64) {
+  r = hundredths(radius)
+  @line([at(center.x - radius, center.y)])
+  @path.add("a{r} {r} 0 1 1 {2 * r} 0a{r} {r} 0 1 1 {-2 * r} 0")
 }
+
+// A drawing in progress. Its layers lie in the order of the pens, whichever is used first.
+pub type Sheet { layers: List<Layer>, pub readonly labels: List<Label> = [] }
+
+pub fn Sheet.new() -> Sheet { Sheet { layers: Pen.all.map(pen => Layer { pen }) } }
+
+pub fn Sheet.pen(self, pen: Pen) -> edit Layer { @layers[Int(pen)] }
+
+pub fn Sheet.write(edit self, text: Str, lettering: Lettering, center: Point) {
+  @labels.push(Label { at: center, text, lettering })
+}
+
+pub fn Sheet.used_layers(self) -> List<Layer> { @layers.filter(layer => not layer.path.is_empty()) }

@@ -80,14 +80,9 @@ fn unsteady(outline: [Point], is_rough: Bool = false) -> List<Point> {
 }
 
 // The lines between squares, wherever they're inside an outline.
-pub fn grid_lines(outlines: [List<Point>]) -> Layer {
-  var layer = Layer { pen: :grid }
-  for outline in outlines {
-    for span in row_lines(outline) { layer.line(span) }
-    for span in row_lines(transposed(outline)) { layer.line(transposed(span)) }
-  }
-
-  layer
+pub fn rule_grid(edit layer: Layer, outline: [Point]) {
+  for span in row_lines(outline) { layer.line(span) }
+  for span in row_lines(transposed(outline)) { layer.line(transposed(span)) }
 }
 
 fn transposed(points: [Point]) -> List<Point> { points.map(point => at(point.y, point.x)) }

@@ -33,5 +33,7 @@ test "a corridor's walls go round just its own squares" (is_rough: Bool) {
 
 test "grid lines stay inside the walls" {
   outline: List<Point> = [at(0.0, 0.0), at(3.0, 0.0), at(3.0, 2.0), at(0.0, 2.0)]
-  expect grid_lines([outline]).path == "M0 100L300 100M100 0L100 200M200 0L200 200"
+  var layer = Layer { pen: :grid }
+  rule_grid(edit layer, outline)
+  expect layer.path == "M0 100L300 100M100 0L100 200M200 0L200 200"
 }

@@ -1,0 +1,58 @@
+import ../rules/chart { Door, Tag, masters_chart }
+import ../rules/dungeon { Dials, grown }
+import ../rules/room { Doorway }
+import ../rules/samples { hall }
+import ../rules/stairs { Stair }
+import ./pen { Lettering, Pen, hundredths }
+
+fn Drawing.path(self, pen: Pen) -> Text {
+  @layers.first_where(layer => layer.pen == pen)?.path else ""
+}
+
+fn Drawing.words(self, lettering: Lettering) -> List<Text> {
+  @labels
+    .filter(label => label.lettering == lettering)
+    .map(label => "{label.text} at {hundredths(label.at.x)} {hundredths(label.at.y)}")
+}
+
+test "each symbol is drawn on its own square" {
+  drawing = draw(Chart {
+    seed: 0,
+    floor: 1,
+    site: Area { left: 0, top: 0, width: 8, height: 8 },
+    chambers: [chart.Chamber { position: 6, room: hall(1, 1, 2, :kitchen) }],
+    entrance: none,
+    corridors: [],
+    doors: [
+      Door { doorway: Doorway { inside: Square { x: 5, y: 4 }, facing: :east }, kind: :locked },
+      Door { doorway: Doorway { inside: Square { x: 3, y: 2 }, facing: :north }, kind: :secret },
+    ],
+    stairs: [Stair { square: Square { x: 1, y: 6 }, goes_down: true, leads_to: 11 }],
+    lock_tags: [Tag { square: Square { x: 6, y: 4 }, lock: 1 }],
+    key_tags: [Tag { square: Square { x: 5, y: 6 }, lock: 2 }],
+  })
+
+  expect drawing.words(:room_number) == ["7 at 350 450"]
+  expect drawing.words(:secret_mark) == ["S at 350 150"]
+  expect drawing.words(:lock_letter) == ["B at 650 450"]
+  expect drawing.words(:key_letter) == ["C at 525 650"]
+  expect drawing.words(:stair_sign) == ["▼12 at 150 565"]
+  expect drawing.words(:ruler).has("2 at 150 -163") and drawing.words(:ruler).has("G at -163 650")
+  expect drawing.path(:stairs_down).starts_with("M104 604L196 604L196 696L104 696Z")
+  expect drawing.path(:stairs_up) == ""
+  expect drawing.path(:locked_door) == "M634 420L666 420L666 480L634 480Z"
+}
+
+test "secrets change the game master's hatching, and nothing on the players' copy" (
+  dials: Dials,
+  floor: Floor,
+) {
+  set_time_limit(120s)
+  plain = grown(Dials { ..dials, secrets: 0 }.recipe())
+  riddled = grown(Dials { ..dials, secrets: 9 }.recipe())
+  expect draw(players_chart(riddled, floor)) == draw(players_chart(plain, floor))
+
+  is_same = draw(masters_chart(riddled, floor)).path(:hatching)
+    == draw(players_chart(riddled, floor)).path(:hatching)
+  expect is_same == riddled.secrets.passages.all(link => link.floor != floor)
+}

@@ -1,0 +1,125 @@
+// The marks that give a map its meaning: doors, stairs, keys, numbers and the ruled border.
+import ../rules/chart { Chart, Door }
+import ../rules/grid { Area, Square }
+import ../rules/names { letter, room_number }
+import ../rules/stairs { Stair }
+import ./geometry { Point, at, bearing, center_of, center_of_area, east, heading, rectangle, south }
+import ./pen { Pen, Sheet, hundredths }
+
+pub fn mark(edit sheet: Sheet, chart: Chart) {
+  draw_border(edit sheet, chart.site)
+  if chart.entrance is some(squares) { draw_way_in(edit sheet, squares) }
+  for door in chart.doors { draw_door(edit sheet, door) }
+  for chamber in chart.chambers {
+    sheet.write(room_number(chamber.position), :room_number, center_of_area(chamber.room.area))
+  }
+
+  for tag in chart.lock_tags {
+    draw_padlock(edit sheet, center_of(tag.square), letter(tag.lock))
+  }
+
+  for tag in chart.key_tags {
+    draw_key(edit sheet, center_of(tag.square), letter(tag.lock))
+  }
+
+  busy = chart.stairs.map(stair => stair.square) + chart.doors.map(door => door.doorway.outside())
+  for stair in chart.stairs {
+    draw_stairs(edit sheet, center_of(stair.square), stair.goes_down)
+    draw_signpost(edit sheet, stair, busy.filter(square => square != stair.square).map(center_of))
+  }
+}
+
+pub fn draw_door(edit sheet: Sheet, door: Door) {
+  (center, outward) = (center_of(door.doorway.outside()), heading(door.doorway.facing))
+  across = outward.leftward()
+  if door.kind == :secret {
+    sheet.pen(:secret_door)
+      .line([-0.5, 0.5].map(end => center.moved(outward, -0.44).moved(across, end)))
+    return sheet.write("S", :secret_mark, center)
+  }
+
+  for jamb in [-0.4, 0.4] {
+    sheet.pen(:solid).shape(rectangle(center.moved(across, jamb), outward, 0.08, 0.14))
+  }
+
+  sheet.pen(if door.kind == :locked { :locked_door } else { :door })
+    .shape(rectangle(center, outward, 0.16, 0.3))
+}
+
+// The treads get shorter as they go down.
+pub fn draw_stairs(edit sheet: Sheet, center: Point, goes_down: Bool) {
+  edit layer = sheet.pen(if goes_down { :stairs_down } else { :stairs_up })
+  layer.shape(rectangle(center, east, 0.46, 0.46))
+  for tread in [-0.27, -0.09, 0.09, 0.27] {
+    half = 0.22 + tread * if goes_down { -0.5 } else { 0.5 }
+    layer.line([-half, half].map(end => center.moved(south, tread).moved(east, end)))
+  }
+}
+
+// Says which room the stairs lead to, on whichever side of them has the most space.
+fn draw_signpost(edit sheet: Sheet, stair: Stair, symbols: [Point]) {
+  busy = symbols + sheet.labels.map(label => label.at)
+  sides = [at(0.0, -0.85), at(0.0, 0.85), at(1.2, 0.0), at(-1.2, 0.0)].map(
+    side => center_of(stair.square).moved(side, 1.0)
+  )
+  center = sides.min_by(
+    side => busy.sum(other => max(170 - hundredths(other.minus(side).length()), 0))
+  ) else return
+  sheet.pen(:signpost).shape(rectangle(center, east, 0.68, 0.33))
+  sheet.write(
+    "{if stair.goes_down { "▼" } else { "▲" }}{room_number(stair.leads_to)}",
+    :stair_sign,
+    center,
+  )
+}
+
+pub fn draw_padlock(edit sheet: Sheet, center: Point, name: Str) {
+  sheet.pen(:shackle).circle(center.moved(south, -0.42), 0.27)
+  sheet.pen(:padlock).shape(rectangle(center, east, 0.48, 0.4))
+  sheet.write(name, :lock_letter, center)
+}
+
+// The blade of a key, measured from the center of its bow.
+const key_blade = [
+  at(1.0, -0.1), at(1.0, 0.32), at(0.84, 0.32), at(0.84, 0.1), at(0.74, 0.1), at(0.74, 0.26),
+  at(0.6, 0.26), at(0.6, 0.1),
+]
+
+pub fn draw_key(edit sheet: Sheet, center: Point, name: Str) {
+  bow = center.moved(east, -0.25)
+  ring = List.filled_by(23, i => bow.moved(bearing(F64(i + 1) / 24.0), 0.42))
+  sheet.pen(:brass).shape(ring + key_blade.map(corner => bow.moved(corner, 1.0)))
+  sheet.write(name, :key_letter, bow)
+}
+
+fn draw_way_in(edit sheet: Sheet, entrance: [Square]) {
+  inward = heading(entrance[1].direction_to(entrance[0]))
+  mouth = center_of(entrance[entrance.size - 1])
+  arrow = [(0.6, 0.0), (-0.4, 0.36), (-0.15, 0.0), (-0.4, -0.36)]
+  sheet.pen(:solid).shape(
+    arrow.map(((along, across)) => mouth.moved(inward, along).moved(inward.leftward(), across))
+  )
+}
+
+fn draw_border(edit sheet: Sheet, site: Area) {
+  (across, down) = (F64(site.width) / 2.0 + 1.25, F64(site.height) / 2.0 + 1.25)
+  center = center_of_area(site)
+  sheet.pen(:detail).shape(rectangle(center, east, across, down))
+  for side in [-1.0, 1.0] {
+    for column in 0..site.width {
+      sheet.write(
+        "{column + 1}",
+        :ruler,
+        at(F64(site.left + column) + 0.5, center.y + side * (down + 0.38)),
+      )
+    }
+
+    for row in 0..site.height {
+      sheet.write(
+        letter(row),
+        :ruler,
+        at(center.x + side * (across + 0.38), F64(site.top + row) + 0.5),
+      )
+    }
+  }
+}
