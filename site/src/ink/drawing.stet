@@ -3,6 +3,7 @@ import ../rules/chart { Chart, players_chart }
 import ../rules/dungeon { Dungeon, grow }
 import ../rules/grid { Area, Floor, Square }
 import ../rules/recipe { Recipe }
+import ./furniture { furnish }
 import ./geometry { Point, center_of, heading, rectangle }
 import ./hatching { hatch }
 import ./pen { Label, Layer, Sheet }
@@ -20,6 +21,7 @@ pub fn view_box(frame: Area) -> Text {
 pub fn draw(chart: Chart) -> Drawing {
   var sheet = Sheet()
   draw_stone(edit sheet, chart)
+  furnish(edit sheet, chart)
   symbols.mark(edit sheet, chart)
   Drawing { frame: chart.site.grown(margin), layers: sheet.used_layers(), labels: sheet.labels }
 }

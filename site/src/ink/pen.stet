@@ -11,8 +11,8 @@ pub table Pen  | fill: Literal | stroke: Literal | width: Int | dashes: Literal 
   wash         | "none"        | "#e3dac6"       | 110        | "none"
   hatching     | "none"        | ink             | 4          | "none"
   wall         | "none"        | ink             | 28         | "none"
-  floor        | paper         | "none"          | 0          | "none"
   secret_floor | "#e4d7f3"     | "none"          | 0          | "none"
+  floor        | paper         | "none"          | 0          | "none"
   grid         | "none"        | "#b9b09f"       | 3          | "9 11"
   water        | "#d5e6ea"     | ink             | 5          | "none"
   object       | paper         | ink             | 5          | "none"

@@ -22,7 +22,7 @@ pub fn mark(edit sheet: Sheet, chart: Chart) {
     draw_key(edit sheet, center_of(tag.square), letter(tag.lock))
   }
 
-  busy = chart.stairs.map(stair => stair.square) + chart.doors.map(door => door.doorway.outside())
+  busy = chart.stairs.map(stair => stair.square) + chart.corridors.flat_map(squares => squares)
   for stair in chart.stairs {
     draw_stairs(edit sheet, center_of(stair.square), stair.goes_down)
     draw_signpost(edit sheet, stair, busy.filter(square => square != stair.square).map(center_of))

@@ -1,0 +1,36 @@
+import ../rules/chart { Chamber }
+import ../rules/grid { Area }
+import ../rules/kinds { Kind }
+import ../rules/samples { hall, line }
+import ./pen { Layer }
+
+fn furnished(
+  kind: Kind,
+  corridors: List<List<Square>> = [],
+  secret_passages: List<List<Square>> = [],
+) -> List<Layer> {
+  var sheet = Sheet()
+  furnish(edit sheet, Chart {
+    seed: 0,
+    floor: 0,
+    site: Area { left: 0, top: 0, width: 9, height: 9 },
+    chambers: [Chamber { position: 0, room: hall(0, 0, 0, kind) }],
+    entrance: none,
+    corridors,
+    doors: [],
+    stairs: [],
+    secret_passages,
+  })
+
+  sheet.used_layers()
+}
+
+test "every kind of room has something in it" {
+  expect not furnished(Kind.all[each(0..Kind.all.size)]).is_empty()
+}
+
+test "shelves make way for a door, but not for a secret one" {
+  tunnel = line((2, 4), (2, 8))
+  expect furnished(:armory, corridors: [tunnel]) != furnished(:armory)
+  expect furnished(:armory, secret_passages: [tunnel]) == furnished(:armory)
+}
