@@ -1,13 +1,17 @@
-import ./ink/drawing { draw }
-import ./map { InkedMap }
-import ./rules/chart { masters_chart }
-import ./rules/dungeon { grow }
-import ./rules/recipe { Recipe }
+import icons { Icon }
+import ./board { Board }
+import ./desk
+import ./dials { Dials }
 
 view Page() {
-  if grow(Recipe {}) is some(grown) {
-    for floor in 0..3 {
-      <InkedMap drawing={draw(masters_chart(grown, floor))} label="Floor {floor + 1}"/>
-    }
-  }
+  <div class="app light">
+    <aside class="controls dark" aria-label="Controls">
+      <h1><span>"Three "</span><span>"Floors "</span><span>"Down"</span></h1>
+      <Dials/>
+      <button class="primary regrow" on.click={desk.regrow()}>
+        <Icon name={icons.dices}/>"Regrow"
+      </button>
+    </aside>
+    <main class="board"><Board/></main>
+  </div>
 }

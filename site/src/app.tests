@@ -1,5 +1,71 @@
-import test_tabs { css, open_tab }
+import test_tabs { BrowserTab, css, open_tab }
 
-test "the page draws three hatched floors" with test_tabs {
-  expect open_tab("/").count(css(".map .pen-hatching")) == 3
+with test_tabs
+
+const floor_tabs = ["I. Cellars", "II. Crypts", "III. Deeps"]
+
+// Reads one kind of label from the maps of all three floors.
+pub fn on_every_floor(tab: BrowserTab, lettering: Str) -> List<Text> {
+  floor_tabs.flat_map(floor => {
+    tab.click(floor)
+    tab.texts(css(".paper .label-{lettering}"))
+  })
+}
+
+pub fn strokes(tab: BrowserTab, pen: Str) -> Text {
+  tab.attribute(css(".paper .pen-{pen}"), "d") else panic("nothing is drawn")
+}
+
+test "the map has the rooms, locks and keys that the dials ask for" {
+  tab = open_tab("/")
+  tab.type("Size", "9")
+  tab.type("Locked doors", "2")
+  tab.type("Secrets", "0")
+  expect on_every_floor(tab, "room_number") == ["1", "2", "3", "4", "5", "6", "7", "8", "9"]
+  expect on_every_floor(tab, "lock_letter") == ["A", "B"]
+  expect on_every_floor(tab, "key_letter").sorted() == ["A", "B"]
+}
+
+test "each dial says what it came to" {
+  tab = open_tab("/")
+  for (dial, value) in [
+    ("Size", "9"), ("Branching", "0"), ("Loops", "0"), ("Locked doors", "6"), ("Secrets", "3"),
+  ] {
+    tab.type(dial, value)
+  }
+
+  expect tab.texts(css(".dial small")) == [
+    "9 rooms on three floors",
+    "1 dead end",
+    "0 second ways round",
+    "6 keys to find",
+    "2 hidden rooms, 1 shortcut",
+  ]
+
+  // Every corridor is locked, so any loop would get round a lock.
+  tab.type("Loops", "5")
+  expect tab.is_visible("Space for 0. Try more rooms or fewer locks.")
+}
+
+test "the players' copy has no secrets or keys, and doesn't stir when secrets are added" {
+  tab = open_tab("/")
+  expect on_every_floor(tab, "room_number").size == 27
+  expect on_every_floor(tab, "secret_mark").size == 7
+
+  tab.click("Players' copy")
+  expect on_every_floor(tab, "room_number").size == 24
+  expect on_every_floor(tab, "secret_mark") == [] and on_every_floor(tab, "key_letter") == []
+  before = (strokes(tab, "hatching"), strokes(tab, "wall"))
+  for secrets in ["0", "9"] {
+    tab.type("Secrets", secrets)
+    expect (strokes(tab, "hatching"), strokes(tab, "wall")) == before
+  }
+}
+
+test "Regrow draws another map, and leaves the dials alone" {
+  tab = open_tab("/")
+  tab.type("Size", "12")
+  before = strokes(tab, "wall")
+  tab.click("Regrow")
+  expect strokes(tab, "wall") != before and tab.value("Size") == "12"
 }

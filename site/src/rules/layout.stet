@@ -25,6 +25,12 @@ pub fn reach_every_room(ways_in: [Link], rooms: [Room]) -> Bool {
 
 pub fn Layout.links(self) -> List<Link> { @ways_in + @loops }
 
+// The rooms that have only one way out. The first room isn't one, since it also has the entrance.
+pub fn Layout.dead_ends(self) -> Int {
+  onward = @ways_in.map(link => link.from) + @loops.flat_map(link => [link.from, link.to])
+  @ways_in.count(link => not onward.has(link.to))
+}
+
 pub fn Layout.positions_on(self, floor: Floor) -> List<Int> {
   List.filled_by(@rooms.size, i => Int(i)).filter(i => @rooms[i].floor == floor)
 }

@@ -1,5 +1,7 @@
-// What rooms, locks and squares are called, on the map and in the room key alike.
-import ./grid { Area, Square }
+// What floors, rooms, locks and squares are called, on the map and in the room key alike.
+import ./grid { Area, Floor, Square }
+
+pub fn floor_title(floor: Floor) -> Str { ["I. Cellars", "II. Crypts", "III. Deeps"][floor] }
 
 pub fn room_number(position: Int) -> Text { "{position + 1}" }
 

@@ -1,0 +1,41 @@
+// The middle of the page: the map, and the choice of which one to show.
+import extra/zoomable { Zoomable }
+import widgets/tabs
+import ./desk { Audience }
+import ./map { InkedMap }
+import ./rules/grid { Floor }
+import ./rules/names { floor_title }
+
+const floors: List<Floor> = [0, 1, 2]
+
+pub view Board() {
+  <div class="board-bar">
+    <tabs.Tabs
+      id="floors"
+      aria-label="Floors"
+      items={floors}
+      selected={desk.floor}
+      on.select={desk.show_floor(value)}
+    >
+      view label(floor) { {floor_title(floor)} }
+    </tabs.Tabs>
+    <div class="segmented" role="group" aria-label="Whose map">
+      for reader in Audience.all {
+        <button
+          class="small"
+          aria-pressed={desk.audience == reader}
+          on.click={desk.show_to(reader)}
+        >
+          {reader.label}
+        </button>
+      }
+    </div>
+  </div>
+  <tabs.Panel id="floors" class="paper">
+    <Zoomable label="Map" fills={true} most={4.0}>
+      if desk.drawings.get(desk.floor) is some(drawing) {
+        <InkedMap drawing={drawing} label="Map of {floor_title(desk.floor)}"/>
+      }
+    </Zoomable>
+  </tabs.Panel>
+}

@@ -1,0 +1,46 @@
+// The dials, each with a line that says what it came to in this dungeon.
+import ./desk
+import ./rules/dungeon { Dungeon }
+import ./rules/work { Dial }
+
+pub view Dials() {
+  <div class="dials">
+    for dial in Dial.all {
+      reading = desk.current.reading(dial)
+      <div class="dial dial-{dial.name}">
+        <label for="dial-{dial.name}">{dial.label}</label>
+        <b aria-hidden="true">"{reading}"</b>
+        <input
+          id="dial-{dial.name}"
+          type="range"
+          min={dial.least}
+          max={dial.most}
+          value={reading}
+          aria-describedby="outcome-{dial.name}"
+          on.input={desk.turn(dial, value)}
+        />
+        <small id="outcome-{dial.name}">
+          if desk.grown is some(dungeon) { {outcome(dungeon, dial, reading)} }
+        </small>
+      </div>
+    }
+  </div>
+}
+
+fn outcome(dungeon: Dungeon, dial: Dial, asked: Int) -> Text {
+  (layout, secrets) = (dungeon.layout, dungeon.secrets)
+  match dial {
+    :size if layout.rooms.size > asked => "{layout.rooms.size} rooms, to fit your pins"
+    :size => "{layout.rooms.size} rooms on three floors"
+    :branching => layout.dead_ends().with_noun("dead end", "dead ends")
+    :loops if layout.loops.size < asked =>
+      "Space for {layout.loops.size}. Try more rooms or fewer locks."
+    :loops => layout.loops.size.with_noun("second way round", "second ways round")
+    :locks => dungeon.locks.size.with_noun("key to find", "keys to find")
+    :secrets => {
+      rooms = secrets.rooms.size.with_noun("hidden room", "hidden rooms")
+      shortcuts = (secrets.passages.size - secrets.rooms.size).with_noun("shortcut", "shortcuts")
+      "{rooms}, {shortcuts}"
+    }
+  }
+}

@@ -1,0 +1,61 @@
+// What the game master has chosen so far, and the changes that she can make to it.
+import json { Json }
+import ./recipe { Pins, Recipe }
+import ./room { Room }
+
+pub table Dial | label: Str     | least: Int | most: Int {
+  size         | "Size"         | 9          | 42
+  branching    | "Branching"    | 0          | 10
+  loops        | "Loops"        | 0          | 12
+  locks        | "Locked doors" | 0          | 6
+  secrets      | "Secrets"      | 0          | 9
+}
+
+// Pinning a room mustn't change the map, so `pins` only joins the recipe when that's next changed.
+pub data Work is Json { recipe: Recipe = Recipe {}, pins: Pins = [] }
+
+pub fn Work.reading(self, dial: Dial) -> Int {
+  match dial {
+    :size => @recipe.open.rooms
+    :branching => @recipe.open.branching
+    :loops => @recipe.open.loops
+    :locks => @recipe.open.locks
+    :secrets => @recipe.secrets
+  }
+}
+
+pub fn Work.turn(edit self, dial: Dial, value: Int) {
+  require dial.least <= value <= dial.most
+  claim @reading(dial) == value and @pins == old @pins
+  claim every other: Dial {
+    other == dial or @reading(other) == (old self).reading(other)
+  }
+
+  // A players' copy that has been handed out stays right, whatever she then does about secrets.
+  claim if dial == :secrets { identical(@recipe.open, old @recipe.open) }
+
+  if dial != :secrets { @recipe = @recipe.around(@pins) }
+  match dial {
+    :size => @recipe.open.rooms = value
+    :branching => @recipe.open.branching = value
+    :loops => @recipe.open.loops = value
+    :locks => @recipe.open.locks = value
+    :secrets => @recipe = Recipe {
+      ..@recipe,
+      secrets: value,
+      secret_pins: @pins.filter(Room.is_secret),
+    }
+  }
+}
+
+pub fn Work.regrow(edit self, seed: u32) {
+  @recipe = @recipe.around(@pins)
+  @recipe.open.seed = seed
+}
+
+pub fn Work.toggle_pin(edit self, room: Room) {
+  claim identical(@recipe, old @recipe)
+
+  others = @pins.filter(pin => not pin.touches(room))
+  @pins = Pins.of(if @pins.has(room) { others } else { others + [room] }) else return
+}
