@@ -56,7 +56,7 @@
 .dial { --tint: var(--parchment); display: grid; grid-template-columns: 1fr auto; align-items: baseline; align-content: start; }
 .dial label { font: 600 1.05rem var(--font-heading); }
 .dial b { font: 700 1.3rem var(--font-heading); color: var(--tint); }
-.dial input { grid-column: 1 / -1; width: 100%; accent-color: var(--tint); }
+.dial input { grid-column: 1 / -1; width: 100%; --primary: var(--tint); }
 .dial small { grid-column: 1 / -1; font-size: 0.78rem; color: #bdb19c; }
 .dial-loops { --tint: #8fc3e6; }
 .dial-locks { --tint: #f08b7f; }
@@ -68,6 +68,8 @@
 /* The board */
 
 .board { display: flex; flex-direction: column; gap: 0.6rem; padding: 1rem 1.25rem; overflow-y: auto; }
+.cartouche h2 { margin: 0; font-size: 1.75rem; line-height: 1.15; }
+.cartouche p { margin: 0; font: italic 1rem var(--font-heading); color: var(--faded-ink); }
 .board-bar { display: flex; flex-wrap: wrap; gap: 0.5rem 1rem; align-items: center; justify-content: space-between; }
 .board-bar [role="tablist"] { margin: 0; border: 0; box-shadow: none; }
 .board-bar [role="tab"] { font: 600 1.05rem var(--font-heading); }
@@ -84,3 +86,28 @@
 }
 .paper .zoomable-frame { background: var(--paper); }
 .paper .map { display: block; width: 100cqw; height: 100cqh; padding: 0.4rem; user-select: none; }
+
+/* The room key */
+
+.margin {
+  width: clamp(18rem, 24vw, 26rem);
+  padding: 1rem 0;
+  overflow-y: auto;
+  border-left: 1px solid var(--rule);
+  background: var(--paper);
+}
+.margin > h2 { margin: 0 1rem 0.5rem; font-size: 1.3rem; }
+.margin > p { margin: 0 1rem 0.75rem; font-size: 0.875rem; color: var(--faded-ink); }
+
+.entries { margin: 0; padding: 0; list-style: none; }
+.entry { padding: 0.6rem 1rem 0.75rem; border-top: 1px solid var(--rule); }
+.entry h3 { margin: 0; font: 700 1.1rem var(--font-heading); }
+.entry.secret h3 { color: var(--secret); }
+.sight { margin: 0.1rem 0 0.3rem; font: italic 1rem/1.25 var(--font-heading); }
+.note { display: flex; gap: 0.45em; margin: 0.2rem 0 0; font-size: 0.82rem; line-height: 1.35; color: var(--faded-ink); }
+.note svg { flex: none; margin-top: 0.1em; }
+.note-key { color: #7d5800; }
+.note-lock { color: var(--lock); }
+.note-stairs { color: var(--stair); }
+.note-secret { color: var(--secret); }
+.note-finale { color: var(--ink); font-weight: 600; }

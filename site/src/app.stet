@@ -2,6 +2,7 @@ import icons { Icon }
 import ./board { Board }
 import ./desk
 import ./dials { Dials }
+import ./room_key { AboutPlayersCopy, RoomKey }
 
 view Page() {
   <div class="app light">
@@ -12,6 +13,14 @@ view Page() {
         <Icon name={icons.dices}/>"Regrow"
       </button>
     </aside>
-    <main class="board"><Board/></main>
+    if desk.grown is some(dungeon) {
+      <main class="board"><Board dungeon={dungeon}/></main>
+      <aside class="margin" aria-label="Room key">
+        match desk.audience {
+          :master => <RoomKey dungeon={dungeon}/>
+          :players => <AboutPlayersCopy/>
+        }
+      </aside>
+    }
   </div>
 }

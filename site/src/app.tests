@@ -37,7 +37,7 @@ test "each dial says what it came to" {
   expect tab.texts(css(".dial small")) == [
     "9 rooms on three floors",
     "1 dead end",
-    "0 second ways round",
+    "0 extra routes",
     "6 keys to find",
     "2 hidden rooms, 1 shortcut",
   ]

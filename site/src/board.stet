@@ -5,10 +5,15 @@ import ./desk { Audience }
 import ./map { InkedMap }
 import ./rules/grid { Floor }
 import ./rules/names { floor_title }
+import ./rules/dungeon { Dungeon }
+import ./rules/story { story_of }
 
 const floors: List<Floor> = [0, 1, 2]
 
-pub view Board() {
+pub view Board(dungeon: Dungeon) {
+  live tale = story_of(dungeon.seed)
+
+  <hgroup class="cartouche"><h2>{@tale.title}</h2><p>{@tale.rumor}</p></hgroup>
   <div class="board-bar">
     <tabs.Tabs
       id="floors"

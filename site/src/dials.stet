@@ -35,7 +35,7 @@ fn outcome(dungeon: Dungeon, dial: Dial, asked: Int) -> Text {
     :branching => layout.dead_ends().with_noun("dead end", "dead ends")
     :loops if layout.loops.size < asked =>
       "Space for {layout.loops.size}. Try more rooms or fewer locks."
-    :loops => layout.loops.size.with_noun("second way round", "second ways round")
+    :loops => layout.loops.size.with_noun("extra route", "extra routes")
     :locks => dungeon.locks.size.with_noun("key to find", "keys to find")
     :secrets => {
       rooms = secrets.rooms.size.with_noun("hidden room", "hidden rooms")

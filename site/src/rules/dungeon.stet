@@ -4,6 +4,7 @@ import ./fit { fit }
 import ./grid { Area, floor_count }
 import ./keys { Lock }
 import ./layout { Layout }
+import ./link { Link }
 import ./loops { find_loops }
 import ./plan { Step }
 import ./recipe { OpenRecipe, Pins, Recipe, site_of }
@@ -21,6 +22,20 @@ pub type Dungeon {
 
 // The open rooms in the order of discovery, and then the secret ones.
 pub fn Dungeon.rooms(self) -> List<Room> { @layout.rooms + @secrets.rooms }
+
+// The links by which a room is first reached, from the entrance on.
+pub fn Dungeon.route_to(self, position: Int) -> List<Link> {
+  if position == 0 { return [] }
+  way_in = (@layout.ways_in + @secrets.passages).first_where(link => link.to == position)
+    else panic("there's no such room")
+  @route_to(way_in.from) + [way_in]
+}
+
+// The positions of the locks on that route.
+pub fn Dungeon.locks_before(self, position: Int) -> List<Int> {
+  @route_to(position)
+    .filter_map(link => @locks.find_where(lock => lock.guards == link.to).map(i => Int(i)))
+}
 
 const attempts = 16
 

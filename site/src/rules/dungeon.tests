@@ -1,3 +1,4 @@
+import ./samples { hall, line, small_layout }
 import ./loops { LoopCount }
 import ./plan { Branching, LockCount, RoomCount }
 
@@ -20,6 +21,27 @@ pub fn Dials.recipe(self) -> Recipe {
   }
 
   Recipe { open, secrets: @secrets }
+}
+
+// The small layout, with room 1 locked and its key in 0, and room 5 locked and its key in 3. A
+// secret passage joins 1 and 3, and there's a secret room off 4.
+pub fn small_dungeon() -> Dungeon {
+  var rng = random.new(2)
+  locks = keys.hide_keys(small_layout, [1, 5], edit rng)
+  secrets = Secrets {
+    rooms: [hall(1, 9, 8, :treasury)],
+    passages: [
+      Link {
+        from: 1,
+        to: 3,
+        floor: 0,
+        way: :corridor(line((11, 5), (11, 11)) + line((10, 11), (5, 11))),
+      },
+      Link { from: 4, to: 7, floor: 1, way: :corridor(line((11, 5), (11, 8))) },
+    ],
+  }
+
+  Dungeon { seed: 1, layout: small_layout, locks, secrets }
 }
 
 pub fn grown(recipe: Recipe) -> Dungeon { grow(recipe) else panic("it didn't grow") }

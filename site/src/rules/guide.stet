@@ -1,0 +1,100 @@
+// The words of the room key.
+import ./chart { ends }
+import ./dungeon { Dungeon }
+import ./grid { Floor }
+import ./names { grid_reference, letter, room_number }
+import ./room { Room }
+import ./stairs { stairs_on }
+import ./story { encounter, story_of }
+
+pub type Topic = entrance | encounter | finale | key | lock | stairs | secret
+pub data Note { topic: Topic, text: Text }
+pub data Entry { key position: Int, room: Room, notes: List<Note> }
+
+pub fn entries_on(dungeon: Dungeon, floor: Floor) -> List<Entry> {
+  var entries = List<Entry>()
+  for position, room in dungeon.rooms() {
+    if room.floor != floor { continue }
+    notes = story_notes(dungeon, position, room)
+      + lock_notes(dungeon, position, room)
+      + stair_notes(dungeon, room)
+      + secret_notes(dungeon, position)
+    entries.push(Entry { position, room, notes })
+  }
+
+  entries
+}
+
+fn story_notes(dungeon: Dungeon, position: Int, room: Room) -> List<Note> {
+  if position == 0 {
+    return [Note { topic: :entrance, text: "The party comes in here." }]
+  }
+
+  if position == dungeon.layout.rooms.size - 1 {
+    return [Note { topic: :finale, text: story_of(dungeon.seed).finale }]
+  }
+
+  [Note { topic: :encounter, text: encounter(room) else return [] }]
+}
+
+fn lock_notes(dungeon: Dungeon, position: Int, room: Room) -> List<Note> {
+  var notes = List<Note>()
+  for i, lock in dungeon.locks {
+    way_in = dungeon.layout.ways_in[lock.guards - 1]
+    (name, beyond) = (letter(i), room_number(lock.guards))
+    if lock.key_room == position {
+      opens = "It opens the door from {room_number(way_in.from)} to {beyond}."
+      notes.push(Note { topic: :key, text: "Key {name} is {room.kind.hiding_place}. {opens}" })
+    }
+
+    if way_in.from == position and way_in.corridor() is some(squares) {
+      door = "The {ends(squares).0.facing.name} door to {beyond} is locked."
+      notes.push(Note {
+        topic: :lock,
+        text: "{door} Key {name} is in {room_number(lock.key_room)}.",
+      })
+    }
+  }
+
+  notes
+}
+
+fn stair_notes(dungeon: Dungeon, room: Room) -> List<Note> {
+  stairs_on(dungeon.layout, room.floor).filter(stair => room.has(stair.square)).map(stair => {
+    place = grid_reference(dungeon.layout.site, stair.square)
+    way = if stair.goes_down { "down" } else { "up" }
+    Note { topic: :stairs, text: "Stairs at {place} go {way} to {room_number(stair.leads_to)}." }
+  })
+}
+
+fn secret_notes(dungeon: Dungeon, position: Int) -> List<Note> {
+  dungeon.secrets.passages.filter_map(link => {
+    if position != link.from and position != link.to { return none }
+    if position >= dungeon.layout.rooms.size {
+      return Note {
+        topic: :secret,
+        text: "It lies behind a secret door in {room_number(link.from)}.",
+      }
+    }
+
+    (near, far) = ends(try link.corridor())
+    (doorway, beyond) = if position == link.from { (near, link.to) } else { (far, link.from) }
+    place = grid_reference(dungeon.layout.site, doorway.outside())
+    door =
+      "A secret door in the {doorway.facing.name} wall, at {place}, leads to {room_number(beyond)}."
+    Note { topic: :secret, text: door + bypass_warning(dungeon, position, beyond) }
+  })
+}
+
+fn bypass_warning(dungeon: Dungeon, a: Int, b: Int) -> Text {
+  both = dungeon.locks_before(a) + dungeon.locks_before(b)
+  skipped = both.filter(lock => both.count(other => other == lock) == 1).sorted()
+  if skipped.is_empty() { "" } else { " It gets round {lettered("lock", skipped)}." }
+}
+
+// Gives "key A", or "keys A, B and C".
+fn lettered(noun: Str, locks: [Int]) -> Text {
+  last = locks.size - 1
+  if last == 0 { return "{noun} {letter(locks[0])}" }
+  "{noun}s {locks[..last].map(letter).join(", ")} and {letter(locks[last])}"
+}

@@ -1,0 +1,31 @@
+import ./dungeon { small_dungeon }
+
+fn notes_on(floor: Floor) -> List<Text> {
+  entries_on(small_dungeon(), floor).flat_map(
+    entry => entry.notes
+      .filter(note => note.topic != :encounter)
+      .map(note => "{entry.position + 1}: {note.text}")
+  )
+}
+
+test "the notes say where each key, lock, stair and secret is" {
+  expect notes_on(0) == [
+    "1: The party comes in here.",
+    "1: Key A is nailed under the table. It opens the door from 1 to 2.",
+    "1: The east door to 2 is locked. Key A is in 1.",
+    "2: Stairs at B10 go down to 5.",
+    "2: A secret door in the south wall, at G12, leads to 4. It gets round lock A.",
+    "4: Key B is on a chain under the water. It opens the door from 5 to 6.",
+    "4: A secret door in the east wall, at L7, leads to 2. It gets round lock A.",
+  ]
+  expect notes_on(1) == [
+    "5: The east door to 6 is locked. Key B is in 4.",
+    "5: Stairs at B10 go up to 2.",
+    "5: A secret door in the south wall, at G12, leads to 8.",
+    "6: Stairs at F22 go down to 7.",
+    "8: It lies behind a secret door in 5.",
+  ]
+  expect notes_on(2) == ["7: {story_of(1).finale}", "7: Stairs at F22 go up to 6."]
+}
+
+expect lettered("key", [0, 2, 3]) == "keys A, C and D"
