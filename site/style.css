@@ -14,7 +14,10 @@
   --lock: #a3271c;
   --stair: #1d5a85;
   --secret: #5c2f96;
+  --pin: #1c7a55;
 }
+
+h2 { font-family: var(--font-heading); }
 
 .app {
   display: grid;
@@ -56,7 +59,7 @@
 .dial { --tint: var(--parchment); display: grid; grid-template-columns: 1fr auto; align-items: baseline; align-content: start; }
 .dial label { font: 600 1.05rem var(--font-heading); }
 .dial b { font: 700 1.3rem var(--font-heading); color: var(--tint); }
-.dial input { grid-column: 1 / -1; width: 100%; --primary: var(--tint); }
+.dial input { grid-column: 1 / -1; width: 100%; --primary: var(--tint); --primary-text: var(--tint); }
 .dial small { grid-column: 1 / -1; font-size: 0.78rem; color: #bdb19c; }
 .dial-loops { --tint: #8fc3e6; }
 .dial-locks { --tint: #f08b7f; }
@@ -64,6 +67,9 @@
 
 .regrow { min-height: 2.75rem; background: var(--brass); color: var(--ink); font: 700 1.1rem var(--font-heading); }
 .regrow:hover { background: #ffd873; }
+
+.pin-count { display: flex; justify-content: space-between; align-items: center; min-height: 1.5rem; margin: -0.5rem 0 0; font-size: 0.82rem; color: #bdb19c; }
+.pin-count button { color: var(--brass); }
 
 /* The board */
 
@@ -87,6 +93,20 @@
 .paper .zoomable-frame { background: var(--paper); }
 .paper .map { display: block; width: 100cqw; height: 100cqh; padding: 0.4rem; user-select: none; }
 
+.target { cursor: pointer; }
+.target .outline { fill: transparent; transition: fill 0.15s; }
+.target:hover .outline { fill: #f2c14b26; }
+.target.chosen .outline { fill: #f2c14b55; }
+.target.pinned .outline { stroke: var(--pin); stroke-width: 18; stroke-linejoin: round; }
+.target .pin { visibility: hidden; }
+.target:is(:hover, .chosen, .pinned) .pin { visibility: visible; }
+.target .pin circle { fill: var(--paper); stroke: var(--pin); stroke-width: 9; }
+.target .pin path { fill: none; stroke: var(--pin); stroke-width: 10; stroke-linecap: round; stroke-linejoin: round; }
+.target.pinned .pin circle { fill: var(--pin); stroke: var(--paper); }
+.target.pinned .pin path { fill: var(--paper); stroke: var(--paper); }
+
+.trail { fill: none; stroke: #d9730d; stroke-width: 22; stroke-linecap: round; stroke-dasharray: 0 40; opacity: 0.8; pointer-events: none; }
+
 /* The room key */
 
 .margin {
@@ -100,8 +120,11 @@
 .margin > p { margin: 0 1rem 0.75rem; font-size: 0.875rem; color: var(--faded-ink); }
 
 .entries { margin: 0; padding: 0; list-style: none; }
-.entry { padding: 0.6rem 1rem 0.75rem; border-top: 1px solid var(--rule); }
+.entry { position: relative; padding: 0.6rem 1rem 0.75rem; border-top: 1px solid var(--rule); }
 .entry h3 { margin: 0; font: 700 1.1rem var(--font-heading); }
+.entry.chosen { background: #fbefc9; }
+.entry .pin { position: absolute; top: 0.3rem; right: 0.6rem; color: var(--faded-ink); }
+.entry .pin[aria-pressed="true"] { background: var(--pin); color: var(--paper); }
 .entry.secret h3 { color: var(--secret); }
 .sight { margin: 0.1rem 0 0.3rem; font: italic 1rem/1.25 var(--font-heading); }
 .note { display: flex; gap: 0.45em; margin: 0.2rem 0 0; font-size: 0.82rem; line-height: 1.35; color: var(--faded-ink); }

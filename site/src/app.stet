@@ -12,6 +12,7 @@ view Page() {
       <button class="primary regrow" on.click={desk.regrow()}>
         <Icon name={icons.dices}/>"Regrow"
       </button>
+      <PinCount/>
     </aside>
     if desk.grown is some(dungeon) {
       <main class="board"><Board dungeon={dungeon}/></main>
@@ -21,6 +22,25 @@ view Page() {
           :players => <AboutPlayersCopy/>
         }
       </aside>
+    } else {
+      <main class="board">
+        <p class="empty" role="alert">
+          "The pinned rooms couldn't all be joined up this time. Regrow, or unpin them first."
+        </p>
+      </main>
     }
   </div>
+}
+
+view PinCount() {
+  count = desk.current.pins.size
+
+  <p class="pin-count">
+    <span role="status">
+      if count == 0 { "No rooms pinned" } else { "{count.with_noun("room", "rooms")} pinned" }
+    </span>
+    if count > 0 {
+      <button class="link" on.click={desk.unpin_all()}>"Unpin all"</button>
+    }
+  </p>
 }

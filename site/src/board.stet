@@ -3,6 +3,7 @@ import extra/zoomable { Zoomable }
 import widgets/tabs
 import ./desk { Audience }
 import ./map { InkedMap }
+import ./overlay { Overlay }
 import ./rules/grid { Floor }
 import ./rules/names { floor_title }
 import ./rules/dungeon { Dungeon }
@@ -39,7 +40,9 @@ pub view Board(dungeon: Dungeon) {
   <tabs.Panel id="floors" class="paper">
     <Zoomable label="Map" fills={true} most={4.0}>
       if desk.drawings.get(desk.floor) is some(drawing) {
-        <InkedMap drawing={drawing} label="Map of {floor_title(desk.floor)}"/>
+        <InkedMap drawing={drawing} label="Map of {floor_title(desk.floor)}">
+          if desk.audience == :master { <Overlay dungeon={dungeon} floor={desk.floor}/> }
+        </InkedMap>
       }
     </Zoomable>
   </tabs.Panel>

@@ -3,6 +3,7 @@ import ./ink/drawing { draw }
 import ./rules/chart { Chart, masters_chart, players_chart }
 import ./rules/dungeon { Dungeon, grow }
 import ./rules/grid { Floor, floor_count }
+import ./rules/room { Room }
 import ./rules/work { Dial, Work }
 
 pub table Audience | label: Str {
@@ -13,6 +14,7 @@ pub table Audience | label: Str {
 pub var current = Work {}
 pub var audience = Audience.master
 pub var floor: Floor = 0
+var chosen_room: Room? = none
 
 live recipe = @current.recipe
 
@@ -27,6 +29,13 @@ pub live charts: List<Chart> = if @grown is some(dungeon) {
 
 pub live drawings = @charts.map(draw)
 
+// The chosen room's position, which follows a pinned room as the numbers change.
+pub live chosen: Int? = if (@grown, @chosen_room) is (some(dungeon), some(room)) {
+  dungeon.rooms().find(room)
+} else {
+  none
+}
+
 fn charts_for(reader: Audience, dungeon: Dungeon) -> List<Chart> {
   List.filled_by(floor_count, level => match reader {
     :master => masters_chart(dungeon, level)
@@ -38,3 +47,16 @@ pub fn turn(dial: Dial, value: Int) { @current.turn(dial, value) }
 pub fn regrow() { @current.regrow(u32(Random.below(1_000_000_000))) }
 pub fn show_floor(chosen: Floor) { @floor = chosen }
 pub fn show_to(reader: Audience) { @audience = reader }
+pub fn toggle_pin(room: Room) { @current.toggle_pin(room) }
+pub fn unpin_all() { @current.pins = [] }
+
+// Choosing the same room again lets it go.
+pub fn choose(room: Room) {
+  @chosen_room = if @chosen_room == room { none } else { room }
+  @floor = room.floor
+
+  // On a narrow screen the room key is below the map, and scrolling to it would lose her place.
+  if @chosen is some(position) and Window.matches_media("(min-width: 70rem)") {
+    Window.scroll_into_view("entry-{position}")
+  }
+}

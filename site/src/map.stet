@@ -2,9 +2,10 @@
 import ./ink/drawing { Drawing, view_box }
 import ./ink/pen { hundredths, paper, typeface }
 
-pub view InkedMap(drawing: Drawing, label: Str) {
+pub view InkedMap(drawing: Drawing, label: Str, children: view()) {
   <svg class="map" viewBox={view_box(drawing.frame)} role="img" aria-label={label}>
     <Ink drawing={drawing}/>
+    children()
   </svg>
 }
 

@@ -7,14 +7,32 @@ import ./rules/names { floor_title, room_number }
 
 pub view RoomKey(dungeon: Dungeon) {
   <h2>{floor_title(desk.floor)}</h2>
+  <p>"Pin the rooms that you like, and they'll stay as the rest regrows."</p>
   <ol class="entries">
-    for entry in entries_on(dungeon, desk.floor) {
-      <li class="entry" class.secret={entry.room.is_secret()}>
-        <h3>"{room_number(entry.position)}. {entry.room.kind.title}"</h3>
-        <Description entry={entry}/>
-      </li>
-    }
+    for entry in entries_on(dungeon, desk.floor) { <RoomEntry entry={entry}/> }
   </ol>
+}
+
+view RoomEntry(entry: Entry) {
+  Entry { position, room, .. } = entry
+  is_chosen = desk.chosen == position
+
+  <li id="entry-{position}" class="entry" class.secret={room.is_secret()} class.chosen={is_chosen}>
+    <h3>
+      <button class="plain" aria-pressed={is_chosen} on.click={desk.choose(room)}>
+        "{room_number(position)}. {room.kind.title}"
+      </button>
+    </h3>
+    <button
+      class="ghost icon small pin"
+      aria-label="Pin room {room_number(position)}"
+      aria-pressed={desk.current.pins.has(room)}
+      on.click={desk.toggle_pin(room)}
+    >
+      <Icon name={icons.pin}/>
+    </button>
+    <Description entry={entry}/>
+  </li>
 }
 
 pub view Description(entry: Entry) {
