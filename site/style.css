@@ -15,6 +15,7 @@
   --stair: #1d5a85;
   --secret: #5c2f96;
   --pin: #1c7a55;
+  --trail: #d9730d;
 }
 
 h2 { font-family: var(--font-heading); }
@@ -105,7 +106,29 @@ h2 { font-family: var(--font-heading); }
 .target.pinned .pin circle { fill: var(--pin); stroke: var(--paper); }
 .target.pinned .pin path { fill: var(--paper); stroke: var(--paper); }
 
-.trail { fill: none; stroke: #d9730d; stroke-width: 22; stroke-linecap: round; stroke-dasharray: 0 40; opacity: 0.8; pointer-events: none; }
+.trail { fill: none; stroke: var(--trail); stroke-width: 22; stroke-linecap: round; stroke-dasharray: 0 40; opacity: 0.8; pointer-events: none; }
+
+/* The order of discoveries */
+
+.discoveries header { display: flex; flex-wrap: wrap; gap: 0 1rem; align-items: baseline; justify-content: space-between; }
+.discoveries h3 { margin: 0; font: 700 1.05rem var(--font-heading); }
+.discoveries p { margin: 0; font-size: 0.82rem; color: var(--faded-ink); }
+.discoveries > div { overflow-x: auto; }
+.discoveries .journey { min-width: 36rem; max-height: 10rem; }
+
+.journey { display: block; width: 100%; font: 700 13px var(--font-heading); user-select: none; }
+.journey text { fill: var(--ink); text-anchor: middle; dominant-baseline: central; }
+.journey .way { fill: none; stroke: var(--ink); stroke-width: 1.5; }
+.journey .way.stairs { stroke: var(--stair); stroke-width: 3; }
+.journey .way.taken { stroke: var(--trail); stroke-width: 4; }
+.journey .errand { fill: none; stroke: #a9801a; stroke-width: 1.5; stroke-dasharray: 3 4; }
+.stop { cursor: pointer; }
+.stop circle { fill: var(--paper); stroke: var(--ink); stroke-width: 1.5; }
+.stop:is(:hover, .chosen) circle { fill: var(--brass); }
+.key-token path { fill: var(--brass); stroke: var(--ink); }
+.lock-token circle { fill: none; stroke: var(--lock); stroke-width: 2.5; }
+.lock-token rect { fill: var(--lock); }
+.lock-token text { fill: var(--paper); }
 
 /* The room key */
 

@@ -2,6 +2,8 @@
 import extra/zoomable { Zoomable }
 import widgets/tabs
 import ./desk { Audience }
+import ./journey { Journey }
+import ./rules/guide { directions }
 import ./map { InkedMap }
 import ./overlay { Overlay }
 import ./rules/grid { Floor }
@@ -46,4 +48,21 @@ pub view Board(dungeon: Dungeon) {
       }
     </Zoomable>
   </tabs.Panel>
+  if desk.audience == :master { <Discoveries dungeon={dungeon}/> }
+}
+
+view Discoveries(dungeon: Dungeon) {
+  <section class="discoveries">
+    <header>
+      <h3>"Order of discoveries"</h3>
+      <p role="status">
+        if desk.chosen is some(position) {
+          {directions(dungeon, position)}
+        } else {
+          "Choose a room to trace the way to it."
+        }
+      </p>
+    </header>
+    <div><Journey dungeon={dungeon} chosen={desk.chosen} on.choose={desk.choose(value)}/></div>
+  </section>
 }

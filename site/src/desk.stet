@@ -52,7 +52,7 @@ pub fn unpin_all() { @current.pins = [] }
 
 // Choosing the same room again lets it go.
 pub fn choose(room: Room) {
-  @chosen_room = if @chosen_room == room { none } else { room }
+  @chosen_room = if @chosen_room == room and @floor == room.floor { none } else { room }
   @floor = room.floor
 
   // On a narrow screen the room key is below the map, and scrolling to it would lose her place.

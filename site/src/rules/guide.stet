@@ -92,6 +92,13 @@ fn bypass_warning(dungeon: Dungeon, a: Int, b: Int) -> Text {
   if skipped.is_empty() { "" } else { " It gets round {lettered("lock", skipped)}." }
 }
 
+pub fn directions(dungeon: Dungeon, position: Int) -> Text {
+  if position == 0 { return "Room 1 is the way in." }
+  stops = dungeon.route_to(position).map(link => room_number(link.to)).join(" → ")
+  locks = dungeon.locks_before(position)
+  "1 → {stops}, with {if locks.is_empty() { "no keys" } else { lettered("key", locks) }}."
+}
+
 // Gives "key A", or "keys A, B and C".
 fn lettered(noun: Str, locks: [Int]) -> Text {
   last = locks.size - 1

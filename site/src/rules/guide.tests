@@ -29,3 +29,10 @@ test "the notes say where each key, lock, stair and secret is" {
 }
 
 expect lettered("key", [0, 2, 3]) == "keys A, C and D"
+
+test "directions name the rooms on the way, and the keys for its doors" {
+  expect directions(small_dungeon(), 0) == "Room 1 is the way in."
+  expect directions(small_dungeon(), 3) == "1 → 4, with no keys."
+  expect directions(small_dungeon(), 6) == "1 → 2 → 5 → 6 → 7, with keys A and B."
+  expect directions(small_dungeon(), 7) == "1 → 2 → 5 → 8, with key A."
+}
