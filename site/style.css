@@ -108,6 +108,27 @@ h2 { font-family: var(--font-heading); }
 
 .trail { fill: none; stroke: var(--trail); stroke-width: 22; stroke-linecap: round; stroke-dasharray: 0 40; opacity: 0.8; pointer-events: none; }
 
+/* The three floors together */
+
+.level { cursor: pointer; }
+.slab { fill: #faf5e8; stroke: var(--faded-ink); stroke-width: 8; }
+.slab-edge { fill: #b9ab8e; }
+.level:hover .slab { fill: #fbefc9; }
+.upright {
+  font: 700 105px var(--font-heading);
+  fill: var(--ink);
+  stroke: var(--paper);
+  stroke-width: 26;
+  stroke-linejoin: round;
+  paint-order: stroke;
+  text-anchor: middle;
+  dominant-baseline: central;
+}
+.level-title { font-size: 160px; }
+.plumb { fill: var(--stair); pointer-events: none; }
+.plumb line { stroke: var(--stair); stroke-width: 16; stroke-dasharray: 40 24; }
+.plumb text { fill: var(--stair); font-size: 90px; stroke-width: 50; }
+
 /* The order of discoveries */
 
 .discoveries header { display: flex; flex-wrap: wrap; gap: 0 1rem; align-items: baseline; justify-content: space-between; }

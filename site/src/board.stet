@@ -10,8 +10,9 @@ import ./rules/grid { Floor }
 import ./rules/names { floor_title }
 import ./rules/dungeon { Dungeon }
 import ./rules/story { story_of }
+import ./stack { Stack }
 
-const floors: List<Floor> = [0, 1, 2]
+const floors: List<Floor?> = [0, 1, 2, none]
 
 pub view Board(dungeon: Dungeon) {
   live tale = story_of(dungeon.seed)
@@ -22,10 +23,12 @@ pub view Board(dungeon: Dungeon) {
       id="floors"
       aria-label="Floors"
       items={floors}
-      selected={desk.floor}
+      selected={if desk.is_stacked { none } else { some(desk.floor) }}
       on.select={desk.show_floor(value)}
     >
-      view label(floor) { {floor_title(floor)} }
+      view label(tab) {
+        if tab is some(floor) { {floor_title(floor)} } else { "All three" }
+      }
     </tabs.Tabs>
     <div class="segmented" role="group" aria-label="Whose map">
       for reader in Audience.all {
@@ -41,7 +44,9 @@ pub view Board(dungeon: Dungeon) {
   </div>
   <tabs.Panel id="floors" class="paper">
     <Zoomable label="Map" fills={true} most={4.0}>
-      if desk.drawings.get(desk.floor) is some(drawing) {
+      if desk.is_stacked {
+        <Stack charts={desk.charts} drawings={desk.drawings} on.choose={desk.show_floor(value)}/>
+      } else if desk.drawings.get(desk.floor) is some(drawing) {
         <InkedMap drawing={drawing} label="Map of {floor_title(desk.floor)}">
           if desk.audience == :master { <Overlay dungeon={dungeon} floor={desk.floor}/> }
         </InkedMap>

@@ -14,6 +14,7 @@ pub table Audience | label: Str {
 pub var current = Work {}
 pub var audience = Audience.master
 pub var floor: Floor = 0
+pub var is_stacked = false
 var chosen_room: Room? = none
 
 live recipe = @current.recipe
@@ -45,15 +46,22 @@ fn charts_for(reader: Audience, dungeon: Dungeon) -> List<Chart> {
 
 pub fn turn(dial: Dial, value: Int) { @current.turn(dial, value) }
 pub fn regrow() { @current.regrow(u32(Random.below(1_000_000_000))) }
-pub fn show_floor(chosen: Floor) { @floor = chosen }
+
+// Given none, it shows all three. The room key then stays on the floor that was last showing.
+pub fn show_floor(level: Floor?) {
+  @is_stacked = level is none
+  @floor = level else @floor
+}
+
 pub fn show_to(reader: Audience) { @audience = reader }
 pub fn toggle_pin(room: Room) { @current.toggle_pin(room) }
 pub fn unpin_all() { @current.pins = [] }
 
 // Choosing the same room again lets it go.
 pub fn choose(room: Room) {
-  @chosen_room = if @chosen_room == room and @floor == room.floor { none } else { room }
-  @floor = room.floor
+  is_again = @chosen_room == room and @floor == room.floor and not @is_stacked
+  @chosen_room = if is_again { none } else { room }
+  show_floor(room.floor)
 
   // On a narrow screen the room key is below the map, and scrolling to it would lose her place.
   if @chosen is some(position) and Window.matches_media("(min-width: 70rem)") {
