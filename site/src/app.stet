@@ -16,7 +16,7 @@ view Page() {
     </aside>
     if desk.grown is some(dungeon) {
       <main class="board"><Board dungeon={dungeon}/></main>
-      <aside class="margin" aria-label="Room key">
+      <aside class="margin" aria-label="Room key" key={desk.floor}>
         match desk.audience {
           :master => <RoomKey dungeon={dungeon}/>
           :players => <AboutPlayersCopy/>

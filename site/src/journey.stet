@@ -9,12 +9,15 @@ import ./rules/room { Room }
 const width = 1000
 const token_lift = 26
 
+// The first gap is wider, to let the way back to the top floor pass over the second floor's keys.
+const floor_lines = [54, 94, 118]
+
 data Stop { x: Int, y: Int }
 
 fn stops_for(rooms: [Room]) -> List<Stop> {
   List.filled_by(rooms.size, i => Stop {
     x: 16 + i * (width - 32) / (rooms.size - 1),
-    y: 56 + 26 * rooms[i].floor,
+    y: floor_lines[rooms[i].floor],
   })
 }
 
@@ -24,7 +27,7 @@ pub view Journey(dungeon: Dungeon, chosen: Int? = none, on.choose: Room) {
 
   <svg
     class="journey"
-    viewBox="0 0 {width} 142"
+    viewBox="0 0 {width} 152"
     role="img"
     aria-label="The rooms in order, with each key before its lock"
   >
@@ -58,7 +61,10 @@ pub view Journey(dungeon: Dungeon, chosen: Int? = none, on.choose: Room) {
 fn way_between(stops: [Stop], link: Link) -> Text {
   (from, to) = (stops[link.from], stops[link.to])
   if link.is_stairs() { return "M{from.x} {from.y}V{to.y}H{to.x}" }
-  if link.to == link.from + 1 { return "M{from.x} {from.y}H{to.x}" }
+  if stops[link.from + 1..link.to].all(stop => stop.y != from.y) {
+    return "M{from.x} {from.y}H{to.x}"
+  }
+
   depth = from.y + min(20 + 3 * (link.to - link.from), 42)
   "M{from.x} {from.y}C{from.x} {depth} {to.x} {depth} {to.x} {to.y}"
 }

@@ -15,13 +15,13 @@ fn open_chain() -> BrowserTab {
 test "the diagram puts a key over the room that the room key names, and its lock over the room that it guards" {
   tab = open_chain()
   expect tab.texts(css(".discoveries .stop")) == ["1", "2", "3", "4", "5", "6", "7", "8", "9"]
-  expect tab.attribute(css(".discoveries .lock-token"), "transform") == "translate(984 82)"
+  expect tab.attribute(css(".discoveries .lock-token"), "transform") == "translate(984 92)"
 
   tab.click("III. Deeps")
   note = tab.texts(css(".margin .note-lock"))[0]
   room = note[note.size - 2..note.size - 1].to_int() else panic("the note ends with the key's room")
   expect tab.attribute(css(".discoveries .key-token"), "transform")
-    == "translate({16 + 121 * (room - 1)} {[30, 56, 82][(room - 1) / 3]})"
+    == "translate({16 + 121 * (room - 1)} {[28, 68, 92][(room - 1) / 3]})"
 }
 
 test "choosing a room in the diagram goes to its floor, and gives directions" {
