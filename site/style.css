@@ -66,11 +66,15 @@ h2 { font-family: var(--font-heading); }
 .dial-locks { --tint: #f08b7f; }
 .dial-secrets { --tint: #c5a6ee; }
 
-.regrow { min-height: 2.75rem; background: var(--brass); color: var(--ink); font: 700 1.1rem var(--font-heading); }
+.regrow-buttons { display: flex; gap: 0.25rem; align-items: center; }
+.regrow { flex: 1; min-height: 2.75rem; background: var(--brass); color: var(--ink); font: 700 1.1rem var(--font-heading); }
 .regrow:hover { background: #ffd873; }
 
 .pin-count { display: flex; justify-content: space-between; align-items: center; min-height: 1.5rem; margin: -0.5rem 0 0; font-size: 0.82rem; color: #bdb19c; }
 .pin-count button { color: var(--brass); }
+
+.take-away { display: grid; gap: 0.4rem; margin-top: auto; }
+.take-away button { justify-content: start; }
 
 /* The board */
 

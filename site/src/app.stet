@@ -1,18 +1,39 @@
 import icons { Icon }
+import widgets/shortcuts
+import widgets/toasts
+import widgets/tooltips
+import ./take_away { TakeAway }
 import ./board { Board }
 import ./desk
 import ./dials { Dials }
 import ./room_key { AboutPlayersCopy, RoomKey }
 
+type Shortcut = regrow | undo | redo
+
+const commands = [
+  shortcuts.Command { id: Shortcut.regrow, label: "Regrow", keys: "r" },
+  shortcuts.Command { id: Shortcut.undo, label: "Undo", keys: "mod+z" },
+  shortcuts.Command { id: Shortcut.redo, label: "Redo", keys: "mod+shift+z" },
+]
+
+fn run(shortcut: Shortcut) {
+  match shortcut {
+    :regrow => desk.regrow()
+    :undo => desk.step_back()
+    :redo => desk.step_forward()
+  }
+}
+
 view Page() {
-  <div class="app light">
+  var listener = shortcuts.Listener()
+
+  <div class="app light" on.keydown={if @listener.press(event, commands) is some(id) { run(id) }}>
     <aside class="controls dark" aria-label="Controls">
       <h1><span>"Three "</span><span>"Floors "</span><span>"Down"</span></h1>
       <Dials/>
-      <button class="primary regrow" on.click={desk.regrow()}>
-        <Icon name={icons.dices}/>"Regrow"
-      </button>
+      <RegrowButtons/>
       <PinCount/>
+      <TakeAway/>
     </aside>
     if desk.grown is some(dungeon) {
       <main class="board"><Board dungeon={dungeon}/></main>
@@ -29,6 +50,39 @@ view Page() {
         </p>
       </main>
     }
+    <toasts.ToastList/>
+    <tooltips.Tooltips/>
+  </div>
+}
+
+view RegrowButtons() {
+  <div class="regrow-buttons">
+    <button
+      class="primary regrow"
+      data-tip="New rooms, same dials"
+      data-tip-keys="R"
+      on.click={desk.regrow()}
+    >
+      <Icon name={icons.dices}/>"Regrow"
+    </button>
+    <button
+      class="ghost icon"
+      aria-label="Undo"
+      data-tip="Undo"
+      disabled={not desk.history.can_undo()}
+      on.click={desk.step_back()}
+    >
+      <Icon name={icons.undo_2}/>
+    </button>
+    <button
+      class="ghost icon"
+      aria-label="Redo"
+      data-tip="Redo"
+      disabled={not desk.history.can_redo()}
+      on.click={desk.step_forward()}
+    >
+      <Icon name={icons.redo_2}/>
+    </button>
   </div>
 }
 

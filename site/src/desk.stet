@@ -1,4 +1,7 @@
 // The page's state.
+import json { Json }
+import storage
+import extra/undo { History }
 import ./ink/drawing { draw }
 import ./rules/chart { Chart, masters_chart, players_chart }
 import ./rules/dungeon { Dungeon, grow }
@@ -11,8 +14,21 @@ pub table Audience | label: Str {
   players          | "Players' copy"
 }
 
-pub var current = Work {}
-pub var audience = Audience.master
+pub Audience is Json
+
+// Undo would wipe out another tab's changes, so the history starts again when one arrives.
+live saved = storage.slot("work", Work {}, on.outside_change: forget_history())
+pub live current = @saved.value
+
+pub var history = History<Work>.new()
+
+// A whole drag of one dial is a single step to undo.
+var held_dial: Dial? = none
+
+// Each window remembers its own, so one that faces the players still does after a reload.
+live saved_audience = storage.slot("audience", Audience.master, area: :session)
+pub live audience = @saved_audience.value
+
 pub var floor: Floor = 0
 pub var is_stacked = false
 var chosen_room: Room? = none
@@ -44,8 +60,52 @@ fn charts_for(reader: Audience, dungeon: Dungeon) -> List<Chart> {
   })
 }
 
-pub fn turn(dial: Dial, value: Int) { @current.turn(dial, value) }
-pub fn regrow() { @current.regrow(u32(Random.below(1_000_000_000))) }
+fn change_to(next: Work, dragging: Dial? = none) {
+  if next == @current { return }
+  if dragging is none or dragging != @held_dial { @history.record(@current) }
+  @held_dial = dragging
+  @saved.set(next)
+}
+
+pub fn turn(dial: Dial, value: Int) {
+  var next = copy @current
+  next.turn(dial, value)
+  change_to(next, dragging: dial)
+}
+
+pub fn let_go() { @held_dial = none }
+
+pub fn regrow() {
+  var next = copy @current
+  next.regrow(u32(Random.below(1_000_000_000)))
+  change_to(next)
+}
+
+pub fn toggle_pin(room: Room) {
+  var next = copy @current
+  next.toggle_pin(room)
+  change_to(next)
+}
+
+pub fn unpin_all() { change_to(Work { ..@current, pins: [] }) }
+pub fn open(shared: Work) { change_to(shared) }
+
+pub fn step_back() {
+  var next = copy @current
+  if @history.undo(edit next) { @saved.set(next) }
+  let_go()
+}
+
+pub fn step_forward() {
+  var next = copy @current
+  if @history.redo(edit next) { @saved.set(next) }
+  let_go()
+}
+
+fn forget_history() {
+  @history.clear()
+  let_go()
+}
 
 // Given none, it shows all three. The room key then stays on the floor that was last showing.
 pub fn show_floor(level: Floor?) {
@@ -53,9 +113,7 @@ pub fn show_floor(level: Floor?) {
   @floor = level else @floor
 }
 
-pub fn show_to(reader: Audience) { @audience = reader }
-pub fn toggle_pin(room: Room) { @current.toggle_pin(room) }
-pub fn unpin_all() { @current.pins = [] }
+pub fn show_to(reader: Audience) { @saved_audience.set(reader) }
 
 // Choosing the same room again lets it go.
 pub fn choose(room: Room) {

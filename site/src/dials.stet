@@ -18,6 +18,7 @@ pub view Dials() {
           value={reading}
           aria-describedby="outcome-{dial.name}"
           on.input={desk.turn(dial, value)}
+          on.change={desk.let_go()}
         />
         <small id="outcome-{dial.name}">
           if desk.grown is some(dungeon) { {outcome(dungeon, dial, reading)} }

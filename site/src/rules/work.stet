@@ -1,4 +1,5 @@
 // What the game master has chosen so far, and the changes that she can make to it.
+import codec
 import json { Json }
 import ./recipe { Pins, Recipe }
 import ./room { Room }
@@ -58,4 +59,12 @@ pub fn Work.toggle_pin(edit self, room: Room) {
 
   others = @pins.filter(pin => not pin.touches(room))
   @pins = Pins.of(if @pins.has(room) { others } else { others + [room] }) else return
+}
+
+// The text that stands for this work in a link.
+pub fn Work.code(self) -> Text { codec.base64_url(json.encode(self)) }
+
+pub fn Work.from_code(code: Str) -> Work? {
+  bytes = try codec.from_base64(code)
+  json.try_decode<Work>(try bytes.utf8())
 }

@@ -25,3 +25,25 @@ test "pinning a room twice unpins it" {
   for position in [0, 1, 0] { work.toggle_pin(rooms[position]) }
   expect work.pins == [rooms[1]]
 }
+
+fn from_json(text: Str) -> Work? { Work.from_code(codec.base64_url(text)) }
+
+fn with_pins(areas: [(Int, Int)]) -> Work? {
+  pins = areas.map(
+    ((left, width)) => json.fill(
+      `{"floor":0,"area":{"left":?,"top":0,"width":?,"height":4},"shape":"hall","kind":"nest","seed":1}`,
+      left,
+      width,
+    )
+  )
+  from_json("\{\"pins\":[{pins.join(",")}]}")
+}
+
+test "a link that was tampered with is refused" {
+  expect with_pins([(0, 4), (5, 4)]) is not none
+  expect with_pins([(0, 4), (4, 4)]) is none
+  expect with_pins([(0, 0)]) is none
+  expect with_pins([(Int.max_value(), 4)]) is none
+  expect from_json(`{"recipe":{"open":{"rooms":42}}}`) is not none
+  expect from_json(`{"recipe":{"open":{"rooms":4200}}}`) is none
+}

@@ -1,0 +1,39 @@
+// The ways to take a dungeon away from the page.
+import browser
+import icons { Icon }
+import router
+import widgets/toasts
+import ./desk
+import ./rules/work { Work }
+
+pub view TakeAway() {
+  <div class="take-away">
+    <button class="ghost small" on.click={await copy_link()}>
+      <Icon name={icons.link}/>"Copy link"
+    </button>
+  </div>
+}
+
+fn copy_link() {
+  address = "{window.location.origin}{window.location.pathname}?dungeon={desk.current.code()}"
+  if await Clipboard.write(address) {
+    toasts.show("Link copied. It shows the secrets, so keep it from your players.", kind: :success)
+  } else {
+    toasts.show("This browser wouldn't copy the link.", kind: :error)
+  }
+}
+
+// The code is taken out of the address, or a reload would throw away her changes since.
+task open_link {
+  code = router.query("dungeon") else return
+  router.replace("?")
+  shared = Work.from_code(code) else return toasts.show(
+    "That link is damaged, so its dungeon couldn't be opened.",
+    kind: :error,
+  )
+  if desk.current != Work {} and desk.current != shared {
+    toasts.show("This is the link's dungeon. Undo brings yours back.")
+  }
+
+  desk.open(shared)
+}

@@ -1,0 +1,26 @@
+import test_tabs { open_tab }
+import ./app { strokes }
+
+with test_tabs
+
+test "a copied link opens the same dungeon in another browser, and only once" {
+  tab = open_tab("/")
+  tab.click("Pin room 3")
+  tab.click("Regrow")
+  tab.click("Copy link")
+  link = tab.copied() else panic("nothing was copied")
+
+  friend = open_tab("/?{link.cut('?').1 else ""}", browser: "friend")
+  expect strokes(friend, "wall") == strokes(tab, "wall") and friend.is_visible("1 room pinned")
+  friend.type("Size", "10")
+  friend.reload()
+  expect friend.value("Size") == "10"
+}
+
+test "a damaged link leaves her own dungeon alone" {
+  tab = open_tab("/")
+  tab.type("Size", "10")
+  tab.visit("/?dungeon=eyJyZWNpc")
+  expect tab.is_visible("That link is damaged, so its dungeon couldn't be opened.")
+  expect tab.value("Size") == "10"
+}
