@@ -73,8 +73,21 @@ h2 { font-family: var(--font-heading); }
 .pin-count { display: flex; justify-content: space-between; align-items: center; min-height: 1.5rem; margin: -0.5rem 0 0; font-size: 0.82rem; color: #bdb19c; }
 .pin-count button { color: var(--brass); }
 
-.take-away { display: grid; gap: 0.4rem; margin-top: auto; }
-.take-away button { justify-content: start; }
+.take-away { display: flex; flex-wrap: wrap; gap: 0.4rem 0; justify-content: space-between; }
+.take-away button:not(.small) { flex-basis: 100%; justify-content: start; }
+
+.legend { margin: 0; padding: 0; list-style: none; font-size: 0.72rem; color: var(--ink); }
+.legend li { display: flex; gap: 0.6em; align-items: center; white-space: nowrap; }
+.legend svg { flex: none; width: 1.3em; overflow: visible; }
+.controls .legend {
+  display: grid;
+  grid-template-columns: auto auto;
+  gap: 0.4rem;
+  margin-top: auto;
+  padding: 0.6rem;
+  border-radius: var(--radius);
+  background: var(--parchment);
+}
 
 /* The board */
 
@@ -182,3 +195,31 @@ h2 { font-family: var(--font-heading); }
 .note-stairs { color: var(--stair); }
 .note-secret { color: var(--secret); }
 .note-finale { color: var(--ink); font-weight: 600; }
+
+/* Paper */
+
+.printout { display: none; }
+
+@page { margin: 10mm; }
+@page players { size: landscape; }
+
+@media print {
+  .app { display: block; height: auto; background: none; }
+  .controls, .board, .margin, .toasts { display: none; }
+  .printout { display: block; }
+  .leaf + .leaf { break-before: page; }
+  .leaf header { display: flex; align-items: baseline; justify-content: space-between; }
+  .leaf header h2 { margin: 0; font-size: 16pt; }
+  .leaf header p, .cover > p { margin: 0; font: italic 11pt var(--font-heading); }
+  .leaf .map { display: block; width: 100%; max-height: 135mm; }
+  .leaf .legend { display: flex; gap: 2em; justify-content: center; margin: 2mm 0; font-size: 8pt; }
+  .leaf .entries { columns: 3; column-gap: 5mm; }
+  .leaf .entry { padding: 1mm 0; break-inside: avoid; }
+  .leaf .entry h3 { font-size: 10pt; }
+  .leaf .sight { margin: 0; font-size: 8.5pt; line-height: 1.15; }
+  .leaf .note { margin-top: 1pt; font-size: 7.5pt; line-height: 1.2; }
+  .cover { display: grid; gap: 6mm; padding-top: 8mm; text-align: center; }
+  .cover h3 { margin: 0; font: 700 13pt var(--font-heading); }
+  .for-players { page: players; }
+  .for-players .map, .cover .map { max-height: 168mm; }
+}

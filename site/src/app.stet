@@ -6,6 +6,8 @@ import ./take_away { TakeAway }
 import ./board { Board }
 import ./desk
 import ./dials { Dials }
+import ./map { Legend }
+import ./printout { Printout }
 import ./room_key { AboutPlayersCopy, RoomKey }
 
 type Shortcut = regrow | undo | redo
@@ -34,6 +36,7 @@ view Page() {
       <RegrowButtons/>
       <PinCount/>
       <TakeAway/>
+      <Legend symbols={desk.symbols}/>
     </aside>
     if desk.grown is some(dungeon) {
       <main class="board"><Board dungeon={dungeon}/></main>
@@ -43,6 +46,7 @@ view Page() {
           :players => <AboutPlayersCopy/>
         }
       </aside>
+      <Printout dungeon={dungeon}/>
     } else {
       <main class="board">
         <p class="empty" role="alert">

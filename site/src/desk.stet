@@ -3,6 +3,7 @@ import json { Json }
 import storage
 import extra/undo { History }
 import ./ink/drawing { draw }
+import ./ink/legend { masters_symbols, players_symbols }
 import ./rules/chart { Chart, masters_chart, players_chart }
 import ./rules/dungeon { Dungeon, grow }
 import ./rules/grid { Floor, floor_count }
@@ -45,6 +46,7 @@ pub live charts: List<Chart> = if @grown is some(dungeon) {
 }
 
 pub live drawings = @charts.map(draw)
+pub live symbols = if @audience == :master { masters_symbols } else { players_symbols }
 
 // The chosen room's position, which follows a pinned room as the numbers change.
 pub live chosen: Int? = if (@grown, @chosen_room) is (some(dungeon), some(room)) {

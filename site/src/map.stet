@@ -1,5 +1,6 @@
 // Shows a drawing.
 import ./ink/drawing { Drawing, view_box }
+import ./ink/legend { Symbol, sample }
 import ./ink/pen { hundredths, paper, typeface }
 
 pub view InkedMap(drawing: Drawing, label: Str, children: view()) {
@@ -7,6 +8,18 @@ pub view InkedMap(drawing: Drawing, label: Str, children: view()) {
     <Ink drawing={drawing}/>
     children()
   </svg>
+}
+
+pub view Legend(symbols: [Symbol]) {
+  <ul class="legend" aria-label="Legend">
+    for symbol in symbols {
+      drawing = sample(symbol)
+      <li>
+        <svg viewBox={view_box(drawing.frame)} aria-hidden="true"><Ink drawing={drawing}/></svg>
+        <span>{symbol.meaning}</span>
+      </li>
+    }
+  </ul>
 }
 
 pub view Ink(drawing: Drawing) {

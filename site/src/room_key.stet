@@ -20,7 +20,7 @@ view RoomEntry(entry: Entry) {
   <li id="entry-{position}" class="entry" class.secret={room.is_secret()} class.chosen={is_chosen}>
     <h3>
       <button class="plain" aria-pressed={is_chosen} on.click={desk.choose(room)}>
-        "{room_number(position)}. {room.kind.title}"
+        {entry.heading()}
       </button>
     </h3>
     <button

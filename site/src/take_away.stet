@@ -3,15 +3,29 @@ import browser
 import icons { Icon }
 import router
 import widgets/toasts
-import ./desk
+import ./desk { Audience }
 import ./rules/work { Work }
 
 pub view TakeAway() {
+  is_blank = desk.grown is none
+
   <div class="take-away">
+    <button disabled={is_blank} on.click={await print_for(:master)}>
+      <Icon name={icons.printer}/>"Print map and room key"
+    </button>
+    <button disabled={is_blank} on.click={await print_for(:players)}>
+      <Icon name={icons.users}/>"Print players' copy"
+    </button>
     <button class="ghost small" on.click={await copy_link()}>
       <Icon name={icons.link}/>"Copy link"
     </button>
   </div>
+}
+
+fn print_for(reader: Audience) {
+  desk.show_to(reader)
+  await next_draw()
+  Window.print()
 }
 
 fn copy_link() {

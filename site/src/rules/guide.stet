@@ -11,6 +11,8 @@ pub type Topic = entrance | encounter | finale | key | lock | stairs | secret
 pub data Note { topic: Topic, text: Text }
 pub data Entry { key position: Int, room: Room, notes: List<Note> }
 
+pub fn Entry.heading(self) -> Text { "{room_number(@position)}. {@room.kind.title}" }
+
 pub fn entries_on(dungeon: Dungeon, floor: Floor) -> List<Entry> {
   var entries = List<Entry>()
   for position, room in dungeon.rooms() {

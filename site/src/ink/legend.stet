@@ -1,0 +1,45 @@
+// Small drawings that explain the map's symbols, made by the same code that draws them there.
+import ../rules/chart { Door, DoorKind }
+import ../rules/grid { Area, Square }
+import ../rules/room { Doorway }
+import ./drawing { Drawing }
+import ./geometry { center_of }
+import ./pen { Sheet }
+import ./symbols { draw_door, draw_key, draw_padlock, draw_stairs }
+
+pub table Symbol | meaning: Str {
+  door           | "Door"
+  locked_door    | "Locked door"
+  padlock        | "Locked door"
+  key            | "Its key"
+  stairs_down    | "Stairs down"
+  stairs_up      | "Stairs up"
+  secret_door    | "Secret door"
+}
+
+// Even a line in the legend would tell the players that there's something to search for.
+pub const players_symbols: List<Symbol> = [:door, :locked_door, :stairs_up, :stairs_down]
+
+pub const masters_symbols: List<Symbol> = [
+  :door, :secret_door, :padlock, :key, :stairs_down, :stairs_up,
+]
+
+const square = Square { x: 0, y: 0 }
+
+pub fn sample(symbol: Symbol) -> Drawing {
+  var sheet = Sheet()
+  match symbol {
+    :door => draw_door(edit sheet, door_of(:plain))
+    :locked_door => draw_door(edit sheet, door_of(:locked))
+    :secret_door => draw_door(edit sheet, door_of(:secret))
+    :padlock => draw_padlock(edit sheet, center_of(square), "A")
+    :key => draw_key(edit sheet, center_of(square), "A")
+    :stairs_down | :stairs_up => draw_stairs(edit sheet, center_of(square), symbol == :stairs_down)
+  }
+
+  Drawing { frame: Area.of(square), layers: sheet.used_layers(), labels: sheet.labels }
+}
+
+fn door_of(kind: DoorKind) -> Door {
+  Door { doorway: Doorway { inside: square.step(:west), facing: :east }, kind }
+}

@@ -1,0 +1,46 @@
+// What goes on paper. It's always the copy that's on screen, so the browser's own Print command
+// can't put a secret on the players' sheets.
+import ./desk
+import ./journey { Journey }
+import ./map { InkedMap, Legend }
+import ./room_key { Description }
+import ./rules/dungeon { Dungeon }
+import ./rules/grid { Floor }
+import ./rules/guide { entries_on }
+import ./rules/names { floor_title }
+import ./rules/story { story_of }
+import ./stack { Stack }
+
+pub view Printout(dungeon: Dungeon) {
+  tale = story_of(dungeon.seed)
+
+  <div class="printout for-{desk.audience.name}">
+    if desk.audience == :master {
+      <section class="leaf cover">
+        <hgroup class="cartouche"><h2>{tale.title}</h2><p>{tale.rumor}</p></hgroup>
+        <Stack charts={desk.charts} drawings={desk.drawings}/>
+        <h3>"Order of discoveries"</h3>
+        <Journey dungeon={dungeon}/>
+        <p>"For the game master's eyes only. One square is five feet."</p>
+      </section>
+    }
+    for floor, drawing in desk.drawings key floor {
+      <section class="leaf">
+        <header><h2>{floor_title(floor)}</h2><p>{tale.title}</p></header>
+        <InkedMap drawing={drawing} label="Printed map of {floor_title(floor)}"/>
+        <Legend symbols={desk.symbols}/>
+        if desk.audience == :master { <PrintedKey dungeon={dungeon} floor={floor}/> }
+      </section>
+    }
+  </div>
+}
+
+view PrintedKey(dungeon: Dungeon, floor: Floor) {
+  <ol class="entries">
+    for entry in entries_on(dungeon, floor) {
+      <li class="entry" class.secret={entry.room.is_secret()}>
+        <h3>{entry.heading()}</h3><Description entry={entry}/>
+      </li>
+    }
+  </ol>
+}
