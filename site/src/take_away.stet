@@ -4,6 +4,8 @@ import icons { Icon }
 import router
 import widgets/toasts
 import ./desk { Audience }
+import ./ink/svg_file { svg_file }
+import ./rules/names { floor_title }
 import ./rules/work { Work }
 
 pub view TakeAway() {
@@ -16,6 +18,14 @@ pub view TakeAway() {
     <button disabled={is_blank} on.click={await print_for(:players)}>
       <Icon name={icons.users}/>"Print players' copy"
     </button>
+    <button
+      class="ghost small"
+      disabled={is_blank}
+      data-tip="{floor_title(desk.floor)}, as an SVG picture"
+      on.click={save_floor()}
+    >
+      <Icon name={icons.download}/>"Save floor"
+    </button>
     <button class="ghost small" on.click={await copy_link()}>
       <Icon name={icons.link}/>"Copy link"
     </button>
@@ -26,6 +36,11 @@ fn print_for(reader: Audience) {
   desk.show_to(reader)
   await next_draw()
   Window.print()
+}
+
+fn save_floor() {
+  drawing = desk.drawings.get(desk.floor) else return
+  Files.download(File([svg_file(drawing)], "floor-{desk.floor + 1}-{desk.audience.name}.svg"))
 }
 
 fn copy_link() {

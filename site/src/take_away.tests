@@ -24,3 +24,18 @@ test "a damaged link leaves her own dungeon alone" {
   expect tab.is_visible("That link is damaged, so its dungeon couldn't be opened.")
   expect tab.value("Size") == "10"
 }
+
+test "a saved floor is the one on screen, and the players' file holds nothing of the secrets" {
+  tab = open_tab("/")
+  tab.click("II. Crypts")
+  tab.click("Save floor")
+  tab.click("Players' copy")
+  tab.click("Save floor")
+  tab.type("Secrets", "0")
+  tab.click("Save floor")
+
+  [hers, theirs, secretless] = tab.downloads() else panic("three files were saved")
+  expect (hers.name, theirs.name) == ("floor-2-master.svg", "floor-2-players.svg")
+  expect theirs.text().contains(strokes(tab, "hatching"))
+  expect theirs.body == secretless.body and theirs.body != hers.body
+}
