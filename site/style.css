@@ -91,6 +91,8 @@ h2 { font-family: var(--font-heading); }
 
 /* The board */
 
+.presenting .board:first-child { grid-column: 1 / -1; height: 100dvh; }
+
 .board { display: flex; flex-direction: column; gap: 0.6rem; padding: 1rem 1.25rem; overflow-y: auto; }
 .cartouche h2 { margin: 0; font-size: 1.75rem; line-height: 1.15; }
 .cartouche p { margin: 0; font: italic 1rem var(--font-heading); color: var(--faded-ink); }

@@ -8,7 +8,7 @@ import ./desk
 import ./dials { Dials }
 import ./map { Legend }
 import ./printout { Printout }
-import ./room_key { AboutPlayersCopy, RoomKey }
+import ./room_key { Margin }
 
 type Shortcut = regrow | undo | redo
 
@@ -29,34 +29,39 @@ fn run(shortcut: Shortcut) {
 view Page() {
   var listener = shortcuts.Listener()
 
-  <div class="app light" on.keydown={if @listener.press(event, commands) is some(id) { run(id) }}>
-    <aside class="controls dark" aria-label="Controls">
-      <h1><span>"Three "</span><span>"Floors "</span><span>"Down"</span></h1>
-      <Dials/>
-      <RegrowButtons/>
-      <PinCount/>
-      <TakeAway/>
-      <Legend symbols={desk.symbols}/>
-    </aside>
+  <div
+    class="app light"
+    class.presenting={desk.is_presenting}
+    on.keydown={
+      if not desk.is_presenting and @listener.press(event, commands) is some(id) { run(id) }
+    }
+  >
+    if not desk.is_presenting or desk.grown is none { <Controls/> }
     if desk.grown is some(dungeon) {
       <main class="board"><Board dungeon={dungeon}/></main>
-      <aside class="margin" aria-label="Room key" key={desk.floor}>
-        match desk.audience {
-          :master => <RoomKey dungeon={dungeon}/>
-          :players => <AboutPlayersCopy/>
-        }
-      </aside>
+      if not desk.is_presenting { <Margin key={desk.floor} dungeon={dungeon}/> }
       <Printout dungeon={dungeon}/>
     } else {
       <main class="board">
         <p class="empty" role="alert">
-          "The pinned rooms couldn't all be joined up this time. Regrow, or unpin them first."
+          "The pinned rooms couldn't all be joined up. Press Regrow to try again, or Undo."
         </p>
       </main>
     }
     <toasts.ToastList/>
     <tooltips.Tooltips/>
   </div>
+}
+
+view Controls() {
+  <aside class="controls dark" aria-label="Controls">
+    <h1><span>"Three "</span><span>"Floors "</span><span>"Down"</span></h1>
+    <Dials/>
+    <RegrowButtons/>
+    <PinCount/>
+    <TakeAway/>
+    <Legend symbols={desk.symbols}/>
+  </aside>
 }
 
 view RegrowButtons() {

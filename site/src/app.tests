@@ -69,3 +69,15 @@ test "Regrow draws another map, and leaves the dials alone" {
   tab.click("Regrow")
   expect strokes(tab, "wall") != before and tab.value("Size") == "12"
 }
+
+test "a screen that's turned to the players has no word of secrets, and ignores stray keys" {
+  tab = open_tab("/")
+  tab.click("Players' copy")
+  walls = strokes(tab, "wall")
+  tab.click("Show only the map")
+  tab.press("r")
+  tab.reload()
+  expect not tab.screen().lower_ascii().contains("secret") and strokes(tab, "wall") == walls
+  tab.click("Bring back the dials")
+  expect tab.is_visible("Secrets")
+}

@@ -30,17 +30,11 @@ pub view Board(dungeon: Dungeon) {
         if tab is some(floor) { {floor_title(floor)} } else { "All three" }
       }
     </tabs.Tabs>
-    <div class="segmented" role="group" aria-label="Whose map">
-      for reader in Audience.all {
-        <button
-          class="small"
-          aria-pressed={desk.audience == reader}
-          on.click={desk.show_to(reader)}
-        >
-          {reader.label}
-        </button>
-      }
-    </div>
+    if desk.is_presenting {
+      <button class="ghost small" on.click={desk.set_presenting(false)}>"Bring back the dials"</button>
+    } else {
+      <AudienceSwitch/>
+    }
   </div>
   <tabs.Panel id="floors" class="paper">
     <Zoomable label="Map" fills={true} most={4.0}>
@@ -54,6 +48,14 @@ pub view Board(dungeon: Dungeon) {
     </Zoomable>
   </tabs.Panel>
   if desk.audience == :master { <Discoveries dungeon={dungeon}/> }
+}
+
+view AudienceSwitch() {
+  <div class="segmented" role="group" aria-label="Whose map">
+    for reader in Audience.all {
+      <button class="small" aria-pressed={desk.audience == reader} on.click={desk.show_to(reader)}>{reader.label}</button>
+    }
+  </div>
 }
 
 view Discoveries(dungeon: Dungeon) {

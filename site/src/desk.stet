@@ -28,7 +28,9 @@ var held_dial: Dial? = none
 
 // Each window remembers its own, so one that faces the players still does after a reload.
 live saved_audience = storage.slot("audience", Audience.master, area: :session)
-pub live audience = @saved_audience.value
+live saved_presenting = storage.slot("presenting", false, area: :session)
+pub live is_presenting = @saved_presenting.value
+pub live audience: Audience = if @is_presenting { :players } else { @saved_audience.value }
 
 pub var floor: Floor = 0
 pub var is_stacked = false
@@ -116,6 +118,7 @@ pub fn show_floor(level: Floor?) {
 }
 
 pub fn show_to(reader: Audience) { @saved_audience.set(reader) }
+pub fn set_presenting(is_on: Bool) { @saved_presenting.set(is_on) }
 
 // Choosing the same room again lets it go.
 pub fn choose(room: Room) {

@@ -5,7 +5,16 @@ import ./rules/dungeon { Dungeon }
 import ./rules/guide { Entry, Topic, entries_on }
 import ./rules/names { floor_title, room_number }
 
-pub view RoomKey(dungeon: Dungeon) {
+pub view Margin(dungeon: Dungeon) {
+  <aside class="margin" aria-label="Notes">
+    match desk.audience {
+      :master => <RoomKey dungeon={dungeon}/>
+      :players => <AboutPlayersCopy/>
+    }
+  </aside>
+}
+
+view RoomKey(dungeon: Dungeon) {
   <h2>{floor_title(desk.floor)}</h2>
   <p>"Pin the rooms that you like, and they'll stay as the rest regrows."</p>
   <ol class="entries">
@@ -56,7 +65,7 @@ view TopicIcon(topic: Topic) {
   />
 }
 
-pub view AboutPlayersCopy() {
+view AboutPlayersCopy() {
   <h2>"The players' copy"</h2>
   <p>
     "It has the rooms, doors and stairs. The keys, the room notes and everything secret are left off."
@@ -65,4 +74,6 @@ pub view AboutPlayersCopy() {
     "Nothing was rubbed out to make it. Its walls, hatching and room numbers are drawn as if no secret had ever been dug."
   </p>
   <p>"Try it: turn the Secrets dial, and not one stroke moves."</p>
+  <p>"If your players can see this screen, put the dials away first."</p>
+  <p><button on.click={desk.set_presenting(true)}><Icon name={icons.presentation}/>"Show only the map"</button></p>
 }
