@@ -198,6 +198,27 @@ h2 { font-family: var(--font-heading); }
 .note-secret { color: var(--secret); }
 .note-finale { color: var(--ink); font-weight: 600; }
 
+/* Narrow screens */
+
+@media screen and (width < 70rem) {
+  .app { grid-template: auto / 15.5rem minmax(0, 1fr); height: auto; min-height: 100dvh; }
+  .controls { grid-row: span 2; position: sticky; top: 0; height: 100dvh; }
+  .app:not(.presenting) .paper { flex: none; min-height: 0; aspect-ratio: 9 / 8; }
+  .margin { width: auto; border: 0; }
+}
+
+/* The map goes between the title and the dials, so that she can watch it as she turns them. */
+@media screen and (width < 44rem) {
+  .app { display: flex; flex-direction: column; gap: 1rem; background: var(--ink); }
+  .controls { display: contents; }
+  .app .controls > * { margin-inline: 1rem; }
+  .app .controls h1 { order: -2; margin-top: 0.75rem; font-size: 1.1rem; }
+  .board { order: -1; padding-inline: 0.6rem; background: var(--parchment); }
+  .board-bar [role="tab"] { font-size: 0.92rem; }
+  .cartouche h2 { font-size: 1.35rem; }
+  .dials { grid-template-columns: 1fr 1fr; }
+}
+
 /* Paper */
 
 .printout { display: none; }

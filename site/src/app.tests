@@ -81,3 +81,12 @@ test "a screen that's turned to the players has no word of secrets, and ignores 
   tab.click("Bring back the dials")
   expect tab.is_visible("Secrets")
 }
+
+test "the page fits a phone, a tablet and a laptop" {
+  tab = open_tab("/")
+  for width in [360, 800, 1280] {
+    tab.resize(width, 720)
+    expect not tab.overflows_horizontally(css("html"))
+    expect tab.bounding_box(css(".paper .map")).height > 280.0
+  }
+}
