@@ -34,8 +34,8 @@ h2 { font-family: var(--font-heading); }
 .controls {
   display: flex;
   flex-direction: column;
-  gap: 1rem;
-  padding: 1.25rem;
+  gap: clamp(0.6rem, 1.8vh, 1rem);
+  padding: 1rem 1.25rem;
   overflow-y: auto;
   background: var(--ink);
   color: var(--parchment);
@@ -56,11 +56,11 @@ h2 { font-family: var(--font-heading); }
 .controls h1 span:nth-child(2) { margin-left: calc(2.75em - 2px); }
 .controls h1 span:nth-child(3) { margin-left: calc(5.5em - 4px); }
 
-.dials { display: grid; gap: 0.9rem 1.5rem; }
+.dials { display: grid; gap: clamp(0.3rem, 5vh - 1.75rem, 1rem) 1.5rem; }
 .dial { --tint: var(--parchment); display: grid; grid-template-columns: 1fr auto; align-items: baseline; align-content: start; }
 .dial label { font: 600 1.05rem var(--font-heading); }
 .dial b { font: 700 1.3rem var(--font-heading); color: var(--tint); }
-.dial input { grid-column: 1 / -1; width: 100%; --primary: var(--tint); --primary-text: var(--tint); }
+.dial input { grid-column: 1 / -1; width: 100%; height: 1.25rem; min-height: 0; margin: 0; }
 .dial small { grid-column: 1 / -1; font-size: 0.78rem; color: #bdb19c; }
 .dial-loops { --tint: #8fc3e6; }
 .dial-locks { --tint: #f08b7f; }
@@ -77,7 +77,7 @@ h2 { font-family: var(--font-heading); }
 .take-away button:not(.small) { flex-basis: 100%; justify-content: start; }
 
 .legend { margin: 0; padding: 0; list-style: none; font-size: 0.72rem; color: var(--ink); }
-.legend li { display: flex; gap: 0.6em; align-items: center; white-space: nowrap; }
+.legend li { display: flex; gap: 0.75em; align-items: center; white-space: nowrap; }
 .legend svg { flex: none; width: 1.3em; overflow: visible; }
 .controls .legend {
   display: grid;

@@ -44,7 +44,7 @@ test "each dial says what it came to" {
 
   // Every corridor is locked, so any loop would get round a lock.
   tab.type("Loops", "5")
-  expect tab.is_visible("Space for 0. Try more rooms or fewer locks.")
+  expect tab.is_visible("Space for 0. Try fewer locks.")
 }
 
 test "the players' copy has no secrets or keys, and doesn't stir when secrets are added" {

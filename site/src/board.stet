@@ -31,7 +31,9 @@ pub view Board(dungeon: Dungeon) {
       }
     </tabs.Tabs>
     if desk.is_presenting {
-      <button class="ghost small" on.click={desk.set_presenting(false)}>"Bring back the dials"</button>
+      <button class="ghost small" on.click={desk.set_presenting(false)}>
+        "Bring back the dials"
+      </button>
     } else {
       <AudienceSwitch/>
     }
@@ -53,7 +55,9 @@ pub view Board(dungeon: Dungeon) {
 view AudienceSwitch() {
   <div class="segmented" role="group" aria-label="Whose map">
     for reader in Audience.all {
-      <button class="small" aria-pressed={desk.audience == reader} on.click={desk.show_to(reader)}>{reader.label}</button>
+      <button class="small" aria-pressed={desk.audience == reader} on.click={desk.show_to(reader)}>
+        {reader.label}
+      </button>
     }
   </div>
 }

@@ -34,8 +34,9 @@ fn outcome(dungeon: Dungeon, dial: Dial, asked: Int) -> Text {
     :size if layout.rooms.size > asked => "{layout.rooms.size} rooms, to fit your pins"
     :size => "{layout.rooms.size} rooms on three floors"
     :branching => layout.dead_ends().with_noun("dead end", "dead ends")
-    :loops if layout.loops.size < asked =>
-      "Space for {layout.loops.size}. Try more rooms or fewer locks."
+    :loops if layout.loops.size < asked and dungeon.locks.size < 2 =>
+      "Space for {layout.loops.size}. Try more rooms."
+    :loops if layout.loops.size < asked => "Space for {layout.loops.size}. Try fewer locks."
     :loops => layout.loops.size.with_noun("extra route", "extra routes")
     :locks => dungeon.locks.size.with_noun("key to find", "keys to find")
     :secrets => {

@@ -39,13 +39,14 @@ pub view Journey(dungeon: Dungeon, chosen: Int? = none, on.choose: Room) {
         d={way_between(@stops, link)}
       />
     }
-    for i, lock in dungeon.locks key i {
+    for i in 0..dungeon.locks.size {
       <KeyAndLock locks={dungeon.locks} index={i} stops={@stops}/>
     }
     for position, room in dungeon.layout.rooms key position {
       stop = @stops[position]
       <g
         class="stop"
+        role="presentation"
         class.chosen={chosen == position}
         transform="translate({stop.x} {stop.y})"
         on.click={on.choose(room)}
@@ -65,7 +66,8 @@ fn way_between(stops: [Stop], link: Link) -> Text {
     return "M{from.x} {from.y}H{to.x}"
   }
 
-  depth = from.y + min(20 + 3 * (link.to - link.from), 42)
+  is_way_back = stops[link.to - 1].y != to.y
+  depth = from.y + if is_way_back { 24 } else { min(20 + 3 * (link.to - link.from), 42) }
   "M{from.x} {from.y}C{from.x} {depth} {to.x} {depth} {to.x} {to.y}"
 }
 

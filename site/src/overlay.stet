@@ -27,9 +27,10 @@ view Target(room: Room, position: Int) {
     class.chosen={desk.chosen == position}
     class.pinned={@is_pinned}
   >
-    <path class="outline" d={outline(room)} on.click={desk.choose(room)}/>
+    <path class="outline" role="presentation" d={outline(room)} on.click={desk.choose(room)}/>
     <g
       class="pin"
+      role="presentation"
       transform="translate({room.area.right() * 100 - inset} {room.area.top * 100 + inset})"
       on.click={desk.toggle_pin(room)}
     >

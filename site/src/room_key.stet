@@ -56,6 +56,7 @@ view TopicIcon(topic: Topic) {
     name={match topic {
       :entrance => icons.log_in
       :encounter => icons.swords
+      :treasure => icons.coins
       :finale => icons.crown
       :key => icons.key_round
       :lock => icons.lock
@@ -75,5 +76,9 @@ view AboutPlayersCopy() {
   </p>
   <p>"Try it: turn the Secrets dial, and not one stroke moves."</p>
   <p>"If your players can see this screen, put the dials away first."</p>
-  <p><button on.click={desk.set_presenting(true)}><Icon name={icons.presentation}/>"Show only the map"</button></p>
+  <p>
+    <button on.click={desk.set_presenting(true)}>
+      <Icon name={icons.presentation}/>"Show only the map"
+    </button>
+  </p>
 }

@@ -35,7 +35,7 @@ pub view Stack(charts: [Chart], drawings: [Drawing], on.choose: Floor) {
     aria-label="The three floors, one above another"
   >
     for chart in charts key chart.floor {
-      <g class="level" on.click={on.choose(chart.floor)}>
+      <g class="level" role="presentation" on.click={on.choose(chart.floor)}>
         <Level drawing={drawings[chart.floor]} floor={chart.floor}/>
       </g>
     }

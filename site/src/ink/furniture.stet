@@ -9,17 +9,14 @@ import ./pen { Sheet, hundredths }
 data Place { center: Point, facing: Point, luck: F64 }
 
 pub fn furnish(edit sheet: Sheet, chart: Chart) {
+  in_plain_sight = (chart.corridors + [chart.entrance else []]).flat_map(squares => squares)
+    + chart.stairs.map(stair => stair.square)
+  in_secret = chart.secret_passages.flat_map(squares => squares)
   for chamber in chart.chambers {
     room = chamber.room
 
     // An open room's furniture pays no heed to secret doors, so it's the same on both copies.
-    tunnels = if room.is_secret() {
-      chart.secret_passages
-    } else {
-      chart.corridors + [chart.entrance else []]
-    }
-
-    kept_clear = tunnels.flat_map(squares => squares) + chart.stairs.map(stair => stair.square)
+    kept_clear = if room.is_secret() { in_secret[..] } else { in_plain_sight[..] }
     draw_centerpiece(edit sheet, room)
     for square in room.usable_squares() {
       if not kept_clear.has(square) and place_on(room, square) is some(place) {
@@ -47,6 +44,7 @@ fn place_on(room: Room, square: Square) -> Place? {
   roll = noise(square.x, square.y, room.seed)
   has_piece = match room.kind.furnishing {
     :pillars => if room.is_curved() { roll < 0.45 } else { row == 1 and column % 2 == 1 }
+    :statues if not room.is_curved() => row + column == room.corner_cut() + 1
     :statues | :coffins => row == 0 and column % 2 == 1
     :beds => row == 0 and column % 2 == 0
     :shelves => row == 0

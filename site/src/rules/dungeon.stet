@@ -25,10 +25,15 @@ pub fn Dungeon.rooms(self) -> List<Room> { @layout.rooms + @secrets.rooms }
 
 // The links by which a room is first reached, from the entrance on.
 pub fn Dungeon.route_to(self, position: Int) -> List<Link> {
-  if position == 0 { return [] }
-  way_in = (@layout.ways_in + @secrets.passages).first_where(link => link.to == position)
-    else panic("there's no such room")
-  @route_to(way_in.from) + [way_in]
+  links = @layout.ways_in + @secrets.passages
+  var route = List<Link>(), at = position
+  while at != 0 {
+    way_in = links.first_where(link => link.to == at) else panic("there's no such room")
+    route.push(way_in)
+    at = way_in.from
+  }
+
+  route.reversed()
 }
 
 // The positions of the locks on that route.

@@ -5,9 +5,9 @@ import ./grid { Floor }
 import ./names { grid_reference, letter, room_number }
 import ./room { Room }
 import ./stairs { stairs_on }
-import ./story { encounter, story_of }
+import ./story { encounter, story_of, treasure }
 
-pub type Topic = entrance | encounter | finale | key | lock | stairs | secret
+pub type Topic = entrance | encounter | treasure | finale | key | lock | stairs | secret
 pub data Note { topic: Topic, text: Text }
 pub data Entry { key position: Int, room: Room, notes: List<Note> }
 
@@ -18,6 +18,7 @@ pub fn entries_on(dungeon: Dungeon, floor: Floor) -> List<Entry> {
   for position, room in dungeon.rooms() {
     if room.floor != floor { continue }
     notes = story_notes(dungeon, position, room)
+      + treasure_notes(dungeon, position, room)
       + lock_notes(dungeon, position, room)
       + stair_notes(dungeon, room)
       + secret_notes(dungeon, position)
@@ -37,6 +38,14 @@ fn story_notes(dungeon: Dungeon, position: Int, room: Room) -> List<Note> {
   }
 
   [Note { topic: :encounter, text: encounter(room) else return [] }]
+}
+
+// Every branch of the plan ends in something: the finale, a key, or else treasure.
+fn treasure_notes(dungeon: Dungeon, position: Int, room: Room) -> List<Note> {
+  has_purpose = position == dungeon.layout.rooms.size - 1
+    or dungeon.layout.ways_in.any(link => link.from == position)
+    or dungeon.locks.any(lock => lock.key_room == position)
+  if has_purpose { [] } else { [Note { topic: :treasure, text: treasure(room) }] }
 }
 
 fn lock_notes(dungeon: Dungeon, position: Int, room: Room) -> List<Note> {

@@ -3,7 +3,7 @@ import ./dungeon { small_dungeon }
 fn notes_on(floor: Floor) -> List<Text> {
   entries_on(small_dungeon(), floor).flat_map(
     entry => entry.notes
-      .filter(note => note.topic != :encounter)
+      .filter(note => note.topic is not :encounter | :treasure)
       .map(note => "{entry.position + 1}: {note.text}")
   )
 }
@@ -35,4 +35,13 @@ test "directions name the rooms on the way, and the keys for its doors" {
   expect directions(small_dungeon(), 3) == "1 → 4, with no keys."
   expect directions(small_dungeon(), 6) == "1 → 2 → 5 → 6 → 7, with keys A and B."
   expect directions(small_dungeon(), 7) == "1 → 2 → 5 → 8, with key A."
+}
+
+test "there's treasure in secret rooms, and in dead ends that have nothing else" {
+  entries =
+    entries_on(small_dungeon(), 0) + entries_on(small_dungeon(), 1) + entries_on(small_dungeon(), 2)
+  expect entries
+      .filter(entry => entry.notes.any(note => note.topic == :treasure))
+      .map(entry => entry.position)
+    == [2, 7]
 }

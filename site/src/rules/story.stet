@@ -98,3 +98,21 @@ pub fn encounter(room: Room) -> Text? {
     else => none
   }
 }
+
+const trinkets = [
+  "a potion of healing",
+  "a silver dagger",
+  "a map of somewhere else",
+  "a ring that's always warm",
+  "a glass eye that blinks",
+  "a scroll, sealed with black wax",
+  "a rope that knots itself",
+  "a pair of loaded dice",
+  "a fistful of garnets",
+  "a candle that burns under water",
+]
+
+pub fn treasure(room: Room) -> Text {
+  var rng = random.stream(room.seed, 1)
+  "A search turns up {10 * (room.floor + 1) * rng.between(3, 12)} gold and {one_of(trinkets, edit rng)}."
+}
