@@ -44,7 +44,7 @@ view Page() {
     } else {
       <main class="board">
         <p class="empty" role="alert">
-          "The pinned rooms couldn't all be joined up. Press Regrow to try again, or Undo."
+          "The pinned rooms couldn't all be joined up. Undo, or unpin them and regrow."
         </p>
       </main>
     }

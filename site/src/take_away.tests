@@ -1,5 +1,7 @@
-import test_tabs { open_tab }
+import test_tabs { css, open_tab }
 import ./app { strokes }
+import ./rules/recipe { Recipe }
+import ./rules/samples { hall }
 
 with test_tabs
 
@@ -38,4 +40,15 @@ test "a saved floor is the one on screen, and the players' file holds nothing of
   expect (hers.name, theirs.name) == ("floor-2-master.svg", "floor-2-players.svg")
   expect theirs.text().contains(strokes(tab, "hatching"))
   expect theirs.body == secretless.body and theirs.body != hers.body
+}
+
+test "pins that can't be joined get an explanation, and a way out" {
+  // The corner room is walled in by the other two.
+  pins = [(-34, -26), (-28, -26), (-34, -20)].map(((left, top)) => hall(0, left, top, :treasury))
+  tab = open_tab("/?dungeon={Work { recipe: Recipe {}.around(pins), pins }.code()}")
+  expect tab.has_text(css("main"), "couldn't all be joined up")
+    and tab.is_disabled("Print players' copy")
+  tab.click("Unpin all")
+  tab.click("Regrow")
+  expect tab.count(css(".paper .map")) == 1
 }

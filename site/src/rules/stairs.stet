@@ -31,6 +31,12 @@ pub proof fn stairs_line_up(layout: Layout, upper: Floor, lower: Floor, square: 
     == has_stair(stairs_on(layout, lower), square, false)
 }
 
+// Maps that had no stairs at all would keep that rule, so this says that none are left off.
+pub proof fn every_flight_is_marked(layout: Layout, link: Link, square: Square) {
+  require layout.links().has(link) and link.way == :stairs(square)
+  claim has_stair(stairs_on(layout, link.floor), square, true)
+}
+
 // Nobody who takes the stairs comes out in solid rock, above the top floor or below the bottom one.
 pub proof fn stairs_stand_in_rooms(layout: Layout, floor: Floor, stair: Stair) {
   require stairs_on(layout, floor).has(stair)

@@ -1,0 +1,17 @@
+import ./samples { line, small_layout }
+
+test "a loop opens up a dead end" {
+  squares = line((11, 5), (11, 11)) + line((10, 11), (5, 11))
+  looped = Layout {
+    ..small_layout,
+    loops: [Link { from: 1, to: 3, floor: 0, way: :corridor(squares) }],
+  }
+
+  expect (small_layout.dead_ends(), looped.dead_ends()) == (3, 2)
+}
+
+test "a layout can't leave a room out, or reach them out of order" {
+  Layout { ways_in, rooms, .. } = small_layout
+  expect not reach_every_room(ways_in[..5], rooms)
+    and not reach_every_room(ways_in.reversed(), rooms)
+}
