@@ -36,3 +36,10 @@ test "choosing a room in the diagram goes to its floor, and gives directions" {
   expect tab.is_visible("Choose a room to trace the way to it.")
     and tab.count(css(".way.taken")) == 0
 }
+
+test "a fork is drawn from the room that it leaves" {
+  tab = open_tab("/")
+  tab.click(css(".discoveries .stop", text: "5"))
+  expect tab.is_visible("1 → 5, with key A.")
+  expect tab.attribute(css(".way.taken"), "d") == "M16 54C16 86 184 86 184 54"
+}

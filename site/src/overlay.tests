@@ -55,8 +55,10 @@ test "a pinned secret room leaves no mark on the players' copy" with test_tabs {
 test "a room can be chosen and pinned on the map itself" with test_tabs {
   tab = open_tab("/")
   tab.resize(1400, 900)
-  number = tab.bounding_box(css(".paper .label-room_number", text: "4"))
-  expect tab.bounding_box(css("[data-room='4'] .outline")).overlaps(number)
+  numbers = tab.bounding_boxes(css(".paper .label-room_number"))
+  outlines = tab.bounding_boxes(css(".target .outline"))
+  for i in 0..9 { expect outlines[i].overlaps(numbers[i]) }
+
   tab.click(css("[data-room='4'] .outline"))
   expect tab.texts(css(".entry.chosen h3"))[0].starts_with("4. ") and tab.count(css(".trail")) == 1
   tab.click(css("[data-room='4'] .pin"))

@@ -25,3 +25,13 @@ test "the players' pages don't so much as mention a secret or a key" {
     and not words.contains("secret")
     and not words.contains("key")
 }
+
+test "each printed floor has the key to its own rooms" {
+  tab = printing("Print map and room key")
+  for leaf in 2..=4 {
+    headings = tab.texts(css(".leaf:nth-of-type({leaf}) .entry h3"))
+    expect headings.size == 9
+    expect headings.map(title => Text(title.cut('.').0))
+      == tab.texts(css(".leaf:nth-of-type({leaf}) .label-room_number"))
+  }
+}

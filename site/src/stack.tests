@@ -1,4 +1,4 @@
-import test_tabs { css, open_tab, role }
+import test_tabs { BoundingBox, css, open_tab, role }
 
 with test_tabs
 
@@ -27,4 +27,22 @@ test "the stack leaves secrets off the players' copy too, and a floor of it can 
   expect tab.count(css(".paper .label-room_number")) == 24
   tab.click(css(".level-title", text: "II. Crypts"))
   expect tab.is_visible(role(:img, "Map of II. Crypts"))
+}
+
+fn is_centered_on(box: BoundingBox, x: F64, y: F64) -> Bool {
+  (box.x + box.width / 2.0 - x).abs() < 1.0 and (box.y + box.height / 2.0 - y).abs() < 1.0
+}
+
+test "each plumb line runs from the stairs that are drawn on one floor to those on the next" {
+  tab = open_tab("/")
+  tab.type("Loops", "0")
+  tab.click("All three")
+  lines = tab.bounding_boxes(css(".paper .plumb line"))
+  tops = tab.bounding_boxes(css(".paper .pen-stairs_down"))
+  bottoms = tab.bounding_boxes(css(".paper .pen-stairs_up"))
+  expect lines.size == 2
+  for i, line in lines {
+    expect is_centered_on(tops[i], line.x, line.y)
+    expect is_centered_on(bottoms[i], line.x, line.y + line.height)
+  }
 }
