@@ -41,7 +41,7 @@ h2 { font-family: var(--font-heading); }
   color: var(--parchment);
 }
 
-.controls h1 { margin: 0; font-size: 1.6rem; line-height: 1.1; }
+.controls h1 { margin: 0; font-size: clamp(1.15rem, 5vh - 1.15rem, 1.6rem); line-height: 1.1; }
 
 /* The three words stand on a flight of steps. */
 .controls h1 span {
@@ -56,7 +56,7 @@ h2 { font-family: var(--font-heading); }
 .controls h1 span:nth-child(2) { margin-left: calc(2.75em - 2px); }
 .controls h1 span:nth-child(3) { margin-left: calc(5.5em - 4px); }
 
-.dials { display: grid; gap: clamp(0.3rem, 5vh - 1.75rem, 1rem) 1.5rem; }
+.dials { display: grid; gap: clamp(0.3rem, 7vh - 3rem, 1rem) 1.5rem; }
 .dial { --tint: var(--parchment); display: grid; grid-template-columns: 1fr auto; align-items: baseline; align-content: start; }
 .dial label { font: 600 1.05rem var(--font-heading); }
 .dial b { font: 700 1.3rem var(--font-heading); color: var(--tint); }

@@ -2,13 +2,13 @@ import icons { Icon }
 import widgets/shortcuts
 import widgets/toasts
 import widgets/tooltips
-import ./take_away { TakeAway }
 import ./board { Board }
 import ./desk
 import ./dials { Dials }
 import ./map { Legend }
 import ./printout { Printout }
 import ./room_key { Margin }
+import ./take_away { TakeAway }
 
 type Shortcut = regrow | undo | redo
 

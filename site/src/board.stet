@@ -3,12 +3,12 @@ import extra/zoomable { Zoomable }
 import widgets/tabs
 import ./desk { Audience }
 import ./journey { Journey }
-import ./rules/guide { directions }
 import ./map { InkedMap }
 import ./overlay { Overlay }
-import ./rules/grid { Floor }
-import ./rules/names { floor_title }
 import ./rules/dungeon { Dungeon }
+import ./rules/grid { Floor }
+import ./rules/guide { directions }
+import ./rules/names { floor_title }
 import ./rules/story { story_of }
 import ./stack { Stack }
 

@@ -1,6 +1,6 @@
-import ./samples { hall, line, small_layout }
 import ./loops { LoopCount }
 import ./plan { Branching, LockCount, RoomCount }
+import ./samples { hall, line, small_layout }
 
 pub data Dials {
   seed: u32,
