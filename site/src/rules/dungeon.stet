@@ -16,7 +16,7 @@ pub type Dungeon {
   pub readonly layout: Layout,
   pub readonly locks: List<Lock>,
   pub readonly secrets: Secrets,
-}
+} where secrets.are_joined_to(layout)
   claim keys.keys_are_outside_their_doors(@layout, @locks)
   claim keys.nobody_gets_stuck(@layout, @locks)
 

@@ -18,6 +18,18 @@ const tries_for_a_room = 80
 // secret rooms' positions carry on from those of the layout's.
 pub data Secrets { rooms: List<Room> = [], passages: List<Link> = [] }
 
+// Whether each passage can be walked from an open room to its other end, and each room has one.
+pub fn Secrets.are_joined_to(self, layout: Layout) -> Bool {
+  rooms = layout.rooms + @rooms
+  for position in layout.rooms.size..rooms.size {
+    if not @passages.any(link => link.to == position) { return false }
+  }
+
+  @passages.all(
+    link => link.from < layout.rooms.size and not link.is_stairs() and link.joins(rooms)
+  )
+}
+
 type Burrow { floors: List<Rock>, secrets: Secrets = Secrets {} }
 
 // Digs the pinned rooms, and then as many more secrets as fit, up to `count`. Returns none if
