@@ -1,6 +1,6 @@
 // The rooms that anyone can find, and how they're joined. Nothing here is secret.
 import ./grid { Area, Floor, Square, floor_count }
-import ./link { Link }
+import ./link { Link, is_outside, is_unbroken }
 import ./rock { Rock, dig_link }
 import ./room { Room }
 
@@ -12,7 +12,22 @@ pub data Layout {
   entrance: List<Square>,
   ways_in: List<Link>,
   loops: List<Link> = [],
-} where reach_every_room(ways_in, rooms) and loops.all(link => link.joins(rooms))
+}
+  where not rooms.any(Room.is_secret)
+    and leads_outside(entrance, rooms, site)
+    and reach_every_room(ways_in, rooms)
+    and loops.all(link => link.joins(rooms))
+
+// Whether the entrance can be walked from the first room, on the top floor, to beyond the site.
+fn leads_outside(entrance: [Square], rooms: [Room], site: Area) -> Bool {
+  first = rooms.first() else return false
+  first.floor == 0
+    and entrance.size >= 2
+    and first.has(entrance[0])
+    and not site.has(entrance[entrance.size - 1])
+    and is_unbroken(entrance)
+    and entrance[1..].all(square => is_outside(rooms, 0, square))
+}
 
 // Whether each room after the first can be walked to from an earlier one.
 pub fn reach_every_room(ways_in: [Link], rooms: [Room]) -> Bool {

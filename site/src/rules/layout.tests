@@ -15,3 +15,12 @@ test "a layout can't leave a room out, or reach them out of order" {
   expect not reach_every_room(ways_in[..5], rooms)
     and not reach_every_room(ways_in.reversed(), rooms)
 }
+
+test "the entrance has to run from the first room to the outside, past no other room" {
+  Layout { entrance, rooms, site, .. } = small_layout
+  expect leads_outside(entrance, rooms, site)
+  expect not leads_outside(line((1, 3), (0, 3)), rooms, site)
+  expect not leads_outside([entrance[0], entrance[2]], rooms, site)
+  expect not leads_outside(line((1, 11), (-1, 11)), rooms, site)
+  expect not leads_outside(line((2, 5), (2, 18)), rooms, site)
+}

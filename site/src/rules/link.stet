@@ -41,7 +41,7 @@ pub fn Link.joins(self, rooms: [Room]) -> Bool {
   }
 }
 
-fn is_unbroken(squares: [Square]) -> Bool {
+pub fn is_unbroken(squares: [Square]) -> Bool {
   for i in 1..squares.size {
     if squares[i - 1].distance(squares[i]) != 1 { return false }
   }
@@ -49,6 +49,6 @@ fn is_unbroken(squares: [Square]) -> Bool {
   true
 }
 
-fn is_outside(rooms: [Room], floor: Floor, square: Square) -> Bool {
+pub fn is_outside(rooms: [Room], floor: Floor, square: Square) -> Bool {
   not rooms.any(room => room.floor == floor and room.area.has(square))
 }
