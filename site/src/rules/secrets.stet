@@ -13,6 +13,7 @@ import ./tunnel { find_corridor }
 pub type SecretCount = Int where 0 <= it <= 9
 
 const tries_for_a_room = 80
+const tries_for_the_pins = 6
 
 // Each secret is one passage. It runs from an open room either to another, or to a secret room. The
 // secret rooms' positions carry on from those of the layout's.
@@ -41,9 +42,7 @@ pub fn dig_secrets(layout: Layout, pins: [Room], count: SecretCount, edit rng: R
     burrow.floors[room.floor].dig(room.area)
   }
 
-  for room in pins {
-    if not burrow.reach_pinned(layout, room) { return none }
-  }
+  burrow = try burrow.with_passages_to(layout, pins)
 
   // Rooms and shortcuts take turns, and so do the floors.
   pairs = unjoined_pairs(layout, edit rng)
@@ -58,6 +57,22 @@ pub fn dig_secrets(layout: Layout, pins: [Room], count: SecretCount, edit rng: R
   }
 
   burrow.secrets
+}
+
+// One room's passage can cut off another room. Then it starts again, and gives that one first choice.
+fn Burrow.with_passages_to(self, layout: Layout, pins: [Room]) -> Burrow? {
+  var order: List<Room> = pins
+  for _ in 0..tries_for_the_pins {
+    var burrow = copy self, stranded = List<Room>()
+    for room in order {
+      if not burrow.reach_pinned(layout, room) { stranded.push(room) }
+    }
+
+    if stranded.is_empty() { return burrow }
+    order = stranded + burrow.secrets.rooms
+  }
+
+  none
 }
 
 fn Burrow.reach_pinned(edit self, layout: Layout, room: Room) -> Bool {

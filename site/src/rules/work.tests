@@ -1,4 +1,5 @@
 import ./dungeon { grown }
+import ./recipe { OpenRecipe }
 
 type Move = turn(Dial, u8) | regrow(u32) | pin(u8) | pin_secrets
 
@@ -17,6 +18,15 @@ test "whatever she does, every pinned room is on the map" (moves: [Move; 8]) {
     rooms = grown(work.recipe).rooms()
     expect work.pins.all(pin => rooms.has(pin))
   }
+}
+
+test "two secret rooms that were joined up still are when Secrets is turned, whichever was pinned first" {
+  var work = Work { recipe: Recipe { open: OpenRecipe { seed: 1466 }, secrets: 9 } }
+  before = grown(work.recipe).rooms()
+  for number in each([26, 29], [29, 26]) { work.toggle_pin(before[number - 1]) }
+  work.turn(:secrets, 8)
+  after = grown(work.recipe).rooms()
+  expect work.pins.size == 2 and work.pins.all(pin => pin.is_secret() and after.has(pin))
 }
 
 test "pinning a room twice unpins it" {
