@@ -41,6 +41,14 @@ live recipe = @current.recipe
 // This is none if the pinned rooms can't be joined up.
 pub live grown = grow(@recipe)
 
+// How many pinned rooms a dungeon that did grow has had to go without.
+pub live pins_left_out: Int = if @grown is some(dungeon) {
+  rooms = dungeon.rooms()
+  @current.pins.count(pin => not rooms.has(pin))
+} else {
+  0
+}
+
 pub live charts: List<Chart> = if @grown is some(dungeon) {
   charts_for(@audience, dungeon)
 } else {

@@ -1,6 +1,6 @@
 import test_tabs { css, open_tab }
 import ./app { strokes }
-import ./rules/recipe { Recipe }
+import ./rules/recipe { Pins, Recipe }
 import ./rules/samples { hall }
 
 with test_tabs
@@ -42,9 +42,21 @@ test "a saved floor is the one on screen, and the players' file holds nothing of
   expect theirs.body == secretless.body and theirs.body != hers.body
 }
 
+// The corner room is walled in by the other two.
+const walled_in: Pins =
+  [(-34, -26), (-28, -26), (-34, -20)].map(((left, top)) => hall(0, left, top, :treasury))
+
+test "a secret room that can't be joined up is reported, and the players keep their map" {
+  tab = open_tab("/?dungeon={Work { pins: walled_in }.code()}")
+  tab.click("Players' copy")
+  walls = strokes(tab, "wall")
+  tab.type("Secrets", "8")
+  expect strokes(tab, "wall") == walls and not tab.is_disabled("Print players' copy")
+  expect tab.is_visible("3 rooms pinned, but 3 couldn't be joined up")
+}
+
 test "pins that can't be joined get an explanation, and a way out" {
-  // The corner room is walled in by the other two.
-  pins = [(-34, -26), (-28, -26), (-34, -20)].map(((left, top)) => hall(0, left, top, :treasury))
+  pins = walled_in
   tab = open_tab("/?dungeon={Work { recipe: Recipe {}.around(pins), pins }.code()}")
   expect tab.has_text(css("main"), "couldn't all be joined up")
     and tab.is_disabled("Print players' copy")

@@ -27,9 +27,10 @@ pub fn draw(chart: Chart) -> Drawing {
 }
 
 // The brief's rule: the players' copy gives no hint of a secret. Whatever secrets are asked for,
-// including none at all, every stroke and label of it comes out the same.
+// including none at all, the players still get a map, and every stroke and label of it is the same.
 pub proof fn secrets_leave_no_trace(a: Recipe, b: Recipe, floor: Floor) {
   require identical(a.open, b.open)
+  claim if grow(a) returns some(_) and grow(b) returns other { other is not none }
   claim if grow(a) is some(one) and grow(b) is some(other) {
     identical(draw(players_chart(one, floor)), draw(players_chart(other, floor)))
   }

@@ -9,7 +9,7 @@ import ./loops { find_loops }
 import ./plan { Step }
 import ./recipe { OpenRecipe, Pins, Recipe, site_of }
 import ./room { Room }
-import ./secrets { SecretCount, Secrets, dig_secrets }
+import ./secrets { SecretCount, Secrets, can_hold, dig_secrets }
 
 pub type Dungeon {
   pub readonly seed: u32,
@@ -49,13 +49,13 @@ type Stage = fitting | looping | hiding_keys | digging_secrets
 
 fn dice(seed: u32, stage: Stage) -> Rng { random.stream(seed, Int(stage)) }
 
-// Returns none if the pinned rooms can't all be joined up.
+// Returns none if the pins in the recipe's open part can't all be joined up.
 pub fn grow(recipe: Recipe) -> Dungeon? {
   open = try grow_open(recipe.open)
   var rng = dice(open.seed, :digging_secrets)
   Dungeon {
     ..open,
-    secrets: try dig_secrets(open.layout, recipe.secret_pins, recipe.secrets, edit rng),
+    secrets: dig_secrets(open.layout, recipe.secret_pins, recipe.secrets, edit rng),
   }
 }
 
@@ -85,7 +85,7 @@ fn lay_out(recipe: OpenRecipe) -> (Layout, List<Int>)? {
 
     guarded = tree.ways_in.map(link => link.to).filter(room => steps[room].is_locked)
     layout = Layout { ..tree, loops: find_loops(tree, guarded, spared, recipe.loops, edit looping) }
-    if dig_secrets(layout, spared, 0, edit looping) is not none { return (layout, guarded) }
+    if can_hold(layout, spared) { return (layout, guarded) }
   }
 
   none

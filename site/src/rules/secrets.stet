@@ -33,16 +33,10 @@ pub fn Secrets.are_joined_to(self, layout: Layout) -> Bool {
 
 type Burrow { floors: List<Rock>, secrets: Secrets = Secrets {} }
 
-// Digs the pinned rooms, and then as many more secrets as fit, up to `count`. Returns none if
-// there's no way through to one that's pinned.
-pub fn dig_secrets(layout: Layout, pins: [Room], count: SecretCount, edit rng: Rng) -> Secrets? {
-  var burrow = Burrow { floors: layout.excavate([]) }
-  for room in pins {
-    if not burrow.floors[room.floor].has_space_for(room.area) { return none }
-    burrow.floors[room.floor].dig(room.area)
-  }
-
-  burrow = try burrow.with_passages_to(layout, pins)
+// Digs the pinned rooms, and then as many more secrets as fit, up to `count`. A pinned room that
+// can't be joined up is left out, since no secret may cost the players their map.
+pub fn dig_secrets(layout: Layout, pins: [Room], count: SecretCount, edit rng: Rng) -> Secrets {
+  var burrow = dig_pinned(layout, pins)
 
   // Rooms and shortcuts take turns, and so do the floors.
   pairs = unjoined_pairs(layout, edit rng)
@@ -59,20 +53,35 @@ pub fn dig_secrets(layout: Layout, pins: [Room], count: SecretCount, edit rng: R
   burrow.secrets
 }
 
-// One room's passage can cut off another room. Then it starts again, and gives that one first choice.
-fn Burrow.with_passages_to(self, layout: Layout, pins: [Room]) -> Burrow? {
-  var order: List<Room> = pins
+// Whether each of these secret rooms has solid rock to go in, and a way through to it.
+pub fn can_hold(layout: Layout, pins: [Room]) -> Bool {
+  dug = dig_pinned(layout, pins).secrets.rooms
+  pins.all(pin => dug.has(pin))
+}
+
+fn dig_pinned(layout: Layout, pins: [Room]) -> Burrow {
+  var floors = layout.excavate([]), order = List<Room>()
+  for room in pins {
+    if room.is_secret() and floors[room.floor].has_space_for(room.area) {
+      floors[room.floor].dig(room.area)
+      order.push(room)
+    }
+  }
+
+  // One room's passage can cut off another room. Then it starts again, and that one goes first.
+  var burrow = Burrow { floors }
   for _ in 0..tries_for_the_pins {
-    var burrow = copy self, stranded = List<Room>()
+    burrow = Burrow { floors }
+    var stranded = List<Room>()
     for room in order {
       if not burrow.reach_pinned(layout, room) { stranded.push(room) }
     }
 
-    if stranded.is_empty() { return burrow }
+    if stranded.is_empty() { break }
     order = stranded + burrow.secrets.rooms
   }
 
-  none
+  burrow
 }
 
 fn Burrow.reach_pinned(edit self, layout: Layout, room: Room) -> Bool {

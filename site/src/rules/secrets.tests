@@ -1,15 +1,14 @@
 import random
 import ./samples { hall, line, small_layout }
 
-fn dug(seed: Int, pins: [Room], count: SecretCount) -> Secrets? {
+fn dug(seed: Int, pins: [Room], count: SecretCount) -> Secrets {
   var rng = random.new(seed)
   dig_secrets(small_layout, pins, count, edit rng)
 }
 
 test "one more secret leaves the others where they were" {
   (seed, count) = (each(0..5), each(0..9))
-  (some(fewer), some(more)) =
-    (dug(seed, [], count), dug(seed, [], count + 1)) else panic("nothing is pinned")
+  (fewer, more) = (dug(seed, [], count), dug(seed, [], count + 1))
   expect more.passages.size == count + 1
   expect more.passages[..count] == fewer.passages
   expect more.passages.all(link => link.joins(small_layout.rooms + more.rooms))
@@ -17,13 +16,19 @@ test "one more secret leaves the others where they were" {
 
 test "a pinned secret room gets a passage, even if no secrets were asked for" {
   vault = hall(2, 2, 10, :treasury)
-  secrets = dug(1, [vault], 0) else panic("the bottom floor is nearly empty")
+  secrets = dug(1, [vault], 0)
   expect secrets.rooms == [vault]
   expect secrets.passages.map(link => (link.from, link.to)) == [(6, 7)]
 }
 
 test "a secret room can't be pinned on top of an open one" {
-  expect dug(1, [hall(0, 2, 2, :treasury)], 3) is none
+  (misplaced, vault) = (hall(0, 2, 2, :treasury), hall(2, 2, 10, :hoard))
+  expect can_hold(small_layout, [vault]) and not can_hold(small_layout, [misplaced, vault])
+  expect dug(1, [misplaced, vault], 3) == dug(1, [vault], 3)
+}
+
+test "a room that isn't of a secret kind isn't dug as a secret" {
+  expect dug(1, [hall(2, 2, 10, :nest)], 0) == Secrets {}
 }
 
 fn passage(from: Int, to: Int, start: (Int, Int), end: (Int, Int)) -> Link {
