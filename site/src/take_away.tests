@@ -52,7 +52,7 @@ test "a secret room that can't be joined up is reported, and the players keep th
   walls = strokes(tab, "wall")
   tab.type("Secrets", "8")
   expect strokes(tab, "wall") == walls and not tab.is_disabled("Print players' copy")
-  expect tab.is_visible("3 rooms pinned, but 3 couldn't be joined up")
+  expect tab.is_visible("3 rooms pinned, but 1 couldn't be joined up")
 }
 
 test "pins that can't be joined get an explanation, and a way out" {

@@ -23,7 +23,7 @@ pub fn draw(chart: Chart) -> Drawing {
   draw_stone(edit sheet, chart)
   furnish(edit sheet, chart)
   symbols.mark(edit sheet, chart)
-  Drawing { frame: chart.site.grown(margin), layers: sheet.used_layers(), labels: sheet.labels }
+  Drawing { frame: chart.bounds.grown(margin), layers: sheet.used_layers(), labels: sheet.labels }
 }
 
 // The brief's rule: the players' copy gives no hint of a secret. Whatever secrets are asked for,

@@ -1,5 +1,5 @@
 import ../rules/chart { Door, Tag, masters_chart }
-import ../rules/dungeon { Dials, grown }
+import ../rules/dungeon { Dials, grown, overflowing_dungeon }
 import ../rules/room { Doorway }
 import ../rules/samples { hall }
 import ../rules/stairs { Stair }
@@ -20,6 +20,7 @@ test "each symbol is drawn on its own square" {
     seed: 0,
     floor: 1,
     site: Area { left: 0, top: 0, width: 8, height: 8 },
+    bounds: Area { left: 0, top: 0, width: 8, height: 8 },
     chambers: [chart.Chamber { position: 6, room: hall(1, 1, 2, :kitchen) }],
     entrance: none,
     corridors: [],
@@ -55,4 +56,13 @@ test "secrets change the game master's hatching, and nothing on the players' cop
   is_same = draw(masters_chart(riddled, floor)).path(:hatching)
     == draw(players_chart(riddled, floor)).path(:hatching)
   expect is_same == riddled.secrets.passages.all(link => link.floor != floor)
+}
+
+test "a secret room beyond the site widens just the game master's sheet, and moves no reference" {
+  hers = draw(masters_chart(overflowing_dungeon(), 0))
+  theirs = draw(players_chart(overflowing_dungeon(), 0))
+  expect theirs.frame == Area { left: -2, top: -1, width: 28, height: 21 }
+  expect hers.frame == Area { left: -28, top: -22, width: 56, height: 44 }
+  expect theirs.words(:ruler).has("1 at 50 -63") and theirs.words(:ruler).has("A at -163 150")
+  expect hers.words(:ruler).has("1 at 50 -2163") and hers.words(:ruler).has("A at -2763 150")
 }

@@ -14,6 +14,7 @@ fn furnished(
     seed: 0,
     floor: 0,
     site: Area { left: 0, top: 0, width: 9, height: 9 },
+    bounds: Area { left: 0, top: 0, width: 9, height: 9 },
     chambers: [Chamber { position: 0, room: hall(0, 0, 0, kind) }],
     entrance: none,
     corridors,

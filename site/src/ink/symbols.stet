@@ -7,7 +7,7 @@ import ./geometry { Point, at, bearing, center_of, center_of_area, east, heading
 import ./pen { Pen, Sheet, hundredths }
 
 pub fn mark(edit sheet: Sheet, chart: Chart) {
-  draw_border(edit sheet, chart.site)
+  draw_border(edit sheet, chart.bounds, chart.site)
   if chart.entrance is some(squares) { draw_way_in(edit sheet, squares) }
   for door in chart.doors { draw_door(edit sheet, door) }
   for chamber in chart.chambers {
@@ -101,9 +101,9 @@ fn draw_way_in(edit sheet: Sheet, entrance: [Square]) {
   )
 }
 
-fn draw_border(edit sheet: Sheet, site: Area) {
-  (across, down) = (F64(site.width) / 2.0 + 1.25, F64(site.height) / 2.0 + 1.25)
-  center = center_of_area(site)
+fn draw_border(edit sheet: Sheet, bounds: Area, site: Area) {
+  (across, down) = (F64(bounds.width) / 2.0 + 1.25, F64(bounds.height) / 2.0 + 1.25)
+  center = center_of_area(bounds)
   sheet.pen(:detail).shape(rectangle(center, east, across, down))
   for side in [-1.0, 1.0] {
     for column in 0..site.width {

@@ -5,6 +5,7 @@ import ./grid { Area, Floor, Square }
 import ./keys { Lock }
 import ./layout { Layout }
 import ./link { Link }
+import ./recipe { widened }
 import ./room { Doorway, Room }
 import ./stairs { Stair, stairs_on }
 
@@ -18,7 +19,10 @@ pub data Tag { square: Square, lock: Int }
 pub data Chart {
   seed: u32,
   floor: Floor,
+  // The squares that have grid references, which are the same on both copies.
   site: Area,
+  // The squares that are drawn. Only the game master's go beyond the site, to take in a secret.
+  bounds: Area,
   chambers: List<Chamber>,
   entrance: List<Square>?,
   corridors: List<List<Square>>,
@@ -44,6 +48,7 @@ fn open_chart(seed: u32, layout: Layout, locks: [Lock], floor: Floor) -> Chart {
     seed,
     floor,
     site: layout.site,
+    bounds: layout.site,
     chambers: chambers_on(layout.rooms, floor),
     entrance: if floor == 0 { layout.entrance } else { none },
     corridors: links.filter_map(Link.corridor),
@@ -69,6 +74,7 @@ pub fn masters_chart(dungeon: Dungeon, floor: Floor) -> Chart {
 
   Chart {
     ..open,
+    bounds: widened(open.site, dungeon.secrets.areas()),
     chambers: chambers_on(rooms, floor),
     doors: open.doors + passages.flat_map(link => secret_doors(link, rooms)),
     secret_passages: passages.filter_map(Link.corridor),

@@ -44,6 +44,18 @@ pub fn small_dungeon() -> Dungeon {
   Dungeon { seed: 1, layout: small_layout, locks, secrets }
 }
 
+// The small layout with no locks, and a secret room far to the north of room 0, beyond the site.
+pub fn overflowing_dungeon() -> Dungeon {
+  var rng = random.new(1)
+  layout = Layout { ..small_layout, site: Area { left: 0, top: 1, width: 24, height: 17 } }
+  Dungeon {
+    seed: 1,
+    layout,
+    locks: [],
+    secrets: dig_secrets(layout, [hall(0, 1, -20, :treasury)], 0, edit rng),
+  }
+}
+
 pub fn grown(recipe: Recipe) -> Dungeon { grow(recipe) else panic("it didn't grow") }
 
 // Grows one dungeon, pins about `tenths` of its rooms, and returns a recipe for another round them.

@@ -90,7 +90,13 @@ fn secret_notes(dungeon: Dungeon, position: Int) -> List<Note> {
 
     (near, far) = ends(try link.corridor())
     (doorway, beyond) = if position == link.from { (near, link.to) } else { (far, link.from) }
-    place = grid_reference(dungeon.layout.site, doorway.outside())
+
+    // A door that's just off the site has no reference of its own, so it takes the one beside it.
+    site = dungeon.layout.site
+    place = grid_reference(
+      site,
+      if site.has(doorway.outside()) { doorway.outside() } else { doorway.inside },
+    )
     door =
       "A secret door in the {doorway.facing.name} wall, at {place}, leads to {room_number(beyond)}."
     Note { topic: :secret, text: door + bypass_warning(dungeon, position, beyond) }

@@ -1,4 +1,4 @@
-import ./dungeon { small_dungeon }
+import ./dungeon { overflowing_dungeon, small_dungeon }
 
 fn notes_on(floor: Floor) -> List<Text> {
   entries_on(small_dungeon(), floor).flat_map(
@@ -44,4 +44,9 @@ test "there's treasure in secret rooms, and in dead ends that have nothing else"
       .filter(entry => entry.notes.any(note => note.topic == :treasure))
       .map(entry => entry.position)
     == [2, 7]
+}
+
+test "a secret door at the edge of the site has a reference that's on the map" {
+  notes = entries_on(overflowing_dungeon(), 0)[0].notes.map(note => note.text)
+  expect notes.has("A secret door in the north wall, at A4, leads to 8.")
 }

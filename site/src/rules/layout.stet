@@ -51,9 +51,12 @@ pub fn Layout.positions_on(self, floor: Floor) -> List<Int> {
 }
 
 // The three floors with all of this dug out of them, ready for more.
-pub fn Layout.excavate(self, spared: [Room]) -> List<Rock> {
-  var floors = break_ground(@site, @rooms, spared)
+pub fn Layout.excavate(self, spared: [Room], ground: Area? = none) -> List<Rock> {
+  var floors = break_ground(ground else @site, @rooms, spared)
   floors[0].dig_corridor(@entrance)
+
+  // On wider ground, there's rock round the entrance's mouth too.
+  if ground is not none { floors[0].dig(Area.of(@entrance[@entrance.size - 1])) }
   for link in @links() { dig_link(edit floors, link) }
   floors
 }

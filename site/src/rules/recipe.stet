@@ -15,6 +15,19 @@ pub fn site_of(half_height: Int) -> Area {
   Area { left: -across, top: -down, width: 2 * across, height: 2 * down }
 }
 
+pub const largest_site: Area = site_of(largest_half_height)
+
+// The site itself if it encloses all these areas, or else the smallest larger one that does.
+pub fn widened(site: Area, areas: [Area]) -> Area {
+  if areas.all(area => site.encloses(area)) { return site }
+  for half_height in 0..largest_half_height {
+    wider = site_of(half_height)
+    if wider.encloses(site) and areas.all(area => wider.encloses(area)) { return wider }
+  }
+
+  largest_site
+}
+
 // Pins can arrive in a link, so they're checked to be rooms that one dungeon could have.
 pub type Pins = List<Room> where can_coexist(it)
 

@@ -1,10 +1,11 @@
 // Secret rooms and passages. They're dug last, into whatever rock is left, so that nothing else in
 // the dungeon is shaped by them.
 import random { Rng }
-import ./grid { Floor, Square, floor_count }
+import ./grid { Area, Floor, Square, floor_count }
 import ./layout { Layout }
 import ./link { Link }
 import ./loops { find_link, unjoined_pairs }
+import ./recipe { largest_site }
 import ./rock { Rock, dig_link }
 import ./room { Room }
 import ./sketch
@@ -14,6 +15,9 @@ pub type SecretCount = Int where 0 <= it <= 9
 
 const tries_for_a_room = 80
 const tries_for_the_pins = 6
+
+// How many squares longer than the gap between the rooms a passage to a pinned one may be.
+const longest_detour = 40
 
 // Each secret is one passage. It runs from an open room either to another, or to a secret room. The
 // secret rooms' positions carry on from those of the layout's.
@@ -31,12 +35,20 @@ pub fn Secrets.are_joined_to(self, layout: Layout) -> Bool {
   )
 }
 
+// All the ground that they take up.
+pub fn Secrets.areas(self) -> List<Area> {
+  squares = @passages.flat_map(link => link.corridor() else [])
+  @rooms.map(room => room.area) + squares.map(Area.of)
+}
+
 type Burrow { floors: List<Rock>, secrets: Secrets = Secrets {} }
 
 // Digs the pinned rooms, and then as many more secrets as fit, up to `count`. A pinned room that
 // can't be joined up is left out, since no secret may cost the players their map.
 pub fn dig_secrets(layout: Layout, pins: [Room], count: SecretCount, edit rng: Rng) -> Secrets {
-  var burrow = dig_pinned(layout, pins)
+  var burrow = Burrow { floors: layout.excavate([]), secrets: dig_pinned(layout, pins) }
+  for room in burrow.secrets.rooms { burrow.floors[room.floor].dig(room.area) }
+  for link in burrow.secrets.passages { dig_link(edit burrow.floors, link) }
 
   // Rooms and shortcuts take turns, and so do the floors.
   pairs = unjoined_pairs(layout, edit rng)
@@ -55,12 +67,15 @@ pub fn dig_secrets(layout: Layout, pins: [Room], count: SecretCount, edit rng: R
 
 // Whether each of these secret rooms has solid rock to go in, and a way through to it.
 pub fn can_hold(layout: Layout, pins: [Room]) -> Bool {
-  dug = dig_pinned(layout, pins).secrets.rooms
+  dug = dig_pinned(layout, pins).rooms
   pins.all(pin => dug.has(pin))
 }
 
-fn dig_pinned(layout: Layout, pins: [Room]) -> Burrow {
-  var floors = layout.excavate([]), order = List<Room>()
+// A room that was pinned in a larger dungeon may lie beyond the layout's site, and so may its
+// passage.
+fn dig_pinned(layout: Layout, pins: [Room]) -> Secrets {
+  if pins.is_empty() { return Secrets {} }
+  var floors = layout.excavate([], ground: largest_site), order = List<Room>()
   for room in pins {
     if room.is_secret() and floors[room.floor].has_space_for(room.area) {
       floors[room.floor].dig(room.area)
@@ -77,18 +92,20 @@ fn dig_pinned(layout: Layout, pins: [Room]) -> Burrow {
       if not burrow.reach_pinned(layout, room) { stranded.push(room) }
     }
 
-    if stranded.is_empty() { break }
+    // There's nothing more to try if no room is cut off, or if those that are went first.
+    if stranded == order[..stranded.size] { break }
     order = stranded + burrow.secrets.rooms
   }
 
-  burrow
+  burrow.secrets
 }
 
 fn Burrow.reach_pinned(edit self, layout: Layout, room: Room) -> Bool {
   nearest =
     layout.positions_on(room.floor).sorted_by(from => layout.rooms[from].area.gap(room.area))
   for from in nearest {
-    squares = find_corridor(@floors[room.floor], layout.rooms[from], room, 40) else continue
+    longest = layout.rooms[from].area.gap(room.area) + longest_detour
+    squares = find_corridor(@floors[room.floor], layout.rooms[from], room, longest) else continue
     @record_room(layout, from, room, squares)
     return true
   }

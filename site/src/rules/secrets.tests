@@ -57,3 +57,9 @@ test "a secret passage can't start in a secret room, or be a flight of stairs" {
   expect not cut_off.are_joined_to(small_layout)
   expect not Secrets { passages: [stairs] }.are_joined_to(small_layout)
 }
+
+test "a pinned room is reached however far off the site it is, but can't block the entrance" {
+  expect can_hold(small_layout, [hall(2, -34, -26, :treasury)])
+  expect can_hold(small_layout, [hall(0, -7, 1, :treasury)])
+  expect not can_hold(small_layout, [hall(0, -6, 1, :treasury)])
+}
