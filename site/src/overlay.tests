@@ -52,6 +52,23 @@ test "a pinned secret room leaves no mark on the players' copy" with test_tabs {
   expect tab.count(css(".target")) == 0 and strokes(tab, "wall") == walls
 }
 
+test "a secret room that's pinned far out doesn't stretch the players' sheet" with test_tabs {
+  // Seed 3, at Size 42.
+  link = "/?dungeon=eyJyZWNpcGUiOnsib3BlbiI6eyJzZWVkIjozLCJyb29tcyI6NDJ9fX0"
+  (tab, unpinned) = (open_tab(link), open_tab(link, browser: "other"))
+  tab.click("Pin room 43")
+  kept = pinned(tab)
+  tab.type("Size", "9")
+  expect pinned(tab) == kept
+  expect tab.attribute(css(".paper .map"), "viewBox") == "-2300 -1800 4600 3600"
+
+  tab.click("Players' copy")
+  unpinned.type("Size", "9")
+  unpinned.click("Players' copy")
+  expect tab.attribute(css(".paper .map"), "viewBox") == "-1400 -1100 2800 2200"
+  for pen in ["wall", "hatching"] { expect strokes(tab, pen) == strokes(unpinned, pen) }
+}
+
 test "a room can be chosen and pinned on the map itself" with test_tabs {
   tab = open_tab("/")
   tab.resize(1400, 900)

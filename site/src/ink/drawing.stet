@@ -3,6 +3,7 @@ import ../rules/chart { Chart, players_chart }
 import ../rules/dungeon { Dungeon, grow }
 import ../rules/grid { Area, Floor, Square }
 import ../rules/recipe { Recipe }
+import ../rules/secrets { can_hold }
 import ./furniture { furnish }
 import ./geometry { Point, center_of, heading, rectangle }
 import ./hatching { hatch }
@@ -19,6 +20,8 @@ pub fn view_box(frame: Area) -> Text {
 }
 
 pub fn draw(chart: Chart) -> Drawing {
+  claim result.frame == chart.bounds.grown(margin)
+
   var sheet = Sheet()
   draw_stone(edit sheet, chart)
   furnish(edit sheet, chart)
@@ -32,6 +35,18 @@ pub proof fn secrets_leave_no_trace(a: Recipe, b: Recipe, floor: Floor) {
   require identical(a.open, b.open)
   claim if grow(a) returns some(_) and grow(b) returns other { other is not none }
   claim if grow(a) is some(one) and grow(b) is some(other) {
+    identical(draw(players_chart(one, floor)), draw(players_chart(other, floor)))
+  }
+}
+
+// Pinned secret rooms change nothing either, if the dungeon that grows without them has a place for
+// them. If it hasn't, `dungeon.pinned_secrets_keep_the_site` still holds.
+pub proof fn pinned_secrets_leave_no_trace(plain: Recipe, pinned: Recipe, floor: Floor) {
+  require plain.open.spared().is_empty()
+  require identical(plain.open.without_secrets(), pinned.open.without_secrets())
+  claim if grow(plain) returns some(one)
+      and grow(pinned) returns some(other)
+      and can_hold(one.layout, pinned.open.spared()) {
     identical(draw(players_chart(one, floor)), draw(players_chart(other, floor)))
   }
 }

@@ -38,6 +38,7 @@ pub data Chart {
 // secrets were dug, and the game master's map adds to it.
 pub fn players_chart(dungeon: Dungeon, floor: Floor) -> Chart {
   claim result.stairs == stairs_on(dungeon.layout, floor) and result.site == dungeon.layout.site
+  claim result.bounds == result.site
 
   open_chart(dungeon.seed, dungeon.layout, dungeon.locks, floor)
 }

@@ -43,6 +43,7 @@ pub fn Dungeon.locks_before(self, position: Int) -> List<Int> {
 }
 
 const attempts = 16
+const attempts_on_a_fixed_site = 36
 
 // Each stage rolls its own dice, so that turning one dial disturbs the others' work very little.
 type Stage = fitting | looping | hiding_keys | digging_secrets
@@ -61,22 +62,47 @@ pub fn grow(recipe: Recipe) -> Dungeon? {
 
 // A dungeon that has no secrets yet.
 fn grow_open(recipe: OpenRecipe) -> Dungeon? {
-  (layout, guarded) = try lay_out(recipe)
+  Draft { layout, guarded } = try lay_out(recipe)
   var rng = dice(recipe.seed, :hiding_keys)
   locks = keys.hide_keys(layout, guarded, edit rng)
   proof keys.fair_locks_can_be_opened(layout, locks)
   Dungeon { seed: recipe.seed, layout, locks, secrets: Secrets {} }
 }
 
-// Returns a layout, and the rooms to lock. If the rooms don't fit, it tries again on a larger site,
-// and in the end with spare rooms to go between the pinned ones.
-fn lay_out(recipe: OpenRecipe) -> (Layout, List<Int>)? {
+// A layout, and the rooms to lock.
+data Draft { layout: Layout, guarded: List<Int> }
+
+// The first draft is blind to pinned secret rooms. If it has no place for them, another is fitted
+// round them on the same site, so they can't make the players' sheet any larger.
+fn lay_out(recipe: OpenRecipe) -> Draft? {
+  blind = try find_draft(recipe.without_secrets(), none)
+  if can_hold(blind.layout, recipe.spared()) {
+    blind
+  } else {
+    find_draft(recipe, blind.layout.site)
+  }
+}
+
+// Pinning secret rooms never changes the site, which is the players' sheet.
+pub proof fn pinned_secrets_keep_the_site(a: Recipe, b: Recipe) {
+  require identical(a.open.without_secrets(), b.open.without_secrets())
+  claim if grow(a) returns some(one) and grow(b) returns some(other) {
+    one.layout.site == other.layout.site
+  }
+}
+
+// If the rooms don't fit, it tries again on a larger site, unless that's fixed, and in the end with
+// spare rooms to go between the pinned ones.
+fn find_draft(recipe: OpenRecipe, fixed_site: Area?) -> Draft? {
+  claim if result is some(draft) and fixed_site is some(site) { draft.layout.site == site }
+
   var fitting = dice(recipe.seed, :fitting), looping = dice(recipe.seed, :looping)
-  spared = recipe.pins.filter(Room.is_secret)
-  for attempt in 0..attempts {
+  spared = recipe.spared()
+  limit = if fixed_site is none { attempts } else { attempts_on_a_fixed_site }
+  for attempt in 0..limit {
     counts = rooms_by_floor(recipe, spare: attempt / 6)
     steps = plan.plan(recipe.seed, counts, recipe.branching, recipe.locks)
-    site = site_for(counts, recipe.pins, slack: attempt / 2)
+    site = fixed_site else site_for(counts, recipe.pins, slack: attempt / 2)
     tree = fit(steps, site, recipe.pins, edit fitting) else continue
 
     // With only a few pins in the way, it's worth holding out for a layout that's true to the plan.
@@ -85,7 +111,7 @@ fn lay_out(recipe: OpenRecipe) -> (Layout, List<Int>)? {
 
     guarded = tree.ways_in.map(link => link.to).filter(room => steps[room].is_locked)
     layout = Layout { ..tree, loops: find_loops(tree, guarded, spared, recipe.loops, edit looping) }
-    if can_hold(layout, spared) { return (layout, guarded) }
+    if can_hold(layout, spared) { return Draft { layout, guarded } }
   }
 
   none

@@ -102,3 +102,12 @@ test "the dials for loops and locks don't move the rooms" {
   changed = grown(Recipe { open: OpenRecipe { ..open, loops: 9, locks: 1 } })
   expect grown(Recipe { open }).layout.rooms.all(room => changed.layout.rooms.has(room))
 }
+
+test "secret rooms that are pinned in the way are built round, with the same site and as many rooms" {
+  recipe = Recipe { open: OpenRecipe { seed: u32(each(0..10)), rooms: each(9, 24) } }
+  plain = grown(recipe).layout
+  pins = [1, 4].map(position => Room { ..plain.rooms[position], kind: :treasury })
+  dungeon = grown(recipe.around(pins))
+  expect (dungeon.layout.site, dungeon.layout.rooms.size) == (plain.site, plain.rooms.size)
+  expect pins.all(pin => dungeon.secrets.rooms.has(pin))
+}

@@ -32,6 +32,8 @@ type Dig {
 
 // Returns none if it digs itself into a corner.
 pub fn fit(steps: [Step], site: Area, pins: [Room], edit rng: Rng) -> Layout? {
+  claim if result is some(layout) { layout.site == site }
+
   waiting = pins.filter(room => not room.is_secret())
   var dig = Dig { floors: break_ground(site, waiting, pins.filter(Room.is_secret)), waiting }
   for floor in 0..floor_count { dig = try dig.with_best_floor(steps, floor, edit rng) }

@@ -57,6 +57,17 @@ pub data OpenRecipe is Json {
   pins: Pins = [],
 }
 
+pub fn OpenRecipe.spared(self) -> List<Room> { @pins.filter(Room.is_secret) }
+
+// The recipe as it would be if no secret room had been pinned.
+pub fn OpenRecipe.without_secrets(self) -> OpenRecipe {
+  claim every room: Room {
+    result.pins.has(room) == (@pins.has(room) and not room.is_secret())
+  }
+
+  OpenRecipe { ..self, pins: @pins.filter(room => not room.is_secret()) }
+}
+
 pub data Recipe is Json {
   open: OpenRecipe = OpenRecipe {},
   secrets: SecretCount = 5,
