@@ -2,7 +2,7 @@
 // can't affect a single stroke.
 import ./dungeon { Dungeon }
 import ./grid { Area, Floor, Square }
-import ./keys { Lock }
+import ./keys { Lock, bars_its_corridor }
 import ./layout { Layout }
 import ./link { Link }
 import ./recipe { widened }
@@ -34,17 +34,77 @@ pub data Chart {
   key_tags: List<Tag> = [],
 }
 
+spec fn has_locked_door(doors: [Door], square: Square) -> Bool {
+  any door in doors { door.kind == :locked and door.doorway.outside() == square }
+}
+
+// Each lock of this floor has a locked door on its square, and no other door is locked.
+spec fn shows_just_these_locks(doors: [Door], locks: [Lock], floor: Floor) -> Bool {
+  (every lock in locks {
+    if lock.floor == floor { has_locked_door(doors, lock.door) }
+  })
+    and every door in doors {
+      if door.kind == :locked { is_locked(door.doorway, locks, floor) }
+    }
+}
+
+spec fn is_locked(doorway: Doorway, locks: [Lock], floor: Floor) -> Bool {
+  any lock in locks { lock.floor == floor and lock.door == doorway.outside() }
+}
+
+// Each lock of this floor has its own letter on its door, and that letter is on no other square.
+spec fn tags_the_doors(tags: [Tag], locks: [Lock], floor: Floor) -> Bool {
+  (every i, lock in locks {
+    if lock.floor == floor {
+      any tag in tags { tag.lock == i }
+    }
+  })
+    and every tag in tags {
+      locks.get(tag.lock) is some(lock) and lock.floor == floor and lock.door == tag.square
+    }
+}
+
+// Each key of this floor is marked inside its room with its lock's letter, and nowhere else.
+spec fn tags_the_keys(tags: [Tag], locks: [Lock], rooms: [Room], floor: Floor) -> Bool {
+  (every i, lock in locks {
+    if rooms[lock.key_room].floor == floor {
+      any tag in tags { tag.lock == i }
+    }
+  })
+    and every tag in tags {
+      locks.get(tag.lock) is some(lock)
+        and rooms[lock.key_room].floor == floor
+        and rooms[lock.key_room].has(tag.square)
+    }
+}
+
 // The players' copy isn't made by rubbing things out. It's made from what was there before the
 // secrets were dug, and the game master's map adds to it.
 pub fn players_chart(dungeon: Dungeon, floor: Floor) -> Chart {
   claim result.stairs == stairs_on(dungeon.layout, floor) and result.site == dungeon.layout.site
   claim result.bounds == result.site
+  claim shows_just_these_locks(result.doors, dungeon.locks, floor)
 
   open_chart(dungeon.seed, dungeon.layout, dungeon.locks, floor)
 }
 
 fn open_chart(seed: u32, layout: Layout, locks: [Lock], floor: Floor) -> Chart {
+  proved require every lock in locks { bars_its_corridor(layout, lock) }
+  claim shows_just_these_locks(result.doors, locks, floor)
+
   links = layout.links().filter(link => link.floor == floor)
+  doors = links.flat_map(link => open_doors(link, layout.rooms, locks))
+  prove every lock in locks {
+    if lock.floor == floor { has_locked_door(doors, lock.door) }
+  } by {
+    prove layout.ways_in[lock.guards - 1].joins(layout.rooms)
+    prove links.has(layout.ways_in[lock.guards - 1])
+    prove has_locked_door(
+      open_doors(layout.ways_in[lock.guards - 1], layout.rooms, locks),
+      lock.door,
+    )
+  }
+
   Chart {
     seed,
     floor,
@@ -53,13 +113,16 @@ fn open_chart(seed: u32, layout: Layout, locks: [Lock], floor: Floor) -> Chart {
     chambers: chambers_on(layout.rooms, floor),
     entrance: if floor == 0 { layout.entrance } else { none },
     corridors: links.filter_map(Link.corridor),
-    doors: links.flat_map(link => open_doors(link, layout.rooms, locks)),
+    doors,
     stairs: stairs_on(layout, floor),
   }
 }
 
 pub fn masters_chart(dungeon: Dungeon, floor: Floor) -> Chart {
   claim result.stairs == stairs_on(dungeon.layout, floor) and result.site == dungeon.layout.site
+  claim shows_just_these_locks(result.doors, dungeon.locks, floor)
+  claim tags_the_doors(result.lock_tags, dungeon.locks, floor)
+  claim tags_the_keys(result.key_tags, dungeon.locks, dungeon.layout.rooms, floor)
 
   open = players_chart(dungeon, floor)
   rooms = dungeon.rooms()
@@ -100,6 +163,19 @@ pub fn ends(squares: [Square]) -> (Doorway, Doorway) {
 
 // Caves have no doors unless they're locked, and a very short corridor has just one.
 fn open_doors(link: Link, rooms: [Room], locks: [Lock]) -> List<Door> {
+  claim every door in result {
+    door.kind == :plain or (door.kind == :locked and is_locked(door.doorway, locks, link.floor))
+  }
+
+  claim every lock in locks {
+    if link.joins(rooms)
+        and link.floor == lock.floor
+        and link.way is :corridor(path)
+        and path[1] == lock.door {
+      has_locked_door(result, lock.door)
+    }
+  }
+
   squares = link.corridor() else return []
   (near, far) = ends(squares)
   var doors = List<Door>()
@@ -117,6 +193,8 @@ fn open_doors(link: Link, rooms: [Room], locks: [Lock]) -> List<Door> {
 }
 
 fn secret_doors(link: Link, rooms: [Room]) -> List<Door> {
+  claim every door in result { door.kind == :secret }
+
   (near, far) = ends(link.corridor() else return [])
   doorways: List<Doorway> = if rooms[link.to].is_secret() { [near] } else { [near, far] }
   doorways.map(doorway => Door { doorway, kind: :secret })
@@ -124,6 +202,8 @@ fn secret_doors(link: Link, rooms: [Room]) -> List<Door> {
 
 // A key is marked as far as it can be from the room's number, and from the stairs and doors.
 fn key_square(room: Room, chart: Chart) -> Square {
+  claim room.has(result)
+
   busy = chart.stairs.map(stair => stair.square)
     + chart.doors.map(door => door.doorway.outside())
     + [room.area.middle()]

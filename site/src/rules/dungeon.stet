@@ -17,6 +17,9 @@ pub type Dungeon {
   pub readonly locks: List<Lock>,
   pub readonly secrets: Secrets,
 } where secrets.are_joined_to(layout)
+  claim every lock in @locks {
+    keys.bars_its_corridor(@layout, lock) and keys.is_fair(@layout, lock)
+  }
   claim keys.keys_are_outside_their_doors(@layout, @locks)
   claim keys.nobody_gets_stuck(@layout, @locks)
 

@@ -12,10 +12,17 @@ pub spec fn is_fair(layout: Layout, lock: Lock) -> Bool {
     and every i in 0..lock.key_room { not layout.ways_in[i].passes(lock.floor, lock.door) }
 }
 
+// The door is on the first square of the corridor that leads to the room that it guards.
+pub spec fn bars_its_corridor(layout: Layout, lock: Lock) -> Bool {
+  way_in = layout.ways_in.get(lock.guards - 1) else return false
+  way_in.floor == lock.floor and way_in.way is :corridor(squares) and squares.get(1) == lock.door
+}
+
 // Locks the way in to each of the `guarded` rooms, which has to be a corridor.
 pub fn hide_keys(layout: Layout, guarded: [Int], edit rng: Rng) -> List<Lock> {
   claim result.map(lock => lock.guards) == guarded
   claim every lock in result { is_fair(layout, lock) }
+  claim every lock in result { bars_its_corridor(layout, lock) }
 
   var locks = List<Lock>()
   for guards in guarded {
