@@ -34,6 +34,24 @@ pub data Chart {
   key_tags: List<Tag> = [],
 }
 
+// Each of these rooms that's on this floor is there under its own number, and no other is.
+spec fn shows_just_these_rooms(chambers: [Chamber], rooms: [Room], floor: Floor) -> Bool {
+  (every i, room in rooms {
+    if room.floor == floor {
+      any it in chambers { it.position == i }
+    }
+  }) and every it in chambers { rooms.get(it.position) == it.room and it.room.floor == floor }
+}
+
+spec fn shows_just_these_corridors(corridors: [List<Square>], links: [Link], floor: Floor) -> Bool {
+  (every link in links {
+    if link.floor == floor and link.way is :corridor(squares) { corridors.has(squares) }
+  })
+    and every squares in corridors {
+      any link in links { link.floor == floor and link.way == :corridor(squares) }
+    }
+}
+
 spec fn has_locked_door(doors: [Door], square: Square) -> Bool {
   any door in doors { door.kind == :locked and door.doorway.outside() == square }
 }
@@ -84,6 +102,13 @@ pub fn players_chart(dungeon: Dungeon, floor: Floor) -> Chart {
   claim result.stairs == stairs_on(dungeon.layout, floor) and result.site == dungeon.layout.site
   claim result.bounds == result.site
   claim shows_just_these_locks(result.doors, dungeon.locks, floor)
+  claim shows_just_these_rooms(result.chambers, dungeon.layout.rooms, floor)
+  claim shows_just_these_corridors(result.corridors, dungeon.layout.links(), floor)
+
+  // Nothing on it is for the game master's eyes only.
+  claim every chamber in result.chambers { not chamber.room.is_secret() }
+  claim every door in result.doors { door.kind != :secret }
+  claim result.secret_passages == [] and result.key_tags == [] and result.lock_tags == []
 
   open_chart(dungeon.seed, dungeon.layout, dungeon.locks, floor)
 }
@@ -121,6 +146,9 @@ fn open_chart(seed: u32, layout: Layout, locks: [Lock], floor: Floor) -> Chart {
 pub fn masters_chart(dungeon: Dungeon, floor: Floor) -> Chart {
   claim result.stairs == stairs_on(dungeon.layout, floor) and result.site == dungeon.layout.site
   claim shows_just_these_locks(result.doors, dungeon.locks, floor)
+  claim shows_just_these_rooms(result.chambers, dungeon.rooms(), floor)
+  claim shows_just_these_corridors(result.corridors, dungeon.layout.links(), floor)
+  claim shows_just_these_corridors(result.secret_passages, dungeon.secrets.passages, floor)
   claim tags_the_doors(result.lock_tags, dungeon.locks, floor)
   claim tags_the_keys(result.key_tags, dungeon.locks, dungeon.layout.rooms, floor)
 
@@ -148,6 +176,8 @@ pub fn masters_chart(dungeon: Dungeon, floor: Floor) -> Chart {
 }
 
 fn chambers_on(rooms: [Room], floor: Floor) -> List<Chamber> {
+  claim shows_just_these_rooms(result, rooms, floor)
+
   all = List.filled_by(rooms.size, position => Chamber { position, room: rooms[position] })
   all.filter(chamber => chamber.room.floor == floor)
 }
