@@ -5,7 +5,7 @@ import ./grid { Area, floor_count }
 import ./keys { Lock }
 import ./layout { Layout }
 import ./link { Link }
-import ./loops { find_loops }
+import ./loops { find_loops, none_get_round }
 import ./plan { Step }
 import ./recipe { OpenRecipe, Pins, Recipe, site_of }
 import ./room { Room }
@@ -22,6 +22,7 @@ pub type Dungeon {
   }
   claim keys.keys_are_outside_their_doors(@layout, @locks)
   claim keys.nobody_gets_stuck(@layout, @locks)
+  claim every lock in @locks { none_get_round(@layout.loops, @layout.ways_in, lock.guards) }
 
 // The open rooms in the order of discovery, and then the secret ones.
 pub fn Dungeon.rooms(self) -> List<Room> { @layout.rooms + @secrets.rooms }
@@ -73,7 +74,8 @@ fn grow_open(recipe: OpenRecipe) -> Dungeon? {
 }
 
 // A layout, and the rooms to lock.
-data Draft { layout: Layout, guarded: List<Int> }
+type Draft { layout: Layout, guarded: List<Int> }
+  claim every gate in @guarded { none_get_round(@layout.loops, @layout.ways_in, gate) }
 
 // The first draft is blind to pinned secret rooms. If it has no place for them, another is fitted
 // round them on the same site, so they can't make the players' sheet any larger.

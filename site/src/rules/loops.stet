@@ -10,15 +10,44 @@ pub type LoopCount = Int where 0 <= it <= 12
 
 const longest_corridor = 22
 
+// Whether the way by which `room` is first reached goes through `gate`, or ends there.
+spec fn is_behind(ways_in: [Link], gate: Int, room: Int) -> Bool {
+  decreases room
+
+  if room == gate { return true }
+  way_in = ways_in.get(room - 1) else return false
+  0 <= way_in.from < room and is_behind(ways_in, gate, way_in.from)
+}
+
+// No loop runs from a room that's behind `gate` to one that isn't.
+pub spec fn none_get_round(loops: [Link], ways_in: [Link], gate: Int) -> Bool {
+  every link in loops {
+    is_behind(ways_in, gate, link.from) == is_behind(ways_in, gate, link.to)
+  }
+}
+
 // For each room, the last locked room on the way to it, or else 0. Rooms that have the same number
 // are behind exactly the same locks.
 pub fn zones(layout: Layout, guarded: [Int]) -> List<Int> {
+  claim result.size == layout.rooms.size and are_zones(result, layout.ways_in, guarded)
+
   var found: List<Int> = [0]
-  for link in layout.ways_in {
+  for done, link in layout.ways_in {
+    invariant found.size == done + 1 and are_zones(found, layout.ways_in, guarded)
+
+    prove link.to == done + 1 and link.from <= done
     found.push(if guarded.has(link.to) { link.to } else { found[link.from] })
   }
 
   found
+}
+
+spec fn are_zones(zones: [Int], ways_in: [Link], guarded: [Int]) -> Bool {
+  every room, zone in zones {
+    every gate in guarded {
+      is_behind(ways_in, gate, room) == is_behind(ways_in, gate, zone)
+    }
+  }
 }
 
 // Finds as many loops as fit, up to `count`. Each stays in one zone, so it can't get round a lock.
@@ -29,6 +58,8 @@ pub fn find_loops(
   count: LoopCount,
   edit rng: Rng,
 ) -> List<Link> {
+  claim every gate in guarded { none_get_round(result, layout.ways_in, gate) }
+
   zone = zones(layout, guarded)
   var floors = layout.excavate(spared), loops = List<Link>()
   for (from, to) in unjoined_pairs(layout, edit rng) {
@@ -61,6 +92,8 @@ pub fn unjoined_pairs(layout: Layout, edit rng: Rng) -> List<(Int, Int)> {
 }
 
 pub fn find_link(floors: [Rock], rooms: [Room], from: Int, to: Int) -> Link? {
+  claim if result is some(link) { link.from == from and link.to == to }
+
   (a, b) = (rooms[from], rooms[to])
   if a.floor != b.floor {
     return Link { from, to, floor: a.floor, way: :stairs(try find_stairwell(floors, a, b)) }
