@@ -56,6 +56,11 @@ fn dice(seed: u32, stage: Stage) -> Rng { random.stream(seed, Int(stage)) }
 
 // Returns none if the pins in the recipe's open part can't all be joined up.
 pub fn grow(recipe: Recipe) -> Dungeon? {
+  // A secret room that the dungeon was grown round is never left out.
+  claim if result is some(dungeon) and recipe.secret_pins == recipe.open.spared() {
+    every pin in recipe.secret_pins { dungeon.secrets.rooms.has(pin) }
+  }
+
   open = try grow_open(recipe.open)
   var rng = dice(open.seed, :digging_secrets)
   Dungeon {
@@ -100,6 +105,7 @@ pub proof fn pinned_secrets_keep_the_site(a: Recipe, b: Recipe) {
 // spare rooms to go between the pinned ones.
 fn find_draft(recipe: OpenRecipe, fixed_site: Area?) -> Draft? {
   claim if result is some(draft) and fixed_site is some(site) { draft.layout.site == site }
+  claim if result is some(draft) { can_hold(draft.layout, recipe.spared()) }
 
   var fitting = dice(recipe.seed, :fitting), looping = dice(recipe.seed, :looping)
   spared = recipe.spared()

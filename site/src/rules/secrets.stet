@@ -46,6 +46,10 @@ type Burrow { floors: List<Rock>, secrets: Secrets = Secrets {} }
 // Digs the pinned rooms, and then as many more secrets as fit, up to `count`. A pinned room that
 // can't be joined up is left out, since no secret may cost the players their map.
 pub fn dig_secrets(layout: Layout, pins: [Room], count: SecretCount, edit rng: Rng) -> Secrets {
+  claim if can_hold(layout, pins) {
+    every pin in pins { result.rooms.has(pin) }
+  }
+
   var burrow = Burrow { floors: layout.excavate([]), secrets: dig_pinned(layout, pins) }
   for room in burrow.secrets.rooms { burrow.floors[room.floor].dig(room.area) }
   for link in burrow.secrets.passages { dig_link(edit burrow.floors, link) }
@@ -114,6 +118,8 @@ fn Burrow.reach_pinned(edit self, layout: Layout, room: Room) -> Bool {
 }
 
 fn Burrow.add_room(edit self, layout: Layout, floor: Floor, edit rng: Rng) {
+  claim every room in old @secrets.rooms { @secrets.rooms.has(room) }
+
   kind = sketch.roll_kind(:hidden, @secrets.rooms, edit rng)
   for _ in 0..tries_for_a_room {
     from = sketch.one_of(layout.positions_on(floor), edit rng)
@@ -136,6 +142,8 @@ fn Burrow.record_room(edit self, layout: Layout, from: Int, room: Room, squares:
 }
 
 fn Burrow.add_shortcut(edit self, layout: Layout, floor: Floor, pairs: [(Int, Int)]) {
+  claim @secrets.rooms == old @secrets.rooms
+
   for (from, to) in pairs {
     if layout.rooms[from].floor != floor or layout.rooms[to].floor != floor { continue }
     if @secrets.passages.any(link => link.is_between(from, to)) { continue }

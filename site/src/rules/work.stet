@@ -34,6 +34,8 @@ pub fn Work.turn(edit self, dial: Dial, value: Int) {
 
   // A players' copy that has been handed out stays right, whatever she then does about secrets.
   claim if dial == :secrets { identical(@recipe.open, old @recipe.open) }
+  claim if dial != :secrets { @recipe.open.pins == @pins }
+  claim @recipe.secret_pins == @pins.filter(Room.is_secret)
 
   if dial != :secrets { @recipe = @recipe.around(@pins) }
   match dial {
@@ -50,6 +52,9 @@ pub fn Work.turn(edit self, dial: Dial, value: Int) {
 }
 
 pub fn Work.regrow(edit self, seed: u32) {
+  claim @pins == old @pins and @recipe.open.pins == @pins
+  claim @recipe.secret_pins == @pins.filter(Room.is_secret)
+
   @recipe = @recipe.around(@pins)
   @recipe.open.seed = seed
 }
