@@ -2,7 +2,7 @@ import icons { Icon }
 import widgets/shortcuts
 import widgets/toasts
 import widgets/tooltips
-import ./board { Board }
+import ./board { Board, BringBackDials }
 import ./desk
 import ./dials { Dials }
 import ./map { Legend }
@@ -36,11 +36,15 @@ view Page() {
       if not desk.is_presenting and @listener.press(event, commands) is some(id) { run(id) }
     }
   >
-    if not desk.is_presenting or desk.grown is none { <Controls/> }
+    if not desk.is_presenting { <Controls/> }
     if desk.grown is some(dungeon) {
       <main class="board"><Board dungeon={dungeon}/></main>
       if not desk.is_presenting { <Margin key={desk.floor} dungeon={dungeon}/> }
       <Printout dungeon={dungeon}/>
+    } else if desk.is_presenting {
+      <main class="board">
+        <div class="empty"><p>"There's no map to show."</p><BringBackDials/></div>
+      </main>
     } else {
       <main class="board">
         <p class="empty" role="alert">

@@ -31,9 +31,7 @@ pub view Board(dungeon: Dungeon) {
       }
     </tabs.Tabs>
     if desk.is_presenting {
-      <button class="ghost small" on.click={desk.set_presenting(false)}>
-        "Bring back the dials"
-      </button>
+      <BringBackDials/>
     } else {
       <AudienceSwitch/>
     }
@@ -50,6 +48,10 @@ pub view Board(dungeon: Dungeon) {
     </Zoomable>
   </tabs.Panel>
   if desk.audience == :master { <Discoveries dungeon={dungeon}/> }
+}
+
+pub view BringBackDials() {
+  <button class="ghost small" on.click={desk.set_presenting(false)}>"Bring back the dials"</button>
 }
 
 view AudienceSwitch() {

@@ -64,3 +64,16 @@ test "pins that can't be joined get an explanation, and a way out" {
   tab.click("Regrow")
   expect tab.count(css(".paper .map")) == 1
 }
+
+test "a screen that faces the players keeps the dials away, even when there's no dungeon" {
+  theirs = open_tab("/")
+  theirs.click("Players' copy")
+  theirs.click("Show only the map")
+  _ = open_tab("/?dungeon={Work { recipe: Recipe {}.around(walled_in), pins: walled_in }.code()}")
+  words = theirs.screen().lower_ascii()
+  expect not words.contains("secret") and not words.contains("pinned")
+  expect theirs.is_visible("There's no map to show.")
+  theirs.click("Bring back the dials")
+  expect theirs.has_text(css("main"), "couldn't all be joined up")
+    and theirs.is_visible("Unpin all")
+}
