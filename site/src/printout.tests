@@ -1,4 +1,5 @@
 import test_tabs { BrowserTab, css, open_tab }
+import ./ink/pen { Pen }
 
 with test_tabs
 
@@ -34,4 +35,25 @@ test "each printed floor has the key to its own rooms" {
     expect headings.map(title => Text(title.cut('.').0))
       == tab.texts(css(".leaf:nth-of-type({leaf}) .label-room_number"))
   }
+}
+
+// Every pen's strokes, and the frame, of the map in this element.
+fn map_in(tab: BrowserTab, within: Str) -> List<Text?> {
+  strokes = Pen.all
+    .map(pen => css("{within} > .map .pen-{pen.name}"))
+    .filter(target => tab.count(target) > 0)
+    .map(target => tab.attribute(target, "d"))
+  strokes + [tab.attribute(css("{within} > .map"), "viewBox")]
+}
+
+test "every word and stroke of the players' pages is the same with nine secrets as with none" {
+  [plain, riddled] = ["0", "9"].map(secrets => {
+    tab = open_tab("/", browser: secrets)
+    tab.type("Secrets", secrets)
+    tab.click("Print players' copy")
+    tab.set_printing(true)
+    (tab.screen(), [1, 2, 3].map(leaf => map_in(tab, ".leaf:nth-of-type({leaf})")))
+  }) else panic("there are two copies")
+
+  expect plain == riddled and plain.1.all(parts => parts.size > 8)
 }

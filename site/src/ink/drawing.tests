@@ -1,5 +1,6 @@
 import ../rules/chart { Door, Tag, masters_chart }
-import ../rules/dungeon { Dials, grown, overflowing_dungeon }
+import ../rules/dungeon { Dials, grown, overflowing_dungeon, pinned_recipe }
+import ../rules/plan { Branching }
 import ../rules/room { Doorway }
 import ../rules/samples { hall }
 import ../rules/stairs { Stair }
@@ -65,4 +66,55 @@ test "a secret room beyond the site widens just the game master's sheet, and mov
   expect hers.frame == Area { left: -28, top: -22, width: 56, height: 44 }
   expect theirs.words(:ruler).has("1 at 50 -63") and theirs.words(:ruler).has("A at -163 150")
   expect hers.words(:ruler).has("1 at 50 -2163") and hers.words(:ruler).has("A at -2763 150")
+}
+
+fn square_at(x: Int, y: Int) -> Square { Square { x: x.floor_div(100), y: y.floor_div(100) } }
+
+// The squares that a pen's strokes start on, read back from its path.
+fn Drawing.squares(self, pen: Pen) -> Set<Square> {
+  Set.of(@path(pen).split('M').list()[1..].map(stroke => {
+    [x, y] = stroke.cut('L').0.split(' ').list().filter_map(number => number.to_int())
+      else panic("a stroke starts at a point")
+    square_at(x, y)
+  }))
+}
+
+fn Drawing.squares_lettered(self, lettering: Lettering, text: Str) -> List<Square> {
+  @labels
+    .filter(label => label.lettering == lettering and label.text == text)
+    .map(label => square_at(hundredths(label.at.x), hundredths(label.at.y)))
+}
+
+test "in any dungeon, the ink puts stairs, locked doors and keys where they belong" (
+  first: Dials,
+  tenths: Branching,
+  second: Dials,
+) {
+  set_time_limit(120s)
+  dungeon = grown(pinned_recipe(first, tenths, second))
+  hers = List.filled_by(3, floor => draw(masters_chart(dungeon, floor)))
+  theirs = List.filled_by(3, floor => draw(players_chart(dungeon, floor)))
+  for sheets in [hers, theirs] {
+    expect sheets[0].path(:stairs_up) == "" and sheets[2].path(:stairs_down) == ""
+    for floor in 0..2 {
+      down = sheets[floor].squares(:stairs_down)
+      expect down.size > 0 and down == sheets[floor + 1].squares(:stairs_up)
+
+      // The same square is in the same place on the next sheet, and has the same reference.
+      expect sheets[floor].frame == sheets[floor + 1].frame
+      expect sheets[floor].words(:ruler) == sheets[floor + 1].words(:ruler)
+    }
+
+    for floor, sheet in sheets {
+      doors = dungeon.locks.filter(lock => lock.floor == floor).map(lock => lock.door)
+      expect sheet.squares(:locked_door) == Set.of(doors)
+    }
+  }
+
+  for i, lock in dungeon.locks {
+    (name, room) = ("ABCDEF"[i..i + 1], dungeon.layout.rooms[lock.key_room])
+    expect hers[lock.floor].squares_lettered(:lock_letter, name) == [lock.door]
+    expect hers[room.floor].squares_lettered(:key_letter, name).map(square => room.has(square))
+      == [true]
+  }
 }

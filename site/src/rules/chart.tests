@@ -130,3 +130,32 @@ test "no square has two sets of stairs, or stairs and a key" (dials: Dials) {
     expect not chart.stairs.is_empty() and Set.of(squares).size == squares.size
   }
 }
+
+test "no tunnel, secret or open, runs into another or off the game master's sheet" (
+  first: Dials,
+  tenths: Branching,
+  second: Dials,
+) {
+  set_time_limit(120s)
+  for chart in masters_charts(grown(pinned_recipe(Dials { ..first, secrets: 9 }, tenths, Dials {
+    ..second,
+    secrets: 9,
+  }))) {
+    var tunnels = chart.corridors + chart.secret_passages
+    if chart.entrance is some(squares) { tunnels.push(squares) }
+
+    var dug_by = Map<Square, Int>()
+    for tunnel, squares in tunnels {
+      for square in squares[1..squares.size - 1] {
+        expect chart.bounds.has(square)
+        expect Area.of(square)
+          .grown(1)
+          .squares()
+          .all(near => (dug_by.get(near) else tunnel) == tunnel)
+        dug_by[square] = tunnel
+      }
+    }
+
+    expect chart.chambers.all(chamber => chart.bounds.encloses(chamber.room.area))
+  }
+}

@@ -1,4 +1,5 @@
-import ./dungeon { grown }
+import random
+import ./dungeon { Dials, grown }
 import ./recipe { OpenRecipe }
 
 type Move = turn(Dial, u8) | regrow(u32) | pin(u8) | pin_secrets
@@ -27,6 +28,19 @@ test "two secret rooms that were joined up still are when Secrets is turned, whi
   work.turn(:secrets, 8)
   after = grown(work.recipe).rooms()
   expect work.pins.size == 2 and work.pins.all(pin => pin.is_secret() and after.has(pin))
+}
+
+test "every secret room can be pinned, in any order, and stays when Secrets is turned" (
+  dials: Dials,
+) {
+  set_time_limit(120s)
+  var work = Work { recipe: Dials { ..dials, secrets: 9 }.recipe() }, rng = random.new(dials.seed)
+  var hidden = grown(work.recipe).secrets.rooms
+  rng.shuffle(edit hidden)
+  for room in hidden { work.toggle_pin(room) }
+  work.turn(:secrets, dials.secrets)
+  after = grown(work.recipe).secrets.rooms
+  expect hidden.all(room => after.has(room))
 }
 
 test "pinning a room twice unpins it" {
