@@ -82,15 +82,24 @@ fn grow_open(recipe: OpenRecipe) -> Dungeon? {
 type Draft { layout: Layout, guarded: List<Int> }
   claim every gate in @guarded { none_get_round(@layout.loops, @layout.ways_in, gate) }
 
-// The first draft is blind to pinned secret rooms. If it has no place for them, another is fitted
-// round them on the same site, so they can't make the players' sheet any larger.
+// The first draft is blind to pinned secret rooms. If it has no place for them, its loops give way,
+// and then its rooms. The site stays, so they can't make the players' sheet any larger.
 fn lay_out(recipe: OpenRecipe) -> Draft? {
   blind = try find_draft(recipe.without_secrets(), none)
-  if can_hold(blind.layout, recipe.spared()) {
-    blind
-  } else {
-    find_draft(recipe, blind.layout.site)
-  }
+  spared = recipe.spared()
+  if can_hold(blind.layout, spared) { return blind }
+
+  relooped = with_loops(Layout { ..blind.layout, loops: [] }, blind.guarded, recipe)
+  if can_hold(relooped.layout, spared) { return relooped }
+  find_draft(recipe, blind.layout.site)
+}
+
+fn with_loops(tree: Layout, guarded: [Int], recipe: OpenRecipe) -> Draft {
+  claim result.layout.site == tree.site
+
+  var rng = dice(recipe.seed, :looping)
+  loops = find_loops(tree, guarded, recipe.spared(), recipe.loops, edit rng)
+  Draft { layout: Layout { ..tree, loops }, guarded }
 }
 
 // Pinning secret rooms never changes the site, which is the players' sheet.
@@ -107,8 +116,7 @@ fn find_draft(recipe: OpenRecipe, fixed_site: Area?) -> Draft? {
   claim if result is some(draft) and fixed_site is some(site) { draft.layout.site == site }
   claim if result is some(draft) { can_hold(draft.layout, recipe.spared()) }
 
-  var fitting = dice(recipe.seed, :fitting), looping = dice(recipe.seed, :looping)
-  spared = recipe.spared()
+  var fitting = dice(recipe.seed, :fitting)
   limit = if fixed_site is none { attempts } else { attempts_on_a_fixed_site }
   for attempt in 0..limit {
     counts = rooms_by_floor(recipe, spare: attempt / 6)
@@ -121,8 +129,8 @@ fn find_draft(recipe: OpenRecipe, fixed_site: Area?) -> Draft? {
     if not is_true_to_plan and attempt < 5 and recipe.pins.size <= 3 { continue }
 
     guarded = tree.ways_in.map(link => link.to).filter(room => steps[room].is_locked)
-    layout = Layout { ..tree, loops: find_loops(tree, guarded, spared, recipe.loops, edit looping) }
-    if can_hold(layout, spared) { return Draft { layout, guarded } }
+    draft = with_loops(tree, guarded, recipe)
+    if can_hold(draft.layout, recipe.spared()) { return draft }
   }
 
   none

@@ -111,3 +111,10 @@ test "secret rooms that are pinned in the way are built round, with the same sit
   expect (dungeon.layout.site, dungeon.layout.rooms.size) == (plain.site, plain.rooms.size)
   expect pins.all(pin => dungeon.secrets.rooms.has(pin))
 }
+
+test "more loops don't move the rooms, even if one would run into a pinned secret room" {
+  open = OpenRecipe { seed: u32(each(0..20)), loops: 0 }
+  before = grown(Recipe { open })
+  after = grown(Recipe { open: OpenRecipe { ..open, loops: 12 } }.around(before.secrets.rooms))
+  expect after.layout.rooms == before.layout.rooms
+}

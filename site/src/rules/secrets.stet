@@ -71,6 +71,9 @@ pub fn dig_secrets(layout: Layout, pins: [Room], count: SecretCount, edit rng: R
 
 // Whether each of these secret rooms has solid rock to go in, and a way through to it.
 pub fn can_hold(layout: Layout, pins: [Room]) -> Bool {
+  // This is the usual reason, and it's much quicker to find than a passage is.
+  if pins.any(pin => layout.rooms.any(room => room.touches(pin))) { return false }
+
   dug = dig_pinned(layout, pins).rooms
   pins.all(pin => dug.has(pin))
 }
