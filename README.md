@@ -29,30 +29,49 @@ It's written in Stet, whose pages are experimental. It has only been tried in Ch
 - Proved (`rules/keys.stet`): in every dungeon, there's a way from room 1 to each key's room that
   never steps on its door's square. A party that starts there with no keys, and finds no secrets,
   can reach every room that isn't secret.
-- The proof relies on each corridor being an unbroken line of squares between its rooms, and on each
-  room being joined to an earlier one. That's checked every time a layout is made.
-- Only tested: that the entrance leads to room 1, that rooms can be crossed, that keys and locks are
-  marked in the right places, and that nothing but a secret gets round a lock. The tests walk
-  generated maps a square at a time.
+- Proved (`rules/chart.stet`): both copies chart each open room and corridor, and a locked door on
+  each lock's square and on no other. The game master's has each lock's letter on its door, and the
+  key with that letter inside the key's room.
+- Proved (`rules/loops.stet`): each lock is on the corridor to the room that it guards, and no loop
+  joins a room that's behind it to one that isn't.
+- Checked every time a dungeon is grown: the entrance leads from outside to room 1, each other open
+  room is joined to an earlier one, each secret room is joined to an open one, and every corridor
+  and secret passage is an unbroken line of squares between its rooms. The proofs rely on this.
+- Only tested: that rooms can be crossed, that no tunnel breaks into another on its way, and that
+  the ink puts doors and keys on the charted squares. The tests walk generated maps a square at a
+  time, and read their strokes back.
 
 **Stairs occupy the same square on both floors.**
 - Proved (`rules/stairs.stet`): on both copies, every flight is charted, and a square has stairs
   down just when that square of the next floor has stairs up.
-- That both ends are inside rooms is checked every time a layout is made.
-- Only tested: that the ink puts the symbol on the charted square.
+- That both ends are inside rooms is checked every time a dungeon is grown.
+- Only tested: that the ink puts the symbol on the charted square, and that the three floors' sheets
+  line up.
 
 **The players' copy gives no hint of a secret door, even in its hatching.** Secrets are dug last,
 into the rock that's left over, and the players' copy is drawn from what was there before.
 - Proved (`ink/drawing.stet`, `rules/work.stet`): wherever the Secrets dial is turned, even to 0,
-  every stroke and label of the players' map is the same.
-- Only tested: that the screen, the printout and the saved file use that map, that the printout has
-  no word of secrets, and that the room numbers have no gaps across the three floors.
-- The proof doesn't cover one case. If you pin a secret room and then regrow, the new dungeon has to
-  leave that rock solid. Nothing is drawn there, and a corridor that would hit it is given up and
-  not bent round it, which is tested.
+  the players still have their map, and every stroke and label of it is the same.
+- Proved (`rules/chart.stet`): their chart has only the open rooms, and no secret door, secret
+  passage or key. That no secret room is among the open ones is checked every time.
+- A pinned secret room needs solid rock when the rest regrows. It's proved that this never changes
+  the size of the players' sheet (`rules/dungeon.stet`), and that it changes nothing on it if the
+  dungeon that would have grown anyway has a place for the room (`ink/drawing.stet`).
+- The proof stops where that dungeon has no place for it. Then the loops, or else the rooms, are
+  fitted round it, so the map differs and has plain rock there. If many open rooms are pinned too,
+  it may gain a few rooms. A corridor that would hit the secret room is given up and not bent round
+  it, which is only tested.
+- Only tested: that the screen, the printout and the saved file use that map, that the printout and
+  **Show only the map** have no word of secrets, and that the room numbers have no gaps.
 
-All the rest is only tested, including that a dungeon is found at all, that it matches the dials,
-that pinned rooms stay, and what the room key says.
+**Pinned rooms stay.**
+- Proved (`rules/work.stet`, `rules/dungeon.stet`): Regrow, and every dial but Secrets, puts all the
+  pins in the recipe, and a dungeon that grows from it has every pinned secret room.
+- Only tested: that it has the pinned open rooms, and that pinned secret rooms stay when Secrets is
+  turned.
+
+No proof covers a call that panics, as a failed check does. All the rest is only tested, including
+that a dungeon is found at all, that it matches the dials, and what the room key says.
 
 ## Where the brief is silent
 
@@ -62,7 +81,9 @@ that pinned rooms stay, and what the room key says.
 - A secret passage may get round a lock, and the room key says when it does.
 - The players' copy shows which doors are locked, but not where the keys are.
 - Pinning changes nothing until you regrow or turn a dial. If the pins can't be joined up, the page
-  says so.
+  says so. If that happens to a secret room when Secrets is turned, just that room is left out.
+- A pinned secret room may lie beyond the players' sheet. Yours is then larger, but only the squares
+  that both copies have are lettered and numbered, so a grid reference means the same on each.
 - A link or a saved dungeon holds a recipe, not a map. Changing the generator changes what it grows.
 
 ## The code
