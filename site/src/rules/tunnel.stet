@@ -46,6 +46,8 @@ fn through_wall(rock: Rock, from: Room, to: Room) -> List<Square>? {
 // An A* search. A door's square has its own room for a neighbor, and the rest have none.
 fn search(rock: Rock, from: Room, to: Room, longest: Int) -> List<Square>? {
   arrivals = rock.free_doorways(to).filter(doorway => rock.has_neighbors(doorway.outside(), 1))
+  if arrivals.is_empty() { return none }
+
   var came_from = List<Square?>.filled(rock.site.width * rock.site.height, none)
   var heads = Heap<Head>()
   for doorway in rock.free_doorways(from) {
