@@ -118,3 +118,12 @@ test "more loops don't move the rooms, even if one would run into a pinned secre
   after = grown(Recipe { open: OpenRecipe { ..open, loops: 12 } }.around(before.secrets.rooms))
   expect after.layout.rooms == before.layout.rooms
 }
+
+test "the entrance doesn't go the long way to miss a pinned secret room" {
+  open = OpenRecipe { seed: each(26, 74) }
+  pins = grown(Recipe { open, secrets: 9 }).secrets.rooms
+  layout = grown(Recipe { open: OpenRecipe { ..open, rooms: 9 } }.around(pins)).layout
+
+  // Room 1 is within two squares of the edge, and the tunnel has one more square at each end.
+  expect layout.entrance.size <= 4
+}
