@@ -30,6 +30,11 @@ pub fn Rock.has_neighbors(self, square: Square, count: Int) -> Bool {
 
 pub fn Rock.is_spared(self, area: Area) -> Bool { @spared.any(other => other.touches(area)) }
 
+// Whether the two differ in nothing but what's spared.
+pub spec fn Rock.is_dug_like(self, other: Rock) -> Bool {
+  identical(self, Rock { ..other, spared: @spared })
+}
+
 pub fn Rock.has_space_for(self, area: Area) -> Bool {
   for y in area.top..area.bottom() {
     for x in area.left..area.right() {

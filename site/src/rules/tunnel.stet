@@ -116,3 +116,16 @@ fn straight_out(rock: Rock, doorway: Doorway) -> List<Square>? {
 
   squares
 }
+
+// A pinned secret room can rule a tunnel out, but never changes its course.
+pub proof fn secrets_bend_no_tunnel(a: Rock, b: Rock, from: Room, to: Room, longest: Int) {
+  require a.is_dug_like(b)
+  claim if find_entrance(a, from) returns some(one) and find_entrance(b, from) returns some(other) {
+    one == other
+  }
+
+  claim if find_corridor(a, from, to, longest) returns some(one)
+      and find_corridor(b, from, to, longest) returns some(other) {
+    one == other
+  }
+}
