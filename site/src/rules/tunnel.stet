@@ -96,10 +96,16 @@ fn retrace(rock: Rock, came_from: [Square?], end: Square) -> List<Square> {
 }
 
 // Finds the shortest straight tunnel from inside the room to just beyond the edge of the site.
+// Like a corridor, it's given up if it disturbs spared rock.
 pub fn find_entrance(rock: Rock, room: Room) -> List<Square>? {
+  squares = try shortest_way_out(rock, room)
+  if is_allowed(rock, squares) { squares } else { none }
+}
+
+fn shortest_way_out(rock: Rock, room: Room) -> List<Square>? {
   doorways = rock.free_doorways(room).sorted_by(doorway => room.off_center(doorway))
   tunnels = doorways.filter_map(doorway => straight_out(rock, doorway))
-  tunnels.filter(squares => is_allowed(rock, squares)).min_by(squares => squares.size)
+  tunnels.min_by(squares => squares.size)
 }
 
 fn straight_out(rock: Rock, doorway: Doorway) -> List<Square>? {
