@@ -82,6 +82,15 @@ test "a screen that's turned to the players has no word of secrets, and ignores 
   expect tab.is_visible("Secrets")
 }
 
+test "the notice about a copied link doesn't follow the map onto the players' screen" {
+  tab = open_tab("/")
+  tab.click("Players' copy")
+  tab.click("Copy link")
+  expect tab.screen().contains("It shows the secrets")
+  tab.click("Show only the map")
+  expect not tab.screen().contains("It shows the secrets")
+}
+
 test "the page fits a phone, a tablet and a laptop" {
   tab = open_tab("/")
   for width in [360, 800, 1280] {
