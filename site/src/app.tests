@@ -91,6 +91,28 @@ test "the notice about a copied link doesn't follow the map onto the players' sc
   expect not tab.screen().contains("It shows the secrets")
 }
 
+test "whatever she did just before, the players' screen has only what a fresh one would" {
+  set_time_limit(120s)
+  tab = open_tab("/")
+  tab.click(
+    each(
+      "Regrow",
+      "Pin room 25",
+      "25. Priest Hole",
+      "Print map and room key",
+      "Save floor",
+      "Copy link",
+    )
+  )
+  fresh = open_tab("/")
+  for screen in [fresh, tab] {
+    screen.click("Players' copy")
+    screen.click("Show only the map")
+  }
+
+  expect tab.screen() == fresh.screen()
+}
+
 test "the page fits a phone, a tablet and a laptop" {
   tab = open_tab("/")
   for width in [360, 800, 1280] {
