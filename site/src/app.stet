@@ -52,7 +52,8 @@ view Page() {
         </p>
       </main>
     }
-    <toasts.ToastList/>
+    // The notices are for the game master.
+    if not desk.is_presenting { <toasts.ToastList/> }
     <tooltips.Tooltips/>
   </div>
 }
