@@ -19,6 +19,18 @@ test "a copied link opens the same dungeon in another browser, and only once" {
   expect friend.value("Size") == "10"
 }
 
+test "her own dungeon can be brought back after she looks at a link in another tab" {
+  tab = open_tab("/")
+  tab.click("Regrow")
+  tab.click("Pin room 3")
+  walls = strokes(tab, "wall")
+
+  open_tab("/?dungeon={Work {}.code()}").close()
+  expect strokes(tab, "wall") != walls and not tab.is_disabled("Undo")
+  tab.click("Undo")
+  expect strokes(tab, "wall") == walls and tab.is_visible("1 room pinned")
+}
+
 test "a damaged link leaves her own dungeon alone" {
   tab = open_tab("/")
   tab.type("Size", "10")
