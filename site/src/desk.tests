@@ -1,5 +1,7 @@
 import test_tabs { css, open_tab }
 import ./app { strokes }
+import ./rules/plan { RoomCount }
+import ./rules/recipe { OpenRecipe, Recipe }
 
 with test_tabs
 
@@ -22,6 +24,53 @@ test "Undo brings back a dungeon that was regrown by mistake" {
   expect first != second and strokes(tab, "wall") == first
   tab.click("Redo")
   expect strokes(tab, "wall") == second and tab.is_disabled("Redo")
+}
+
+type Step = turn_dial | open_link | undo | redo | reload | change_tabs
+
+fn link_to_size(rooms: RoomCount) -> Text {
+  "/?dungeon={Work { recipe: Recipe { open: OpenRecipe { rooms }, secrets: 0 } }.code()}"
+}
+
+// Each dungeon has a size of its own, and the model is a plain list of those.
+test "Undo reaches every earlier dungeon, through any links, reloads and tabs" (steps: [Step; 5]) {
+  set_time_limit(120s)
+  var tabs = [open_tab(link_to_size(9)), open_tab("/")]
+  var sizes: List<Int> = [24, 9], at = 1
+  for i, step in steps {
+    match step {
+      :turn_dial | :open_link => {
+        if step == :open_link {
+          open_tab(link_to_size(10 + i)).close()
+        } else {
+          tabs[0].type("Size", "{10 + i}")
+        }
+
+        at += 1
+        sizes = sizes[..at] + [10 + i]
+      }
+      :undo => {
+        tabs[0].press("ctrl+z")
+        at = max(at - 1, 0)
+      }
+      :redo => {
+        tabs[0].press("ctrl+shift+z")
+        at = min(at + 1, sizes.size - 1)
+      }
+      :reload => tabs[0].reload()
+      :change_tabs => tabs.swap(0, 1)
+    }
+
+    expect tabs[0].value("Size") == "{sizes[at]}"
+  }
+
+  for size in reverse sizes[..at] {
+    expect not tabs[0].is_disabled("Undo")
+    tabs[0].click("Undo")
+    expect tabs[0].value("Size") == "{size}"
+  }
+
+  expect tabs[0].is_disabled("Undo")
 }
 
 test "each drag of a dial is one step to undo" {
