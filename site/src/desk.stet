@@ -1,12 +1,12 @@
 // The page's state.
 import json { Json }
 import storage
-import extra/undo { History }
 import ./ink/drawing { draw }
 import ./ink/legend { masters_symbols, players_symbols }
 import ./rules/chart { Chart, masters_chart, players_chart }
 import ./rules/dungeon { Dungeon, grow }
 import ./rules/grid { Floor, floor_count }
+import ./rules/history { History }
 import ./rules/room { Room }
 import ./rules/work { Dial, Work }
 
@@ -17,11 +17,12 @@ pub table Audience | label: Str {
 
 pub Audience is Json
 
-// Undo would wipe out another tab's changes, so the history starts again when one arrives.
-live saved = storage.slot("work", Work {}, on.outside_change: forget_history())
+live saved = storage.slot("work", Work {}, on.outside_change: let_go())
 pub live current = @saved.value
 
-pub var history = History<Work>.new()
+// Every tab shares the work, so they share its history too, and that lasts just as long.
+live saved_history = storage.slot("history", History {})
+pub live history = @saved_history.value
 
 // A whole drag of one dial is a single step to undo.
 var held_dial: Dial? = none
@@ -73,8 +74,9 @@ fn charts_for(reader: Audience, dungeon: Dungeon) -> List<Chart> {
 }
 
 fn change_to(next: Work, dragging: Dial? = none) {
-  if next == @current { return }
-  if dragging is none or dragging != @held_dial { @history.record(@current) }
+  replaced = copy @current
+  if next == replaced { return }
+  if dragging is none or dragging != @held_dial { @saved_history.change(it => it.record(replaced)) }
   @held_dial = dragging
   @saved.set(next)
 }
@@ -103,19 +105,14 @@ pub fn unpin_all() { change_to(Work { ..@current, pins: [] }) }
 pub fn open(shared: Work) { change_to(shared) }
 
 pub fn step_back() {
-  var next = copy @current
-  if @history.undo(edit next) { @saved.set(next) }
+  replaced = copy @current
+  if @saved_history.change(it => it.undo(replaced)) is some(restored) { @saved.set(restored) }
   let_go()
 }
 
 pub fn step_forward() {
-  var next = copy @current
-  if @history.redo(edit next) { @saved.set(next) }
-  let_go()
-}
-
-fn forget_history() {
-  @history.clear()
+  replaced = copy @current
+  if @saved_history.change(it => it.redo(replaced)) is some(restored) { @saved.set(restored) }
   let_go()
 }
 

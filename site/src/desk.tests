@@ -1,3 +1,4 @@
+import random
 import test_tabs { css, open_tab }
 import ./app { strokes }
 import ./rules/plan { RoomCount }
@@ -33,8 +34,11 @@ fn link_to_size(rooms: RoomCount) -> Text {
 }
 
 // Each dungeon has a size of its own, and the model is a plain list of those.
-test "Undo reaches every earlier dungeon, through any links, reloads and tabs" (steps: [Step; 5]) {
+test "Undo reaches every earlier dungeon, through any links, reloads and tabs" {
   set_time_limit(120s)
+  var rng = random.new(each(0..3)), steps = Step.all[..] + Step.all
+  rng.shuffle(edit steps)
+
   var tabs = [open_tab(link_to_size(9)), open_tab("/")]
   var sizes: List<Int> = [24, 9], at = 1
   for i, step in steps {
@@ -100,11 +104,25 @@ test "a second window can show the players' copy while the first makes changes" 
   hers.type("Secrets", "1")
   expect theirs.count(css(".paper .label-room_number")) == 3
   expect hers.count(css(".paper .label-room_number")) == 4
-  expect theirs.is_disabled("Undo")
 
   // A reload mustn't put the secrets up in front of the table.
   theirs.reload()
   expect theirs.count(css(".paper .label-room_number")) == 3
+
+  // Undo takes back just the latest change, whichever window made it.
+  theirs.click("Undo")
+  expect (hers.value("Size"), hers.value("Secrets")) == ("9", "5")
+}
+
+test "Undo still works when the browser has no room to save" {
+  tab = open_tab("/")
+  tab.type("Size", "9")
+  tab.set_storage_full(true)
+  for room in [1, 2] { tab.click("Pin room {room}") }
+  tab.click("Undo")
+  expect tab.is_visible("1 room pinned")
+  for _ in 0..2 { tab.click("Undo") }
+  expect tab.value("Size") == "24" and tab.is_disabled("Undo")
 }
 
 test "random clicking breaks nothing" {
