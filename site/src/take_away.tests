@@ -1,5 +1,6 @@
 import test_tabs { css, open_tab }
 import ./app { strokes }
+import ./rules/dungeon { grown }
 import ./rules/recipe { Pins, Recipe }
 import ./rules/samples { hall }
 
@@ -17,6 +18,16 @@ test "a copied link opens the same dungeon in another browser, and only once" {
   friend.type("Size", "10")
   friend.reload()
   expect friend.value("Size") == "10"
+}
+
+// What a browser asks the web server for, when it follows this link.
+fn request_for(link: Str) -> Text { link.cut('#').0 }
+
+test "a link to a dungeon with every room pinned isn't too long for a web server" {
+  tab = open_tab("/?dungeon={Work { pins: grown(Recipe {}).rooms() }.code()}")
+  tab.click("Regrow")
+  tab.click("Copy link")
+  expect request_for(tab.copied() else panic("nothing was copied")).size < 8000
 }
 
 test "her own dungeon can be brought back after she looks at a link in another tab" {
