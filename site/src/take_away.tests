@@ -1,7 +1,8 @@
+import json
 import test_tabs { css, open_tab }
 import ./app { strokes }
 import ./rules/dungeon { grown }
-import ./rules/recipe { Pins, Recipe }
+import ./rules/recipe { OpenRecipe, Pins, Recipe }
 import ./rules/samples { hall }
 
 with test_tabs
@@ -28,6 +29,18 @@ test "a link to a dungeon with every room pinned isn't too long for a web server
   tab.click("Regrow")
   tab.click("Copy link")
   expect request_for(tab.copied() else panic("nothing was copied")).size < 8000
+}
+
+test "however much is pinned, a link brings a friend all of the work and the server none of it" {
+  set_time_limit(120s)
+  recipe = Recipe { open: OpenRecipe { rooms: each(9, 42) }, secrets: 9 }
+  pins: Pins = if each(false, true) { grown(recipe).rooms() } else { [] }
+  work = Work { recipe: recipe.around(pins), pins }
+  tab = open_tab("/?dungeon={work.code()}")
+  tab.click("Copy link")
+  address = "/{(tab.copied() else "").cut_last('/').1 else ""}"
+  expect request_for(address) == "/"
+  expect open_tab(address, browser: "friend").stored(:local, "work") == json.encode(work)
 }
 
 test "her own dungeon can be brought back after she looks at a link in another tab" {
