@@ -43,8 +43,9 @@ fn save_floor() {
   Files.download(File([svg_file(drawing)], "floor-{desk.floor + 1}-{desk.audience.name}.svg"))
 }
 
+// The code goes after the #, which isn't sent to the server. With many pins, it's too long for one.
 fn copy_link() {
-  address = "{window.location.origin}{window.location.pathname}?dungeon={desk.current.code()}"
+  address = "{window.location.origin}{window.location.pathname}#dungeon={desk.current.code()}"
   if await Clipboard.write(address) {
     toasts.show("Link copied. It shows the secrets, so keep it from your players.", kind: :success)
   } else {
@@ -52,9 +53,20 @@ fn copy_link() {
   }
 }
 
+// Older links have the code in the query.
+fn code_in_address() -> Text? {
+  if router.fragment().strip_prefix("dungeon=") is some(code) {
+    Text(code)
+  } else {
+    router.query("dungeon")
+  }
+}
+
 // The code is taken out of the address, or a reload would throw away her changes since.
 task open_link {
-  code = router.query("dungeon") else return
+  restart on router.fragment()
+
+  code = code_in_address() else return
   router.replace("?")
   shared = Work.from_code(code) else return toasts.show(
     "That link is damaged, so its dungeon couldn't be opened.",

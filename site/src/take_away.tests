@@ -14,11 +14,20 @@ test "a copied link opens the same dungeon in another browser, and only once" {
   tab.click("Copy link")
   link = tab.copied() else panic("nothing was copied")
 
-  friend = open_tab("/?{link.cut('?').1 else ""}", browser: "friend")
+  friend = open_tab("/#{link.cut('#').1 else ""}", browser: "friend")
   expect strokes(friend, "wall") == strokes(tab, "wall") and friend.is_visible("1 room pinned")
   friend.type("Size", "10")
   friend.reload()
   expect friend.value("Size") == "10"
+}
+
+test "a link can be pasted into a tab that already has the page, more than once" {
+  tab = open_tab("/")
+  for _ in 0..2 {
+    tab.type("Size", "9")
+    tab.visit("/#dungeon={Work {}.code()}")
+    expect tab.value("Size") == "24" and tab.address() == "/"
+  }
 }
 
 // What a browser asks the web server for, when it follows this link.
