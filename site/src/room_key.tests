@@ -17,3 +17,15 @@ test "the room key is put away while the players' copy is showing" {
   tab.click("Players' copy")
   expect tab.count(css(".note")) == 0
 }
+
+const promise = "as if no secret had ever been dug"
+
+test "she's told when the players' copy may have been fitted round a pinned secret room" {
+  tab = open_tab("/")
+  tab.click("Pin room 25")
+  tab.click("Players' copy")
+  expect tab.has_text(css(".margin"), promise)
+  tab.click("Regrow")
+  expect not tab.has_text(css(".margin"), promise)
+  expect tab.has_text(css(".margin"), "fitted round")
+}
