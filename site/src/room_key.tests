@@ -1,4 +1,7 @@
-import test_tabs { css, open_tab }
+import test_tabs { BrowserTab, css, open_tab }
+import ./rules/dungeon { grown }
+import ./rules/recipe { Recipe }
+import ./rules/work { Work }
 
 with test_tabs
 
@@ -28,4 +31,29 @@ test "she's told when the players' copy may have been fitted round a pinned secr
   tab.click("Regrow")
   expect not tab.has_text(css(".margin"), promise)
   expect tab.has_text(css(".margin"), "fitted round")
+}
+
+fn players_walls(tab: BrowserTab) -> List<Text?> {
+  [1, 2, 3].map(floor => tab.attribute(css(".paper .level:nth-of-type({floor}) .pen-wall"), "d"))
+}
+
+test "the page only makes its promise of a map that's the same with no secrets at all" {
+  set_time_limit(120s)
+  tab = open_tab("/#dungeon={Work { pins: grown(Recipe {}).secrets.rooms }.code()}")
+  plain = open_tab("/", browser: "other")
+  plain.type("Secrets", "0")
+  (dial, value) = each(("Size", "12"), ("Branching", "0"), ("Loops", "12"))
+  for screen in [tab, plain] {
+    screen.type(dial, value)
+    screen.click("Players' copy")
+    screen.click("All three")
+  }
+
+  is_same = players_walls(tab) == players_walls(plain)
+  expect is_same or not tab.has_text(css(".margin"), promise)
+
+  // Neither of these regrows the rooms.
+  tab.click("Unpin all")
+  tab.type("Secrets", "0")
+  expect is_same or not tab.has_text(css(".margin"), promise)
 }
