@@ -46,3 +46,12 @@ test "each plumb line runs from the stairs that are drawn on one floor to those 
     expect is_centered_on(bottoms[i], line.x, line.y + line.height)
   }
 }
+
+test "the smallest dungeon's third floor isn't cut down to \"II. Deeps\"" {
+  tab = open_tab("/")
+  tab.resize(1400, 900)
+  tab.type("Size", "9")
+  tab.click("All three")
+  title = tab.bounding_box(css(".paper .level-title", text: "III. Deeps"))
+  expect title.x >= tab.bounding_box(css(".paper .map")).x
+}
