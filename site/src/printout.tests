@@ -1,4 +1,4 @@
-import test_tabs { BrowserTab, css, open_tab }
+import test_tabs { BoundingBox, BrowserTab, css, open_tab }
 import ./ink/pen { Pen }
 
 with test_tabs
@@ -56,4 +56,27 @@ test "every word and stroke of the players' pages is the same with nine secrets 
   }) else panic("there are two copies")
 
   expect plain == riddled and plain.1.all(parts => parts.size > 8)
+}
+
+// The box round a line of type is a little taller than its letters, so only its middle is asked
+// for.
+fn holds_words(frame: BoundingBox, words: BoundingBox) -> Bool {
+  frame.x <= words.x
+    and words.x + words.width <= frame.x + frame.width
+    and frame.y < words.y + words.height / 4.0
+    and words.y + words.height * 0.75 < frame.y + frame.height
+}
+
+test "no lettering runs off the edge of any printed picture" {
+  set_time_limit(120s)
+  tab = open_tab("/")
+  tab.resize(740, 1000)
+  tab.type("Size", each("9", "24", "42"))
+  tab.set_printing(true)
+  for picture in [1, 2, 3, 4].map(leaf => ".leaf:nth-of-type({leaf}) > .map")
+      + [".cover .journey"] {
+    frame = tab.bounding_box(css(picture))
+    lettering = tab.bounding_boxes(css("{picture} text"))
+    expect lettering.size >= 9 and lettering.filter(words => not holds_words(frame, words)) == []
+  }
 }
