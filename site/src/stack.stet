@@ -60,9 +60,11 @@ view Level(drawing: Drawing, floor: Floor) {
     <text class="upright label-room_number" x={x} y={y}>{label.text}</text>
   }
 
-  corner = project(Point { x: F64(frame.left) - 5.5, y: F64(frame.top) + 4.0 }, floor, frame)
+  // The title starts above the floor's front corner, which is the leftmost point of the picture.
+  (start, _) = project(Point { x: F64(frame.left), y: F64(frame.bottom()) }, floor, frame)
+  (_, middle) = project(Point { x: F64(frame.left), y: F64(frame.top) + 4.0 }, floor, frame)
 
-  <text class="upright level-title" x={corner.0} y={corner.1}>{floor_title(floor)}</text>
+  <text class="upright level-title" x={start} y={middle}>{floor_title(floor)}</text>
 }
 
 view PlumbLines(chart: Chart, frame: Area) {
