@@ -1,6 +1,7 @@
 import ../rules/chart { Door, Tag, masters_chart }
 import ../rules/dungeon { Dials, grown, overflowing_dungeon, pinned_recipe }
 import ../rules/plan { Branching }
+import ../rules/recipe { OpenRecipe }
 import ../rules/room { Doorway }
 import ../rules/samples { hall }
 import ../rules/stairs { Stair }
@@ -117,4 +118,23 @@ test "in any dungeon, the ink puts stairs, locked doors and keys where they belo
     expect hers[room.floor].squares_lettered(:key_letter, name).map(square => room.has(square))
       == [true]
   }
+}
+
+// The labels that run under another's signpost, which is 1.36 squares wide and 0.66 high. A digit
+// is half as wide as its lettering's size, and seven tenths as high.
+fn Drawing.under_signposts(self) -> List<Text> {
+  signs = @labels.filter(label => label.lettering == :stair_sign)
+  @labels
+    .filter(label => signs.any(sign => {
+      (apart, size) = (label.at.minus(sign.at), label.lettering.size)
+      sign != label
+        and hundredths(apart.x).abs() < 68 + label.text.char_count() * size / 4
+        and hundredths(apart.y).abs() < 33 + size * 35 / 100
+    }))
+    .map(label => label.text)
+}
+
+test "a signpost isn't written across a room's number, or across another signpost" {
+  dungeon = grown(Recipe { open: OpenRecipe { seed: each(118, 1504) } })
+  expect draw(players_chart(dungeon, 1)).under_signposts() == []
 }
