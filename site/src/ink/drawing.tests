@@ -138,3 +138,25 @@ test "a signpost isn't written across a room's number, or across another signpos
   dungeon = grown(Recipe { open: OpenRecipe { seed: each(118, 1504) } })
   expect draw(players_chart(dungeon, 1)).under_signposts() == []
 }
+
+test "in any dungeon, the signposts leave every label, door and staircase in view" (
+  dials: Dials,
+  floor: Floor,
+) {
+  set_time_limit(120s)
+  dungeon = grown(Dials { ..dials, loops: 12 }.recipe())
+  for charted in [masters_chart(dungeon, floor), players_chart(dungeon, floor)] {
+    // The walls and hatching are slow to draw, and have no labels.
+    var sheet = Sheet()
+    symbols.mark(edit sheet, charted)
+    expect Drawing { frame: charted.bounds, layers: [], labels: sheet.labels }.under_signposts()
+      == []
+
+    squares =
+      charted.stairs.map(stair => stair.square) + charted.doors.map(door => door.doorway.outside())
+    for sign in sheet.labels.filter(label => label.lettering == :stair_sign) {
+      gaps = squares.map(square => center_of(square).minus(sign.at))
+      expect gaps.all(apart => apart.x.abs() > 0.68 or apart.y.abs() > 0.33)
+    }
+  }
+}
