@@ -22,10 +22,10 @@ pub fn mark(edit sheet: Sheet, chart: Chart) {
     draw_key(edit sheet, center_of(tag.square), letter(tag.lock))
   }
 
-  busy = chart.stairs.map(stair => stair.square) + chart.corridors.flat_map(squares => squares)
   for stair in chart.stairs {
     draw_stairs(edit sheet, center_of(stair.square), stair.goes_down)
-    draw_signpost(edit sheet, stair, busy.filter(square => square != stair.square).map(center_of))
+    center = signpost_place(stair, chart, sheet.labels.map(label => label.at))
+    draw_signpost(edit sheet, stair, center)
   }
 }
 
@@ -56,15 +56,39 @@ pub fn draw_stairs(edit sheet: Sheet, center: Point, goes_down: Bool) {
   }
 }
 
-// Says which room the stairs lead to, on whichever side of them has the most space.
-fn draw_signpost(edit sheet: Sheet, stair: Stair, symbols: [Point]) {
-  busy = symbols + sheet.labels.map(label => label.at)
-  sides = [at(0.0, -0.85), at(0.0, 0.85), at(1.2, 0.0), at(-1.2, 0.0)].map(
-    side => center_of(stair.square).moved(side, 1.0)
-  )
-  center = sides.min_by(
-    side => busy.sum(other => max(170 - hundredths(other.minus(side).length()), 0))
-  ) else return
+// Where a signpost can go, measured from its stairs.
+const square_on = [at(0.0, -0.85), at(0.0, 0.85), at(1.2, 0.0), at(-1.2, 0.0)]
+
+const off_center = [
+  at(0.7, -0.85), at(-0.7, -0.85), at(0.7, 0.85), at(-0.7, 0.85),
+  at(1.2, -0.4), at(1.2, 0.4), at(-1.2, -0.4), at(-1.2, 0.4),
+]
+
+// Above all it keeps off labels, and then off other symbols. Given that, it goes square on to the
+// stairs if it can, on the side that has the most space.
+fn signpost_place(stair: Stair, chart: Chart, labels: [Point]) -> Point {
+  stairs = chart.stairs.filter(other => other != stair).map(other => center_of(other.square))
+  symbols = stairs + chart.doors.map(door => center_of(door.doorway.outside()))
+  busy = stairs + chart.corridors.flat_map(squares => squares.map(center_of)) + labels
+  best = (square_on[..] + off_center).min_by(offset => {
+    place = center_of(stair.square).moved(offset, 1.0)
+    (
+      labels.count(label => is_within(label, place, 1.25, 0.7)),
+      symbols.count(symbol => is_within(symbol, place, 0.95, 0.7)),
+      off_center.has(offset),
+      busy.sum(other => max(170 - hundredths(other.minus(place).length()), 0)),
+    )
+  }) else panic("there are places to choose from")
+
+  center_of(stair.square).moved(best, 1.0)
+}
+
+fn is_within(a: Point, b: Point, across: F64, down: F64) -> Bool {
+  (a.x - b.x).abs() < across and (a.y - b.y).abs() < down
+}
+
+// Says which room the stairs lead to.
+fn draw_signpost(edit sheet: Sheet, stair: Stair, center: Point) {
   sheet.pen(:signpost).shape(rectangle(center, east, 0.68, 0.33))
   sheet.write(
     "{if stair.goes_down { "▼" } else { "▲" }}{room_number(stair.leads_to)}",
