@@ -110,6 +110,17 @@ test "pins that can't be joined get an explanation, and a way out" {
   expect tab.count(css(".paper .map")) == 1
 }
 
+test "after an unlucky roll she's told to regrow, which keeps her pins" {
+  set_time_limit(120s)
+  open = OpenRecipe { seed: 66247, rooms: 16, branching: 2, loops: 7, locks: 4 }
+  recipe = Recipe { open, secrets: 9 }
+  tab = open_tab("/#dungeon={Work { recipe, pins: grown(recipe).rooms() }.code()}")
+  tab.type("Size", "9")
+  expect tab.has_text(css("main"), "Regrow to try again")
+  tab.click("Regrow")
+  expect tab.count(css(".paper .map")) == 1 and tab.is_visible("22 rooms pinned")
+}
+
 test "a screen that faces the players keeps the dials away, even when there's no dungeon" {
   theirs = open_tab("/")
   theirs.click("Players' copy")
