@@ -48,7 +48,7 @@ view Page() {
     } else {
       <main class="board">
         <p class="empty" role="alert">
-          "The pinned rooms couldn't all be joined up. Undo, or unpin them and regrow."
+          "The pinned rooms couldn't all be joined up. Regrow to try again, or Undo. If that keeps happening, unpin them and regrow."
         </p>
       </main>
     }
