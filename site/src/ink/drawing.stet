@@ -45,6 +45,12 @@ pub proof fn pinned_secrets_leave_no_trace(plain: Recipe, pinned: Recipe, floor:
   require plain.open.spared().is_empty()
   require identical(plain.open.without_secrets(), pinned.open.without_secrets())
   claim if grow(plain) returns some(one)
+      and grow(pinned) returns other
+      and can_hold(one.layout, pinned.open.spared()) {
+    other is not none
+  }
+
+  claim if grow(plain) returns some(one)
       and grow(pinned) returns some(other)
       and can_hold(one.layout, pinned.open.spared()) {
     identical(draw(players_chart(one, floor)), draw(players_chart(other, floor)))

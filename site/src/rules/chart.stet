@@ -52,6 +52,16 @@ spec fn shows_just_these_corridors(corridors: [List<Square>], links: [Link], flo
     }
 }
 
+spec fn shows_the_entrance(entrance: List<Square>?, layout: Layout, floor: Floor) -> Bool {
+  if floor == 0 { entrance == layout.entrance } else { entrance is none }
+}
+
+spec fn starts_at_a_secret_door(link: Link, doors: [Door]) -> Bool {
+  link.way is :corridor(squares) and any door in doors {
+    door.kind == :secret and squares.get(1) == door.doorway.outside()
+  }
+}
+
 spec fn has_locked_door(doors: [Door], square: Square) -> Bool {
   any door in doors { door.kind == :locked and door.doorway.outside() == square }
 }
@@ -101,6 +111,7 @@ spec fn tags_the_keys(tags: [Tag], locks: [Lock], rooms: [Room], floor: Floor) -
 pub fn players_chart(dungeon: Dungeon, floor: Floor) -> Chart {
   claim result.stairs == stairs_on(dungeon.layout, floor) and result.site == dungeon.layout.site
   claim result.bounds == result.site
+  claim shows_the_entrance(result.entrance, dungeon.layout, floor)
   claim shows_just_these_locks(result.doors, dungeon.locks, floor)
   claim shows_just_these_rooms(result.chambers, dungeon.layout.rooms, floor)
   claim shows_just_these_corridors(result.corridors, dungeon.layout.links(), floor)
@@ -149,6 +160,11 @@ pub fn masters_chart(dungeon: Dungeon, floor: Floor) -> Chart {
   claim shows_just_these_rooms(result.chambers, dungeon.rooms(), floor)
   claim shows_just_these_corridors(result.corridors, dungeon.layout.links(), floor)
   claim shows_just_these_corridors(result.secret_passages, dungeon.secrets.passages, floor)
+  claim shows_the_entrance(result.entrance, dungeon.layout, floor)
+  claim every link in dungeon.secrets.passages {
+    if link.floor == floor { starts_at_a_secret_door(link, result.doors) }
+  }
+
   claim tags_the_doors(result.lock_tags, dungeon.locks, floor)
   claim tags_the_keys(result.key_tags, dungeon.locks, dungeon.layout.rooms, floor)
 
@@ -224,6 +240,7 @@ fn open_doors(link: Link, rooms: [Room], locks: [Lock]) -> List<Door> {
 
 fn secret_doors(link: Link, rooms: [Room]) -> List<Door> {
   claim every door in result { door.kind == :secret }
+  claim if link.joins(rooms) and not link.is_stairs() { starts_at_a_secret_door(link, result) }
 
   (near, far) = ends(link.corridor() else return [])
   doorways: List<Doorway> = if rooms[link.to].is_secret() { [near] } else { [near, far] }

@@ -61,6 +61,7 @@ pub fn Work.regrow(edit self, seed: u32) {
 
 pub fn Work.toggle_pin(edit self, room: Room) {
   claim identical(@recipe, old @recipe)
+  claim every pin in old @pins { pin.touches(room) or @pins.has(pin) }
 
   others = @pins.filter(pin => not pin.touches(room))
   @pins = Pins.of(if @pins.has(room) { others } else { others + [room] }) else return
