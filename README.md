@@ -10,10 +10,16 @@ It's written in Stet, whose pages are experimental. It has only been tried in Ch
     stet prove          # proves the claims
     stet release        # writes the site to site/dist
 
+## A question for the owner
+
+Should a pinned secret room keep its place? It does today, so the open rooms are often fitted round
+it, and that shapes the players' map. If it could move to the nearest free rock, keeping its shape and
+name, no secret would ever affect their map, and that could be proved.
+
 ## Using it
 
 - **Turn the dials** for size, branching, loops, locked doors and secrets. **Regrow** (or R) rolls a
-  new dungeon, and Undo brings the last one back.
+  new dungeon. Undo goes back through the last 100 changes, even after a reload or from another tab.
 - **Pin** a room, on the map or in the room key, and it keeps its place, shape and name while the
   rest regrows. Its number, doors and stairs may change.
 - **Choose a room** to trace the way to it. **All three** stacks the floors, with a plumb line for
@@ -21,7 +27,8 @@ It's written in Stet, whose pages are experimental. It has only been tried in Ch
 - **Print** your map and room key, or the players' copy. For a screen that faces the table, choose
   Players' copy and then **Show only the map**.
 - **Save floor** downloads an SVG of the copy that's showing. **Copy link** shares the whole
-  dungeon, secrets included. Your work is also kept in the browser.
+  dungeon, secrets included. Your work is also kept in the browser. Opening a link replaces it in
+  every tab, as one change that you can undo.
 
 ## The rules that it keeps
 
@@ -29,9 +36,10 @@ It's written in Stet, whose pages are experimental. It has only been tried in Ch
 - Proved (`rules/keys.stet`): in every dungeon, there's a way from room 1 to each key's room that
   never steps on its door's square. A party that starts there with no keys, and finds no secrets,
   can reach every room that isn't secret.
-- Proved (`rules/chart.stet`): both copies chart each open room and corridor, and a locked door on
-  each lock's square and on no other. The game master's has each lock's letter on its door, and the
-  key with that letter inside the key's room.
+- Proved (`rules/chart.stet`): both copies chart the entrance, each open room and corridor, and a
+  locked door on each lock's square and on no other. The game master's has each lock's letter on its
+  door, the key with that letter inside the key's room, and a secret door where each secret passage
+  starts.
 - Proved (`rules/loops.stet`): each lock is on the corridor to the room that it guards, and no loop
   joins a room that's behind it to one that isn't.
 - Checked every time a dungeon is grown: the entrance leads from outside to room 1, each other open
@@ -57,18 +65,22 @@ into the rock that's left over, and the players' copy is drawn from what was the
 - A pinned secret room needs solid rock when the rest regrows. It's proved that this never changes
   the size of the players' sheet (`rules/dungeon.stet`), and that it changes nothing on it if the
   dungeon that would have grown anyway has a place for the room (`ink/drawing.stet`).
-- The proof stops where that dungeon has no place for it. Then the loops, or else the rooms, are
-  fitted round it, so the map differs and has plain rock there. If many open rooms are pinned too,
-  it may gain a few rooms. A corridor that would hit the secret room is given up and not bent round
-  it, which is only tested.
+- More often it has no place: in about two regrowths out of three with one secret room pinned, and
+  nearly always with three. Then the loops, or else the rooms, are fitted round it, so the map
+  differs and has plain rock there. The note beside the players' copy warns of this. If many open
+  rooms are pinned too, the dungeon may gain a few rooms, or very rarely fail to grow.
+- Proved (`rules/tunnel.stet`): between given rooms, a pinned secret room can rule out a corridor,
+  but never changes its course. The same goes for a given room's entrance. That the fitted map gives
+  nothing else away isn't proved.
 - Only tested: that the screen, the printout and the saved file use that map, that the printout and
   **Show only the map** have no word of secrets, and that the room numbers have no gaps.
 
 **Pinned rooms stay.**
 - Proved (`rules/work.stet`, `rules/dungeon.stet`): Regrow, and every dial but Secrets, puts all the
   pins in the recipe, and a dungeon that grows from it has every pinned secret room.
-- Only tested: that it has the pinned open rooms, and that pinned secret rooms stay when Secrets is
-  turned.
+- Proved (`rules/work.stet`): pinning or unpinning a room keeps every pin that doesn't touch it.
+- Only tested: that the room itself gets pinned, that the dungeon has the pinned open rooms, and that
+  pinned secret rooms stay when Secrets is turned.
 
 No proof covers a call that panics, as a failed check does. All the rest is only tested, including
 that a dungeon is found at all, that it matches the dials, and what the room key says.
@@ -81,7 +93,8 @@ that a dungeon is found at all, that it matches the dials, and what the room key
 - A secret passage may get round a lock, and the room key says when it does.
 - The players' copy shows which doors are locked, but not where the keys are.
 - Pinning changes nothing until you regrow or turn a dial. If the pins can't be joined up, the page
-  says so. If that happens to a secret room when Secrets is turned, just that room is left out.
+  says so, and another Regrow usually works. If that happens to a secret room when Secrets is turned,
+  just that room is left out.
 - A pinned secret room may lie beyond the players' sheet. Yours is then larger, but only the squares
   that both copies have are lettered and numbered, so a grid reference means the same on each.
 - A link or a saved dungeon holds a recipe, not a map. Changing the generator changes what it grows.
@@ -92,7 +105,8 @@ All of it is in site/src. `rules/` grows a dungeon, starting from `dungeon.stet`
 chart of one floor into strokes. Neither has any vars or views. `desk.stet` has the page's state, and
 the other files are its views.
 
-The page uses Stet's look, icons, tabs, toasts, tooltips, shortcuts, extra/zoomable and extra/undo.
-It leaves out extra/data_table, since the room key is prose in a fixed order; extra/tree_view, since
-the order of discoveries needs lines from keys to locks; extra/panes, since the columns have to stack
-on a phone; and menus and dialogs, since every action has its own button and changes can be undone.
+The page uses Stet's look, icons, tabs, toasts, tooltips, shortcuts and extra/zoomable. It leaves out
+extra/undo, since its history can't be saved; extra/data_table, since the room key is prose in a fixed
+order; extra/tree_view, since the order of discoveries needs lines from keys to locks; extra/panes,
+since the columns have to stack on a phone; and menus and dialogs, since every action has its own
+button and changes can be undone.
