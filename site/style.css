@@ -143,7 +143,7 @@ h2 { font-family: var(--font-heading); }
   text-anchor: middle;
   dominant-baseline: central;
 }
-.level-title { font-size: 160px; text-anchor: start; }
+.level-title { font-size: 135px; text-anchor: start; }
 .plumb { fill: var(--stair); pointer-events: none; }
 .plumb line { stroke: var(--stair); stroke-width: 16; stroke-dasharray: 40 24; }
 .plumb text { fill: var(--stair); font-size: 90px; stroke-width: 50; }
