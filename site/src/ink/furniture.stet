@@ -41,7 +41,11 @@ fn place_on(room: Room, square: Square) -> Place? {
   // These count whole squares from the side wall and from the end wall.
   row = hundredths(breadth - sideways.abs()) / 100 - if room.is_curved() { 1 } else { 0 }
   column = hundredths(length - offset.dot(axis).abs()) / 100
-  roll = noise(square.x, square.y, room.seed)
+
+  // The dice go by where the square was at first, so that a room's furniture moves with it.
+  first = room.as_first_dug().area
+  (x, y) = (square.x - room.area.left + first.left, square.y - room.area.top + first.top)
+  roll = noise(x, y, room.seed)
   has_piece = match room.kind.furnishing {
     :pillars => if room.is_curved() { roll < 0.45 } else { row == 1 and column % 2 == 1 }
     :statues if not room.is_curved() => row + column == room.corner_cut() + 1
@@ -56,7 +60,7 @@ fn place_on(room: Room, square: Square) -> Place? {
   if not has_piece { return none }
 
   facing = at(0.0, 0.0).moved(axis.leftward(), if sideways > 0.0 { -1.0 } else { 1.0 })
-  Place { center: center_of(square), facing, luck: noise(square.y, square.x, Int(room.seed) + 1) }
+  Place { center: center_of(square), facing, luck: noise(y, x, Int(room.seed) + 1) }
 }
 
 fn draw_piece(edit sheet: Sheet, room: Room, place: Place) {

@@ -35,3 +35,13 @@ test "shelves make way for a door, but not for a secret one" {
   expect furnished(:armory, corridors: [tunnel]) != furnished(:armory)
   expect furnished(:armory, secret_passages: [tunnel]) == furnished(:armory)
 }
+
+// Which way each square's piece faces and how it lies, if the square has one.
+fn pieces(room: Room) -> List<(Point, F64)?> {
+  room.usable_squares().map(square => place_on(room, square).map(it => (it.facing, it.luck)))
+}
+
+test "a room that moves takes its furniture with it" (kind: Kind, seed: u16, x: i8, y: i8) {
+  room = Room { ..hall(0, 3, -8, kind), seed }
+  expect pieces(room.moved_to(Square { x, y })) == pieces(room)
+}

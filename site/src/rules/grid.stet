@@ -13,7 +13,7 @@ pub table Direction | dx: Int | dy: Int {
   west              | -1      | 0
 }
 
-pub data Square { x: Int, y: Int }
+pub data Square is Json { x: Int, y: Int }
 
 pub fn Square.step(self, direction: Direction) -> Square {
   Square { x: @x + direction.dx, y: @y + direction.dy }
@@ -39,6 +39,7 @@ pub fn Area.of(square: Square) -> Area {
 
 pub fn Area.right(self) -> Int { @left + @width }
 pub fn Area.bottom(self) -> Int { @top + @height }
+pub fn Area.corner(self) -> Square { Square { x: @left, y: @top } }
 pub fn Area.middle(self) -> Square { Square { x: @left + @width / 2, y: @top + @height / 2 } }
 
 pub fn Area.has(self, square: Square) -> Bool {

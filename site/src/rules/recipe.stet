@@ -33,7 +33,7 @@ pub type Pins = List<Room> where can_coexist(it)
 
 fn can_coexist(rooms: [Room]) -> Bool {
   rooms.size <= 99
-    and rooms.all(is_buildable)
+    and rooms.all(room => is_buildable(room) and is_buildable(room.as_first_dug()))
     and rooms.all(room => rooms.count(other => other.touches(room)) == 1)
 }
 

@@ -8,7 +8,36 @@ pub Shape is Json
 
 // A room holds all that's needed to draw and describe it, so a pinned one is the same in every
 // dungeon. Its `seed` picks the small things, such as the lie of its rubble.
-pub data Room is Json { floor: Floor, area: Area, shape: Shape, kind: Kind, seed: u16 }
+pub data Room is Json {
+  floor: Floor,
+  area: Area,
+  shape: Shape,
+  kind: Kind,
+  seed: u16,
+  // Where its top left corner was when it was first dug, if it's somewhere else now.
+  first_corner: Square? = none,
+}
+
+pub fn Room.moved_to(self, corner: Square) -> Room {
+  claim result.area.corner() == corner and result.is_same(self)
+
+  first = @first_corner else @area.corner()
+  Room {
+    ..self,
+    area: Area { ..@area, left: corner.x, top: corner.y },
+    first_corner: if corner == first { none } else { first },
+  }
+}
+
+pub fn Room.as_first_dug(self) -> Room { @moved_to(@first_corner else return self) }
+
+// Whether the two are one room, though it may have moved.
+pub fn Room.is_same(self, other: Room) -> Bool {
+  @seed == other.seed
+    and (@floor, @shape, @kind) == (other.floor, other.shape, other.kind)
+    and (@area.width, @area.height) == (other.area.width, other.area.height)
+    and (@first_corner else @area.corner()) == (other.first_corner else other.area.corner())
+}
 
 // A place for a door: a square just inside the wall, and the way out from it.
 pub data Doorway { inside: Square, facing: Direction }

@@ -22,3 +22,11 @@ test "every doorway leads out of the room's area" (shape: Shape) {
   expect Set.of(room.doorways().map(doorway => doorway.facing)).size == 4
   expect room.doorways().all(doorway => not room.area.has(doorway.outside()))
 }
+
+test "a room is the same one wherever it moves, and one that only looks like it isn't" {
+  room = sample(:hall, 3, 4)
+  moved = room.moved_to(Square { x: 1, y: 2 }).moved_to(Square { x: -5, y: 7 })
+  expect moved.area == Area { left: -5, top: 7, width: 3, height: 4 }
+  expect moved.is_same(room) and not moved.is_same(Room { ..room, area: moved.area })
+  expect moved.as_first_dug() == room and moved.moved_to(Square { x: 10, y: 20 }) == room
+}

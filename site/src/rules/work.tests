@@ -1,6 +1,8 @@
 import random
 import ./dungeon { Dials, grown }
+import ./grid { Square }
 import ./recipe { OpenRecipe }
+import ./samples { hall }
 
 type Move = turn(Dial, u8) | regrow(u32) | pin(u8) | pin_secrets
 
@@ -70,4 +72,11 @@ test "a link that was tampered with is refused" {
   expect with_pins([(Int.max_value(), 4)]) is none
   expect from_json(`{"recipe":{"open":{"rooms":42}}}`) is not none
   expect from_json(`{"recipe":{"open":{"rooms":4200}}}`) is none
+}
+
+test "a link can have a room that has moved, but not from off the paper" {
+  for (x, is_allowed) in [(9, true), (Int.max_value(), false)] {
+    pin = Room { ..hall(0, 0, 0, :hoard), first_corner: Square { x, y: 0 } }
+    expect (from_json("\{\"pins\":[{json.encode(pin)}]}")?.pins.first() == pin) == is_allowed
+  }
 }
