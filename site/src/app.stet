@@ -101,12 +101,12 @@ view RegrowButtons() {
 }
 
 view PinCount() {
-  count = desk.current.pins.size
+  (count, left_out) = (desk.current.pins.size, desk.pins_left_out.size)
 
   <p class="pin-count">
     <span role="status">
       if count == 0 { "No rooms pinned" } else { "{count.with_noun("room", "rooms")} pinned" }
-      if desk.pins_left_out > 0 { ", but {desk.pins_left_out} couldn't be joined up" }
+      if left_out > 0 { ", but {left_out} couldn't be joined up" }
     </span>
     if count > 0 {
       <button class="link" on.click={desk.unpin_all()}>"Unpin all"</button>

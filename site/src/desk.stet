@@ -42,12 +42,11 @@ live recipe = @current.recipe
 // This is none if the pinned rooms can't be joined up.
 pub live grown = grow(@recipe)
 
-// How many pinned rooms a dungeon that did grow has had to go without.
-pub live pins_left_out: Int = if @grown is some(dungeon) {
-  rooms = dungeon.rooms()
-  @current.pins.count(pin => not rooms.has(pin))
+// The pinned rooms that a dungeon that did grow has had to go without.
+pub live pins_left_out: List<Room> = if @grown is some(dungeon) {
+  @current.left_out_of(dungeon.rooms())
 } else {
-  0
+  []
 }
 
 pub live charts: List<Chart> = if @grown is some(dungeon) {
@@ -59,9 +58,9 @@ pub live charts: List<Chart> = if @grown is some(dungeon) {
 pub live drawings = @charts.map(draw)
 pub live symbols = if @audience == :master { masters_symbols } else { players_symbols }
 
-// The chosen room's position, which follows a pinned room as the numbers change.
+// The chosen room's position, which follows a pinned room as it moves or the numbers change.
 pub live chosen: Int? = if (@grown, @chosen_room) is (some(dungeon), some(room)) {
-  dungeon.rooms().find(room)
+  dungeon.rooms().find_where(other => other.is_same(room))
 } else {
   none
 }

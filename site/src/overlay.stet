@@ -17,7 +17,7 @@ pub view Overlay(dungeon: Dungeon, floor: Floor) {
 
 // The room key has a button for each of these, which serves the keyboard and screen readers.
 view Target(room: Room, position: Int) {
-  live is_pinned = desk.current.pins.has(room)
+  live is_pinned = desk.current.is_pinned(room)
 
   inset = 30 * room.corner_cut()
 

@@ -35,7 +35,7 @@ view RoomEntry(entry: Entry) {
     <button
       class="ghost icon small pin"
       aria-label="Pin room {room_number(position)}"
-      aria-pressed={desk.current.pins.has(room)}
+      aria-pressed={desk.current.is_pinned(room)}
       on.click={desk.toggle_pin(room)}
     >
       <Icon name={icons.pin}/>

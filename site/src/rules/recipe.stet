@@ -34,7 +34,12 @@ pub type Pins = List<Room> where can_coexist(it)
 fn can_coexist(rooms: [Room]) -> Bool {
   rooms.size <= 99
     and rooms.all(room => is_buildable(room) and is_buildable(room.as_first_dug()))
-    and rooms.all(room => rooms.count(other => other.touches(room)) == 1)
+    and rooms.all(room => rooms.count(other => clash(other, room)) == 1)
+}
+
+// Whether the two can't both be pinned. A secret room gives way, so its pin may touch any other.
+pub fn clash(a: Room, b: Room) -> Bool {
+  a.is_same(b) or (a.touches(b) and not a.is_secret() and not b.is_secret())
 }
 
 fn is_buildable(room: Room) -> Bool {

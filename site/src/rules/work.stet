@@ -1,7 +1,7 @@
 // What the game master has chosen so far, and the changes that she can make to it.
 import codec
 import json { Json }
-import ./recipe { Pins, Recipe }
+import ./recipe { Pins, Recipe, clash }
 import ./room { Room }
 
 pub table Dial | label: Str     | least: Int | most: Int {
@@ -59,12 +59,29 @@ pub fn Work.regrow(edit self, seed: u32) {
   @recipe.open.seed = seed
 }
 
+// A pin keeps the place where she pinned the room, which may not be where the room is now.
+pub fn Work.is_pinned(self, room: Room) -> Bool { @pins.any(pin => pin.is_same(room)) }
+
+// The pins that have no room among these.
+pub fn Work.left_out_of(self, rooms: [Room]) -> List<Room> {
+  claim every pin in @pins {
+    result.has(pin) != any room in rooms { room.is_same(pin) }
+  }
+
+  @pins.filter(pin => not rooms.any(room => room.is_same(pin)))
+}
+
 pub fn Work.toggle_pin(edit self, room: Room) {
   claim identical(@recipe, old @recipe)
-  claim every pin in old @pins { pin.touches(room) or @pins.has(pin) }
+  claim every pin in old @pins { pin.is_same(room) or pin.touches(room) or @pins.has(pin) }
 
-  others = @pins.filter(pin => not pin.touches(room))
-  @pins = Pins.of(if @pins.has(room) { others } else { others + [room] }) else return
+  // A secret room's pin is never dropped for another's sake, and no other is dropped for its sake.
+  claim every pin in old @pins {
+    if pin.is_secret() or room.is_secret() { pin.is_same(room) or @pins.has(pin) }
+  }
+
+  others = @pins.filter(pin => not clash(pin, room))
+  @pins = Pins.of(if @is_pinned(room) { others } else { others + [room] }) else return
 }
 
 // The text that stands for this work in a link.

@@ -52,6 +52,30 @@ test "pinning a room twice unpins it" {
   expect work.pins == [rooms[1]]
 }
 
+const hoard = hall(0, 0, 0, :hoard)
+const moved_hoard = hoard.moved_to(Square { x: 9, y: 0 })
+
+test "a moved room is still pinned, one press unpins it, and another pins it where it is now" {
+  var work = Work { pins: [hoard] }
+  expect work.is_pinned(moved_hoard) and work.left_out_of([moved_hoard]) == []
+  work.toggle_pin(moved_hoard)
+  expect work.pins == []
+  work.toggle_pin(moved_hoard)
+  expect work.pins == [moved_hoard]
+}
+
+test "a room of either sort can be pinned in a secret room's old place, and both pins are saved" {
+  newcomer = hall(0, each(0, 2), 0, each(:kitchen, :study))
+  var work = Work { pins: [hoard] }
+  expect not work.is_pinned(newcomer) and work.left_out_of([newcomer]) == [hoard]
+  work.toggle_pin(newcomer)
+  expect work.pins == [hoard, newcomer] and Work.from_code(work.code()) == work
+  work.toggle_pin(newcomer)
+  expect work.pins == [hoard]
+}
+
+test "one room can't be pinned in two places" { expect Pins.of([hoard, moved_hoard]) is none }
+
 fn from_json(text: Str) -> Work? { Work.from_code(codec.base64_url(text)) }
 
 fn with_pins(areas: [(Int, Int)]) -> Work? {
