@@ -4,6 +4,7 @@ import ./app { strokes }
 import ./rules/dungeon { grown }
 import ./rules/recipe { OpenRecipe, Pins, Recipe }
 import ./rules/samples { hall }
+import ./rules/secrets { too_many }
 
 with test_tabs
 
@@ -91,13 +92,17 @@ test "a saved floor is the one on screen, and the players' file holds nothing of
 const walled_in: Pins =
   [(-34, -26), (-28, -26), (-34, -20)].map(((left, top)) => hall(0, left, top, :treasury))
 
-test "a secret room that can't be joined up is reported, and the players keep their map" {
-  tab = open_tab("/?dungeon={Work { pins: walled_in }.code()}")
+test "secret rooms that have no place are reported, and the players keep their map" {
+  set_time_limit(120s)
+  tab = open_tab("/?dungeon={Work { pins: too_many }.code()}")
   tab.click("Players' copy")
   walls = strokes(tab, "wall")
   tab.type("Secrets", "8")
   expect strokes(tab, "wall") == walls and not tab.is_disabled("Print players' copy")
-  expect tab.is_visible("3 rooms pinned, but 1 couldn't be joined up")
+  tab.click("Game master")
+  missing = 24 - tab.count(css(".target.pinned"))
+  expect 0 < missing < 24
+  expect tab.is_visible("24 rooms pinned, but {missing} couldn't be joined up")
 }
 
 test "pins that can't be joined get an explanation, and a way out" {

@@ -21,6 +21,18 @@ pub fn Square.step(self, direction: Direction) -> Square {
 
 pub fn Square.distance(self, other: Square) -> Int { (@x - other.x).abs() + (@y - other.y).abs() }
 
+// The squares that are just this far away, from north to south, and in each row from west to east.
+pub fn Square.ring(self, distance: Int) -> List<Square> {
+  var squares = List<Square>()
+  for down in -distance..=distance {
+    across = distance - down.abs()
+    squares.push(Square { x: @x - across, y: @y + down })
+    if across > 0 { squares.push(Square { x: @x + across, y: @y + down }) }
+  }
+
+  squares
+}
+
 // The direction of a square that's in the same row or column.
 pub fn Square.direction_to(self, other: Square) -> Direction {
   if other.x != @x {

@@ -15,3 +15,9 @@ test "areas touch at a corner, but not across a square of rock" {
 test "a step's direction can be read back" (direction: Direction) {
   expect block.middle().direction_to(block.middle().step(direction)) == direction
 }
+
+test "a ring has every square at its distance, in reading order" {
+  (center, distance) = (Square { x: 3, y: -2 }, each(0..5))
+  expect center.ring(distance)
+    == Area.of(center).grown(5).squares().filter(square => square.distance(center) == distance)
+}

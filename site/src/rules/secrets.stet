@@ -9,15 +9,16 @@ import ./recipe { largest_site }
 import ./rock { Rock, dig_link }
 import ./room { Room }
 import ./sketch
-import ./tunnel { find_corridor }
+import ./tunnel { find_corridor, within_reach }
 
 pub type SecretCount = Int where 0 <= it <= 9
 
 const tries_for_a_room = 80
 const tries_for_the_pins = 6
 
-// How many squares longer than the gap between the rooms a passage to a pinned one may be.
-const longest_detour = 40
+// How many squares longer than the gap between the rooms a passage to a pinned one may be. If no
+// room has a way that's as short as the first, any way will do.
+const detours = [40, largest_site.width * largest_site.height]
 
 // Each secret is one passage. It runs from an open room either to another, or to a secret room. The
 // secret rooms' positions carry on from those of the layout's.
@@ -43,16 +44,17 @@ pub fn Secrets.areas(self) -> List<Area> {
 
 type Burrow { floors: List<Rock>, secrets: Secrets = Secrets {} }
 
-// Digs the pinned rooms, and then as many more secrets as fit, up to `count`. A pinned room that
-// can't be joined up is left out, since no secret may cost the players their map.
-pub fn dig_secrets(layout: Layout, pins: [Room], count: SecretCount, edit rng: Rng) -> Secrets {
-  claim if can_hold(layout, pins) {
-    every pin in pins { result.rooms.has(pin) }
-  }
+fn Burrow.new(take floors: List<Rock>, secrets: Secrets) -> Burrow {
+  for room in secrets.rooms { floors[room.floor].dig(room.area) }
+  for link in secrets.passages { dig_link(edit floors, link) }
+  Burrow { floors, secrets }
+}
 
-  var burrow = Burrow { floors: layout.excavate([]), secrets: dig_pinned(layout, pins) }
-  for room in burrow.secrets.rooms { burrow.floors[room.floor].dig(room.area) }
-  for link in burrow.secrets.passages { dig_link(edit burrow.floors, link) }
+// Digs the pinned rooms, and then as many more secrets as fit, up to `count`.
+pub fn dig_secrets(layout: Layout, pins: [Room], count: SecretCount, edit rng: Rng) -> Secrets {
+  claim every room in dig_pinned(layout, pins).rooms { result.rooms.has(room) }
+
+  var burrow = Burrow(layout.excavate([]), dig_pinned(layout, pins))
 
   // Rooms and shortcuts take turns, and so do the floors.
   pairs = unjoined_pairs(layout, edit rng)
@@ -78,13 +80,29 @@ pub fn can_hold(layout: Layout, pins: [Room]) -> Bool {
   pins.all(pin => dug.has(pin))
 }
 
-// A room that was pinned in a larger dungeon may lie beyond the layout's site, and so may its
-// passage.
-fn dig_pinned(layout: Layout, pins: [Room]) -> Secrets {
-  if pins.is_empty() { return Secrets {} }
-  var floors = layout.excavate([], ground: largest_site), order = List<Room>()
+// Each room stays where it was pinned, or else moves, or else is left out. It may lie beyond the
+// layout's site, and so may its passage.
+pub fn dig_pinned(layout: Layout, pins: [Room]) -> Secrets {
+  hidden = pins.filter(Room.is_secret)
+  if hidden.is_empty() { return Secrets {} }
+  floors = layout.excavate([], ground: largest_site)
+  var burrow = Burrow(floors, dig_in_place(layout, floors, hidden))
+
+  // A room can still stay if all that was in its way is another that has to move.
+  var moving = List<Room>()
+  for pin in hidden {
+    if not (burrow.secrets.rooms.has(pin) or burrow.add_pinned(layout, pin)) { moving.push(pin) }
+  }
+
+  for pin in moving { burrow.add_nearest(layout, pin) }
+  burrow.secrets
+}
+
+// The rooms are all dug before their passages, so that none is run through another's place.
+fn dig_in_place(layout: Layout, take floors: List<Rock>, pins: [Room]) -> Secrets {
+  var order = List<Room>()
   for room in pins {
-    if room.is_secret() and floors[room.floor].has_space_for(room.area) {
+    if floors[room.floor].has_space_for(room.area) {
       floors[room.floor].dig(room.area)
       order.push(room)
     }
@@ -107,14 +125,38 @@ fn dig_pinned(layout: Layout, pins: [Room]) -> Secrets {
   burrow.secrets
 }
 
+fn Burrow.add_nearest(edit self, layout: Layout, pin: Room) {
+  // A search for a passage is slow to fail, so rock that's walled in is ruled out beforehand.
+  rock = copy @floors[pin.floor]
+  is_reached = within_reach(rock, layout.rooms.filter(room => room.floor == pin.floor))
+  for distance in 1..rock.site.width + rock.site.height {
+    for corner in pin.area.corner().ring(distance) {
+      if not rock.site.has(corner) or not is_reached[rock.index(corner)] { continue }
+      if @add_pinned(layout, pin.moved_to(corner)) { return }
+    }
+  }
+}
+
+// Returns false, and digs nothing, unless the room is in solid rock that a passage can reach.
+fn Burrow.add_pinned(edit self, layout: Layout, room: Room) -> Bool {
+  if not @floors[room.floor].has_space_for(room.area) { return false }
+  undug = copy @floors[room.floor]
+  @floors[room.floor].dig(room.area)
+  if @reach_pinned(layout, room) { return true }
+  @floors[room.floor] = undug
+  false
+}
+
 fn Burrow.reach_pinned(edit self, layout: Layout, room: Room) -> Bool {
   nearest =
     layout.positions_on(room.floor).sorted_by(from => layout.rooms[from].area.gap(room.area))
-  for from in nearest {
-    longest = layout.rooms[from].area.gap(room.area) + longest_detour
-    squares = find_corridor(@floors[room.floor], layout.rooms[from], room, longest) else continue
-    @record_room(layout, from, room, squares)
-    return true
+  for detour in detours {
+    for from in nearest {
+      longest = layout.rooms[from].area.gap(room.area) + detour
+      squares = find_corridor(@floors[room.floor], layout.rooms[from], room, longest) else continue
+      @record_room(layout, from, room, squares)
+      return true
+    }
   }
 
   false
@@ -129,6 +171,9 @@ fn Burrow.add_room(edit self, layout: Layout, floor: Floor, edit rng: Rng) {
     idea = sketch.roll_room(floor, kind, false, edit rng)
     room = sketch.beside(idea, layout.rooms[from].area, edit rng)
     if not @floors[floor].has_space_for(room.area) { continue }
+
+    // The same dice can roll a room again that has since been pinned somewhere else.
+    if @secrets.rooms.any(other => other.is_same(room)) { continue }
 
     var rock = copy @floors[floor]
     rock.dig(room.area)

@@ -1,4 +1,7 @@
 import random
+import ./dungeon { Dials, grown }
+import ./grid { Direction }
+import ./kinds { Kind, kinds_in }
 import ./samples { hall, line, small_layout }
 
 fn dug(seed: Int, pins: [Room], count: SecretCount) -> Secrets {
@@ -21,10 +24,63 @@ test "a pinned secret room gets a passage, even if no secrets were asked for" {
   expect secrets.passages.map(link => (link.from, link.to)) == [(6, 7)]
 }
 
-test "a secret room can't be pinned on top of an open one" {
-  (misplaced, vault) = (hall(0, 2, 2, :treasury), hall(2, 2, 10, :hoard))
-  expect can_hold(small_layout, [vault]) and not can_hold(small_layout, [misplaced, vault])
-  expect dug(1, [misplaced, vault], 3) == dug(1, [vault], 3)
+fn corners(pins: [Room]) -> List<(Int, Int)?> {
+  rooms = dug(1, pins, 0).rooms
+  pins.map(
+    pin => rooms.first_where(room => room.is_same(pin)).map(it => (it.area.left, it.area.top))
+  )
+}
+
+// On the bottom floor there's only room 6, whose corner is at 17, 1.
+test "a secret room that's pinned on an open one moves to the nearest rock" {
+  expect corners([hall(2, 19, 2, :hoard)]) == [(23, 2)]
+  expect corners([hall(2, 18, 3, :hoard)]) == [(18, 7)]
+}
+
+test "of places that are equally near, it takes the northernmost, and then the westernmost" {
+  pins = [Kind.hoard, :study, :cache].map(kind => hall(2, 17, 1, kind))
+  expect corners(pins) == [(17, -5), (11, 1), (23, 1)]
+}
+
+test "a room that can stay goes before one that must move, whichever was pinned first" {
+  (displaced, settled) = (hall(2, 17, 1, :hoard), hall(2, 17, -5, :study))
+  expect corners([displaced, settled]) == [(11, 1), (17, -5)]
+  expect corners([settled, displaced]) == [(17, -5), (11, 1)]
+}
+
+test "of two rooms that were pinned in one place, the first stays" {
+  expect corners([hall(2, 2, 10, :hoard), hall(2, 2, 11, :study)]) == [(2, 10), (2, 16)]
+}
+
+// The third is in the corner of the floor, behind the first two.
+const walled_in =
+  [(-28, -26), (-34, -20), (-34, -26)].map(((left, top)) => hall(2, left, top, :hoard))
+
+test "a room moves out of solid rock that no passage can reach" {
+  // The second room's passage runs along row 2, and shuts off all the rock between there and them.
+  expect corners(walled_in) == [(-28, -26), (-34, -20), (-34, 4)]
+}
+
+// More rooms than the top floor has space for, all pinned in one place.
+pub const too_many: List<Room> = List.filled_by(24, i => Room {
+  ..hall(0, 0, 0, :hoard),
+  area: Area { left: 0, top: 0, width: 10, height: 10 },
+  seed: u16(i),
+})
+
+test "when a floor is full, just the rooms that have no place are left out" {
+  found = corners(too_many + [hall(2, 2, 10, :cache)])
+  expect found[0] is not none and found[23] is none and found[24] == (2, 10)
+}
+
+test "a room that was pinned after it moved isn't dug a second time where it began" {
+  first = dug(1, [], 1).rooms[0]
+
+  // Once every kind is in use, the dice choose among them all again.
+  kinds = kinds_in(:hidden).filter(kind => kind != first.kind)
+  others = List.filled_by(kinds.size, i => hall(1 + i % 2, 17, 1, kinds[i]))
+  rooms = dug(1, others + [first.moved_to(Square { x: 20, y: -9 })], 9).rooms
+  expect rooms.size == 9 and rooms.count(room => room.is_same(first)) == 1
 }
 
 test "a room that isn't of a secret kind isn't dug as a secret" {
@@ -59,7 +115,105 @@ test "a secret passage can't start in a secret room, or be a flight of stairs" {
 }
 
 test "a pinned room is reached however far off the site it is, but can't block the entrance" {
-  expect can_hold(small_layout, [hall(2, -34, -26, :treasury)])
-  expect can_hold(small_layout, [hall(0, -7, 1, :treasury)])
-  expect not can_hold(small_layout, [hall(0, -6, 1, :treasury)])
+  expect corners([hall(2, -34, -26, :treasury)]) == [(-34, -26)]
+  expect corners([hall(0, -7, 1, :treasury)]) == [(-7, 1)]
+  expect corners([hall(0, -6, 1, :treasury)]) == [(-7, 1)]
+}
+
+// A slow, plain model of one floor, which knows nothing of Rock or of the search for a corridor.
+data Ground { open: List<Room>, dug: List<Area>, doors_and_stairs: List<Square> }
+
+fn ground(layout: Layout, secrets: Secrets, floor: Floor) -> Ground {
+  var hollows = (layout.rooms + secrets.rooms).filter(it => it.floor == floor).map(it => it.area)
+  var used = List<Square>()
+  if floor == 0 {
+    used.push(layout.entrance[0])
+    hollows += layout.entrance[1..].map(Area.of)
+  }
+
+  for link in layout.links() + secrets.passages {
+    match link.way {
+      :stairs(square) => if link.floor == floor or link.floor + 1 == floor { used.push(square) }
+      :corridor(squares) => if link.floor == floor {
+        used += [squares[0], squares[squares.size - 1]]
+        hollows += squares[1..squares.size - 1].map(Area.of)
+      }
+    }
+  }
+
+  Ground {
+    open: layout.rooms.filter(it => it.floor == floor),
+    dug: hollows,
+    doors_and_stairs: used,
+  }
+}
+
+// Whether there's solid rock for the room, and a passage could reach it and touch nothing else.
+fn Ground.has_place_for(self, room: Room) -> Bool {
+  if not largest_site.encloses(room.area) or @dug.any(it => it.touches(room.area)) { return false }
+  all = @dug + [room.area]
+  doors = @open.flat_map(Room.doorways).filter(door => not @doors_and_stairs.has(door.inside))
+  var seen = Set<Square>(), next = room.doorways().map(door => (door.outside(), door.facing, 1))
+  while next.pop() is some((square, facing, own)) {
+    if not largest_site.has(square) or seen.has(square) { continue }
+    others = all.count(it => it.touches(Area.of(square))) - own
+    if others == 0 {
+      seen.add(square)
+      for onward in Direction.all { next.push((square.step(onward), onward, 0)) }
+    } else if others == 1
+        and doors.any(door => door.outside() == square and door.inside == square.step(facing)) {
+      return true
+    }
+  }
+
+  false
+}
+
+// Orders places by README.md's rule for distance and ties.
+fn remoteness(pin: Room, corner: Square) -> (Int, Int, Int) {
+  ((corner.x - pin.area.left).abs() + (corner.y - pin.area.top).abs(), corner.y, corner.x)
+}
+
+fn Ground.nearest_place(self, pin: Room) -> Area? {
+  largest_site.squares()
+    .sorted_by(corner => remoteness(pin, corner))
+    .map(corner => Area { ..pin.area, left: corner.x, top: corner.y })
+    .first_where(area => @has_place_for(Room { ..pin, area }))
+}
+
+// The passages are the code's, since the rule doesn't say which way they run.
+fn expect_the_models_places(layout: Layout, pins: [Room]) {
+  Secrets { rooms, passages } = dig_pinned(layout, pins)
+  moving = pins.filter(pin => not rooms.has(pin))
+  var done = pins.size - moving.size
+  staying = Secrets { rooms: rooms[..done], passages: passages[..done] }
+  expect staying.rooms.all(room => pins.has(room))
+  for pin in moving {
+    expect not ground(layout, staying, pin.floor).has_place_for(pin)
+
+    so_far = Secrets { rooms: rooms[..done], passages: passages[..done] }
+    area = ground(layout, so_far, pin.floor).nearest_place(pin) else continue
+    expect rooms.get(done) == Room { ..pin, area, first_corner: pin.area.corner() }
+    done += 1
+  }
+
+  expect rooms.size == done
+}
+
+test "pinned rooms stay, move or are left out just as a plain model says" (
+  first: Dials,
+  second: Dials,
+) {
+  set_time_limit(120s)
+
+  // Pins from two dungeons are often in each other's way.
+  pins = [first.seed, first.seed +% 1].flat_map(
+    seed => grown(Dials { ..first, seed, secrets: 9 }.recipe()).secrets.rooms
+  )
+  expect_the_models_places(grown(second.recipe()).layout, pins)
+}
+
+test "the model agrees about rooms that are walled in, or too many" {
+  set_time_limit(120s)
+  expect_the_models_places(small_layout, each(walled_in[..], too_many[..12]))
 }

@@ -95,6 +95,22 @@ fn retrace(rock: Rock, came_from: [Square?], end: Square) -> List<Square> {
   squares.reversed()
 }
 
+// For each square of the site, whether a corridor from one of these rooms could get to it.
+pub fn within_reach(rock: Rock, rooms: [Room]) -> List<Bool> {
+  var is_reached = List.filled(rock.site.width * rock.site.height, false)
+  var next = rooms
+    .flat_map(room => rock.free_doorways(room))
+    .filter(doorway => rock.has_neighbors(doorway.outside(), 1))
+    .map(doorway => doorway.outside().step(doorway.facing))
+  while next.pop() is some(square) {
+    if not rock.has_neighbors(square, 0) or is_reached[rock.index(square)] { continue }
+    is_reached[rock.index(square)] = true
+    for facing in Direction.all { next.push(square.step(facing)) }
+  }
+
+  is_reached
+}
+
 // Finds the shortest straight tunnel from inside the room to just beyond the edge of the site.
 // Like a corridor, it's given up if it disturbs spared rock.
 pub fn find_entrance(rock: Rock, room: Room) -> List<Square>? {
