@@ -2,7 +2,7 @@ import test_tabs { BrowserTab, css, open_tab }
 
 with test_tabs
 
-const floor_tabs = ["I. Cellars", "II. Crypts", "III. Deeps"]
+pub const floor_tabs = ["I. Cellars", "II. Crypts", "III. Deeps"]
 
 // Reads one kind of label from the maps of all three floors.
 pub fn on_every_floor(tab: BrowserTab, lettering: Str) -> List<Text> {
