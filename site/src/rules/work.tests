@@ -1,8 +1,9 @@
 import random
-import ./dungeon { Dials, grown }
+import ./dungeon { Dials, grow, grown }
 import ./grid { Square }
 import ./recipe { OpenRecipe }
 import ./samples { hall }
+import ./secrets { SecretCount }
 
 type Move = turn(Dial, u8) | regrow(u32) | pin(u8) | pin_secrets
 
@@ -43,6 +44,33 @@ test "every secret room can be pinned, in any order, and stays when Secrets is t
   work.turn(:secrets, dials.secrets)
   after = grown(work.recipe).secrets.rooms
   expect hidden.all(room => after.has(room))
+}
+
+fn all_pinned(open: OpenRecipe, secrets: SecretCount) -> Work {
+  recipe = Recipe { open, secrets }
+  Work { recipe, pins: grown(recipe).rooms() }
+}
+
+// How many open rooms there are, and how many pinned secret ones. No pinned open room may move.
+fn after_turning(take work: Work, dial: Dial, value: Int) -> (Int, Int)? {
+  work.turn(dial, value)
+  after = try grow(work.recipe)
+  expect work.pins.all(pin => pin.is_secret() or after.layout.rooms.has(pin))
+  (after.layout.rooms.size, after.secrets.rooms.count(room => work.is_pinned(room)))
+}
+
+test "a small dungeon with every room pinned outlasts a nudge of Loops" {
+  expect after_turning(all_pinned(OpenRecipe { seed: 14, rooms: 9 }, 9), :loops, 5) == (9, 7)
+  expect after_turning(all_pinned(OpenRecipe { seed: 1028, rooms: 9 }, 5), :loops, 5) == (9, 3)
+}
+
+test "a dungeon with every room pinned outlasts turning Size down" {
+  open = OpenRecipe { seed: 66247, rooms: 16, branching: 2, loops: 7, locks: 4 }
+  expect after_turning(all_pinned(open, 9), :size, 9) == (16, 6)
+}
+
+test "a dungeon gains no open rooms for the sake of its pinned secret ones" {
+  expect after_turning(all_pinned(OpenRecipe { seed: 3 }, 5), :loops, 5) == (24, 3)
 }
 
 test "pinning a room twice unpins it" {
