@@ -2,8 +2,8 @@
 import ../rules/chart { Chart, players_chart }
 import ../rules/dungeon { Dungeon, grow }
 import ../rules/grid { Area, Floor, Square }
-import ../rules/recipe { Recipe }
-import ../rules/secrets { can_hold }
+import ../rules/recipe { OpenRecipe, Recipe }
+import ../rules/room { open_rooms }
 import ./furniture { furnish }
 import ./geometry { Point, center_of, heading, rectangle }
 import ./hatching { hatch }
@@ -29,30 +29,14 @@ pub fn draw(chart: Chart) -> Drawing {
   Drawing { frame: chart.bounds.grown(margin), layers: sheet.used_layers(), labels: sheet.labels }
 }
 
-// The brief's rule: the players' copy gives no hint of a secret. Whatever secrets are asked for,
-// including none at all, the players still get a map, and every stroke and label of it is the same.
+// The brief's rule: the players' copy gives no hint of a secret. Whatever secrets are asked for or
+// pinned, including none at all, the players still get a map, and every stroke and label of it is
+// the same.
 pub proof fn secrets_leave_no_trace(a: Recipe, b: Recipe, floor: Floor) {
-  require identical(a.open, b.open)
+  require identical(OpenRecipe { ..a.open, pins: b.open.pins }, b.open)
+  require identical(open_rooms(a.open.pins), open_rooms(b.open.pins))
   claim if grow(a) returns some(_) and grow(b) returns other { other is not none }
   claim if grow(a) is some(one) and grow(b) is some(other) {
-    identical(draw(players_chart(one, floor)), draw(players_chart(other, floor)))
-  }
-}
-
-// Pinned secret rooms change nothing either, if the dungeon that grows without them has a place for
-// them. If it hasn't, `dungeon.pinned_secrets_keep_the_site` still holds.
-pub proof fn pinned_secrets_leave_no_trace(plain: Recipe, pinned: Recipe, floor: Floor) {
-  require plain.open.spared().is_empty()
-  require identical(plain.open.without_secrets(), pinned.open.without_secrets())
-  claim if grow(plain) returns some(one)
-      and grow(pinned) returns other
-      and can_hold(one.layout, pinned.open.spared()) {
-    other is not none
-  }
-
-  claim if grow(plain) returns some(one)
-      and grow(pinned) returns some(other)
-      and can_hold(one.layout, pinned.open.spared()) {
     identical(draw(players_chart(one, floor)), draw(players_chart(other, floor)))
   }
 }

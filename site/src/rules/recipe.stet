@@ -3,7 +3,7 @@ import json { Json }
 import ./grid { Area }
 import ./loops { LoopCount }
 import ./plan { Branching, LockCount, RoomCount }
-import ./room { Room }
+import ./room { Room, open_rooms }
 import ./secrets { SecretCount }
 
 const largest_half_height = 26
@@ -70,7 +70,7 @@ pub fn OpenRecipe.without_secrets(self) -> OpenRecipe {
     result.pins.has(room) == (@pins.has(room) and not room.is_secret())
   }
 
-  OpenRecipe { ..self, pins: @pins.filter(room => not room.is_secret()) }
+  OpenRecipe { ..self, pins: open_rooms(@pins) }
 }
 
 pub data Recipe is Json {

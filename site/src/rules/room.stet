@@ -46,6 +46,14 @@ pub fn Doorway.outside(self) -> Square { @inside.step(@facing) }
 
 pub fn Room.is_secret(self) -> Bool { @kind.setting == :hidden }
 
+pub fn open_rooms(rooms: [Room]) -> List<Room> {
+  claim every room: Room {
+    result.has(room) == (rooms.has(room) and not room.is_secret())
+  }
+
+  rooms.filter(room => not room.is_secret())
+}
+
 // The side of the block that the room's shape takes from each corner of its area.
 pub fn Room.corner_cut(self) -> Int {
   if @shape == :hall { 0 } else if min(@area.width, @area.height) < 7 { 1 } else { 2 }

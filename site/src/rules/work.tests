@@ -1,4 +1,5 @@
 import random
+import ./chart { players_chart }
 import ./dungeon { Dials, grow, grown }
 import ./grid { Square }
 import ./recipe { OpenRecipe }
@@ -7,20 +8,51 @@ import ./secrets { SecretCount }
 
 type Move = turn(Dial, u8) | regrow(u32) | pin(u8) | pin_secrets
 
+fn Work.make(edit self, move: Move, rooms: [Room]) {
+  match move {
+    :turn(dial, n) => @turn(dial, dial.least + Int(n) % (dial.most - dial.least + 1))
+    :regrow(seed) => @regrow(seed)
+    :pin(n) => @toggle_pin(rooms[Int(n) % rooms.size])
+    :pin_secrets => for room in rooms.filter(Room.is_secret) { @toggle_pin(room) }
+  }
+}
+
 test "whatever she does, every pinned room is on the map" (moves: [Move; 8]) {
   set_time_limit(120s)
   var work = Work {}
   var rooms = grown(work.recipe).rooms()
   for move in moves {
-    match move {
-      :turn(dial, n) => work.turn(dial, dial.least + Int(n) % (dial.most - dial.least + 1))
-      :regrow(seed) => work.regrow(seed)
-      :pin(n) => work.toggle_pin(rooms[Int(n) % rooms.size])
-      :pin_secrets => for room in rooms.filter(Room.is_secret) { work.toggle_pin(room) }
-    }
-
+    work.make(move, rooms)
     rooms = grown(work.recipe).rooms()
     expect work.pins.all(pin => rooms.has(pin))
+  }
+}
+
+test "whatever she does, the players get what they would if she'd had nothing to do with secrets" (
+  dials: Dials,
+  moves: [Move; 5],
+) {
+  set_time_limit(120s)
+  var hers = grown(dials.recipe())
+  var work = Work { recipe: dials.recipe(), pins: hers.secrets.rooms }
+  var plain = Work { recipe: Dials { ..dials, secrets: 0 }.recipe() }
+  for move in moves {
+    rooms = hers.rooms()
+    is_about_secrets = match move {
+      :turn(:secrets, _) | :pin_secrets => true
+      :pin(n) => rooms[Int(n) % rooms.size].is_secret()
+      else => false
+    }
+
+    work.make(move, rooms)
+    if not is_about_secrets { plain.make(move, rooms) }
+    hers = grown(work.recipe)
+    theirs = grown(plain.recipe)
+    for floor in 0..3 {
+      expect players_chart(hers, floor) == players_chart(theirs, floor)
+    }
+
+    expect hers.locks == theirs.locks
   }
 }
 
