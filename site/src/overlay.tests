@@ -17,18 +17,20 @@ fn pinned(tab: BrowserTab) -> (Text?, List<Text>) {
   (tab.attribute(css(".pinned .outline"), "d"), tab.texts(css(".pin[aria-pressed=true] + .sight")))
 }
 
-test "a pinned room stays while the rest regrows, whether it's open or secret" with test_tabs {
+test "a pinned room stays while the rest regrows, and only a secret one may move" with test_tabs {
   tab = open_tab("/")
   walls = strokes(tab, "wall")
-  tab.click(each("Pin room 3", "Pin room 25"))
+  (button, may_move) = each(("Pin room 3", false), ("Pin room 25", true))
+  tab.click(button)
   kept = pinned(tab)
   expect kept.1.size == 1 and strokes(tab, "wall") == walls and tab.is_visible("1 room pinned")
 
   tab.click("Regrow")
-  expect pinned(tab) == kept and strokes(tab, "wall") != walls
+  expect pinned(tab).1 == kept.1 and (may_move or pinned(tab) == kept)
+  expect strokes(tab, "wall") != walls
   for (dial, value) in [("Size", "9"), ("Secrets", "0"), ("Size", "40")] {
     tab.type(dial, value)
-    expect pinned(tab) == kept
+    expect pinned(tab).1 == kept.1 and (may_move or pinned(tab) == kept)
   }
 
   tab.click("Unpin all")

@@ -72,12 +72,7 @@ view AboutPlayersCopy() {
     "It has the rooms, doors and stairs. The keys, the room notes and everything secret are left off."
   </p>
   <p>
-    "Nothing was rubbed out to make it. "
-    if desk.current.recipe.open.spared().is_empty() {
-      "Its walls, hatching and room numbers are drawn as if no secret had ever been dug."
-    } else {
-      "But a secret room was pinned when it grew, so the others may have been fitted round that. The players see plain rock there."
-    }
+    "Nothing was rubbed out to make it. Its walls, hatching and room numbers are drawn as if no secret had ever been dug."
   </p>
   <p>"Try it: turn the Secrets dial, and not one stroke moves."</p>
   <p>"If your players can see this screen, put the dials away first."</p>

@@ -23,21 +23,11 @@ test "the room key is put away while the players' copy is showing" {
 
 const promise = "as if no secret had ever been dug"
 
-test "she's told when the players' copy may have been fitted round a pinned secret room" {
-  tab = open_tab("/")
-  tab.click("Pin room 25")
-  tab.click("Players' copy")
-  expect tab.has_text(css(".margin"), promise)
-  tab.click("Regrow")
-  expect not tab.has_text(css(".margin"), promise)
-  expect tab.has_text(css(".margin"), "fitted round")
-}
-
 fn players_walls(tab: BrowserTab) -> List<Text?> {
   [1, 2, 3].map(floor => tab.attribute(css(".paper .level:nth-of-type({floor}) .pen-wall"), "d"))
 }
 
-test "the page only makes its promise of a map that's the same with no secrets at all" {
+test "the page promises a map that's the same with no secrets at all, and it is" {
   set_time_limit(120s)
   tab = open_tab("/#dungeon={Work { pins: grown(Recipe {}).secrets.rooms }.code()}")
   plain = open_tab("/", browser: "other")
@@ -49,11 +39,10 @@ test "the page only makes its promise of a map that's the same with no secrets a
     screen.click("All three")
   }
 
-  is_same = players_walls(tab) == players_walls(plain)
-  expect is_same or not tab.has_text(css(".margin"), promise)
+  expect players_walls(tab) == players_walls(plain) and tab.has_text(css(".margin"), promise)
 
   // Neither of these regrows the rooms.
   tab.click("Unpin all")
   tab.type("Secrets", "0")
-  expect is_same or not tab.has_text(css(".margin"), promise)
+  expect players_walls(tab) == players_walls(plain) and tab.has_text(css(".margin"), promise)
 }

@@ -3,7 +3,6 @@ import test_tabs { css, open_tab }
 import ./app { strokes }
 import ./rules/dungeon { grown }
 import ./rules/recipe { OpenRecipe, Pins, Recipe }
-import ./rules/samples { hall }
 import ./rules/secrets { too_many }
 
 with test_tabs
@@ -88,10 +87,6 @@ test "a saved floor is the one on screen, and the players' file holds nothing of
   expect theirs.body == secretless.body and theirs.body != hers.body
 }
 
-// The corner room is walled in by the other two.
-const walled_in: Pins =
-  [(-34, -26), (-28, -26), (-34, -20)].map(((left, top)) => hall(0, left, top, :treasury))
-
 test "secret rooms that have no place are reported, and the players keep their map" {
   set_time_limit(120s)
   tab = open_tab("/?dungeon={Work { pins: too_many }.code()}")
@@ -105,9 +100,22 @@ test "secret rooms that have no place are reported, and the players keep their m
   expect tab.is_visible("24 rooms pinned, but {missing} couldn't be joined up")
 }
 
+// These ten open rooms of a large dungeon can't be joined up at Size 9, with this seed.
+fn scattered_pins() -> Work {
+  recipe = Recipe { open: OpenRecipe { seed: 1860, rooms: 42 } }
+  rooms = grown(recipe).rooms()
+  Work { recipe, pins: [0, 8, 10, 13, 15, 17, 21, 27, 28, 36].map(position => rooms[position]) }
+}
+
+fn link_to_no_dungeon() -> Text {
+  var work = scattered_pins()
+  work.turn(:size, 9)
+  "/?dungeon={work.code()}"
+}
+
 test "pins that can't be joined get an explanation, and a way out" {
-  pins = walled_in
-  tab = open_tab("/?dungeon={Work { recipe: Recipe {}.around(pins), pins }.code()}")
+  set_time_limit(120s)
+  tab = open_tab(link_to_no_dungeon())
   expect tab.has_text(css("main"), "couldn't all be joined up")
     and tab.is_disabled("Print players' copy")
   tab.click("Unpin all")
@@ -117,20 +125,19 @@ test "pins that can't be joined get an explanation, and a way out" {
 
 test "after an unlucky roll she's told to regrow, which keeps her pins" {
   set_time_limit(120s)
-  open = OpenRecipe { seed: 66247, rooms: 16, branching: 2, loops: 7, locks: 4 }
-  recipe = Recipe { open, secrets: 9 }
-  tab = open_tab("/#dungeon={Work { recipe, pins: grown(recipe).rooms() }.code()}")
+  tab = open_tab("/#dungeon={scattered_pins().code()}")
   tab.type("Size", "9")
   expect tab.has_text(css("main"), "Regrow to try again")
   tab.click("Regrow")
-  expect tab.count(css(".paper .map")) == 1 and tab.is_visible("22 rooms pinned")
+  expect tab.count(css(".paper .map")) == 1 and tab.is_visible("10 rooms pinned")
 }
 
 test "a screen that faces the players keeps the dials away, even when there's no dungeon" {
+  set_time_limit(120s)
   theirs = open_tab("/")
   theirs.click("Players' copy")
   theirs.click("Show only the map")
-  _ = open_tab("/?dungeon={Work { recipe: Recipe {}.around(walled_in), pins: walled_in }.code()}")
+  _ = open_tab(link_to_no_dungeon())
   words = theirs.screen().lower_ascii()
   expect not words.contains("secret") and not words.contains("pinned")
   expect theirs.is_visible("There's no map to show.")

@@ -9,7 +9,7 @@ import ./loops { find_loops, none_get_round }
 import ./plan { Step }
 import ./recipe { OpenRecipe, Pins, Recipe, site_of }
 import ./room { Room }
-import ./secrets { SecretCount, Secrets, can_hold, dig_secrets }
+import ./secrets { SecretCount, Secrets, dig_pinned, dig_secrets }
 
 pub type Dungeon {
   pub readonly seed: u32,
@@ -47,21 +47,22 @@ pub fn Dungeon.locks_before(self, position: Int) -> List<Int> {
 }
 
 const attempts = 16
-const attempts_on_a_fixed_site = 36
 
 // Each stage rolls its own dice, so that turning one dial disturbs the others' work very little.
 type Stage = fitting | looping | hiding_keys | digging_secrets
 
 fn dice(seed: u32, stage: Stage) -> Rng { random.stream(seed, Int(stage)) }
 
-// Returns none if the pins in the recipe's open part can't all be joined up.
+// Returns none if the pinned open rooms can't all be joined up.
 pub fn grow(recipe: Recipe) -> Dungeon? {
-  // A secret room that the dungeon was grown round is never left out.
-  claim if result is some(dungeon) and recipe.secret_pins == recipe.open.spared() {
-    every pin in recipe.secret_pins { dungeon.secrets.rooms.has(pin) }
+  // Pinned secret rooms get their places first, so no other secret moves one or crowds one out.
+  claim if result is some(dungeon) {
+    every room in dig_pinned(dungeon.layout, recipe.secret_pins).rooms {
+      dungeon.secrets.rooms.has(room)
+    }
   }
 
-  open = try grow_open(recipe.open)
+  open = try grow_open(recipe.open.without_secrets())
   var rng = dice(open.seed, :digging_secrets)
   Dungeon {
     ..open,
@@ -82,46 +83,14 @@ fn grow_open(recipe: OpenRecipe) -> Dungeon? {
 type Draft { layout: Layout, guarded: List<Int> }
   claim every gate in @guarded { none_get_round(@layout.loops, @layout.ways_in, gate) }
 
-// The first draft is blind to pinned secret rooms. If it has no place for them, its loops give way,
-// and then its rooms. The site stays, so they can't make the players' sheet any larger.
+// If the rooms don't fit, it tries again on a larger site, and in the end with spare rooms to go
+// between the pinned ones.
 fn lay_out(recipe: OpenRecipe) -> Draft? {
-  blind = try find_draft(recipe.without_secrets(), none)
-  spared = recipe.spared()
-  if can_hold(blind.layout, spared) { return blind }
-
-  relooped = with_loops(Layout { ..blind.layout, loops: [] }, blind.guarded, recipe)
-  if can_hold(relooped.layout, spared) { return relooped }
-  find_draft(recipe, blind.layout.site)
-}
-
-fn with_loops(tree: Layout, guarded: [Int], recipe: OpenRecipe) -> Draft {
-  claim result.layout.site == tree.site
-
-  var rng = dice(recipe.seed, :looping)
-  loops = find_loops(tree, guarded, recipe.spared(), recipe.loops, edit rng)
-  Draft { layout: Layout { ..tree, loops }, guarded }
-}
-
-// Pinning secret rooms never changes the site, which is the players' sheet.
-pub proof fn pinned_secrets_keep_the_site(a: Recipe, b: Recipe) {
-  require identical(a.open.without_secrets(), b.open.without_secrets())
-  claim if grow(a) returns some(one) and grow(b) returns some(other) {
-    one.layout.site == other.layout.site
-  }
-}
-
-// If the rooms don't fit, it tries again on a larger site, unless that's fixed, and in the end with
-// spare rooms to go between the pinned ones.
-fn find_draft(recipe: OpenRecipe, fixed_site: Area?) -> Draft? {
-  claim if result is some(draft) and fixed_site is some(site) { draft.layout.site == site }
-  claim if result is some(draft) { can_hold(draft.layout, recipe.spared()) }
-
   var fitting = dice(recipe.seed, :fitting)
-  limit = if fixed_site is none { attempts } else { attempts_on_a_fixed_site }
-  for attempt in 0..limit {
+  for attempt in 0..attempts {
     counts = rooms_by_floor(recipe, spare: attempt / 6)
     steps = plan.plan(recipe.seed, counts, recipe.branching, recipe.locks)
-    site = fixed_site else site_for(counts, recipe.pins, slack: attempt / 2)
+    site = site_for(counts, recipe.pins, slack: attempt / 2)
     tree = fit(steps, site, recipe.pins, edit fitting) else continue
 
     // With only a few pins in the way, it's worth holding out for a layout that's true to the plan.
@@ -129,18 +98,17 @@ fn find_draft(recipe: OpenRecipe, fixed_site: Area?) -> Draft? {
     if not is_true_to_plan and attempt < 5 and recipe.pins.size <= 3 { continue }
 
     guarded = tree.ways_in.map(link => link.to).filter(room => steps[room].is_locked)
-    draft = with_loops(tree, guarded, recipe)
-    if can_hold(draft.layout, recipe.spared()) { return draft }
+    var looping = dice(recipe.seed, :looping)
+    loops = find_loops(tree, guarded, [], recipe.loops, edit looping)
+    return Draft { layout: Layout { ..tree, loops }, guarded }
   }
 
   none
 }
 
 fn rooms_by_floor(recipe: OpenRecipe, spare: Int = 0) -> List<Int> {
-  needs = List.filled_by(
-    floor_count,
-    floor => recipe.pins.count(room => room.floor == floor and not room.is_secret()) + spare,
-  )
+  needs =
+    List.filled_by(floor_count, floor => recipe.pins.count(room => room.floor == floor) + spare)
   plan.share_rooms(recipe.rooms, needs)
 }
 

@@ -81,6 +81,7 @@ test "pinned rooms survive any change of the dials" (
   recipe = pinned_recipe(first, tenths, second)
   rooms = grown(recipe).rooms()
   expect recipe.open.pins.all(pin => rooms.has(pin))
+  expect recipe.secret_pins.all(pin => rooms.count(room => room.is_same(pin)) == 1)
   expect rooms.all(room => rooms.count(other => other.touches(room)) == 1)
 }
 
@@ -103,13 +104,13 @@ test "the dials for loops and locks don't move the rooms" {
   expect grown(Recipe { open }).layout.rooms.all(room => changed.layout.rooms.has(room))
 }
 
-test "secret rooms that are pinned in the way are built round, with the same site and as many rooms" {
+test "secret rooms that are pinned in the way move, and the rest is as it would have been" {
   recipe = Recipe { open: OpenRecipe { seed: u32(each(0..10)), rooms: each(9, 24) } }
   plain = grown(recipe).layout
   pins = [1, 4].map(position => Room { ..plain.rooms[position], kind: :treasury })
   dungeon = grown(recipe.around(pins))
-  expect (dungeon.layout.site, dungeon.layout.rooms.size) == (plain.site, plain.rooms.size)
-  expect pins.all(pin => dungeon.secrets.rooms.has(pin))
+  expect dungeon.layout == plain
+  expect pins.all(pin => dungeon.secrets.rooms.any(room => room.is_same(pin) and room != pin))
 }
 
 test "more loops don't move the rooms, even if one would run into a pinned secret room" {

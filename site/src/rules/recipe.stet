@@ -58,13 +58,10 @@ pub data OpenRecipe is Json {
   branching: Branching = 5,
   loops: LoopCount = 4,
   locks: LockCount = 3,
-  // The open rooms among these are used, and the secret ones' rock is left alone.
   pins: Pins = [],
 }
 
-pub fn OpenRecipe.spared(self) -> List<Room> { @pins.filter(Room.is_secret) }
-
-// The recipe as it would be if no secret room had been pinned.
+// Older links and saves have their secret rooms among these pins too.
 pub fn OpenRecipe.without_secrets(self) -> OpenRecipe {
   claim every room: Room {
     result.pins.has(room) == (@pins.has(room) and not room.is_secret())
@@ -81,7 +78,7 @@ pub data Recipe is Json {
 
 pub fn Recipe.around(self, pins: Pins) -> Recipe {
   Recipe {
-    open: OpenRecipe { ..@open, pins },
+    open: OpenRecipe { ..@open, pins: open_rooms(pins) },
     secrets: @secrets,
     secret_pins: pins.filter(Room.is_secret),
   }

@@ -71,15 +71,6 @@ pub fn dig_secrets(layout: Layout, pins: [Room], count: SecretCount, edit rng: R
   burrow.secrets
 }
 
-// Whether each of these secret rooms has solid rock to go in, and a way through to it.
-pub fn can_hold(layout: Layout, pins: [Room]) -> Bool {
-  // This is the usual reason, and it's much quicker to find than a passage is.
-  if pins.any(pin => layout.rooms.any(room => room.touches(pin))) { return false }
-
-  dug = dig_pinned(layout, pins).rooms
-  pins.all(pin => dug.has(pin))
-}
-
 // Each room stays where it was pinned, or else moves, or else is left out. It may lie beyond the
 // layout's site, and so may its passage.
 pub fn dig_pinned(layout: Layout, pins: [Room]) -> Secrets {

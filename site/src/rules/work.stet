@@ -2,7 +2,7 @@
 import codec
 import json { Json }
 import ./recipe { Pins, Recipe, clash }
-import ./room { Room }
+import ./room { Room, open_rooms }
 
 pub table Dial | label: Str     | least: Int | most: Int {
   size         | "Size"         | 9          | 42
@@ -34,7 +34,7 @@ pub fn Work.turn(edit self, dial: Dial, value: Int) {
 
   // A players' copy that has been handed out stays right, whatever she then does about secrets.
   claim if dial == :secrets { identical(@recipe.open, old @recipe.open) }
-  claim if dial != :secrets { @recipe.open.pins == @pins }
+  claim if dial != :secrets { @recipe.open.pins == open_rooms(@pins) }
   claim @recipe.secret_pins == @pins.filter(Room.is_secret)
 
   if dial != :secrets { @recipe = @recipe.around(@pins) }
@@ -52,7 +52,7 @@ pub fn Work.turn(edit self, dial: Dial, value: Int) {
 }
 
 pub fn Work.regrow(edit self, seed: u32) {
-  claim @pins == old @pins and @recipe.open.pins == @pins
+  claim @pins == old @pins and @recipe.open.pins == open_rooms(@pins)
   claim @recipe.secret_pins == @pins.filter(Room.is_secret)
 
   @recipe = @recipe.around(@pins)

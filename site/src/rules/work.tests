@@ -24,7 +24,7 @@ test "whatever she does, every pinned room is on the map" (moves: [Move; 8]) {
   for move in moves {
     work.make(move, rooms)
     rooms = grown(work.recipe).rooms()
-    expect work.pins.all(pin => rooms.has(pin))
+    expect work.pins.all(pin => pin.is_secret() or rooms.has(pin)) and work.left_out_of(rooms) == []
   }
 }
 
