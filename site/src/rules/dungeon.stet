@@ -99,7 +99,7 @@ fn lay_out(recipe: OpenRecipe) -> Draft? {
 
     guarded = tree.ways_in.map(link => link.to).filter(room => steps[room].is_locked)
     var looping = dice(recipe.seed, :looping)
-    loops = find_loops(tree, guarded, [], recipe.loops, edit looping)
+    loops = find_loops(tree, guarded, recipe.loops, edit looping)
     return Draft { layout: Layout { ..tree, loops }, guarded }
   }
 

@@ -34,8 +34,7 @@ type Dig {
 pub fn fit(steps: [Step], site: Area, pins: [Room], edit rng: Rng) -> Layout? {
   claim if result is some(layout) { layout.site == site }
 
-  waiting = pins.filter(room => not room.is_secret())
-  var dig = Dig { floors: break_ground(site, waiting, pins.filter(Room.is_secret)), waiting }
+  var dig = Dig { floors: break_ground(site, pins), waiting: pins }
   for floor in 0..floor_count { dig = try dig.with_best_floor(steps, floor, edit rng) }
 
   rooms = List.filled_by(steps.size, position => dig.room(position))

@@ -30,13 +30,10 @@ test "with space to spare, the rooms follow the plan and keep apart" {
   }
 }
 
-test "pinned rooms are used where they stand, and a secret one is left in solid rock" {
-  seed = each(0..10)
-  secret = Room { ..pin(1, -2), kind: :treasury }
-  layout =
-    fitted(seed, plan.plan(seed, [5, 5, 5], 5, 0), [pin(0, -9), pin(0, 9), pin(2, 0), secret])
-  expect [pin(0, -9), pin(0, 9), pin(2, 0)].all(room => layout.rooms.has(room))
-  expect layout.excavate([])[1].has_space_for(secret.area)
+test "pinned rooms are used where they stand" {
+  (seed, pins) = (each(0..10), [pin(0, -9), pin(0, 9), pin(2, 0)])
+  layout = fitted(seed, plan.plan(seed, [5, 5, 5], 5, 0), pins)
+  expect pins.all(room => layout.rooms.has(room))
 }
 
 test "a site that's too small is given up" {

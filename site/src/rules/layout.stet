@@ -51,8 +51,8 @@ pub fn Layout.positions_on(self, floor: Floor) -> List<Int> {
 }
 
 // The three floors with all of this dug out of them, ready for more.
-pub fn Layout.excavate(self, spared: [Room], ground: Area? = none) -> List<Rock> {
-  var floors = break_ground(ground else @site, @rooms, spared)
+pub fn Layout.excavate(self, ground: Area? = none) -> List<Rock> {
+  var floors = break_ground(ground else @site, @rooms)
   floors[0].dig_corridor(@entrance)
 
   // On wider ground, there's rock round the entrance's mouth too.
@@ -62,11 +62,8 @@ pub fn Layout.excavate(self, spared: [Room], ground: Area? = none) -> List<Rock>
 }
 
 // Three floors that have only these rooms so far.
-pub fn break_ground(site: Area, rooms: [Room], spared: [Room]) -> List<Rock> {
-  var floors = List.filled_by(
-    floor_count,
-    floor => Rock(site, spared: spared.filter(room => room.floor == floor).map(room => room.area)),
-  )
+pub fn break_ground(site: Area, rooms: [Room]) -> List<Rock> {
+  var floors = List.filled(floor_count, Rock(site))
   for room in rooms { floors[room.floor].dig(room.area) }
   floors
 }

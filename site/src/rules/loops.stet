@@ -48,17 +48,11 @@ spec fn are_zones(zones: [Int], ways_in: [Link], guarded: [Int]) -> Bool {
 }
 
 // Finds as many loops as fit, up to `count`. Each stays in one zone, so it can't get round a lock.
-pub fn find_loops(
-  layout: Layout,
-  guarded: [Int],
-  spared: [Room],
-  count: LoopCount,
-  edit rng: Rng,
-) -> List<Link> {
+pub fn find_loops(layout: Layout, guarded: [Int], count: LoopCount, edit rng: Rng) -> List<Link> {
   claim every gate in guarded { none_get_round(result, layout.ways_in, gate) }
 
   zone = zones(layout, guarded)
-  var floors = layout.excavate(spared), loops = List<Link>()
+  var floors = layout.excavate(), loops = List<Link>()
   for (from, to) in unjoined_pairs(layout, edit rng) {
     if loops.size == count { break }
     if zone[from] != zone[to] { continue }

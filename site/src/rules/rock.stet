@@ -10,12 +10,10 @@ pub type Rock {
   crowding: List<Int>,
   // The squares inside rooms that have stairs on them or a door beside them.
   taken: List<Square> = [],
-  // Areas that have to stay solid, because a pinned secret room will go there.
-  spared: List<Area>,
 }
 
-pub fn Rock.new(site: Area, spared: [Area] = []) -> Rock {
-  Rock { site, crowding: List.filled(site.width * site.height, 0), spared }
+pub fn Rock.new(site: Area) -> Rock {
+  Rock { site, crowding: List.filled(site.width * site.height, 0) }
 }
 
 // A square's position in a list that has an item for each square of the site.
@@ -28,13 +26,6 @@ pub fn Rock.has_neighbors(self, square: Square, count: Int) -> Bool {
   @site.has(square) and @crowding[@index(square)] == count
 }
 
-pub fn Rock.is_spared(self, area: Area) -> Bool { @spared.any(other => other.touches(area)) }
-
-// Whether the two differ in nothing but what's spared.
-pub spec fn Rock.is_dug_like(self, other: Rock) -> Bool {
-  identical(self, Rock { ..other, spared: @spared })
-}
-
 pub fn Rock.has_space_for(self, area: Area) -> Bool {
   for y in area.top..area.bottom() {
     for x in area.left..area.right() {
@@ -42,7 +33,7 @@ pub fn Rock.has_space_for(self, area: Area) -> Bool {
     }
   }
 
-  not @is_spared(area)
+  true
 }
 
 pub fn Rock.free_doorways(self, room: Room) -> List<Doorway> {

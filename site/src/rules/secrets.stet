@@ -54,7 +54,7 @@ fn Burrow.new(take floors: List<Rock>, secrets: Secrets) -> Burrow {
 pub fn dig_secrets(layout: Layout, pins: [Room], count: SecretCount, edit rng: Rng) -> Secrets {
   claim every room in dig_pinned(layout, pins).rooms { result.rooms.has(room) }
 
-  var burrow = Burrow(layout.excavate([]), dig_pinned(layout, pins))
+  var burrow = Burrow(layout.excavate(), dig_pinned(layout, pins))
 
   // Rooms and shortcuts take turns, and so do the floors.
   pairs = unjoined_pairs(layout, edit rng)
@@ -76,7 +76,7 @@ pub fn dig_secrets(layout: Layout, pins: [Room], count: SecretCount, edit rng: R
 pub fn dig_pinned(layout: Layout, pins: [Room]) -> Secrets {
   hidden = pins.filter(Room.is_secret)
   if hidden.is_empty() { return Secrets {} }
-  floors = layout.excavate([], ground: largest_site)
+  floors = layout.excavate(ground: largest_site)
   var burrow = Burrow(floors, dig_in_place(layout, floors, hidden))
 
   // A room can still stay if all that was in its way is another that has to move.

@@ -18,17 +18,10 @@ fn advance(from: Square, facing: Direction, cost: Int, goal: Room) -> Head {
 
 // Finds a short corridor with few turns, that digs no more than `longest` squares. The result
 // begins and ends inside the two rooms.
-//
-// The search is blind to spared rock, and a route that turns out to disturb some is given up. A
-// corridor that bent round a secret room would point the players straight at it.
 pub fn find_corridor(rock: Rock, from: Room, to: Room, longest: Int) -> List<Square>? {
   if from.area.gap(to.area) > longest { return none }
   squares = try (through_wall(rock, from, to) else search(rock, from, to, longest))
-  if squares.size - 2 <= longest and is_allowed(rock, squares) { squares } else { none }
-}
-
-fn is_allowed(rock: Rock, squares: [Square]) -> Bool {
-  not squares.any(square => rock.is_spared(Area.of(square)))
+  if squares.size - 2 <= longest { squares } else { none }
 }
 
 // Rooms that are one square apart need only a door.
@@ -112,13 +105,7 @@ pub fn within_reach(rock: Rock, rooms: [Room]) -> List<Bool> {
 }
 
 // Finds the shortest straight tunnel from inside the room to just beyond the edge of the site.
-// Like a corridor, it's given up if it disturbs spared rock.
 pub fn find_entrance(rock: Rock, room: Room) -> List<Square>? {
-  squares = try shortest_way_out(rock, room)
-  if is_allowed(rock, squares) { squares } else { none }
-}
-
-fn shortest_way_out(rock: Rock, room: Room) -> List<Square>? {
   doorways = rock.free_doorways(room).sorted_by(doorway => room.off_center(doorway))
   tunnels = doorways.filter_map(doorway => straight_out(rock, doorway))
   tunnels.min_by(squares => squares.size)
@@ -137,17 +124,4 @@ fn straight_out(rock: Rock, doorway: Doorway) -> List<Square>? {
   }
 
   squares
-}
-
-// A pinned secret room can rule a tunnel out, but never changes its course.
-pub proof fn secrets_bend_no_tunnel(a: Rock, b: Rock, from: Room, to: Room, longest: Int) {
-  require a.is_dug_like(b)
-  claim if find_entrance(a, from) returns some(one) and find_entrance(b, from) returns some(other) {
-    one == other
-  }
-
-  claim if find_corridor(a, from, to, longest) returns some(one)
-      and find_corridor(b, from, to, longest) returns some(other) {
-    one == other
-  }
 }

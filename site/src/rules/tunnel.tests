@@ -12,8 +12,8 @@ fn hall(left: Int, top: Int) -> Room {
   }
 }
 
-fn dug(rooms: [Room], spared: [Area] = []) -> Rock {
-  var floor = Rock(site, spared: spared)
+fn dug(rooms: [Room]) -> Rock {
+  var floor = Rock(site)
   for room in rooms { floor.dig(room.area) }
   floor
 }
@@ -41,11 +41,6 @@ test "corridors don't cross" {
   var floor = dug([west, east])
   floor.dig_corridor(List.filled_by(18, i => Square { x: 9, y: i - 1 }))
   expect find_corridor(floor, west, east, 99) is none
-}
-
-test "a corridor is given up, and not bent, if a secret room is in its way" {
-  expect find_corridor(dug([west, east]), west, east, 30) is not none
-  expect find_corridor(dug([west, east], spared: [middle.area]), west, east, 30) is none
 }
 
 test "the entrance takes the shortest clear line to the outside" {
