@@ -196,6 +196,7 @@ h2 { font-family: var(--font-heading); }
 .note-lock { color: var(--lock); }
 .note-stairs { color: var(--stair); }
 .note-secret { color: var(--secret); }
+.margin .note-pin { color: var(--pin); }
 .note-finale { color: var(--ink); font-weight: 600; }
 
 /* Narrow screens */

@@ -17,6 +17,11 @@ pub view Margin(dungeon: Dungeon) {
 view RoomKey(dungeon: Dungeon) {
   <h2>{floor_title(desk.floor)}</h2>
   <p>"Pin the rooms that you like, and they'll stay as the rest regrows."</p>
+  for i, pin in desk.pins_left_out.filter(it => it.floor == desk.floor) key i {
+    <PinNote
+      text="{pin.kind.title} is left out, since this floor has no place for it. It's still pinned, and will come back when it fits."
+    />
+  }
   <ol class="entries">
     for entry in entries_on(dungeon, desk.floor) { <RoomEntry entry={entry}/> }
   </ol>
@@ -41,7 +46,14 @@ view RoomEntry(entry: Entry) {
       <Icon name={icons.pin}/>
     </button>
     <Description entry={entry}/>
+    if desk.current.has_moved(room) {
+      <PinNote text="It has moved to make way, and will go back when its place is free."/>
+    }
   </li>
+}
+
+view PinNote(text: Str) {
+  <p class="note note-pin"><Icon name={icons.pin}/>{text}</p>
 }
 
 pub view Description(entry: Entry) {

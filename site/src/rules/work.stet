@@ -62,6 +62,8 @@ pub fn Work.regrow(edit self, seed: u32) {
 // A pin keeps the place where she pinned the room, which may not be where the room is now.
 pub fn Work.is_pinned(self, room: Room) -> Bool { @pins.any(pin => pin.is_same(room)) }
 
+pub fn Work.has_moved(self, room: Room) -> Bool { @is_pinned(room) and not @pins.has(room) }
+
 // The pins that have no room among these.
 pub fn Work.left_out_of(self, rooms: [Room]) -> List<Room> {
   claim every pin in @pins {

@@ -78,7 +78,7 @@ test "every secret room can be pinned, in any order, and stays when Secrets is t
   expect hidden.all(room => after.has(room))
 }
 
-fn all_pinned(open: OpenRecipe, secrets: SecretCount) -> Work {
+pub fn all_pinned(open: OpenRecipe, secrets: SecretCount) -> Work {
   recipe = Recipe { open, secrets }
   Work { recipe, pins: grown(recipe).rooms() }
 }
@@ -102,7 +102,15 @@ test "a dungeon with every room pinned outlasts turning Size down" {
 }
 
 test "a dungeon gains no open rooms for the sake of its pinned secret ones" {
-  expect after_turning(all_pinned(OpenRecipe { seed: 3 }, 5), :loops, 5) == (24, 3)
+  var all = all_pinned(OpenRecipe { seed: 3 }, 5)
+  expect after_turning(all, :loops, 5) == (24, 3)
+
+  var just_open = Work { ..all, pins: all.pins[..24] }
+  all.turn(:loops, 5)
+  just_open.turn(:loops, 5)
+  for floor in 0..3 {
+    expect players_chart(grown(all.recipe), floor) == players_chart(grown(just_open.recipe), floor)
+  }
 }
 
 test "pinning a room twice unpins it" {
