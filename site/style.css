@@ -110,8 +110,17 @@ h2 { font-family: var(--font-heading); }
   background: var(--paper);
   box-shadow: 0 2px 10px #4a38141f;
 }
-.paper .zoomable-frame { background: var(--paper); }
+.paper .zoomable-frame { flex: 1; container-type: size; background: var(--paper); }
 .paper .map { display: block; width: 100cqw; height: 100cqh; padding: 0.4rem; user-select: none; }
+
+/* The zoom buttons have a strip of their own, along whichever edge the map can best spare. */
+.paper .zoomable { display: flex; flex-direction: column; }
+.paper .zoomable-buttons { position: static; align-self: end; margin: 0.25rem; }
+
+@container (aspect-ratio > 1.3) {
+  .paper .zoomable { flex-direction: row; }
+  .paper .zoomable-buttons { flex-direction: column; }
+}
 
 .target { cursor: pointer; }
 .target .outline { fill: transparent; transition: fill 0.15s; }
@@ -215,6 +224,7 @@ h2 { font-family: var(--font-heading); }
   .app .controls > * { margin-inline: 1rem; }
   .app .controls h1 { order: -2; margin-top: 0.75rem; font-size: 1.1rem; }
   .board { order: -1; padding-inline: 0.6rem; background: var(--parchment); }
+  .app:not(.presenting) .paper { aspect-ratio: 21 / 20; }
   .board-bar [role="tab"] { font-size: 0.92rem; }
   .cartouche h2 { font-size: 1.35rem; }
   .dials { grid-template-columns: 1fr 1fr; }
