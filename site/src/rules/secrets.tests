@@ -61,6 +61,23 @@ test "a room moves out of solid rock that no passage can reach" {
   expect corners(walled_in) == [(-28, -26), (-34, -20), (-34, 4)]
 }
 
+test "a room stays if all that's in its way is one that can't stay itself" {
+  walls = [(-27, -26), (-34, -19)].map(((left, top)) => Room {
+    ..hall(2, 0, 0, :hoard),
+    area: Area { left, top, width: 4, height: 4 },
+  })
+
+  // The first of these is walled in, and the second meets it at a corner.
+  found = corners(walls + [hall(2, -34, -26, :study), hall(2, -29, -21, :cache)])
+  expect found[2] != (-34, -26) and found[3] == (-29, -21)
+}
+
+test "a room stays even if its passage has to go a very long way round" {
+  entrance = line((1, 3), (-30, 3)) + line((-30, 2), (-30, -10)) + line((-29, -10), (33, -10))
+  pin = hall(0, -10, -17, :hoard)
+  expect dig_pinned(Layout { ..small_layout, entrance }, [pin]).rooms == [pin]
+}
+
 // More rooms than the top floor has space for, all pinned in one place.
 pub const too_many: List<Room> = List.filled_by(24, i => Room {
   ..hall(0, 0, 0, :hoard),
@@ -215,5 +232,6 @@ test "pinned rooms stay, move or are left out just as a plain model says" (
 
 test "the model agrees about rooms that are walled in, or too many" {
   set_time_limit(120s)
-  expect_the_models_places(small_layout, each(walled_in[..], too_many[..12]))
+  block = List.filled_by(9, i => hall(0, -34 + 6 * (i % 3), -26 + 6 * (i / 3), :hoard))
+  expect_the_models_places(small_layout, each(walled_in[..], block[..], too_many[..12]))
 }
