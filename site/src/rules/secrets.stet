@@ -44,17 +44,13 @@ pub fn Secrets.areas(self) -> List<Area> {
 
 type Burrow { floors: List<Rock>, secrets: Secrets = Secrets {} }
 
-fn Burrow.new(take floors: List<Rock>, secrets: Secrets) -> Burrow {
-  for room in secrets.rooms { floors[room.floor].dig(room.area) }
-  for link in secrets.passages { dig_link(edit floors, link) }
-  Burrow { floors, secrets }
-}
-
 // Digs the pinned rooms, and then as many more secrets as fit, up to `count`.
 pub fn dig_secrets(layout: Layout, pins: [Room], count: SecretCount, edit rng: Rng) -> Secrets {
   claim every room in dig_pinned(layout, pins).rooms { result.rooms.has(room) }
 
-  var burrow = Burrow(layout.excavate(), dig_pinned(layout, pins))
+  var burrow = Burrow { floors: layout.excavate(), secrets: dig_pinned(layout, pins) }
+  for room in burrow.secrets.rooms { burrow.floors[room.floor].dig(room.area) }
+  for link in burrow.secrets.passages { dig_link(edit burrow.floors, link) }
 
   // Rooms and shortcuts take turns, and so do the floors.
   pairs = unjoined_pairs(layout, edit rng)
@@ -76,10 +72,9 @@ pub fn dig_secrets(layout: Layout, pins: [Room], count: SecretCount, edit rng: R
 pub fn dig_pinned(layout: Layout, pins: [Room]) -> Secrets {
   hidden = pins.filter(Room.is_secret)
   if hidden.is_empty() { return Secrets {} }
-  floors = layout.excavate(ground: largest_site)
-  var burrow = Burrow(floors, dig_in_place(layout, floors, hidden))
+  var burrow = dig_in_place(layout, hidden)
 
-  // A room can still stay if all that was in its way is another that has to move.
+  // A room can still stay if all that cut it off was another that has to move.
   var moving = List<Room>()
   for pin in hidden {
     if not (burrow.secrets.rooms.has(pin) or burrow.add_pinned(layout, pin)) { moving.push(pin) }
@@ -90,8 +85,8 @@ pub fn dig_pinned(layout: Layout, pins: [Room]) -> Secrets {
 }
 
 // The rooms are all dug before their passages, so that none is run through another's place.
-fn dig_in_place(layout: Layout, take floors: List<Rock>, pins: [Room]) -> Secrets {
-  var order = List<Room>()
+fn dig_in_place(layout: Layout, pins: [Room]) -> Burrow {
+  var floors = layout.excavate(ground: largest_site), order = List<Room>()
   for room in pins {
     if floors[room.floor].has_space_for(room.area) {
       floors[room.floor].dig(room.area)
@@ -100,20 +95,23 @@ fn dig_in_place(layout: Layout, take floors: List<Rock>, pins: [Room]) -> Secret
   }
 
   // One room's passage can cut off another room. Then it starts again, and that one goes first.
-  var burrow = Burrow { floors }
+  var stranded = List<Room>()
   for _ in 0..tries_for_the_pins {
-    burrow = Burrow { floors }
-    var stranded = List<Room>()
+    var burrow = Burrow { floors }
+    stranded.clear()
     for room in order {
       if not burrow.reach_pinned(layout, room) { stranded.push(room) }
     }
 
-    // There's nothing more to try if no room is cut off, or if those that are went first.
+    if stranded.is_empty() { return burrow }
+
+    // There's nothing more to try if those that are cut off went first.
     if stranded == order[..stranded.size] { break }
     order = stranded + burrow.secrets.rooms
   }
 
-  burrow.secrets
+  // They can't stay, so they mustn't be in the way of a room that can, or of its passage.
+  dig_in_place(layout, pins.filter(pin => not stranded.has(pin)))
 }
 
 fn Burrow.add_nearest(edit self, layout: Layout, pin: Room) {
