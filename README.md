@@ -10,18 +10,12 @@ It's written in Stet, whose pages are experimental. It has only been tried in Ch
     stet prove          # proves the claims
     stet release        # writes the site to site/dist
 
-## A question for the owner
-
-Should a pinned secret room keep its place? It does today, so the open rooms are often fitted round
-it, and that shapes the players' map. If it could move to the nearest free rock, keeping its shape and
-name, no secret would ever affect their map, and that could be proved.
-
 ## Using it
 
 - **Turn the dials** for size, branching, loops, locked doors and secrets. **Regrow** (or R) rolls a
   new dungeon. Undo goes back through the last 100 changes, even after a reload or from another tab.
 - **Pin** a room, on the map or in the room key, and it keeps its place, shape and name while the
-  rest regrows. Its number, doors and stairs may change.
+  rest regrows. Its number, doors and stairs may change, and a secret room may move to make way.
 - **Choose a room** to trace the way to it. **All three** stacks the floors, with a plumb line for
   each flight of stairs.
 - **Print** your map and room key, or the players' copy. For a screen that faces the table, choose
@@ -58,32 +52,47 @@ name, no secret would ever affect their map, and that could be proved.
 
 **The players' copy gives no hint of a secret door, even in its hatching.** Secrets are dug last,
 into the rock that's left over, and the players' copy is drawn from what was there before.
-- Proved (`ink/drawing.stet`, `rules/work.stet`): wherever the Secrets dial is turned, even to 0,
-  the players still have their map, and every stroke and label of it is the same.
+- Proved (`ink/drawing.stet`, `rules/work.stet`): neither the Secrets dial nor any pinned secret room
+  changes one stroke or label of the players' copy, or whether there is one.
 - Proved (`rules/chart.stet`): their chart has only the open rooms, and no secret door, secret
   passage or key. That no secret room is among the open ones is checked every time.
-- A pinned secret room needs solid rock when the rest regrows. It's proved that this never changes
-  the size of the players' sheet (`rules/dungeon.stet`), and that it changes nothing on it if the
-  dungeon that would have grown anyway has a place for the room (`ink/drawing.stet`).
-- More often it has no place: in about two regrowths out of three with one secret room pinned, and
-  nearly always with three. Then the loops, or else the rooms, are fitted round it, so the map
-  differs and has plain rock there. The note beside the players' copy warns of this. If many open
-  rooms are pinned too, the dungeon may gain a few rooms, or very rarely fail to grow.
-- Proved (`rules/tunnel.stet`): between given rooms, a pinned secret room can rule out a corridor,
-  but never changes its course. The same goes for a given room's entrance. That the fitted map gives
-  nothing else away isn't proved.
-- Only tested: that the screen, the printout and the saved file use that map, that the printout and
-  **Show only the map** have no word of secrets, and that the room numbers have no gaps.
+- Only tested: that the screen, the printout and the saved file use that map, that the printout, the
+  file and **Show only the map** have no word of a secret, a pin or a move, and that the room numbers
+  have no gaps.
 
-**Pinned rooms stay.**
-- Proved (`rules/work.stet`, `rules/dungeon.stet`): Regrow, and every dial but Secrets, puts all the
-  pins in the recipe, and a dungeon that grows from it has every pinned secret room.
-- Proved (`rules/work.stet`): pinning or unpinning a room keeps every pin that doesn't touch it.
-- Only tested: that the room itself gets pinned, that the dungeon has the pinned open rooms, and that
-  pinned secret rooms stay when Secrets is turned.
+**A pinned room is never lost without her being told.** A pinned open room never moves, and a pinned
+secret room gives way, as the next section says.
+- Proved (`rules/work.stet`): Regrow and every dial keep all the pins, and put the secret ones in the
+  recipe. All but the Secrets dial put the open ones in too.
+- Proved (`rules/work.stet`): each pinned room is either in the dungeon or on the list of those that
+  were left out. That her screen shows the list is only tested.
+- Proved (`rules/work.stet`): pinning or unpinning a room keeps every other room's pin, unless both
+  rooms are open and they touch.
+- Proved (`rules/room.stet`, `rules/dungeon.stet`): moving a room keeps its floor, shape, size and
+  name. Once a place has been found for a pinned secret room, the dungeon has it there.
+- Checked every time a dungeon is grown: every secret room has a passage that can be walked.
+- Only tested: that the room itself gets pinned, that pinned open rooms stay, and that a moved room
+  keeps its furniture and treasure. Finding a secret room's place is tested against a plain model.
 
 No proof covers a call that panics, as a failed check does. All the rest is only tested, including
 that a dungeon is found at all, that it matches the dials, and what the room key says.
+
+## Where a pinned secret room goes
+
+- It stays where she pinned it, if there's solid rock there and a passage can reach it. Otherwise it
+  moves to the nearest place on its floor where both are so, and goes back when its own is free.
+- **Distance is squares across plus squares down, from where she pinned it. A tie goes to the
+  northernmost place, and then to the westernmost.**
+- Rooms that can stay are dug first, with their passages. The rest move in the order that she pinned
+  them. If two were pinned in one place, the earlier stays.
+- Its entry in the room key says that it has moved, on her screen but not on paper. Its furniture
+  goes with it, though as in any room, a piece isn't drawn in the doorway.
+- If she unpins a moved room and pins it again, it's pinned where it is now.
+- A floor is 68 squares by 52, so the room may lie beyond the players' sheet. Hers is then larger,
+  but only the squares that both copies have are lettered and numbered, so a grid reference means the
+  same on each.
+- If its floor has no place for it, it's left out until it fits. The count of pins says so, and that
+  floor's room key names it.
 
 ## Where the brief is silent
 
@@ -92,11 +101,9 @@ that a dungeon is found at all, that it matches the dials, and what the room key
   asked for. The line under each dial says what you got.
 - A secret passage may get round a lock, and the room key says when it does.
 - The players' copy shows which doors are locked, but not where the keys are.
-- Pinning changes nothing until you regrow or turn a dial. If the pins can't be joined up, the page
-  says so, and another Regrow usually works. If that happens to a secret room when Secrets is turned,
-  just that room is left out.
-- A pinned secret room may lie beyond the players' sheet. Yours is then larger, but only the squares
-  that both copies have are lettered and numbered, so a grid reference means the same on each.
+- Pinning changes nothing until you regrow or turn a dial. If the pinned open rooms are hard to join
+  up, the dungeon gains a few rooms, and the Size dial says so. If they can't be, the page says so,
+  and another Regrow usually works.
 - A link or a saved dungeon holds a recipe, not a map. Changing the generator changes what it grows.
 
 ## The code
