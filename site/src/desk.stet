@@ -126,7 +126,8 @@ pub fn set_presenting(is_on: Bool) { @saved_presenting.set(is_on) }
 
 // Choosing the same room again lets it go.
 pub fn choose(room: Room) {
-  is_again = @chosen_room is some(last) and last.is_same(room) and @floor == room.floor and not @is_stacked
+  is_again =
+    @chosen_room is some(last) and last.is_same(room) and @floor == room.floor and not @is_stacked
   @chosen_room = if is_again { none } else { room }
   show_floor(room.floor)
 

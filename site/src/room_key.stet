@@ -18,9 +18,7 @@ view RoomKey(dungeon: Dungeon) {
   <h2>{floor_title(desk.floor)}</h2>
   <p>"Pin the rooms that you like, and they'll stay as the rest regrows."</p>
   for i, pin in desk.pins_left_out.filter(it => it.floor == desk.floor) key i {
-    <PinNote
-      text="{pin.kind.title} is left out, since this floor has no place for it. It's still pinned, and will come back when it fits."
-    />
+    <PinNote text="{pin.kind.title} is left out, since this floor has no place for it. It's still pinned, and will come back when it fits."/>
   }
   <ol class="entries">
     for entry in entries_on(dungeon, desk.floor) { <RoomEntry entry={entry}/> }
