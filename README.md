@@ -64,8 +64,8 @@ into the rock that's left over, and the players' copy is drawn from what was the
 secret room gives way, as the next section says.
 - Proved (`rules/work.stet`): Regrow and every dial keep all the pins, and put the secret ones in the
   recipe. All but the Secrets dial put the open ones in too.
-- Proved (`rules/work.stet`): each pinned room is either in the dungeon or on the list of those that
-  were left out. That her screen shows the list is only tested.
+- Proved (`rules/work.stet`): given a dungeon's rooms, the list of those left out has every pin that
+  isn't among them. That her screen shows the list for her dungeon is only tested.
 - Proved (`rules/work.stet`): pinning or unpinning a room keeps every other room's pin, unless both
   rooms are open and they touch.
 - Proved (`rules/room.stet`, `rules/dungeon.stet`): moving a room keeps its floor, shape, size and

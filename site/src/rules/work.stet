@@ -82,7 +82,16 @@ pub fn Work.toggle_pin(edit self, room: Room) {
     if pin.is_secret() or room.is_secret() { pin.is_same(room) or @pins.has(pin) }
   }
 
-  others = @pins.filter(pin => not clash(pin, room))
+  // The open pins shape the players' copy, and so does their order.
+  claim if room.is_secret() { open_rooms(@pins) == open_rooms(old @pins) }
+
+  var others = List<Room>()
+  for at, pin in @pins {
+    invariant if room.is_secret() { open_rooms(others) == open_rooms(@pins[..at]) }
+
+    if not clash(pin, room) { others.push(pin) }
+  }
+
   @pins = Pins.of(if @is_pinned(room) { others } else { others + [room] }) else return
 }
 
