@@ -23,6 +23,24 @@ It's written in Stet, whose pages are experimental. It has only been tried in Ch
 - **Save floor** downloads an SVG of the copy that's showing. **Copy link** shares the whole
   dungeon, secrets included. Your work is also kept in the browser. Opening a link replaces it in
   every tab, as one change that you can undo.
+- **Start exploring** to run the evening from the page. Each room that the party has entered lists its
+  ways out in the room key, and the players' copy becomes a map of just what they've seen.
+
+## Exploring
+
+- The party starts in room 1. One press takes it along a way out of any room that it has entered.
+  In such a room she can mark a key or a secret door as found, or a lock as forced.
+- A locked way is refused from either end until they hold its key or she forces it. A secret way is
+  refused until the door at that end is found, and taking it finds the other.
+- Regrow, R and the dials are off meanwhile. Starting, stopping, and each move or mark is one step of
+  Undo. Progress is saved, and goes in a link. A link with progress that no party could have made is
+  damaged.
+- **The party's map** replaces the players' copy everywhere. It has the entrance, the entered rooms,
+  numbered in the order entered, and the ways taken. Any other way shows just its first square, and
+  stairs have no sign until they're taken. Nothing that they haven't seen changes a stroke of it.
+- A floor that they haven't reached says so, and isn't printed. Their sheet grows only to take in a
+  secret that they've found.
+- A window on **Show only the map** follows each move, and turns to the latest room's floor.
 
 ## The rules that it keeps
 
@@ -104,6 +122,9 @@ that a dungeon is found at all, that it matches the dials, and what the room key
 - Pinning changes nothing until you regrow or turn a dial. If the pinned open rooms are hard to join
   up, the dungeon gains a few rooms, and the Size dial says so. If they can't be, the page says so,
   and another Regrow usually works.
+- A stair's sign keeps off the walls, and a key keeps away from a secret door's S. In the order of
+  discoveries, no key or lock touches another, or has a line under it.
+- On paper, notes are at least 9 point and grid references at least 7, and every map gives its scale.
 - A link or a saved dungeon holds a recipe, not a map. Changing the generator changes what it grows.
 
 ## The code
