@@ -1,6 +1,8 @@
 // What the game master has chosen so far, and the changes that she can make to it.
 import codec
 import json { Json }
+import ./dungeon { grow }
+import ./party { Progress }
 import ./recipe { Pins, Recipe, clash }
 import ./room { Room, open_rooms }
 
@@ -13,7 +15,9 @@ pub table Dial | label: Str     | least: Int | most: Int {
 }
 
 // Pinning a room mustn't change the map, so `pins` only joins the recipe when that's next changed.
-pub data Work is Json { recipe: Recipe = Recipe {}, pins: Pins = [] }
+pub data Work is Json { recipe: Recipe = Recipe {}, pins: Pins = [], progress: Progress? = none }
+
+pub fn Work.is_exploring(self) -> Bool { @progress is not none }
 
 pub fn Work.reading(self, dial: Dial) -> Int {
   match dial {
@@ -27,16 +31,21 @@ pub fn Work.reading(self, dial: Dial) -> Int {
 
 pub fn Work.turn(edit self, dial: Dial, value: Int) {
   require dial.least <= value <= dial.most
-  claim @reading(dial) == value and @pins == old @pins
+
+  // The dungeon never changes under the party's feet.
+  claim if old @is_exploring() { identical(self, old self) }
+  claim @pins == old @pins and @progress == old @progress
+  claim @is_exploring() or @reading(dial) == value
   claim every other: Dial {
     other == dial or @reading(other) == (old self).reading(other)
   }
 
   // A players' copy that has been handed out stays right, whatever she then does about secrets.
   claim if dial == :secrets { identical(@recipe.open, old @recipe.open) }
-  claim if dial != :secrets { @recipe.open.pins == open_rooms(@pins) }
-  claim @recipe.secret_pins == @pins.filter(Room.is_secret)
+  claim @is_exploring() or dial == :secrets or @recipe.open.pins == open_rooms(@pins)
+  claim @is_exploring() or @recipe.secret_pins == @pins.filter(Room.is_secret)
 
+  if @is_exploring() { return }
   if dial != :secrets { @recipe = @recipe.around(@pins) }
   match dial {
     :size => @recipe.open.rooms = value
@@ -52,9 +61,12 @@ pub fn Work.turn(edit self, dial: Dial, value: Int) {
 }
 
 pub fn Work.regrow(edit self, seed: u32) {
-  claim @pins == old @pins and @recipe.open.pins == open_rooms(@pins)
-  claim @recipe.secret_pins == @pins.filter(Room.is_secret)
+  claim if old @is_exploring() { identical(self, old self) }
+  claim @pins == old @pins and @progress == old @progress
+  claim @is_exploring() or @recipe.open.pins == open_rooms(@pins)
+  claim @is_exploring() or @recipe.secret_pins == @pins.filter(Room.is_secret)
 
+  if @is_exploring() { return }
   @recipe = @recipe.around(@pins)
   @recipe.open.seed = seed
 }
@@ -74,7 +86,7 @@ pub fn Work.left_out_of(self, rooms: [Room]) -> List<Room> {
 }
 
 pub fn Work.toggle_pin(edit self, room: Room) {
-  claim identical(@recipe, old @recipe)
+  claim identical(@recipe, old @recipe) and @progress == old @progress
   claim every pin in old @pins { pin.is_same(room) or pin.touches(room) or @pins.has(pin) }
 
   // A secret room's pin is never dropped for another's sake, and no other is dropped for its sake.
@@ -99,6 +111,12 @@ pub fn Work.toggle_pin(edit self, room: Room) {
 pub fn Work.code(self) -> Text { codec.base64_url(json.encode(self)) }
 
 pub fn Work.from_code(code: Str) -> Work? {
+  claim if result is some(work) and work.progress is some(progress) {
+    grow(work.recipe) is some(dungeon) and progress.is_possible(dungeon)
+  }
+
   bytes = try codec.from_base64(code)
-  json.try_decode<Work>(try bytes.utf8())
+  work = try json.try_decode<Work>(try bytes.utf8())
+  progress = work.progress else return work
+  if progress.is_possible(try grow(work.recipe)) { work } else { none }
 }

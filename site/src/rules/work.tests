@@ -1,7 +1,8 @@
 import random
 import ./chart { players_chart }
-import ./dungeon { Dials, grow, grown }
+import ./dungeon { Dials, grown }
 import ./grid { Square }
+import ./party { down_to_the_crypts, walk }
 import ./recipe { OpenRecipe }
 import ./samples { hall }
 import ./secrets { SecretCount }
@@ -171,4 +172,31 @@ test "a link can have a room that has moved, but not from off the paper" {
     pin = Room { ..hall(0, 0, 0, :hoard), first_corner: Square { x, y: 0 } }
     expect (from_json("\{\"pins\":[{json.encode(pin)}]}")?.pins.first() == pin) == is_allowed
   }
+}
+
+pub const in_the_crypts = Work { progress: Progress { deeds: down_to_the_crypts, latest: 9 } }
+
+test "while she's exploring, nothing that she does changes the dungeon or the progress" (
+  moves: [Move; 8],
+) {
+  var work = in_the_crypts
+  for move in moves { work.make(move, [hoard, hall(0, 9, 9, :kitchen)]) }
+  expect Work { ..work, pins: [] } == in_the_crypts
+}
+
+test "a link has the party's progress, and is refused if no party could have made it" {
+  expect Work.from_code(in_the_crypts.code()) == in_the_crypts
+  expect from_json(`{"progress":{}}`)?.progress == Progress {}
+
+  leap = Progress { deeds: down_to_the_crypts + walk([23, 24]), latest: 23 }
+  expect Work.from_code(Work { progress: leap }.code()) is none
+
+  // That progress was made in another dungeon.
+  recipe = Recipe { open: OpenRecipe { rooms: 9 } }
+  expect Work.from_code(Work { ..in_the_crypts, recipe }.code()) is none
+}
+
+test "work that isn't being explored is saved just as it used to be" {
+  expect json.encode(Work {})
+    == `{"recipe":{"open":{"seed":1,"rooms":24,"branching":5,"loops":4,"locks":3,"pins":[]},"secrets":5,"secret_pins":[]},"pins":[]}`
 }
