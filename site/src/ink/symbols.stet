@@ -24,8 +24,9 @@ pub fn mark(edit sheet: Sheet, chart: Chart) {
 
   for stair in chart.stairs {
     draw_stairs(edit sheet, center_of(stair.square), stair.goes_down)
+    beyond = stair.leads_to else continue
     center = signpost_place(stair, chart, sheet.labels.map(label => label.at))
-    draw_signpost(edit sheet, stair, center)
+    draw_signpost(edit sheet, center, stair.goes_down, beyond)
   }
 }
 
@@ -88,13 +89,9 @@ fn is_within(a: Point, b: Point, across: F64, down: F64) -> Bool {
 }
 
 // Says which room the stairs lead to.
-fn draw_signpost(edit sheet: Sheet, stair: Stair, center: Point) {
+fn draw_signpost(edit sheet: Sheet, center: Point, goes_down: Bool, beyond: Int) {
   sheet.pen(:signpost).shape(rectangle(center, east, 0.68, 0.33))
-  sheet.write(
-    "{if stair.goes_down { "▼" } else { "▲" }}{room_number(stair.leads_to)}",
-    :stair_sign,
-    center,
-  )
+  sheet.write("{if goes_down { "▼" } else { "▲" }}{room_number(beyond)}", :stair_sign, center)
 }
 
 pub fn draw_padlock(edit sheet: Sheet, center: Point, name: Str) {

@@ -13,6 +13,9 @@ pub data Chamber { position: Int, room: Room }
 pub type DoorKind = plain | locked | secret
 pub data Door { doorway: Doorway, kind: DoorKind }
 
+// The first square of a way that the party hasn't taken.
+pub data Stub { doorway: Doorway, is_secret: Bool }
+
 // A place that's marked with the letter of a lock, which is given by its position.
 pub data Tag { square: Square, lock: Int }
 
@@ -21,17 +24,21 @@ pub data Chart {
   floor: Floor,
   // The squares that have grid references, which are the same on both copies.
   site: Area,
-  // The squares that are drawn. Only the game master's go beyond the site, to take in a secret.
+  // The squares that are drawn. They go beyond the site only to take in a secret.
   bounds: Area,
   chambers: List<Chamber>,
   entrance: List<Square>?,
   corridors: List<List<Square>>,
   doors: List<Door>,
   stairs: List<Stair>,
-  // The rest are only on the game master's map.
   secret_passages: List<List<Square>> = [],
+  // These are only on the game master's map.
   lock_tags: List<Tag> = [],
   key_tags: List<Tag> = [],
+  // These are only there while she's exploring. The rooms to mark are given by their positions.
+  stubs: List<Stub> = [],
+  entered: List<Int> = [],
+  latest: Int? = none,
 }
 
 // Each of these rooms that's on this floor is there under its own number, and no other is.
@@ -191,7 +198,7 @@ pub fn masters_chart(dungeon: Dungeon, floor: Floor) -> Chart {
   }
 }
 
-fn chambers_on(rooms: [Room], floor: Floor) -> List<Chamber> {
+pub fn chambers_on(rooms: [Room], floor: Floor) -> List<Chamber> {
   claim shows_just_these_rooms(result, rooms, floor)
 
   all = List.filled_by(rooms.size, position => Chamber { position, room: rooms[position] })
@@ -208,7 +215,7 @@ pub fn ends(squares: [Square]) -> (Doorway, Doorway) {
 }
 
 // Caves have no doors unless they're locked, and a very short corridor has just one.
-fn open_doors(link: Link, rooms: [Room], locks: [Lock]) -> List<Door> {
+pub fn open_doors(link: Link, rooms: [Room], locks: [Lock]) -> List<Door> {
   claim every door in result {
     door.kind == :plain or (door.kind == :locked and is_locked(door.doorway, locks, link.floor))
   }

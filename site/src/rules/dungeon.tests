@@ -1,4 +1,5 @@
 import ./loops { LoopCount }
+import ./party { Exit, Party }
 import ./plan { Branching, LockCount, RoomCount }
 import ./samples { hall, line, small_layout }
 
@@ -62,6 +63,45 @@ pub fn grown(recipe: Recipe) -> Dungeon { grow(recipe) else panic("it didn't gro
 pub fn pinned_recipe(first: Dials, tenths: Branching, second: Dials) -> Recipe {
   var rng = random.new(first.seed)
   second.recipe().around(grown(first.recipe()).rooms().filter(_ => rng.below(10) < tenths))
+}
+
+// A dungeon that this party couldn't tell from the first. Every room that they haven't entered is
+// of another kind, untaken corridors wander, and the loops are in another order. The loops that
+// they've seen neither end of are gone, and so are the shortcuts that they haven't found.
+pub fn with_rest_changed(dungeon: Dungeon, party: Party) -> Dungeon {
+  (layout, rooms) = (dungeon.layout, dungeon.rooms())
+  changed = List.filled_by(rooms.size, i => {
+    room = rooms[i]
+    if party.entered.has(i) { return room }
+    Room { ..room, seed: room.seed +% 1, kind: if room.is_secret() { :hoard } else { :nest } }
+  })
+
+  loops = layout.loops.filter(link => party.entered.has(link.from) or party.entered.has(link.to))
+  passages = dungeon.secrets.passages.filter(link => {
+    exit = Exit { from: link.from, to: link.to }
+    link.to >= layout.rooms.size or party.has_found(exit) or party.has_found(exit.reversed())
+  })
+
+  Dungeon {
+    ..dungeon,
+    layout: Layout {
+      ..layout,
+      rooms: changed[..layout.rooms.size],
+      ways_in: layout.ways_in.map(link => wandering(link, party)),
+      loops: loops.reversed().map(link => wandering(link, party)),
+    },
+    secrets: Secrets {
+      rooms: changed[layout.rooms.size..],
+      passages: passages.reversed().map(link => wandering(link, party)),
+    },
+  }
+}
+
+// A short corridor is left as it is, since its length decides whether its far end has a door.
+fn wandering(link: Link, party: Party) -> Link {
+  squares = link.corridor() else return link
+  if squares.size <= 5 or party.has_taken(Exit { from: link.from, to: link.to }) { return link }
+  Link { ..link, way: :corridor(squares[..4] + squares[2..]) }
 }
 
 test "every setting of the dials grows what it asks for" (dials: Dials) {

@@ -74,7 +74,8 @@ fn stair_notes(dungeon: Dungeon, room: Room) -> List<Note> {
   stairs_on(dungeon.layout, room.floor).filter(stair => room.has(stair.square)).map(stair => {
     place = grid_reference(dungeon.layout.site, stair.square)
     way = if stair.goes_down { "down" } else { "up" }
-    Note { topic: :stairs, text: "Stairs at {place} go {way} to {room_number(stair.leads_to)}." }
+    beyond = room_number(stair.leads_to else panic("she knows where all the stairs lead"))
+    Note { topic: :stairs, text: "Stairs at {place} go {way} to {beyond}." }
   })
 }
 

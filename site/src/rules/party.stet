@@ -23,7 +23,12 @@ pub type Party {
   pub readonly deeds: List<Deed> = [],
 }
 
+pub fn Party.new() -> Party { Party {} }
+
 pub fn Party.progress(self) -> Progress { Progress { deeds: @deeds, latest: @latest } }
+
+// A room's position among those that they've entered.
+pub fn Party.number_of(self, room: Int) -> Int? { @entered.find(room).map(i => Int(i)) }
 
 pub fn Party.holds_key(self, lock: Int) -> Bool { @deeds.has(:find_key(lock)) }
 pub fn Party.has_forced(self, lock: Int) -> Bool { @deeds.has(:force(lock)) }
@@ -95,7 +100,7 @@ pub fn Party.attempt(edit self, dungeon: Dungeon, deed: Deed) {
 
 // The party that has done as much of this as any party could.
 pub fn replay(dungeon: Dungeon, progress: Progress) -> Party {
-  var party = Party {}
+  var party = Party()
   for deed in progress.deeds { party.attempt(dungeon, deed) }
 
   // They can go back to any room by the way that they took to it.

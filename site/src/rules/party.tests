@@ -20,7 +20,7 @@ pub fn through_secret_door(from: Int, to: Int) -> List<Deed> {
 pub const down_to_the_crypts = walk([1, 2, 3, 4]) + find_key_a + walk([1, 5, 10])
 
 pub fn after(dungeon: Dungeon, deeds: [Deed]) -> Party {
-  var party = Party {}
+  var party = Party()
   for deed in deeds {
     expect party.can(dungeon, deed)
     party.attempt(dungeon, deed)
@@ -31,8 +31,8 @@ pub fn after(dungeon: Dungeon, deeds: [Deed]) -> Party {
 
 test "a locked way is refused until its key is marked, which takes going to its room" {
   dungeon = grown(Recipe {})
-  expect Party {}.obstacle(dungeon, exit(1, 5)) == :locked(0)
-  expect not Party {}.can(dungeon, :find_key(0))
+  expect Party().obstacle(dungeon, exit(1, 5)) == :locked(0)
+  expect not Party().can(dungeon, :find_key(0))
   expect after(dungeon, walk([1, 2, 3, 4])).obstacle(dungeon, exit(1, 5)) == :locked(0)
 
   party = after(dungeon, down_to_the_crypts)
@@ -93,7 +93,7 @@ fn every_deed(dungeon: Dungeon, party: Party) -> List<Deed> {
 
 // A party that has tried this many things at random, some of which were refused.
 pub fn wanderers(dungeon: Dungeon, tries: Int) -> Party {
-  var party = Party {}, rng = random.new(dungeon.seed)
+  var party = Party(), rng = random.new(dungeon.seed)
   for _ in 0..tries {
     fresh = every_deed(dungeon, party).filter(deed => not party.deeds.has(deed))
     party.attempt(dungeon, rng.choice(fresh) else break)

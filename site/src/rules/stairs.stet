@@ -3,8 +3,9 @@ import ./grid { Floor, Square }
 import ./layout { Layout }
 import ./link { Link }
 
-// One end of a flight of stairs. `leads_to` is the position of the room at the other end.
-pub data Stair { square: Square, goes_down: Bool, leads_to: Int }
+// One end of a flight of stairs. `leads_to` is the position of the room at the other end, unless
+// the map doesn't say.
+pub data Stair { square: Square, goes_down: Bool, leads_to: Int? }
 
 pub fn stairs_on(layout: Layout, floor: Floor) -> List<Stair> {
   layout.links().filter_map(link => end_on(link, floor))
