@@ -1,5 +1,5 @@
 // Inks a chart.
-import ../rules/chart { Chart, players_chart }
+import ../rules/chart { Chart, Stub, players_chart }
 import ../rules/dungeon { Dungeon, grow }
 import ../rules/grid { Area, Floor, Square }
 import ../rules/recipe { OpenRecipe, Recipe }
@@ -57,6 +57,23 @@ fn draw_stone(edit sheet: Sheet, chart: Chart) {
     sheet.pen(if i < open.size { :floor } else { :secret_floor }).shape(outline)
     rule_grid(edit sheet.pen(:grid), outline)
   }
+
+  for stub in chart.stubs { draw_stub(edit sheet, stub) }
+}
+
+// It has two side walls and an open end, with the hatching cleared from it. Its floor stops short
+// of the square's far edge, where there may be another room's wall.
+fn draw_stub(edit sheet: Sheet, stub: Stub) {
+  (center, outward) = (center_of(stub.doorway.outside()), heading(stub.doorway.facing))
+  half_width = walls.corridor_half_width
+  sheet.pen(:clearing).shape(rectangle(center.moved(outward, 0.4), outward, 0.4, half_width + 0.1))
+  for side in [-half_width, half_width] {
+    edge = center.moved(outward.leftward(), side)
+    sheet.pen(:wall).line([edge.moved(outward, -1.0), edge.moved(outward, 0.16)])
+  }
+
+  sheet.pen(if stub.is_secret { :secret_floor } else { :stub_floor })
+    .shape(rectangle(center.moved(outward, -0.35), outward, 0.66, half_width))
 }
 
 fn outlines(chart: Chart, corridors: [List<Square>], is_secret: Bool = false) -> List<List<Point>> {

@@ -1,5 +1,8 @@
 import ../rules/chart { Door, Tag, masters_chart }
 import ../rules/dungeon { Dials, grown, overflowing_dungeon, pinned_recipe }
+import ../rules/names { grid_reference }
+import ../rules/party { Deed, after, down_to_the_crypts, through_secret_door, walk }
+import ../rules/party_chart { party_chart, with_party }
 import ../rules/plan { Branching }
 import ../rules/recipe { OpenRecipe }
 import ../rules/room { Doorway }
@@ -159,4 +162,59 @@ test "in any dungeon, the signposts leave every label, door and staircase in vie
       expect gaps.all(apart => apart.x.abs() > 0.68 or apart.y.abs() > 0.33)
     }
   }
+}
+
+fn partys_map(deeds: [Deed], floor: Floor) -> Drawing {
+  dungeon = grown(Recipe {})
+  draw(party_chart(dungeon, after(dungeon, deeds), floor))
+}
+
+// The grid references of the opening dungeon's squares that a pen has drawn on.
+fn Drawing.places(self, pen: Pen) -> List<Text> {
+  @squares(pen).keys().map(square => grid_reference(@frame.grown(-margin), square)).sorted()
+}
+
+fn Drawing.texts(self, lettering: Lettering) -> List<Text> {
+  @labels.filter(label => label.lettering == lettering).map(label => label.text)
+}
+
+test "the party's first map has one room, and two unfinished ways with their doors" {
+  drawing = partys_map([], 0)
+  expect drawing.labels.filter(it => it.lettering != :ruler).map(it => it.text) == ["1"]
+  expect drawing.places(:door) == ["F10"] and drawing.places(:locked_door) == ["E16"]
+  expect drawing.places(:onward) == ["E16", "F10"]
+  expect drawing.path(:secret_door) == "" and drawing.path(:secret_floor) == ""
+  expect drawing.path(:latest).starts_with("M-618 -950a68 68")
+}
+
+test "a floor that they haven't reached has only its border, and says so" {
+  drawing = partys_map([], each(1, 2))
+  expect drawing.texts(:notice) == ["This floor hasn't been reached."]
+  expect drawing.layers.map(layer => layer.pen) == [Pen.detail]
+  expect partys_map(down_to_the_crypts, 1).texts(:notice) == []
+}
+
+test "stairs get their signs once they're taken, and the latest room's ring goes down them" {
+  above = partys_map(down_to_the_crypts[..5], 0)
+  expect above.places(:stairs_down) == ["F18"] and above.texts(:stair_sign) == []
+
+  (cellars, crypts) = (partys_map(down_to_the_crypts, 0), partys_map(down_to_the_crypts, 1))
+  expect cellars.texts(:stair_sign) == ["▼6"] and crypts.texts(:stair_sign) == ["▲5"]
+  expect cellars.path(:latest) == "" and crypts.path(:latest) != ""
+}
+
+test "a found secret door is drawn, with one square of its passage" {
+  drawing = partys_map(walk([1, 2, 3, 4]) + through_secret_door(4, 7)[..1], 0)
+  expect drawing.texts(:secret_mark) == ["S"] and drawing.places(:onward).has("P23")
+  expect drawing.path(:secret_floor) == "M406 251L406 119L494 119L494 251Z"
+}
+
+test "her map is whole while they explore, with a ring in each room that they've entered" {
+  dungeon = grown(Recipe {})
+  whole = masters_chart(dungeon, 0)
+  marked = draw(with_party(whole, after(dungeon, walk([1, 2, 3]))))
+  unmarked = marked.layers.filter(layer => layer.pen is not :entered | :latest)
+  expect Drawing { ..marked, layers: unmarked } == draw(whole)
+  expect marked.path(:entered).split('M').list().size == 3
+  expect marked.path(:latest).starts_with("M-418 400a")
 }

@@ -10,6 +10,7 @@ data Place { center: Point, facing: Point, luck: F64 }
 
 pub fn furnish(edit sheet: Sheet, chart: Chart) {
   in_plain_sight = (chart.corridors + [chart.entrance else []]).flat_map(squares => squares)
+    + chart.stubs.filter(stub => not stub.is_secret).map(stub => stub.doorway.inside)
     + chart.stairs.map(stair => stair.square)
   in_secret = chart.secret_passages.flat_map(squares => squares)
   for chamber in chart.chambers {

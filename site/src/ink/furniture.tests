@@ -1,4 +1,4 @@
-import ../rules/chart { Chamber }
+import ../rules/chart { Chamber, Stub, ends }
 import ../rules/grid { Area }
 import ../rules/kinds { Kind }
 import ../rules/samples { hall, line }
@@ -8,6 +8,7 @@ fn furnished(
   kind: Kind,
   corridors: List<List<Square>> = [],
   secret_passages: List<List<Square>> = [],
+  stubs: List<Stub> = [],
 ) -> List<Layer> {
   var sheet = Sheet()
   furnish(edit sheet, Chart {
@@ -21,6 +22,7 @@ fn furnished(
     doors: [],
     stairs: [],
     secret_passages,
+    stubs,
   })
 
   sheet.used_layers()
@@ -34,6 +36,16 @@ test "shelves make way for a door, but not for a secret one" {
   tunnel = line((2, 4), (2, 8))
   expect furnished(:armory, corridors: [tunnel]) != furnished(:armory)
   expect furnished(:armory, secret_passages: [tunnel]) == furnished(:armory)
+}
+
+test "the furniture doesn't shift when the party takes a way that it has seen" {
+  tunnel = line((2, 4), (2, 8))
+  (open, secret) = (
+    Stub { doorway: ends(tunnel).0, is_secret: false },
+    Stub { doorway: ends(tunnel).0, is_secret: true },
+  )
+  expect furnished(:armory, stubs: [open]) == furnished(:armory, corridors: [tunnel])
+  expect furnished(:armory, stubs: [secret]) == furnished(:armory, secret_passages: [tunnel])
 }
 
 // Which way each square's piece faces and how it lies, if the square has one.

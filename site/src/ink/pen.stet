@@ -5,12 +5,15 @@ const ink: Literal = "#26201a"
 pub const paper: Literal = "#fffdf7"
 const stair_blue: Literal = "#1d5a85"
 const lock_red: Literal = "#a3271c"
+const party_orange: Literal = "#c4600a"
 
 // Widths are in hundredths of a square, as are all the numbers in a path.
 pub table Pen  | fill: Literal | stroke: Literal | width: Int | dashes: Literal {
   wash         | "none"        | "#e3dac6"       | 110        | "none"
   hatching     | "none"        | ink             | 4          | "none"
+  clearing     | paper         | "none"          | 0          | "none"
   wall         | "none"        | ink             | 28         | "none"
+  stub_floor   | "#fbe3c4"     | "none"          | 0          | "none"
   secret_floor | "#e4d7f3"     | "none"          | 0          | "none"
   floor        | paper         | "none"          | 0          | "none"
   grid         | "none"        | "#b9b09f"       | 3          | "9 11"
@@ -18,6 +21,9 @@ pub table Pen  | fill: Literal | stroke: Literal | width: Int | dashes: Literal 
   object       | paper         | ink             | 5          | "none"
   detail       | "none"        | ink             | 4          | "none"
   solid        | ink           | "none"          | 0          | "none"
+  entered      | "none"        | party_orange    | 8          | "none"
+  latest       | "#ffc27d"     | party_orange    | 14         | "none"
+  onward       | "none"        | party_orange    | 10         | "none"
   door         | paper         | ink             | 7          | "none"
   locked_door  | lock_red      | ink             | 7          | "none"
   secret_door  | "none"        | ink             | 13         | "none"
@@ -37,6 +43,7 @@ pub table Lettering | size: Int | color: Literal | halo: Int {
   stair_sign        | 52        | paper          | 0
   lock_letter       | 64        | paper          | 0
   key_letter        | 56        | ink            | 0
+  notice            | 120       | "#6b6050"      | 0
   ruler             | 38        | "#857a68"      | 0
 }
 

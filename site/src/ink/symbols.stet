@@ -1,7 +1,7 @@
 // The marks that give a map its meaning: doors, stairs, keys, numbers and the ruled border.
 import ../rules/chart { Chart, Door }
 import ../rules/grid { Area, Square }
-import ../rules/names { letter, room_number }
+import ../rules/names { letter, not_reached, room_number }
 import ../rules/stairs { Stair }
 import ./geometry { Point, at, bearing, center_of, center_of_area, east, heading, rectangle, south }
 import ./pen { Pen, Sheet, hundredths }
@@ -10,8 +10,22 @@ pub fn mark(edit sheet: Sheet, chart: Chart) {
   draw_border(edit sheet, chart.bounds, chart.site)
   if chart.entrance is some(squares) { draw_way_in(edit sheet, squares) }
   for door in chart.doors { draw_door(edit sheet, door) }
+  for stub in chart.stubs {
+    draw_onward(edit sheet, center_of(stub.doorway.outside()), heading(stub.doorway.facing))
+  }
+
+  if chart.chambers.is_empty() {
+    sheet.write(not_reached, :notice, center_of_area(chart.bounds))
+  }
+
   for chamber in chart.chambers {
-    sheet.write(room_number(chamber.position), :room_number, center_of_area(chamber.room.area))
+    center = center_of_area(chamber.room.area)
+    sheet.write(room_number(chamber.position), :room_number, center)
+    if chart.latest == chamber.position {
+      draw_ring(edit sheet, center, :latest)
+    } else if chart.entered.has(chamber.position) {
+      draw_ring(edit sheet, center, :entered)
+    }
   }
 
   for tag in chart.lock_tags {
@@ -46,6 +60,18 @@ pub fn draw_door(edit sheet: Sheet, door: Door) {
   sheet.pen(if door.kind == :locked { :locked_door } else { :door })
     .shape(rectangle(center, outward, 0.16, 0.3))
 }
+
+// An arrowhead at the open end of a way that hasn't been taken.
+pub fn draw_onward(edit sheet: Sheet, center: Point, outward: Point) {
+  sheet.pen(:onward).line(
+    [(0.3, -0.26), (0.48, 0.0), (0.3, 0.26)].map(
+      ((along, across)) => center.moved(outward, along).moved(outward.leftward(), across)
+    )
+  )
+}
+
+// It goes round a room's number.
+pub fn draw_ring(edit sheet: Sheet, center: Point, pen: Pen) { sheet.pen(pen).circle(center, 0.68) }
 
 // The treads get shorter as they go down.
 pub fn draw_stairs(edit sheet: Sheet, center: Point, goes_down: Bool) {

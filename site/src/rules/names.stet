@@ -3,6 +3,8 @@ import ./grid { Area, Floor, Square }
 
 pub fn floor_title(floor: Floor) -> Str { ["I. Cellars", "II. Crypts", "III. Deeps"][floor] }
 
+pub const not_reached = "This floor hasn't been reached."
+
 pub fn room_number(position: Int) -> Text { "{position + 1}" }
 
 // Counts A, B, C and so on, and goes on from Z to AA.
