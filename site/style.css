@@ -34,7 +34,7 @@ h2 { font-family: var(--font-heading); }
 .controls {
   display: flex;
   flex-direction: column;
-  gap: clamp(0.6rem, 1.8vh, 1rem);
+  gap: clamp(0.5rem, 6vh - 2.5rem, 1rem);
   padding: 1rem 1.25rem;
   overflow-y: auto;
   background: var(--ink);
@@ -56,7 +56,7 @@ h2 { font-family: var(--font-heading); }
 .controls h1 span:nth-child(2) { margin-left: calc(2.75em - 2px); }
 .controls h1 span:nth-child(3) { margin-left: calc(5.5em - 4px); }
 
-.dials { display: grid; gap: clamp(0.3rem, 7vh - 3rem, 1rem) 1.5rem; }
+.dials { display: grid; gap: clamp(0.3rem, 7vh - 3.25rem, 1rem) 1.5rem; }
 .dial { --tint: var(--parchment); display: grid; grid-template-columns: 1fr auto; align-items: baseline; align-content: start; }
 .dial label { font: 600 1.05rem var(--font-heading); }
 .dial b { font: 700 1.3rem var(--font-heading); color: var(--tint); }
@@ -66,12 +66,18 @@ h2 { font-family: var(--font-heading); }
 .dial-locks { --tint: #f08b7f; }
 .dial-secrets { --tint: #c5a6ee; }
 
+/* The reason that they're off takes the place of the lines under them. */
+.exploring .dial small { display: none; }
+.why-off { margin: 0; font-size: 0.78rem; line-height: 1.3; color: var(--brass); }
+
 .regrow-buttons { display: flex; gap: 0.25rem; align-items: center; }
 .regrow { flex: 1; min-height: 2.75rem; background: var(--brass); color: var(--ink); font: 700 1.1rem var(--font-heading); }
-.regrow:hover { background: #ffd873; }
+.regrow:enabled:hover { background: #ffd873; }
 
 .pin-count { display: flex; justify-content: space-between; align-items: center; min-height: 1.5rem; margin: -0.5rem 0 0; font-size: 0.82rem; color: #bdb19c; }
 .pin-count button { color: var(--brass); }
+
+.explore { flex: none; justify-content: start; border: 1px solid var(--brass); color: var(--brass); }
 
 .take-away { display: flex; flex-wrap: wrap; gap: 0.4rem 0; justify-content: space-between; }
 .take-away button:not(.small) { flex-basis: 100%; justify-content: start; }
@@ -152,6 +158,7 @@ h2 { font-family: var(--font-heading); }
   text-anchor: middle;
   dominant-baseline: central;
 }
+.upright.label-notice { fill: var(--faded-ink); }
 .level-title { font-size: 135px; text-anchor: start; }
 .plumb { fill: var(--stair); pointer-events: none; }
 .plumb line { stroke: var(--stair); stroke-width: 16; stroke-dasharray: 40 24; }

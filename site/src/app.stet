@@ -32,6 +32,7 @@ view Page() {
   <div
     class="app light"
     class.presenting={desk.is_presenting}
+    class.exploring={desk.is_exploring}
     on.keydown={
       if not desk.is_presenting and @listener.press(event, commands) is some(id) { run(id) }
     }
@@ -62,8 +63,12 @@ view Controls() {
   <aside class="controls dark" aria-label="Controls">
     <h1><span>"Three "</span><span>"Floors "</span><span>"Down"</span></h1>
     <Dials/>
+    if desk.is_exploring {
+      <p class="why-off">"Regrow, R and the dials are off while you're exploring, so that the dungeon can't change around the party."</p>
+    }
     <RegrowButtons/>
     <PinCount/>
+    <ExploreButton/>
     <TakeAway/>
     <Legend symbols={desk.symbols}/>
   </aside>
@@ -75,6 +80,7 @@ view RegrowButtons() {
       class="primary regrow"
       data-tip="New rooms, same dials"
       data-tip-keys="R"
+      disabled={desk.is_exploring}
       on.click={desk.regrow()}
     >
       <Icon name={icons.dices}/>"Regrow"
@@ -98,6 +104,17 @@ view RegrowButtons() {
       <Icon name={icons.redo_2}/>
     </button>
   </div>
+}
+
+view ExploreButton() {
+  <button
+    class="explore"
+    disabled={desk.grown is none and not desk.is_exploring}
+    on.click={if desk.is_exploring { desk.stop_exploring() } else { desk.start_exploring() }}
+  >
+    <Icon name={icons.footprints}/>
+    if desk.is_exploring { "Stop exploring" } else { "Start exploring" }
+  </button>
 }
 
 view PinCount() {

@@ -8,7 +8,7 @@ import ./overlay { Overlay }
 import ./rules/dungeon { Dungeon }
 import ./rules/grid { Floor }
 import ./rules/guide { directions }
-import ./rules/names { floor_title }
+import ./rules/names { floor_title, not_reached }
 import ./rules/story { story_of }
 import ./stack { Stack }
 
@@ -41,7 +41,8 @@ pub view Board(dungeon: Dungeon) {
       if desk.is_stacked {
         <Stack charts={desk.charts} drawings={desk.drawings} on.choose={desk.show_floor(value)}/>
       } else if desk.drawings.get(desk.floor) is some(drawing) {
-        <InkedMap drawing={drawing} label="Map of {floor_title(desk.floor)}">
+        notice = if desk.charts[desk.floor].is_blank() { ". {not_reached}" } else { "" }
+        <InkedMap drawing={drawing} label="Map of {floor_title(desk.floor)}{notice}">
           if desk.audience == :master { <Overlay dungeon={dungeon} floor={desk.floor}/> }
         </InkedMap>
       }

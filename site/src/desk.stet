@@ -2,11 +2,13 @@
 import json { Json }
 import storage
 import ./ink/drawing { draw }
-import ./ink/legend { masters_symbols, players_symbols }
+import ./ink/legend { Symbol, masters_symbols, party_symbols, players_symbols }
 import ./rules/chart { Chart, masters_chart, players_chart }
 import ./rules/dungeon { Dungeon, grow }
 import ./rules/grid { Floor, floor_count }
 import ./rules/history { History }
+import ./rules/party { Party, Progress, replay }
+import ./rules/party_chart { party_chart, with_party }
 import ./rules/room { Room }
 import ./rules/work { Dial, Work }
 
@@ -42,6 +44,15 @@ live recipe = @current.recipe
 // This is none if the pinned rooms can't be joined up.
 pub live grown = grow(@recipe)
 
+live progress = @current.progress
+pub live is_exploring = @current.is_exploring()
+
+pub live party: Party? = if (@grown, @progress) is (some(dungeon), some(progress)) {
+  replay(dungeon, progress)
+} else {
+  none
+}
+
 // The pinned rooms that a dungeon that did grow has had to go without.
 pub live pins_left_out: List<Room> = if @grown is some(dungeon) {
   @current.left_out_of(dungeon.rooms())
@@ -50,13 +61,18 @@ pub live pins_left_out: List<Room> = if @grown is some(dungeon) {
 }
 
 pub live charts: List<Chart> = if @grown is some(dungeon) {
-  charts_for(@audience, dungeon)
+  charts_for(@audience, dungeon, @party)
 } else {
   []
 }
 
 pub live drawings = @charts.map(draw)
-pub live symbols = if @audience == :master { masters_symbols } else { players_symbols }
+
+pub live symbols: List<Symbol> = match @audience {
+  :master => masters_symbols(@is_exploring)
+  :players if @is_exploring => party_symbols(@charts)
+  :players => players_symbols
+}
 
 // The chosen room's position, which follows a pinned room as it moves or the numbers change.
 pub live chosen: Int? = if (@grown, @chosen_room) is (some(dungeon), some(room)) {
@@ -65,10 +81,12 @@ pub live chosen: Int? = if (@grown, @chosen_room) is (some(dungeon), some(room))
   none
 }
 
-fn charts_for(reader: Audience, dungeon: Dungeon) -> List<Chart> {
-  List.filled_by(floor_count, level => match reader {
-    :master => masters_chart(dungeon, level)
-    :players => players_chart(dungeon, level)
+fn charts_for(reader: Audience, dungeon: Dungeon, explorers: Party?) -> List<Chart> {
+  List.filled_by(floor_count, level => match (reader, explorers) {
+    (:master, none) => masters_chart(dungeon, level)
+    (:master, some(them)) => with_party(masters_chart(dungeon, level), them)
+    (:players, none) => players_chart(dungeon, level)
+    (:players, some(them)) => party_chart(dungeon, them, level)
   })
 }
 
@@ -102,6 +120,9 @@ pub fn toggle_pin(room: Room) {
 
 pub fn unpin_all() { change_to(Work { ..@current, pins: [] }) }
 pub fn open(shared: Work) { change_to(shared) }
+
+pub fn start_exploring() { change_to(Work { ..@current, progress: Progress {} }) }
+pub fn stop_exploring() { change_to(Work { ..@current, progress: none }) }
 
 pub fn step_back() {
   replaced = copy @current

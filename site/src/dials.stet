@@ -16,6 +16,7 @@ pub view Dials() {
           min={dial.least}
           max={dial.most}
           value={reading}
+          disabled={desk.is_exploring}
           aria-describedby="outcome-{dial.name}"
           on.input={desk.turn(dial, value)}
           on.change={desk.let_go()}

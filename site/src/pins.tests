@@ -20,7 +20,7 @@ fn with_priest_hole_in_the_way() -> BrowserTab {
 }
 
 // Every stroke and label of the players' three floors.
-fn players_files(tab: BrowserTab) -> List<Text> {
+pub fn players_files(tab: BrowserTab) -> List<Text> {
   tab.click("Players' copy")
   for floor in floor_tabs {
     tab.click(floor)

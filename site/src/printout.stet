@@ -25,6 +25,7 @@ pub view Printout(dungeon: Dungeon) {
       </section>
     }
     for floor, drawing in desk.drawings key floor {
+      if desk.charts[floor].is_blank() { continue }
       <section class="leaf">
         <header><h2>{floor_title(floor)}</h2><p>{tale.title}</p></header>
         <InkedMap drawing={drawing} label="Printed map of {floor_title(floor)}"/>

@@ -77,14 +77,21 @@ view TopicIcon(topic: Topic) {
 }
 
 view AboutPlayersCopy() {
-  <h2>"The players' copy"</h2>
-  <p>
-    "It has the rooms, doors and stairs. The keys, the room notes and everything secret are left off."
-  </p>
-  <p>
-    "Nothing was rubbed out to make it. Its walls, hatching and room numbers are drawn as if no secret had ever been dug."
-  </p>
-  <p>"Try it: turn the Secrets dial, and not one stroke moves."</p>
+  if desk.is_exploring {
+    <h2>"The party's map"</h2>
+    <p>"It has the rooms that they've entered, numbered in that order, and the ways that they've taken. Any other way shows only its first square."</p>
+    <p>"Nothing that they haven't seen changes one stroke of it."</p>
+    <p>"To face the table, open this page in another window and show only the map there. It will follow each move."</p>
+  } else {
+    <h2>"The players' copy"</h2>
+    <p>
+      "It has the rooms, doors and stairs. The keys, the room notes and everything secret are left off."
+    </p>
+    <p>
+      "Nothing was rubbed out to make it. Its walls, hatching and room numbers are drawn as if no secret had ever been dug."
+    </p>
+    <p>"Try it: turn the Secrets dial, and not one stroke moves."</p>
+  }
   <p>"If your players can see this screen, put the dials away first."</p>
   <p>
     <button on.click={desk.set_presenting(true)}>

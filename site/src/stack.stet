@@ -48,16 +48,16 @@ view Level(drawing: Drawing, floor: Floor) {
   frame = drawing.frame
   (left, top, width, height) =
     (frame.left * 100, frame.top * 100, frame.width * 100, frame.height * 100)
-  lying = drawing.labels.filter(label => label.lettering is not :room_number | :ruler)
+  lying = drawing.labels.filter(label => label.lettering is not :room_number | :notice | :ruler)
 
   <g transform="matrix(1 0 {F64(-lean) / 100.0} {F64(squash) / 100.0} 0 {floor * frame.height * spacing})">
     <rect class="slab-edge" x={left + 30} y={top + 70} width={width} height={height}/>
     <rect class="slab" x={left} y={top} width={width} height={height}/>
     <Ink drawing={Drawing { ..drawing, labels: lying }}/>
   </g>
-  for i, label in drawing.labels.filter(it => it.lettering == :room_number) key i {
+  for i, label in drawing.labels.filter(it => it.lettering is :room_number | :notice) key i {
     (x, y) = project(label.at, floor, frame)
-    <text class="upright label-room_number" x={x} y={y}>{label.text}</text>
+    <text class="upright label-{label.lettering.name}" x={x} y={y}>{label.text}</text>
   }
 
   // The title starts above the floor's front corner, which is the leftmost point of the picture.
@@ -70,7 +70,8 @@ view Level(drawing: Drawing, floor: Floor) {
 view PlumbLines(chart: Chart, frame: Area) {
   drop = frame.height * spacing
 
-  for i, stair in chart.stairs.filter(it => it.goes_down) key i {
+  // A line says where the stairs lead, so the party's map has none until they're taken.
+  for i, stair in chart.stairs.filter(it => it.goes_down and it.leads_to is not none) key i {
     (x, y) = project(center_of(stair.square), chart.floor, frame)
     <g class="plumb" transform="translate({x} {y})">
       <line y2={drop}/>

@@ -1,11 +1,11 @@
 // Small drawings that explain the map's symbols, made by the same code that draws them there.
-import ../rules/chart { Door, DoorKind }
+import ../rules/chart { Chart, Door, DoorKind }
 import ../rules/grid { Area, Square }
 import ../rules/room { Doorway }
 import ./drawing { Drawing }
-import ./geometry { center_of }
+import ./geometry { center_of, east }
 import ./pen { Sheet }
-import ./symbols { draw_door, draw_key, draw_padlock, draw_stairs }
+import ./symbols { draw_door, draw_key, draw_onward, draw_padlock, draw_ring, draw_stairs }
 
 pub table Symbol | meaning: Str {
   door           | "Door"
@@ -15,14 +15,25 @@ pub table Symbol | meaning: Str {
   stairs_down    | "Stairs down"
   stairs_up      | "Stairs up"
   secret_door    | "Secret door"
+  untaken | "Not yet taken"
+  entered | "Entered"
+  latest | "Latest room"
 }
 
 // Even a line in the legend would tell the players that there's something to search for.
 pub const players_symbols: List<Symbol> = [:door, :locked_door, :stairs_up, :stairs_down]
 
-pub const masters_symbols: List<Symbol> = [
-  :door, :secret_door, :padlock, :key, :stairs_down, :stairs_up,
-]
+pub fn party_symbols(charts: [Chart]) -> List<Symbol> {
+  var symbols = players_symbols + [:untaken, :latest]
+  if charts.any(chart => chart.doors.any(door => door.kind == :secret)) { symbols.push(:secret_door) }
+  symbols
+}
+
+pub fn masters_symbols(is_exploring: Bool) -> List<Symbol> {
+  var symbols: List<Symbol> = [:door, :secret_door, :padlock, :key, :stairs_down, :stairs_up]
+  if is_exploring { symbols.extend([:entered, :latest]) }
+  symbols
+}
 
 const square = Square { x: 0, y: 0 }
 
@@ -35,6 +46,9 @@ pub fn sample(symbol: Symbol) -> Drawing {
     :padlock => draw_padlock(edit sheet, center_of(square), "A")
     :key => draw_key(edit sheet, center_of(square), "A")
     :stairs_down | :stairs_up => draw_stairs(edit sheet, center_of(square), symbol == :stairs_down)
+    :untaken => draw_onward(edit sheet, center_of(square).moved(east, -0.35), east)
+    :entered => draw_ring(edit sheet, center_of(square), :entered)
+    :latest => draw_ring(edit sheet, center_of(square), :latest)
   }
 
   Drawing { frame: Area.of(square), layers: sheet.used_layers(), labels: sheet.labels }

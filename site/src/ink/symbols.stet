@@ -14,7 +14,7 @@ pub fn mark(edit sheet: Sheet, chart: Chart) {
     draw_onward(edit sheet, center_of(stub.doorway.outside()), heading(stub.doorway.facing))
   }
 
-  if chart.chambers.is_empty() {
+  if chart.is_blank() {
     sheet.write(not_reached, :notice, center_of_area(chart.bounds))
   }
 

@@ -41,6 +41,9 @@ pub data Chart {
   latest: Int? = none,
 }
 
+// Only a floor that the party hasn't reached has no rooms.
+pub fn Chart.is_blank(self) -> Bool { @chambers.is_empty() }
+
 // Each of these rooms that's on this floor is there under its own number, and no other is.
 spec fn shows_just_these_rooms(chambers: [Chamber], rooms: [Room], floor: Floor) -> Bool {
   (every i, room in rooms {

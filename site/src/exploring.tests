@@ -1,0 +1,93 @@
+// An evening's exploring, as she and her players see it.
+import test_tabs { BrowserTab, css, open_tab }
+import ./app { on_every_floor, strokes }
+import ./pins { players_files }
+import ./rules/names { not_reached }
+import ./rules/work { in_the_crypts }
+
+with test_tabs
+
+pub fn started() -> BrowserTab {
+  tab = open_tab("/")
+  tab.click("Start exploring")
+  tab
+}
+
+pub fn their_numbers(tab: BrowserTab) -> List<Text> {
+  tab.click("Players' copy")
+  on_every_floor(tab, "room_number")
+}
+
+test "at the start the party's map has room 1 alone, on screen, stacked and saved" {
+  set_time_limit(120s)
+  tab = started()
+  expect on_every_floor(tab, "room_number").size == 27 and on_every_floor(tab, "notice") == []
+  expect their_numbers(tab) == ["1"]
+  expect on_every_floor(tab, "notice") == [not_reached, not_reached]
+  expect players_files(tab).map(file => file.contains("been reached")) == [false, true, true]
+
+  tab.click("All three")
+  expect tab.texts(css(".paper .label-room_number")) == ["1"]
+  expect tab.texts(css(".paper .label-notice")) == [not_reached, not_reached]
+}
+
+test "every stroke and label of that map is the same with other secrets or loops" {
+  set_time_limit(120s)
+  (dial, value) = each(("Secrets", "0"), ("Secrets", "9"), ("Loops", "0"))
+  other = open_tab("/", browser: "other")
+  other.type(dial, value)
+  other.click("Start exploring")
+  expect players_files(other) == players_files(started())
+}
+
+test "the party's printout has just the floors that they've reached, and no word of a secret" {
+  for (tab, maps) in [
+    (started(), 1),
+    (open_tab("/#dungeon={in_the_crypts.code()}", browser: "later"), 2),
+  ] {
+    tab.click("Print players' copy")
+    tab.set_printing(true)
+    words = tab.screen().lower_ascii()
+    expect tab.count(css(".leaf .map")) == maps and words.contains("not yet taken")
+    expect not words.contains("deeps")
+      and not words.contains("secret")
+      and not words.contains("key")
+  }
+}
+
+test "only stairs that they've taken have a plumb line" {
+  tab = open_tab("/#dungeon={in_the_crypts.code()}")
+  tab.click("All three")
+  expect tab.count(css(".paper .plumb")) > 1 and tab.count(css(".paper .pen-entered")) == 1
+  tab.click("Players' copy")
+  expect tab.texts(css(".paper .plumb")) == ["F18"]
+}
+
+test "the dungeon holds still while they explore, and Undo brings them back after she stops" {
+  set_time_limit(120s)
+  tab = open_tab("/#dungeon={in_the_crypts.code()}")
+  saved = tab.stored(:local, "work")
+  tab.press("r")
+  expect tab.stored(:local, "work") == saved
+    and tab.has_text(css(".controls"), "off while you're exploring")
+  for control in ["Regrow", "Size", "Branching", "Loops", "Locked doors", "Secrets"] {
+    expect tab.is_disabled(control)
+  }
+
+  tab.click("I. Cellars")
+  hers = (strokes(tab, "wall"), strokes(tab, "entered"))
+  tab.click("Pin room 5")
+  expect (strokes(tab, "wall"), strokes(tab, "entered")) == hers and tab.is_visible("1 room pinned")
+  expect players_files(tab)
+    == players_files(open_tab("/#dungeon={in_the_crypts.code()}", browser: "other"))
+
+  tab.click("Stop exploring")
+  expect their_numbers(tab).size == 24 and not tab.is_disabled("Size")
+  expect not tab.has_text(css(".controls"), "off while")
+  tab.click("Undo")
+  expect their_numbers(tab) == ["1", "2", "3", "4", "5", "6"]
+
+  tab.click("Stop exploring")
+  tab.click("Start exploring")
+  expect their_numbers(tab) == ["1"]
+}
