@@ -158,6 +158,7 @@ h2 { font-family: var(--font-heading); }
   text-anchor: middle;
   dominant-baseline: central;
 }
+.upright.latest { stroke: #ffc27d; stroke-width: 70; }
 .upright.label-notice { fill: var(--faded-ink); }
 .level-title { font-size: 135px; text-anchor: start; }
 .plumb { fill: var(--stair); pointer-events: none; }
@@ -200,7 +201,7 @@ h2 { font-family: var(--font-heading); }
 
 .entries { margin: 0; padding: 0; list-style: none; }
 .entry { position: relative; padding: 0.6rem 1rem 0.75rem; border-top: 1px solid var(--rule); }
-.entry h3 { margin: 0; font: 700 1.1rem var(--font-heading); }
+.entry h3 { margin: 0; padding-right: 1.5rem; font: 700 1.1rem var(--font-heading); }
 .entry.chosen { background: #fbefc9; }
 .entry .pin { position: absolute; top: 0.3rem; right: 0.6rem; color: var(--faded-ink); }
 .entry .pin[aria-pressed="true"] { background: var(--pin); color: var(--paper); }
@@ -214,6 +215,17 @@ h2 { font-family: var(--font-heading); }
 .note-secret { color: var(--secret); }
 .margin .note-pin { color: var(--pin); }
 .note-finale { color: var(--ink); font-weight: 600; }
+
+/* Exploring */
+
+.margin > .party { position: sticky; top: -1rem; z-index: 1; margin: 0; padding: 0.5rem 1rem; background: #fbe3c4; color: var(--ink); font-weight: 600; }
+.exploring .entry { scroll-margin-top: 2.5rem; }
+.entry.latest { box-shadow: inset 4px 0 var(--trail); }
+.their-number { padding: 0 0.45em; border: 1px solid var(--trail); border-radius: 1em; font-size: 0.82em; color: var(--ink); white-space: nowrap; }
+.ways-out { display: grid; gap: 0.3rem; margin: 0.5rem 0 0; padding: 0; list-style: none; font-size: 0.82rem; }
+.ways-out li { display: flex; flex-wrap: wrap; gap: 0.2rem 0.5rem; align-items: center; }
+.ways-out :disabled { opacity: 0.7; }
+.ways-out .untaken:enabled { border-color: var(--trail); background: #fbe3c4; }
 
 /* Narrow screens */
 
@@ -256,7 +268,7 @@ h2 { font-family: var(--font-heading); }
   .leaf .legend { display: flex; gap: 2em; justify-content: center; margin: 2mm 0; font-size: 8pt; }
   .leaf .entries { columns: 3; column-gap: 5mm; }
   .leaf .entry { padding: 1mm 0; break-inside: avoid; }
-  .leaf .entry h3 { font-size: 10pt; }
+  .leaf .entry h3 { padding: 0; font-size: 10pt; }
   .leaf .sight { margin: 0; font-size: 8.5pt; line-height: 1.15; }
   .leaf .note { margin-top: 1pt; font-size: 7.5pt; line-height: 1.2; }
   .cover { display: grid; gap: 6mm; padding-top: 8mm; text-align: center; }

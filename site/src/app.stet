@@ -64,7 +64,9 @@ view Controls() {
     <h1><span>"Three "</span><span>"Floors "</span><span>"Down"</span></h1>
     <Dials/>
     if desk.is_exploring {
-      <p class="why-off">"Regrow, R and the dials are off while you're exploring, so that the dungeon can't change around the party."</p>
+      <p class="why-off">
+        "Regrow, R and the dials are off while you're exploring, so that the dungeon can't change around the party."
+      </p>
     }
     <RegrowButtons/>
     <PinCount/>

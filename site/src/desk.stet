@@ -7,7 +7,7 @@ import ./rules/chart { Chart, masters_chart, players_chart }
 import ./rules/dungeon { Dungeon, grow }
 import ./rules/grid { Floor, floor_count }
 import ./rules/history { History }
-import ./rules/party { Party, Progress, replay }
+import ./rules/party { Deed, Party, Progress, replay }
 import ./rules/party_chart { party_chart, with_party }
 import ./rules/room { Room }
 import ./rules/work { Dial, Work }
@@ -124,6 +124,13 @@ pub fn open(shared: Work) { change_to(shared) }
 pub fn start_exploring() { change_to(Work { ..@current, progress: Progress {} }) }
 pub fn stop_exploring() { change_to(Work { ..@current, progress: none }) }
 
+pub fn attempt(deed: Deed) {
+  dungeon = @grown else return
+  var next = copy @party else return
+  next.attempt(dungeon, deed)
+  change_to(Work { ..@current, progress: next.progress() })
+}
+
 pub fn step_back() {
   replaced = copy @current
   if @saved_history.change(it => it.undo(replaced)) is some(restored) { @saved.set(restored) }
@@ -140,6 +147,26 @@ pub fn step_forward() {
 pub fn show_floor(level: Floor?) {
   @is_stacked = level is none
   @floor = level else @floor
+}
+
+live latest_room: Room? = if (@grown, @party) is (some(dungeon), some(party)) {
+  dungeon.rooms()[party.latest]
+} else {
+  none
+}
+
+live ways_taken = @party?.deeds.count(deed => deed is :go(_))
+
+task follow_party {
+  restart on @latest_room, @ways_taken, @is_presenting
+
+  turn_to_party()
+}
+
+// Her own window stays on all three floors if it has them, and just its room key turns.
+pub fn turn_to_party() {
+  @floor = @latest_room?.floor else return
+  if @is_presenting { @is_stacked = false }
 }
 
 pub fn show_to(reader: Audience) { @saved_audience.set(reader) }

@@ -60,7 +60,7 @@ test "only stairs that they've taken have a plumb line" {
   tab.click("All three")
   expect tab.count(css(".paper .plumb")) > 1 and tab.count(css(".paper .pen-entered")) == 1
   tab.click("Players' copy")
-  expect tab.texts(css(".paper .plumb")) == ["F18"]
+  expect tab.texts(css(".paper .plumb")) == ["F18"] and tab.texts(css(".paper .latest")) == ["6"]
 }
 
 test "the dungeon holds still while they explore, and Undo brings them back after she stops" {

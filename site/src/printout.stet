@@ -3,7 +3,7 @@
 import ./desk
 import ./journey { Journey }
 import ./map { InkedMap, Legend }
-import ./room_key { Description }
+import ./room_key { Description, TheirNumber }
 import ./rules/dungeon { Dungeon }
 import ./rules/grid { Floor }
 import ./rules/guide { entries_on }
@@ -40,7 +40,8 @@ view PrintedKey(dungeon: Dungeon, floor: Floor) {
   <ol class="entries">
     for entry in entries_on(dungeon, floor) {
       <li class="entry" class.secret={entry.room.is_secret()}>
-        <h3>{entry.heading()}</h3><Description entry={entry}/>
+        <h3>{entry.heading()}<TheirNumber position={entry.position}/></h3>
+        <Description entry={entry}/>
       </li>
     }
   </ol>

@@ -2,8 +2,9 @@
 import icons { Icon }
 import ./desk
 import ./rules/dungeon { Dungeon }
-import ./rules/guide { Entry, Topic, entries_on }
+import ./rules/guide { Entry, Topic, entries_on, keys_held }
 import ./rules/names { floor_title, room_number }
+import ./ways_out { WaysOut }
 
 pub view Margin(dungeon: Dungeon) {
   <aside class="margin" aria-label="Notes">
@@ -16,24 +17,38 @@ pub view Margin(dungeon: Dungeon) {
 
 view RoomKey(dungeon: Dungeon) {
   <h2>{floor_title(desk.floor)}</h2>
-  <p>"Pin the rooms that you like, and they'll stay as the rest regrows."</p>
+  if desk.party is some(party) {
+    <p class="party" role="status">
+      "The party is in {room_number(party.latest)}. {keys_held(dungeon, party)}"
+    </p>
+  } else {
+    <p>"Pin the rooms that you like, and they'll stay as the rest regrows."</p>
+  }
   for i, pin in desk.pins_left_out.filter(it => it.floor == desk.floor) key i {
     <PinNote text="{pin.kind.title} is left out, since this floor has no place for it. It's still pinned, and will come back when it fits."/>
   }
   <ol class="entries">
-    for entry in entries_on(dungeon, desk.floor) { <RoomEntry entry={entry}/> }
+    for entry in entries_on(dungeon, desk.floor) { <RoomEntry dungeon={dungeon} entry={entry}/> }
   </ol>
 }
 
-view RoomEntry(entry: Entry) {
+view RoomEntry(dungeon: Dungeon, entry: Entry) {
   Entry { position, room, .. } = entry
   is_chosen = desk.chosen == position
 
-  <li id="entry-{position}" class="entry" class.secret={room.is_secret()} class.chosen={is_chosen}>
+  <li
+    id="entry-{position}"
+    class="entry"
+    class.secret={room.is_secret()}
+    class.chosen={is_chosen}
+    class.latest={desk.party?.latest == position}
+    tabindex="-1"
+  >
     <h3>
       <button class="plain" aria-pressed={is_chosen} on.click={desk.choose(room)}>
         {entry.heading()}
       </button>
+      <TheirNumber position={position}/>
     </h3>
     <button
       class="ghost icon small pin"
@@ -47,7 +62,16 @@ view RoomEntry(entry: Entry) {
     if desk.current.has_moved(room) {
       <PinNote text="It has moved to make way, and will go back when its place is free."/>
     }
+    if desk.party is some(party) and party.entered.has(position) {
+      <WaysOut dungeon={dungeon} party={party} position={position}/>
+    }
   </li>
+}
+
+pub view TheirNumber(position: Int) {
+  if desk.party is some(party) and party.number_of(position) is some(number) {
+    " " <small class="their-number">"their {room_number(number)}"</small>
+  }
 }
 
 view PinNote(text: Str) {
@@ -79,9 +103,13 @@ view TopicIcon(topic: Topic) {
 view AboutPlayersCopy() {
   if desk.is_exploring {
     <h2>"The party's map"</h2>
-    <p>"It has the rooms that they've entered, numbered in that order, and the ways that they've taken. Any other way shows only its first square."</p>
+    <p>
+      "It has the rooms that they've entered, numbered in that order, and the ways that they've taken. Any other way shows only its first square."
+    </p>
     <p>"Nothing that they haven't seen changes one stroke of it."</p>
-    <p>"To face the table, open this page in another window and show only the map there. It will follow each move."</p>
+    <p>
+      "To face the table, open this page in another window and show only the map there. It will follow each move."
+    </p>
   } else {
     <h2>"The players' copy"</h2>
     <p>

@@ -6,7 +6,7 @@ import ./ink/pen { hundredths }
 import ./map { Ink }
 import ./rules/chart { Chart }
 import ./rules/grid { Area, Floor }
-import ./rules/names { floor_title, grid_reference }
+import ./rules/names { floor_title, grid_reference, room_number }
 
 // These are percentages of a floor's depth, from its back edge to its front.
 const lean = 45
@@ -36,7 +36,7 @@ pub view Stack(charts: [Chart], drawings: [Drawing], on.choose: Floor) {
   >
     for chart in charts key chart.floor {
       <g class="level" role="presentation" on.click={on.choose(chart.floor)}>
-        <Level drawing={drawings[chart.floor]} floor={chart.floor}/>
+        <Level drawing={drawings[chart.floor]} floor={chart.floor} latest={chart.latest}/>
       </g>
     }
     for chart in charts key chart.floor { <PlumbLines chart={chart} frame={frame}/> }
@@ -44,7 +44,7 @@ pub view Stack(charts: [Chart], drawings: [Drawing], on.choose: Floor) {
 }
 
 // The room numbers stand upright, since they'd be hard to read lying down.
-view Level(drawing: Drawing, floor: Floor) {
+view Level(drawing: Drawing, floor: Floor, latest: Int?) {
   frame = drawing.frame
   (left, top, width, height) =
     (frame.left * 100, frame.top * 100, frame.width * 100, frame.height * 100)
@@ -57,7 +57,14 @@ view Level(drawing: Drawing, floor: Floor) {
   </g>
   for i, label in drawing.labels.filter(it => it.lettering is :room_number | :notice) key i {
     (x, y) = project(label.at, floor, frame)
-    <text class="upright label-{label.lettering.name}" x={x} y={y}>{label.text}</text>
+    <text
+      class="upright label-{label.lettering.name}"
+      class.latest={latest.map(room_number) == label.text}
+      x={x}
+      y={y}
+    >
+      {label.text}
+    </text>
   }
 
   // The title starts above the floor's front corner, which is the leftmost point of the picture.

@@ -5,7 +5,7 @@ import ../rules/room { Doorway }
 import ./drawing { Drawing }
 import ./geometry { center_of, east }
 import ./pen { Sheet }
-import ./symbols { draw_door, draw_key, draw_onward, draw_padlock, draw_ring, draw_stairs }
+import ./symbols { draw_door, draw_key, draw_onward, draw_padlock, draw_stairs }
 
 pub table Symbol | meaning: Str {
   door           | "Door"
@@ -15,9 +15,9 @@ pub table Symbol | meaning: Str {
   stairs_down    | "Stairs down"
   stairs_up      | "Stairs up"
   secret_door    | "Secret door"
-  untaken | "Not yet taken"
-  entered | "Entered"
-  latest | "Latest room"
+  untaken        | "Not yet taken"
+  entered        | "Entered"
+  latest         | "Latest room"
 }
 
 // Even a line in the legend would tell the players that there's something to search for.
@@ -25,7 +25,10 @@ pub const players_symbols: List<Symbol> = [:door, :locked_door, :stairs_up, :sta
 
 pub fn party_symbols(charts: [Chart]) -> List<Symbol> {
   var symbols = players_symbols + [:untaken, :latest]
-  if charts.any(chart => chart.doors.any(door => door.kind == :secret)) { symbols.push(:secret_door) }
+  if charts.any(chart => chart.doors.any(door => door.kind == :secret)) {
+    symbols.push(:secret_door)
+  }
+
   symbols
 }
 
@@ -47,8 +50,8 @@ pub fn sample(symbol: Symbol) -> Drawing {
     :key => draw_key(edit sheet, center_of(square), "A")
     :stairs_down | :stairs_up => draw_stairs(edit sheet, center_of(square), symbol == :stairs_down)
     :untaken => draw_onward(edit sheet, center_of(square).moved(east, -0.35), east)
-    :entered => draw_ring(edit sheet, center_of(square), :entered)
-    :latest => draw_ring(edit sheet, center_of(square), :latest)
+    :entered => sheet.pen(:entered).circle(center_of(square), 0.44)
+    :latest => sheet.pen(:latest).circle(center_of(square), 0.44)
   }
 
   Drawing { frame: Area.of(square), layers: sheet.used_layers(), labels: sheet.labels }

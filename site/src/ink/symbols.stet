@@ -6,6 +6,9 @@ import ../rules/stairs { Stair }
 import ./geometry { Point, at, bearing, center_of, center_of_area, east, heading, rectangle, south }
 import ./pen { Pen, Sheet, hundredths }
 
+// A ring round a room's number marks where the party has been.
+const ring_radius = 0.68
+
 pub fn mark(edit sheet: Sheet, chart: Chart) {
   draw_border(edit sheet, chart.bounds, chart.site)
   if chart.entrance is some(squares) { draw_way_in(edit sheet, squares) }
@@ -22,9 +25,9 @@ pub fn mark(edit sheet: Sheet, chart: Chart) {
     center = center_of_area(chamber.room.area)
     sheet.write(room_number(chamber.position), :room_number, center)
     if chart.latest == chamber.position {
-      draw_ring(edit sheet, center, :latest)
+      sheet.pen(:latest).circle(center, ring_radius)
     } else if chart.entered.has(chamber.position) {
-      draw_ring(edit sheet, center, :entered)
+      sheet.pen(:entered).circle(center, ring_radius)
     }
   }
 
@@ -69,9 +72,6 @@ pub fn draw_onward(edit sheet: Sheet, center: Point, outward: Point) {
     )
   )
 }
-
-// It goes round a room's number.
-pub fn draw_ring(edit sheet: Sheet, center: Point, pen: Pen) { sheet.pen(pen).circle(center, 0.68) }
 
 // The treads get shorter as they go down.
 pub fn draw_stairs(edit sheet: Sheet, center: Point, goes_down: Bool) {

@@ -3,6 +3,8 @@ import ./chart { ends }
 import ./dungeon { Dungeon }
 import ./grid { Floor }
 import ./names { grid_reference, letter, room_number }
+import ./party { Exit, Party, way_of }
+import ./party_chart { squares_from }
 import ./room { Room }
 import ./stairs { stairs_on }
 import ./story { encounter, story_of, treasure }
@@ -115,6 +117,25 @@ pub fn directions(dungeon: Dungeon, position: Int) -> Text {
   stops = dungeon.route_to(position).map(link => room_number(link.to)).join(" → ")
   locks = dungeon.locks_before(position)
   "1 → {stops}, with {if locks.is_empty() { "no keys" } else { lettered("key", locks) }}."
+}
+
+// Says which wall or stairs a way leaves by, and where it leads.
+pub fn way_out(dungeon: Dungeon, exit: Exit) -> Text {
+  link = way_of(dungeon, exit) else panic("there's no such way")
+  beyond = room_number(exit.to)
+  if link.is_stairs() {
+    return "Stairs {if link.from == exit.from { "down" } else { "up" }} to {beyond}"
+  }
+
+  wall = ends(squares_from(link, exit.from)).0.facing.name
+  "{wall[..1].upper_ascii()}{wall[1..]} wall to {beyond}"
+}
+
+pub fn keys_held(dungeon: Dungeon, party: Party) -> Text {
+  locks = List.filled_by(dungeon.locks.size, i => Int(i))
+  (held, forced) = (locks.filter(i => party.holds_key(i)), locks.filter(i => party.has_forced(i)))
+  keys = if held.is_empty() { "no keys" } else { lettered("key", held) }
+  "They hold {keys}{if forced.is_empty() { "" } else { ", and have forced {lettered("lock", forced)}" }}."
 }
 
 // Gives "key A", or "keys A, B and C".

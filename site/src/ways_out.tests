@@ -1,0 +1,182 @@
+// The ticket's cases, played from the room key.
+import test_tabs { BrowserTab, css, open_tab }
+import ./app { on_every_floor }
+import ./exploring { started, their_numbers }
+import ./rules/names { not_reached }
+import ./rules/party { Progress, walk }
+import ./rules/party_chart { with_cache_off_the_sheet }
+import ./rules/work { Work }
+
+with test_tabs
+
+fn way(from: Int, to: Int) -> Text { css("#way-{from}-{to} .go") }
+
+fn follow(tab: BrowserTab, rooms: [Int]) {
+  for i in 1..rooms.size { tab.click(way(rooms[i - 1], rooms[i])) }
+}
+
+fn find_door(tab: BrowserTab, from: Int, to: Int) {
+  tab.click("Mark as found: the secret door from {from} to {to}")
+}
+
+fn needs_key_a(tab: BrowserTab, from: Int, to: Int) -> Bool {
+  tab.is_disabled(way(from, to)) and tab.has_text(css("#way-{from}-{to}"), "Needs key A.")
+}
+
+fn headings(tab: BrowserTab) -> List<Text> { tab.texts(css(".margin h3:has(.their-number)")) }
+fn status(tab: BrowserTab) -> List<Text> { tab.texts(css(".party")) }
+
+test "they fetch key A, unlock room 5 and take its stairs" {
+  set_time_limit(120s)
+  tab = started()
+  expect tab.texts(css(".go")) == ["West wall to 2", "East wall to 5", "West wall to 25"]
+  expect needs_key_a(tab, 1, 5) and not tab.is_visible("Mark key A as found")
+  follow(tab, [1, 2, 3, 4])
+  expect needs_key_a(tab, 1, 5) and status(tab) == ["The party is in 4. They hold no keys."]
+
+  tab.click("Mark key A as found")
+  follow(tab, [1, 5])
+  expect tab.texts(css("#entry-4 .go")) == ["West wall to 1", "East wall to 6", "Stairs down to 10"]
+  follow(tab, [5, 10])
+  expect headings(tab) == ["10. Embalming Room their 6"] and tab.is_focused(css("#entry-9"))
+  expect status(tab) == ["The party is in 10. They hold key A."]
+
+  // Those stairs take her to the Crypts again, though the party is there already.
+  tab.click("I. Cellars")
+  follow(tab, [5, 10])
+  expect tab.is_focused(css("#entry-9"))
+
+  tab.click("Players' copy")
+  expect on_every_floor(tab, "stair_sign") == ["▼6", "▲5"]
+}
+
+test "a secret door gets them round lock A, which then stops them from behind" {
+  set_time_limit(120s)
+  tab = started()
+  follow(tab, [1, 2, 3, 4])
+  expect tab.is_disabled(way(4, 7))
+  find_door(tab, 4, 7)
+  follow(tab, [4, 7, 6, 5])
+  expect headings(tab).has("7. Drill Hall their 5") and not tab.is_disabled(way(7, 4))
+  expect needs_key_a(tab, 5, 1)
+
+  tab.click("Players' copy")
+  expect on_every_floor(tab, "secret_mark") == ["S", "S"]
+  expect tab.has_text(css(".controls .legend"), "Secret door")
+}
+
+test "they force lock A, and the rooms keep the numbers of the order that they entered them in" {
+  set_time_limit(120s)
+  tab = started()
+  tab.click("Force lock A")
+  follow(tab, [1, 5, 10, 9, 6])
+  tab.click("II. Crypts")
+  find_door(tab, 9, 27)
+  follow(tab, [9, 27])
+  expect headings(tab).map(it => Text(it.cut('.').0) + it[it.size - 2..]) == ["9 4", "10 3", "27 6"]
+
+  tab.click("I. Cellars")
+  follow(tab, [6, 5])
+  expect status(tab) == ["The party is in 5. They hold no keys, and have forced lock A."]
+  expect tab.texts(css(".entry.latest h3")) == ["5. Armory their 2"]
+  expect their_numbers(tab) == ["1", "2", "5", "3", "4", "6"]
+}
+
+fn their_screen(tab: BrowserTab) -> (List<Text>, List<Text>) {
+  (tab.texts(css("[role=tab][aria-selected=true]")), tab.texts(css(".paper .label-room_number")))
+}
+
+test "a second window follows each move, and the progress outlasts Undo, a reload and a link" {
+  set_time_limit(120s)
+  (hers, theirs) = (started(), open_tab("/"))
+  theirs.click("Players' copy")
+  theirs.click("Show only the map")
+  for count, (from, to) in [(1, 2), (2, 3), (3, 4), (1, 5)] {
+    theirs.click(["I. Cellars", "III. Deeps", "All three", "II. Crypts"][count])
+    if to == 5 { hers.click("Mark key A as found") }
+    follow(hers, [from, to])
+    expect their_screen(theirs).0 == ["I. Cellars"] and their_screen(theirs).1.size == count + 2
+    words = theirs.screen().lower_ascii()
+    expect ["key", "pin", "secret"].filter(word => words.contains(word)) == []
+  }
+
+  follow(hers, [5, 10])
+  end = their_screen(theirs)
+  expect end == (["II. Crypts"], ["6"])
+
+  hers.click("Undo")
+  expect their_screen(theirs).0 == ["I. Cellars"]
+  theirs.click("II. Crypts")
+  expect theirs.texts(css(".paper .label-notice")) == [not_reached]
+
+  hers.click("Redo")
+  theirs.reload()
+  hers.click("Copy link")
+  code = (hers.copied() else "").cut('=').1 else panic("nothing was copied")
+  friend = open_tab("/#dungeon={code}", browser: "friend")
+  expect status(friend) == ["The party is in 10. They hold key A."]
+  friend.click("Players' copy")
+  expect their_screen(theirs) == end and their_screen(friend) == end
+
+  var edited = Work.from_code(code) else panic("the link is damaged")
+  edited.progress = Progress { deeds: (edited.progress?.deeds else []) + walk([23, 24]), latest: 9 }
+  kept = hers.stored(:local, "work")
+  hers.visit("/#dungeon={edited.code()}")
+  expect hers.is_visible("That link is damaged, so its dungeon couldn't be opened.")
+  expect hers.stored(:local, "work") == kept
+}
+
+test "starting, each mark, each move and stopping are one step of Undo apiece" {
+  set_time_limit(120s)
+  tab = open_tab("/")
+  var saves = List<Text?>()
+  for step in [
+    "Start exploring",
+    "Force lock A",
+    "Mark as found: the secret door from 1 to 25",
+    way(1, 25),
+    way(25, 1),
+    "Stop exploring",
+  ] {
+    tab.click(step)
+    saves.push(tab.stored(:local, "work"))
+  }
+
+  for save in reverse saves {
+    expect tab.stored(:local, "work") == save
+    tab.click("Undo")
+  }
+
+  expect tab.is_disabled("Undo") and tab.is_visible("Start exploring")
+}
+
+test "two windows can take turns to move the one party" {
+  (one, other) = (started(), open_tab("/"))
+  follow(one, [1, 2])
+  follow(other, [2, 3])
+  follow(one, [3, 4])
+  other.click("Mark key A as found")
+  for tab in [one, other] {
+    expect status(tab) == ["The party is in 4. They hold key A."]
+  }
+}
+
+test "their sheet grows to take in a secret room, and keeps its grid references" {
+  set_time_limit(120s)
+  tab = open_tab("/#dungeon={with_cache_off_the_sheet().code()}")
+  tab.click("Start exploring")
+  tab.click("Force lock B")
+  follow(tab, [1, 6])
+  tab.click("Players' copy")
+  rulers = tab.texts(css(".paper .label-ruler"))
+  expect tab.attribute(css(".paper .map"), "viewBox") == "-1400 -1100 2800 2200"
+
+  tab.click("Game master")
+  expect tab.texts(way(6, 10)) == ["East wall to 10"]
+  find_door(tab, 6, 10)
+  follow(tab, [6, 10])
+  expect headings(tab).has("10. Smugglers' Cache their 3")
+  tab.click("Players' copy")
+  expect tab.attribute(css(".paper .map"), "viewBox") == "-2300 -1800 4600 3600"
+  expect tab.texts(css(".paper .label-ruler")) == rulers
+}
