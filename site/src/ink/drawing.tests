@@ -1,7 +1,7 @@
 import ../rules/chart { Door, Tag, masters_chart }
 import ../rules/dungeon { Dials, grown, overflowing_dungeon, pinned_recipe }
 import ../rules/names { grid_reference }
-import ../rules/party { Deed, after, down_to_the_crypts, through_secret_door, walk }
+import ../rules/party { Deed, after, down_to_the_crypts, through_secret_door, walk, wanderers }
 import ../rules/party_chart { party_chart, with_party }
 import ../rules/plan { Branching }
 import ../rules/recipe { OpenRecipe }
@@ -42,7 +42,7 @@ test "each symbol is drawn on its own square" {
   expect drawing.words(:secret_mark) == ["S at 350 150"]
   expect drawing.words(:lock_letter) == ["B at 650 450"]
   expect drawing.words(:key_letter) == ["C at 525 650"]
-  expect drawing.words(:stair_sign) == ["▼12 at 150 565"]
+  expect drawing.words(:stair_sign) == ["▼12 at 270 650"]
   expect drawing.words(:ruler).has("2 at 150 -163") and drawing.words(:ruler).has("G at -163 650")
   expect drawing.path(:stairs_down).starts_with("M104 604L196 604L196 696L104 696Z")
   expect drawing.path(:stairs_up) == ""
@@ -161,6 +161,68 @@ test "in any dungeon, the signposts leave every label, door and staircase in vie
       gaps = squares.map(square => center_of(square).minus(sign.at))
       expect gaps.all(apart => apart.x.abs() > 0.68 or apart.y.abs() > 0.33)
     }
+  }
+}
+
+// Whether a point is under a signpost or its pale edge, or within this much of them.
+fn is_under(sign: Label, point: Point, slack: F64 = 0.0) -> Bool {
+  (point.x - sign.at.x).abs() < 0.7 + slack and (point.y - sign.at.y).abs() < 0.35 + slack
+}
+
+fn crosses(sign: Label, wall: [Point]) -> Bool {
+  for i, corner in wall {
+    if not is_under(sign, corner, slack: 1.0) { continue }
+    side = wall[(i + 1) % wall.size].minus(corner)
+    for tenth in 0..10 {
+      if is_under(sign, corner.moved(side, F64(tenth) / 10.0)) { return true }
+    }
+  }
+
+  false
+}
+
+// The signposts that lie over a room's wall, or over any part of a tunnel.
+fn over_walls(charted: Chart) -> List<Text> {
+  var sheet = Sheet()
+  symbols.mark(edit sheet, charted)
+  rooms = charted.chambers.map(chamber => room_outline(chamber.room))
+  tunnels = (charted.corridors + charted.secret_passages).flat_map(
+    it => it[1..it.size - 1].map(center_of)
+  ) + charted.stubs.map(stub => center_of(stub.doorway.outside()))
+  sheet.labels
+    .filter(label => label.lettering == :stair_sign)
+    .filter(
+      sign => rooms.any(wall => crosses(sign, wall))
+        or tunnels.any(it => is_under(sign, it, slack: 0.44))
+    )
+    .map(sign => sign.text)
+}
+
+test "no signpost in the opening dungeon covers a wall" {
+  expect over_walls(masters_chart(grown(Recipe {}), each(0, 1, 2))) == []
+}
+
+test "even two signposts in a tiny room keep off its walls" {
+  (seed, floor): (Int, Floor) = each((8, 1), (4593, 0), (5168, 1), (9735, 1))
+  open = OpenRecipe {
+    seed: u32(seed),
+    rooms: 9 + seed % 34,
+    branching: seed % 11,
+    loops: 12,
+    locks: seed % 7,
+  }
+
+  expect over_walls(masters_chart(grown(Recipe { open, secrets: 9 }), floor)) == []
+}
+
+test "in any dungeon, no signpost covers a wall on any copy" (dials: Dials, tries: u8) {
+  set_time_limit(120s)
+  dungeon = grown(Dials { ..dials, loops: 12 }.recipe())
+  party = wanderers(dungeon, tries)
+  for floor in 0..3 {
+    expect over_walls(party_chart(dungeon, party, floor)) == []
+    expect over_walls(masters_chart(dungeon, floor)) == []
+    expect over_walls(players_chart(dungeon, floor)) == []
   }
 }
 

@@ -58,3 +58,7 @@ pub fn crossings(outline: [Point], y: F64) -> List<F64> {
   found.sort_with((a, b) => a < b)
   found
 }
+
+pub fn surrounds(outline: [Point], point: Point) -> Bool {
+  crossings(outline, point.y).count(x => x < point.x) % 2 == 1
+}

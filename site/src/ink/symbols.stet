@@ -2,9 +2,9 @@
 import ../rules/chart { Chart, Door }
 import ../rules/grid { Area, Square }
 import ../rules/names { letter, not_reached, room_number }
-import ../rules/stairs { Stair }
 import ./geometry { Point, at, bearing, center_of, center_of_area, east, heading, rectangle, south }
-import ./pen { Pen, Sheet, hundredths }
+import ./pen { Pen, Sheet }
+import ./signpost
 
 // A ring round a room's number marks where the party has been.
 const ring_radius = 0.68
@@ -42,7 +42,7 @@ pub fn mark(edit sheet: Sheet, chart: Chart) {
   for stair in chart.stairs {
     draw_stairs(edit sheet, center_of(stair.square), stair.goes_down)
     beyond = stair.leads_to else continue
-    center = signpost_place(stair, chart, sheet.labels.map(label => label.at))
+    center = signpost.place_for(stair, chart, sheet.labels)
     draw_signpost(edit sheet, center, stair.goes_down, beyond)
   }
 }
@@ -83,40 +83,9 @@ pub fn draw_stairs(edit sheet: Sheet, center: Point, goes_down: Bool) {
   }
 }
 
-// Where a signpost can go, measured from its stairs.
-const square_on = [at(0.0, -0.85), at(0.0, 0.85), at(1.2, 0.0), at(-1.2, 0.0)]
-
-const off_center = [
-  at(0.7, -0.85), at(-0.7, -0.85), at(0.7, 0.85), at(-0.7, 0.85),
-  at(1.2, -0.4), at(1.2, 0.4), at(-1.2, -0.4), at(-1.2, 0.4),
-]
-
-// Above all it keeps off labels, and then off other symbols. Given that, it goes square on to the
-// stairs if it can, on the side that has the most space.
-fn signpost_place(stair: Stair, chart: Chart, labels: [Point]) -> Point {
-  stairs = chart.stairs.filter(other => other != stair).map(other => center_of(other.square))
-  symbols = stairs + chart.doors.map(door => center_of(door.doorway.outside()))
-  busy = stairs + chart.corridors.flat_map(squares => squares.map(center_of)) + labels
-  best = (square_on[..] + off_center).min_by(offset => {
-    place = center_of(stair.square).moved(offset, 1.0)
-    (
-      labels.count(label => is_within(label, place, 1.25, 0.7)),
-      symbols.count(symbol => is_within(symbol, place, 0.95, 0.7)),
-      off_center.has(offset),
-      busy.sum(other => max(170 - hundredths(other.minus(place).length()), 0)),
-    )
-  }) else panic("there are places to choose from")
-
-  center_of(stair.square).moved(best, 1.0)
-}
-
-fn is_within(a: Point, b: Point, across: F64, down: F64) -> Bool {
-  (a.x - b.x).abs() < across and (a.y - b.y).abs() < down
-}
-
 // Says which room the stairs lead to.
 fn draw_signpost(edit sheet: Sheet, center: Point, goes_down: Bool, beyond: Int) {
-  sheet.pen(:signpost).shape(rectangle(center, east, 0.68, 0.33))
+  sheet.pen(:signpost).shape(rectangle(center, east, signpost.half_width, signpost.half_height))
   sheet.write("{if goes_down { "▼" } else { "▲" }}{room_number(beyond)}", :stair_sign, center)
 }
 

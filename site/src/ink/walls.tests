@@ -1,10 +1,7 @@
 import ../rules/grid { Area }
 import ../rules/room { Shape }
 import ../rules/samples { line }
-
-pub fn surrounds(outline: [Point], point: Point) -> Bool {
-  crossings(outline, point.y).count(x => x < point.x) % 2 == 1
-}
+import ./geometry { surrounds }
 
 type Side = Int where 5 <= it <= 10
 
