@@ -181,12 +181,13 @@ pub fn masters_chart(dungeon: Dungeon, floor: Floor) -> Chart {
   open = players_chart(dungeon, floor)
   rooms = dungeon.rooms()
   passages = dungeon.secrets.passages.filter(link => link.floor == floor)
+  doors = open.doors + passages.flat_map(link => secret_doors(link, rooms))
   var lock_tags = List<Tag>(), key_tags = List<Tag>()
   for i, lock in dungeon.locks {
     if lock.floor == floor { lock_tags.push(Tag { square: lock.door, lock: i }) }
     room = rooms[lock.key_room]
     if room.floor == floor {
-      key_tags.push(Tag { square: key_square(room, open), lock: i })
+      key_tags.push(Tag { square: key_square(room, open.stairs, doors), lock: i })
     }
   }
 
@@ -194,7 +195,7 @@ pub fn masters_chart(dungeon: Dungeon, floor: Floor) -> Chart {
     ..open,
     bounds: widened(open.site, dungeon.secrets.areas()),
     chambers: chambers_on(rooms, floor),
-    doors: open.doors + passages.flat_map(link => secret_doors(link, rooms)),
+    doors,
     secret_passages: passages.filter_map(Link.corridor),
     lock_tags,
     key_tags,
@@ -257,14 +258,25 @@ fn secret_doors(link: Link, rooms: [Room]) -> List<Door> {
   doorways.map(doorway => Door { doorway, kind: :secret })
 }
 
-// A key is marked as far as it can be from the room's number, and from the stairs and doors.
-fn key_square(room: Room, chart: Chart) -> Square {
+// A key is marked as far as it can be from the room's number, and from the stairs and doors. But it
+// gives up some of that space to keep well away from a secret door's S.
+fn key_square(room: Room, stairs: [Stair], doors: [Door]) -> Square {
   claim room.has(result)
 
-  busy = chart.stairs.map(stair => stair.square)
-    + chart.doors.map(door => door.doorway.outside())
+  secret = doors
+    .filter(door => door.kind == :secret and room.has(door.doorway.inside))
+    .map(door => door.doorway.outside())
+  busy = stairs.map(stair => stair.square)
+    + doors.map(door => door.doorway.outside())
     + [room.area.middle()]
-  farthest =
-    room.usable_squares().max_by(square => busy.map(other => other.distance(square)).min() else 0)
-  farthest else panic("every room has a usable square")
+  best = room.usable_squares().max_by(square => {
+    (space, from_secret) = (clearance(square, busy), clearance(square, secret))
+    (space > 0, from_secret > 2, space > 1, min(from_secret, 5), space)
+  })
+
+  best else panic("every room has a usable square")
+}
+
+fn clearance(square: Square, others: [Square]) -> Int {
+  others.map(other => other.distance(square)).min() else 0
 }

@@ -2,7 +2,9 @@
 // the links, so they'd notice a corridor that broke into another by accident.
 import ./dungeon { Dials, grown, pinned_recipe }
 import ./grid { Direction }
+import ./names { grid_reference }
 import ./plan { Branching }
+import ./recipe { OpenRecipe, Recipe }
 
 data Spot { floor: Int, square: Square }
 
@@ -129,6 +131,29 @@ test "no square has two sets of stairs, or stairs and a key" (dials: Dials) {
     squares = chart.stairs.map(stair => stair.square) + chart.key_tags.map(tag => tag.square)
     expect not chart.stairs.is_empty() and Set.of(squares).size == squares.size
   }
+}
+
+test "the opening dungeon's key A is at the far end of its room from the secret door at P23" {
+  charted = masters_chart(grown(Recipe {}), 0)
+  expect charted.key_tags.map(tag => grid_reference(charted.site, tag.square)) == ["U20"]
+}
+
+fn has_crowded_key(recipe: Recipe) -> Bool {
+  masters_charts(grown(recipe)).any(
+    chart => chart.doors.any(
+      door => door.kind == :secret
+        and chart.key_tags.any(tag => tag.square.distance(door.doorway.outside()) <= 2)
+    )
+  )
+}
+
+test "no key is within two squares of a secret door" (dials: Dials) {
+  expect not has_crowded_key(Dials { ..dials, locks: 6, secrets: 9 }.recipe())
+}
+
+test "nor is one in a room where all the other squares are beside something else" {
+  open = OpenRecipe { seed: 1000, rooms: 9, branching: 1, loops: 0, locks: 6 }
+  expect not has_crowded_key(Recipe { open, secrets: 9 })
 }
 
 test "no tunnel, secret or open, runs into another or off the game master's sheet" (
