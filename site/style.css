@@ -171,7 +171,7 @@ h2 { font-family: var(--font-heading); }
 .discoveries h3 { margin: 0; font: 700 1.05rem var(--font-heading); }
 .discoveries p { margin: 0; font-size: 0.82rem; color: var(--faded-ink); }
 .discoveries > div { overflow-x: auto; }
-.discoveries .journey { min-width: 36rem; max-height: 10rem; }
+.discoveries .journey { min-width: 36rem; max-height: 11.5rem; }
 
 .journey { display: block; width: 100%; font: 700 13px var(--font-heading); user-select: none; }
 .journey text { fill: var(--ink); text-anchor: middle; dominant-baseline: central; }

@@ -6,28 +6,99 @@ import ./rules/link { Link }
 import ./rules/names { letter, room_number }
 import ./rules/room { Room }
 
-const width = 1000
-const token_lift = 26
+// The diagram is wider than this only if its keys and locks need the room.
+const usual_width = 1000
+const height = 176
+const margin = 16
 
 // The first gap is wider, to let the way back to the top floor pass over the second floor's keys.
-const floor_lines = [54, 94, 118]
+const floor_lines = [54, 118, 142]
+
+// Keys and locks are tokens, which stand above their rooms. These are measured from a token's
+// letter.
+const token_lift = 26
+const token_side = 9
+const key_tip = 19
+const key_top = 9
+const lock_top = 14
+
+// No two tokens are nearer than this, and nor are two lines that run side by side over them.
+const gap = 6
 
 data Stop { x: Int, y: Int }
 
-fn stops_for(rooms: [Room]) -> List<Stop> {
-  List.filled_by(rooms.size, i => Stop {
-    x: 16 + i * (width - 32) / (rooms.size - 1),
-    y: floor_lines[rooms[i].floor],
-  })
+// A lock and its key, and the height at which the line between them runs.
+data Errand { key: Stop, lock: Stop, lane: Int }
+
+// A room that has both a lock and a key has them side by side.
+fn nudge(locks: [Lock], room: Int) -> Int {
+  if has_key(locks, room) and has_lock(locks, room) { token_side + gap / 2 } else { 0 }
+}
+
+fn has_key(locks: [Lock], room: Int) -> Bool { locks.any(lock => lock.key_room == room) }
+fn has_lock(locks: [Lock], room: Int) -> Bool { locks.any(lock => lock.guards == room) }
+
+// How far a room's tokens reach to the left and to the right of it.
+fn reach(locks: [Lock], room: Int) -> (Int, Int) {
+  if not has_key(locks, room) and not has_lock(locks, room) { return (0, 0) }
+  aside = nudge(locks, room)
+  (aside + token_side, aside + if has_key(locks, room) { key_tip } else { token_side })
+}
+
+// The rooms are evenly spaced, except where that would crowd their tokens.
+fn stops_for(rooms: [Room], locks: [Lock]) -> List<Stop> {
+  var stops = List<Stop>(), extra = 0
+  for i, room in rooms {
+    even = margin + i * (usual_width - 2 * margin) / (rooms.size - 1)
+    if stops.last() is some(last) {
+      extra = max(extra, last.x + reach(locks, i - 1).1 + gap + reach(locks, i).0 - even)
+    }
+
+    stops.push(Stop { x: even + extra, y: floor_lines[room.floor] })
+  }
+
+  stops
+}
+
+// Each line goes straight up from its key, over everything in between, and straight down to its
+// lock.
+fn errands_for(locks: [Lock], stops: [Stop]) -> List<Errand> {
+  var errands = List<Errand>()
+  for lock in locks {
+    key = above(stops[lock.key_room], nudge(locks, lock.key_room))
+    door = above(stops[lock.guards], -nudge(locks, lock.guards))
+    highest = stops[lock.key_room..lock.guards + 1].map(stop => stop.y).min()
+      else panic("a key comes before its lock")
+    taken =
+      errands.filter(other => other.lock.x > key.x).map(other => other.lane) + [floor_lines[0]]
+    var lane = highest - token_lift - lock_top - gap
+    while taken.any(other => (other - lane).abs() < gap) { lane -= 1 }
+    errands.push(Errand { key, lock: door, lane })
+  }
+
+  errands
+}
+
+fn Errand.path(self) -> Text {
+  up = "M{@key.x} {@key.y - key_top}V{@lane + gap}q0 {-gap} {gap} {-gap}"
+  "{up}H{@lock.x - gap}q{gap} 0 {gap} {gap}V{@lock.y - lock_top}"
+}
+
+fn above(stop: Stop, aside: Int) -> Stop { Stop { x: stop.x + aside, y: stop.y - token_lift } }
+
+fn view_box(stops: [Stop], errands: [Errand]) -> Text {
+  top = min((errands.map(errand => errand.lane).min() else gap) - gap, 0)
+  "0 {top} {stops[stops.size - 1].x + margin} {height - top}"
 }
 
 pub view Journey(dungeon: Dungeon, chosen: Int? = none, on.choose: Room) {
-  live stops = stops_for(dungeon.layout.rooms)
+  live stops = stops_for(dungeon.layout.rooms, dungeon.locks)
+  live errands = errands_for(dungeon.locks, @stops)
   live route: List<Link> = if chosen is some(position) { dungeon.route_to(position) } else { [] }
 
   <svg
     class="journey"
-    viewBox="0 0 {width} 152"
+    viewBox={view_box(@stops, @errands)}
     role="img"
     aria-label="The rooms in order, with each key before its lock"
   >
@@ -39,9 +110,7 @@ pub view Journey(dungeon: Dungeon, chosen: Int? = none, on.choose: Room) {
         d={way_between(@stops, link)}
       />
     }
-    for i in 0..dungeon.locks.size {
-      <KeyAndLock locks={dungeon.locks} index={i} stops={@stops}/>
-    }
+    for i, errand in @errands key i { <KeyAndLock errand={errand} index={i}/> }
     for position, room in dungeon.layout.rooms key position {
       stop = @stops[position]
       <g
@@ -71,16 +140,10 @@ fn way_between(stops: [Stop], link: Link) -> Text {
   "M{from.x} {from.y}C{from.x} {depth} {to.x} {depth} {to.x} {to.y}"
 }
 
-view KeyAndLock(locks: [Lock], index: Int, stops: [Stop]) {
-  lock = locks[index]
+view KeyAndLock(errand: Errand, index: Int) {
+  (found, used) = (errand.key, errand.lock)
 
-  // A room that has both a lock and a key has them side by side.
-  found =
-    above(stops[lock.key_room], if locks.any(it => it.guards == lock.key_room) { 9 } else { 0 })
-  used = above(stops[lock.guards], if locks.any(it => it.key_room == lock.guards) { -9 } else { 0 })
-  peak = min(found.y, used.y) - 34
-
-  <path class="errand" d="M{found.x} {found.y}C{found.x} {peak} {used.x} {peak} {used.x} {used.y}"/>
+  <path class="errand" d={errand.path()}/>
   <g class="key-token" transform="translate({found.x} {found.y})">
     <path d="M8 -2A8.5 8.5 0 1 0 8 2H12V6H18V-2Z"/>
     <text>{letter(index)}</text>
@@ -91,5 +154,3 @@ view KeyAndLock(locks: [Lock], index: Int, stops: [Stop]) {
     <text>{letter(index)}</text>
   </g>
 }
-
-fn above(stop: Stop, nudge: Int) -> Stop { Stop { x: stop.x + nudge, y: stop.y - token_lift } }
