@@ -163,7 +163,7 @@ h2 { font-family: var(--font-heading); }
 .level-title { font-size: 135px; text-anchor: start; }
 .plumb { fill: var(--stair); pointer-events: none; }
 .plumb line { stroke: var(--stair); stroke-width: 16; stroke-dasharray: 40 24; }
-.plumb text { fill: var(--stair); font-size: 90px; stroke-width: 50; }
+.plumb text { fill: var(--stair); stroke-width: 50; }
 
 /* The order of discoveries */
 
@@ -262,15 +262,17 @@ h2 { font-family: var(--font-heading); }
   .printout { display: block; }
   .leaf + .leaf { break-before: page; }
   .leaf header { display: flex; align-items: baseline; justify-content: space-between; }
-  .leaf header h2 { margin: 0; font-size: 16pt; }
+  .leaf header h2 { flex: none; margin: 0; font-size: 16pt; }
   .leaf header p, .cover > p { margin: 0; font: italic 11pt var(--font-heading); }
-  .leaf .map { display: block; width: 100%; max-height: 135mm; }
-  .leaf .legend { display: flex; gap: 2em; justify-content: center; margin: 2mm 0; font-size: 8pt; }
+  /* The grid references are lettered for a map of this height, in ink/print_size.stet. */
+  .leaf .map { display: block; width: 100%; max-height: 130mm; }
+  .leaf .legend { display: flex; flex-wrap: wrap; gap: 1mm 1em; justify-content: center; margin: 2mm 0; font-size: 9pt; }
   .leaf .entries { columns: 3; column-gap: 5mm; }
   .leaf .entry { padding: 1mm 0; break-inside: avoid; }
   .leaf .entry h3 { padding: 0; font-size: 10pt; }
-  .leaf .sight { margin: 0; font-size: 8.5pt; line-height: 1.15; }
-  .leaf .note { margin-top: 1pt; font-size: 7.5pt; line-height: 1.2; }
+  .leaf .their-number { font-size: 9pt; }
+  .leaf .sight { margin: 0; font-size: 9pt; line-height: 1.15; }
+  .leaf .note { margin-top: 1pt; font-size: 9pt; line-height: 1.15; }
   .cover { display: grid; gap: 6mm; padding-top: 8mm; text-align: center; }
   .cover h3 { margin: 0; font: 700 13pt var(--font-heading); }
   .for-players { page: players; }

@@ -3,9 +3,9 @@ import ./ink/drawing { Drawing, view_box }
 import ./ink/legend { Symbol, sample }
 import ./ink/pen { hundredths, paper, typeface }
 
-pub view InkedMap(drawing: Drawing, label: Str, children: view()) {
+pub view InkedMap(drawing: Drawing, label: Str, ruler_size: Int? = none, children: view()) {
   <svg class="map" viewBox={view_box(drawing.frame)} role="img" aria-label={label}>
-    <Ink drawing={drawing}/>
+    <Ink drawing={drawing} ruler_size={ruler_size}/>
     children()
   </svg>
 }
@@ -22,7 +22,7 @@ pub view Legend(symbols: [Symbol]) {
   </ul>
 }
 
-pub view Ink(drawing: Drawing) {
+pub view Ink(drawing: Drawing, ruler_size: Int? = none) {
   <g stroke-linecap="round" stroke-linejoin="round">
     for layer in drawing.layers {
       pen = layer.pen
@@ -49,7 +49,7 @@ pub view Ink(drawing: Drawing) {
           x={hundredths(label.at.x)}
           y={hundredths(label.at.y)}
           dy="0.34em"
-          font-size={style.size}
+          font-size={if style == :ruler { ruler_size else style.size } else { style.size }}
           fill={style.color}
           stroke-width={style.halo}
         >

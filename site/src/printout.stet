@@ -1,9 +1,12 @@
 // What goes on paper. It's always the copy that's on screen, so the browser's own Print command
 // can't put a secret on the players' sheets.
 import ./desk
+import ./ink/drawing { Drawing }
+import ./ink/print_size { printed_rulers }
 import ./journey { Journey }
 import ./map { InkedMap, Legend }
 import ./room_key { Description, TheirNumber }
+import ./rules/chart { Chart }
 import ./rules/dungeon { Dungeon }
 import ./rules/grid { Floor }
 import ./rules/guide { entries_on }
@@ -18,7 +21,7 @@ pub view Printout(dungeon: Dungeon) {
     if desk.audience == :master {
       <section class="leaf cover">
         <hgroup class="cartouche"><h2>{tale.title}</h2><p>{tale.rumor}</p></hgroup>
-        <Stack charts={desk.charts} drawings={desk.drawings}/>
+        <Stack charts={desk.charts} drawings={desk.drawings} is_printed={true}/>
         <h3>"Order of discoveries"</h3>
         <Journey dungeon={dungeon}/>
         <p>"For the game master's eyes only. One square is five feet."</p>
@@ -27,13 +30,26 @@ pub view Printout(dungeon: Dungeon) {
     for floor, drawing in desk.drawings key floor {
       if desk.charts[floor].is_blank() { continue }
       <section class="leaf">
-        <header><h2>{floor_title(floor)}</h2><p>{tale.title}</p></header>
-        <InkedMap drawing={drawing} label="Printed map of {floor_title(floor)}"/>
+        <header>
+          <h2>{floor_title(floor)}</h2><p>"{tale.title}. One square is five feet."</p>
+        </header>
+        <PrintedMap chart={desk.charts[floor]} drawing={drawing}/>
         <Legend symbols={desk.symbols}/>
         if desk.audience == :master { <PrintedKey dungeon={dungeon} floor={floor}/> }
       </section>
     }
   </div>
+}
+
+view PrintedMap(chart: Chart, drawing: Drawing) {
+  rulers = printed_rulers(chart, drawing.frame)
+  labels = drawing.labels.filter(label => label.lettering != :ruler) + rulers.labels
+
+  <InkedMap
+    drawing={Drawing { ..drawing, frame: rulers.frame, labels }}
+    label="Printed map of {floor_title(chart.floor)}"
+    ruler_size={rulers.size}
+  />
 }
 
 view PrintedKey(dungeon: Dungeon, floor: Floor) {

@@ -1,5 +1,8 @@
 import test_tabs { BoundingBox, BrowserTab, css, open_tab }
 import ./ink/pen { Pen }
+import ./rules/recipe { OpenRecipe, Recipe }
+import ./rules/samples { hall }
+import ./rules/work { Work, in_the_crypts }
 
 with test_tabs
 
@@ -79,4 +82,66 @@ test "no lettering runs off the edge of any printed picture" {
     lettering = tab.bounding_boxes(css("{picture} text"))
     expect lettering.size >= 9 and lettering.filter(words => not holds_words(frame, words)) == []
   }
+}
+
+test "every printed map says that a square is five feet" {
+  leaves = printing(each("Print map and room key", "Print players' copy")).texts(css(".leaf"))
+  expect leaves.size >= 3 and leaves.all(words => words.contains("One square is five feet."))
+}
+
+test "her printed key has the party's numbers, and no buttons" {
+  tab = open_tab("/#dungeon={in_the_crypts.code()}")
+  tab.set_printing(true)
+  expect tab.texts(css(".leaf h3")).has("10. Embalming Room their 6")
+  expect tab.count(css(".leaf .their-number")) == 6 and tab.count(css(".leaf button")) == 0
+}
+
+// A pin in the far corner calls for the largest sheet that there is.
+const on_the_largest_sheet = Work {
+  recipe: Recipe { open: OpenRecipe { rooms: 42, pins: [hall(0, 29, 21, :kitchen)] } },
+}
+
+// The size of some lettering in a picture, in points. A point is 4/3 of a pixel.
+fn points(tab: BrowserTab, picture: Str, size: F64) -> F64 {
+  box = tab.bounding_box(css(picture))
+  view_box = tab.attribute(css(picture), "viewBox") else panic("there's no picture")
+  frame = view_box.split(' ').list().filter_map(number => number.to_float())
+  size * min(box.width / frame[2], box.height / frame[3]) * 0.75
+}
+
+fn number_in(text: Text?) -> F64 {
+  digits = (text else "").bytes.filter(it => it.is_digit())
+  digits.utf8_lossy().to_float() else panic("there's no number")
+}
+
+test "on A4, every grid reference is at least 7 point, whole, and clear of the next" {
+  set_time_limit(120s)
+  work = each(
+    Work { recipe: Recipe { open: OpenRecipe { rooms: 9 } } },
+    Work {},
+    Work { recipe: Recipe { open: OpenRecipe { rooms: 42 } } },
+    on_the_largest_sheet,
+  )
+  tab = open_tab("/#dungeon={work.code()}")
+  tab.resize(718, 1047)
+  tab.set_printing(true)
+  plumb = tab.attribute(css(".cover .plumb:last-of-type text"), "style")
+  expect points(tab, ".cover > .map", number_in(plumb)) >= 7.0
+
+  map = ".leaf:nth-of-type(2) > .map"
+  size = tab.attribute(css("{map} .label-ruler:last-of-type"), "font-size")
+  expect points(tab, map, number_in(size)) >= 7.0
+
+  labels = tab.bounding_boxes(css("{map} .label-ruler"))
+  frame = tab.bounding_box(css(map))
+  expect labels.all(it => holds_words(frame, it) and labels.count(other => other.overlaps(it)) == 1)
+  expect Set.of(tab.texts(css("{map} .label-ruler"))).size >= 24 + 18
+}
+
+// A line of a note is 1.15 times its type, so 9 point gives 13.8 pixels.
+test "printed notes are at least 9 point" {
+  tab = printing("Print map and room key")
+  tab.resize(718, 1047)
+  notes = tab.bounding_boxes(css(".leaf :is(.note, .sight)"))
+  expect notes.size > 27 and notes.all(it => it.height > 13.7)
 }

@@ -3,6 +3,7 @@
 import ./ink/drawing { Drawing }
 import ./ink/geometry { Point, center_of }
 import ./ink/pen { hundredths }
+import ./ink/print_size { legible_size }
 import ./map { Ink }
 import ./rules/chart { Chart }
 import ./rules/grid { Area, Floor }
@@ -13,20 +14,33 @@ const lean = 45
 const squash = 42
 const spacing = 44
 
+// Of the grid reference on a plumb line, in hundredths of a square.
+const reference_size = 90
+
 // Where a point of a floor is drawn, in hundredths of a square.
 fn project(point: Point, floor: Floor, frame: Area) -> (Int, Int) {
   (x, y) = (hundredths(point.x), hundredths(point.y))
   (x - y * lean / 100, y * squash / 100 + floor * frame.height * spacing)
 }
 
-fn bounds(frame: Area) -> Text {
-  (left, top) = (frame.left * 100 - frame.bottom() * lean, frame.top * squash)
-  (width, height) = (frame.width * 100 + frame.height * lean, frame.height * (squash + 2 * spacing))
-  "{left - 40} {top - 40} {width + 80} {height + 110}"
+fn extent(frame: Area) -> (Int, Int) {
+  (frame.width * 100 + frame.height * lean + 80, frame.height * (squash + 2 * spacing) + 110)
 }
 
-pub view Stack(charts: [Chart], drawings: [Drawing], on.choose: Floor) {
+fn bounds(frame: Area) -> Text {
+  (left, top) = (frame.left * 100 - frame.bottom() * lean, frame.top * squash)
+  (width, height) = extent(frame)
+  "{left - 40} {top - 40} {width} {height}"
+}
+
+pub view Stack(charts: [Chart], drawings: [Drawing], is_printed: Bool = false, on.choose: Floor) {
   frame = drawings.first()?.frame else return
+  (width, height) = extent(frame)
+  lettering = if is_printed {
+    max(reference_size, legible_size(width, height))
+  } else {
+    reference_size
+  }
 
   <svg
     class="map"
@@ -39,7 +53,9 @@ pub view Stack(charts: [Chart], drawings: [Drawing], on.choose: Floor) {
         <Level drawing={drawings[chart.floor]} floor={chart.floor} latest={chart.latest}/>
       </g>
     }
-    for chart in charts key chart.floor { <PlumbLines chart={chart} frame={frame}/> }
+    for chart in charts key chart.floor {
+      <PlumbLines chart={chart} frame={frame} lettering={lettering}/>
+    }
   </svg>
 }
 
@@ -74,7 +90,7 @@ view Level(drawing: Drawing, floor: Floor, latest: Int?) {
   <text class="upright level-title" x={start} y={middle}>{floor_title(floor)}</text>
 }
 
-view PlumbLines(chart: Chart, frame: Area) {
+view PlumbLines(chart: Chart, frame: Area, lettering: Int) {
   drop = frame.height * spacing
 
   // A line says where the stairs lead, so the party's map has none until they're taken.
@@ -84,7 +100,9 @@ view PlumbLines(chart: Chart, frame: Area) {
       <line y2={drop}/>
       <circle r="24"/>
       <circle cy={drop} r="24"/>
-      <text class="upright" y={drop / 2}>{grid_reference(chart.site, stair.square)}</text>
+      <text class="upright" y={drop / 2} style.font-size="{lettering}px">
+        {grid_reference(chart.site, stair.square)}
+      </text>
     </g>
   }
 }

@@ -3,7 +3,7 @@ import ../rules/chart { Chart, Door }
 import ../rules/grid { Area, Square }
 import ../rules/names { letter, not_reached, room_number }
 import ./geometry { Point, at, bearing, center_of, center_of_area, east, heading, rectangle, south }
-import ./pen { Pen, Sheet }
+import ./pen { Label, Lettering, Sheet }
 import ./signpost
 
 // A ring round a room's number marks where the party has been.
@@ -117,25 +117,39 @@ fn draw_way_in(edit sheet: Sheet, entrance: [Square]) {
   )
 }
 
+// Half of the border's width and height.
+fn border_reach(bounds: Area) -> (F64, F64) {
+  (F64(bounds.width) / 2.0 + 1.25, F64(bounds.height) / 2.0 + 1.25)
+}
+
 fn draw_border(edit sheet: Sheet, bounds: Area, site: Area) {
-  (across, down) = (F64(bounds.width) / 2.0 + 1.25, F64(bounds.height) / 2.0 + 1.25)
-  center = center_of_area(bounds)
-  sheet.pen(:detail).shape(rectangle(center, east, across, down))
-  for side in [-1.0, 1.0] {
+  (across, down) = border_reach(bounds)
+  sheet.pen(:detail).shape(rectangle(center_of_area(bounds), east, across, down))
+  for label in rulers(bounds, site, Lettering.ruler.size) {
+    sheet.write(label.text, :ruler, label.at)
+  }
+}
+
+// The numbers and letters round the border, placed for lettering of this size. If they'd be too
+// large to stand side by side, they take turns with those on the opposite edge.
+pub fn rulers(bounds: Area, site: Area, size: Int) -> List<Label> {
+  (across, down) = border_reach(bounds)
+  (center, offset) = (center_of_area(bounds), F64(size) / 100.0)
+  takes_turns = size > 80
+  var labels = List<Label>()
+  for turn, side in [-1.0, 1.0] {
     for column in 0..site.width {
-      sheet.write(
-        "{column + 1}",
-        :ruler,
-        at(F64(site.left + column) + 0.5, center.y + side * (down + 0.38)),
-      )
+      if takes_turns and column % 2 != turn { continue }
+      place = at(F64(site.left + column) + 0.5, center.y + side * (down + offset))
+      labels.push(Label { at: place, text: "{column + 1}", lettering: :ruler })
     }
 
     for row in 0..site.height {
-      sheet.write(
-        letter(row),
-        :ruler,
-        at(center.x + side * (across + 0.38), F64(site.top + row) + 0.5),
-      )
+      if takes_turns and row % 2 != turn { continue }
+      place = at(center.x + side * (across + offset), F64(site.top + row) + 0.5)
+      labels.push(Label { at: place, text: letter(row), lettering: :ruler })
     }
   }
+
+  labels
 }
