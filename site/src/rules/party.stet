@@ -22,6 +22,7 @@ pub type Party {
   pub readonly latest: Int = 0,
   pub readonly deeds: List<Deed> = [],
 }
+  claim @entered.first() == 0 and @entered.has(@latest)
 
 pub fn Party.new() -> Party { Party {} }
 
@@ -84,8 +85,45 @@ pub fn Party.can(self, dungeon: Dungeon, deed: Deed) -> Bool {
   }
 }
 
-// A deed that's refused changes nothing.
+// Whether they hold the key of every locked door that this way steps on, or she has forced it.
+spec fn may_pass_its_locks(party: Party, dungeon: Dungeon, exit: Exit) -> Bool {
+  way_of(dungeon, exit) is some(link) and every i, lock in dungeon.locks {
+    if link.passes(lock.floor, lock.door) {
+      party.deeds.has(:find_key(i)) or party.deeds.has(:force(i))
+    }
+  }
+}
+
+// They came into each room by a way from one that they'd entered, got each key in a room that
+// they'd entered, and have been through no lock that they couldn't open.
+spec fn has_played_fair(party: Party, dungeon: Dungeon) -> Bool {
+  (every room in party.entered {
+    room == 0 or any deed in party.deeds { deed is :go(exit) and exit.to == room }
+  })
+    and every deed in party.deeds {
+      match deed {
+        :go(exit) => party.entered.has(exit.from)
+          and party.entered.has(exit.to)
+          and may_pass_its_locks(party, dungeon, exit)
+        :find_key(i) => dungeon.locks.get(i) is some(lock) and party.entered.has(lock.key_room)
+        else => true
+      }
+    }
+}
+
 pub fn Party.attempt(edit self, dungeon: Dungeon, deed: Deed) {
+  claim if has_played_fair(old self, dungeon) { has_played_fair(self, dungeon) }
+
+  // A deed that's refused changes nothing, and one that isn't is done.
+  claim if not (old self).can(dungeon, deed) { identical(self, old self) }
+  claim if (old self).can(dungeon, deed) {
+    if deed is :go(exit) { @latest == exit.to and @has_taken(exit) } else { @deeds.has(deed) }
+  }
+
+  // Nothing else is ever marked, nothing is forgotten, and no room's number changes.
+  claim @deeds == old @deeds or @deeds == old @deeds + [deed]
+  claim @entered == old @entered or @entered == old @entered + [@latest]
+
   if not @can(dungeon, deed) { return }
   if deed is :go(exit) {
     if not @entered.has(exit.to) { @entered.push(exit.to) }
@@ -100,8 +138,16 @@ pub fn Party.attempt(edit self, dungeon: Dungeon, deed: Deed) {
 
 // The party that has done as much of this as any party could.
 pub fn replay(dungeon: Dungeon, progress: Progress) -> Party {
+  claim has_played_fair(result, dungeon)
+  claim every deed in result.deeds { progress.deeds.has(deed) }
+
   var party = Party()
-  for deed in progress.deeds { party.attempt(dungeon, deed) }
+  for deed in progress.deeds {
+    invariant has_played_fair(party, dungeon)
+    invariant every done in party.deeds { progress.deeds.has(done) }
+
+    party.attempt(dungeon, deed)
+  }
 
   // They can go back to any room by the way that they took to it.
   if party.entered.has(progress.latest) { party.latest = progress.latest }
@@ -110,6 +156,36 @@ pub fn replay(dungeon: Dungeon, progress: Progress) -> Party {
 
 pub fn Progress.is_possible(self, dungeon: Dungeon) -> Bool {
   replay(dungeon, self).progress() == self
+}
+
+// The way in to a locked room is refused from either end, until they have its key or she forces it.
+pub proof fn locks_hold(dungeon: Dungeon, party: Party, lock: Int) {
+  require 0 <= lock < dungeon.locks.size
+    and not party.holds_key(lock)
+    and not party.has_forced(lock)
+
+  spec way_in = dungeon.layout.ways_in[dungeon.locks[lock].guards - 1]
+  claim not party.can(dungeon, :go(Exit { from: way_in.from, to: way_in.to }))
+  claim not party.can(dungeon, :go(Exit { from: way_in.to, to: way_in.from }))
+}
+
+// A secret way is refused until they've found its door at this end, or come through it.
+pub proof fn secrets_hold(dungeon: Dungeon, party: Party, exit: Exit) {
+  require not dungeon.layout.links().any(link => link.is_between(exit.from, exit.to))
+  claim if party.can(dungeon, :go(exit)) { party.has_found(exit) }
+}
+
+// Whatever they've done so far, take the first open room that they haven't entered. Either they can
+// walk into it by an open way, or there's a key that they can pick up. The keys soon run out, so
+// they can enter every open room without forcing a lock or finding a secret.
+pub proof fn can_always_go_on(dungeon: Dungeon, party: Party, room: Int) {
+  require 0 < room < dungeon.layout.rooms.size
+  require every earlier in 0..room { party.entered.has(earlier) }
+
+  spec exit = Exit { from: dungeon.layout.ways_in[room - 1].from, to: room }
+  claim not is_secret(dungeon, exit)
+  claim party.can(dungeon, :go(exit))
+    or any i in 0..dungeon.locks.size { party.can(dungeon, :find_key(i)) }
 }
 
 // Every way out of a room, including secret ones.

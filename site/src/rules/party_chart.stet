@@ -13,11 +13,59 @@ import ./stairs { Stair }
 // once the party has been that way.
 data Opening { exit: Exit, doorway: Doorway, door: Door?, is_secret: Bool, taken: List<Square>? }
 
+// Whether these are the squares of a way that the party has taken.
+spec fn was_walked(squares: [Square], dungeon: Dungeon, party: Party) -> Bool {
+  any exit: Exit {
+    party.has_taken(exit)
+      and way_of(dungeon, exit) is some(link)
+      and squares_from(link, exit.from) == squares
+  }
+}
+
+// Whether this is the doorway of a way out of an entered room, and a found one if it's secret.
+spec fn is_in_sight(doorway: Doorway, dungeon: Dungeon, party: Party) -> Bool {
+  any exit: Exit {
+    party.entered.has(exit.from)
+      and (not is_secret(dungeon, exit) or party.has_found(exit))
+      and way_of(dungeon, exit) is some(link)
+      and ends(squares_from(link, exit.from)).0 == doorway
+  }
+}
+
+// Whether these stairs are in an entered room, and say where they lead only if they've been taken.
+spec fn is_known(stair: Stair, dungeon: Dungeon, party: Party) -> Bool {
+  any exit: Exit {
+    party.entered.has(exit.from)
+      and way_of(dungeon, exit) is some(link)
+      and link.way == :stairs(stair.square)
+      and (stair.leads_to is none or party.has_taken(exit))
+  }
+}
+
 pub fn party_chart(dungeon: Dungeon, party: Party, floor: Floor) -> Chart {
+  // It has the entered rooms of this floor, each under their own number, and no others.
+  claim every number, position in party.entered {
+    if dungeon.rooms()[position].floor == floor {
+      any it in result.chambers { it.position == number }
+    }
+  }
+
+  claim every it in result.chambers {
+    party.entered.get(it.position) is some(position) and dungeon.rooms().get(position) == it.room
+  }
+
+  // Nothing else is on it that they haven't seen.
+  claim every squares in result.corridors { was_walked(squares, dungeon, party) }
+  claim every squares in result.secret_passages { was_walked(squares, dungeon, party) }
+  claim every it in result.stubs { is_in_sight(it.doorway, dungeon, party) }
+  claim every door in result.doors { is_in_sight(door.doorway, dungeon, party) }
+  claim every stair in result.stairs { is_known(stair, dungeon, party) }
+  claim result.key_tags == [] and result.lock_tags == [] and result.site == dungeon.layout.site
+
   (layout, rooms) = (dungeon.layout, dungeon.rooms())
   entered = party.entered.map(position => rooms[position])
   exits = party.entered.flat_map(position => exits_round(dungeon, position))
-  everywhere = exits.filter_map(exit => opening_at(dungeon, party, exit))
+  everywhere = openings_at(dungeon, party, exits)
   openings = everywhere.filter(opening => rooms[opening.exit.from].floor == floor)
   Chart {
     seed: dungeon.seed,
@@ -30,15 +78,15 @@ pub fn party_chart(dungeon: Dungeon, party: Party, floor: Floor) -> Chart {
     secret_passages: tunnels(openings.filter(opening => opening.is_secret), party),
     stubs: openings.filter_map(stub),
     doors: without_repeats(openings.filter_map(opening => opening.door)),
-    stairs: exits
-      .filter(exit => rooms[exit.from].floor == floor)
-      .filter_map(exit => stair_at(dungeon, party, exit)),
+    stairs: stairs_at(dungeon, party, exits.filter(exit => rooms[exit.from].floor == floor)),
     latest: party.number_of(party.latest),
   }
 }
 
 // A room's ways out, in an order that goes by where they leave it, and not by where they lead.
 fn exits_round(dungeon: Dungeon, position: Int) -> List<Exit> {
+  claim every exit in result { exit.from == position }
+
   exits_of(dungeon, position).sorted_by(exit => {
     squares = squares_from(way_of(dungeon, exit) else panic("every exit has a way"), position)
     square = squares[min(1, squares.size - 1)]
@@ -54,7 +102,23 @@ pub fn squares_from(link: Link, position: Int) -> List<Square> {
   }
 }
 
+spec fn is_seen(opening: Opening, dungeon: Dungeon, party: Party) -> Bool {
+  is_in_sight(opening.doorway, dungeon, party)
+    and (if opening.door is some(door) { door.doorway == opening.doorway })
+    and if opening.taken is some(squares) { was_walked(squares, dungeon, party) }
+}
+
+fn openings_at(dungeon: Dungeon, party: Party, exits: [Exit]) -> List<Opening> {
+  proved require every exit in exits { party.entered.has(exit.from) }
+  claim every opening in result { is_seen(opening, dungeon, party) }
+
+  exits.filter_map(exit => opening_at(dungeon, party, exit))
+}
+
 fn opening_at(dungeon: Dungeon, party: Party, exit: Exit) -> Opening? {
+  proved require party.entered.has(exit.from)
+  claim if result is some(opening) { is_seen(opening, dungeon, party) }
+
   link = try way_of(dungeon, exit)
   hides = is_secret(dungeon, exit)
   if link.is_stairs() or (hides and not party.has_found(exit)) { return none }
@@ -86,6 +150,8 @@ fn open_door_at(dungeon: Dungeon, link: Link, doorway: Doorway) -> DoorKind? {
 
 // But it's only drawn once. A secret door is in the wall, so each room has its own.
 fn without_repeats(doors: [Door]) -> List<Door> {
+  claim every door in result { doors.has(door) }
+
   doors.filter(
     door => door.kind == :secret
       or doors.first_where(other => other.doorway.outside() == door.doorway.outside()) == door
@@ -94,6 +160,10 @@ fn without_repeats(doors: [Door]) -> List<Door> {
 
 // Each runs from whichever of its rooms was entered first.
 fn tunnels(openings: [Opening], party: Party) -> List<List<Square>> {
+  claim every squares in result {
+    any opening in openings { opening.taken == squares }
+  }
+
   openings.filter_map(opening => {
     squares = try opening.taken
     is_first = try party.number_of(opening.exit.from) < try party.number_of(opening.exit.to)
@@ -110,7 +180,17 @@ fn ground(opening: Opening) -> List<Area> {
   (opening.taken else [opening.doorway.outside()]).map(Area.of)
 }
 
+fn stairs_at(dungeon: Dungeon, party: Party, exits: [Exit]) -> List<Stair> {
+  proved require every exit in exits { party.entered.has(exit.from) }
+  claim every stair in result { is_known(stair, dungeon, party) }
+
+  exits.filter_map(exit => stair_at(dungeon, party, exit))
+}
+
 fn stair_at(dungeon: Dungeon, party: Party, exit: Exit) -> Stair? {
+  proved require party.entered.has(exit.from)
+  claim if result is some(stair) { is_known(stair, dungeon, party) }
+
   link = try way_of(dungeon, exit)
   :stairs(square) = link.way else return none
   Stair {
