@@ -142,12 +142,7 @@ pub fn replay(dungeon: Dungeon, progress: Progress) -> Party {
   claim every deed in result.deeds { progress.deeds.has(deed) }
 
   var party = Party()
-  for deed in progress.deeds {
-    invariant has_played_fair(party, dungeon)
-    invariant every done in party.deeds { progress.deeds.has(done) }
-
-    party.attempt(dungeon, deed)
-  }
+  for deed in progress.deeds { party.attempt(dungeon, deed) }
 
   // They can go back to any room by the way that they took to it.
   if party.entered.has(progress.latest) { party.latest = progress.latest }
