@@ -1,9 +1,11 @@
 // An evening's exploring, as she and her players see it.
+import json
 import test_tabs { BrowserTab, css, open_tab }
 import ./app { on_every_floor, strokes }
 import ./pins { players_files }
 import ./rules/names { not_reached }
-import ./rules/work { in_the_crypts }
+import ./rules/party { Progress, walk }
+import ./rules/work { Work, in_the_crypts }
 
 with test_tabs
 
@@ -90,4 +92,11 @@ test "the dungeon holds still while they explore, and Undo brings them back afte
   tab.click("Stop exploring")
   tab.click("Start exploring")
   expect their_numbers(tab) == ["1"]
+}
+
+test "a save with progress that no party could have made shows only what one could have seen" {
+  tab = open_tab("/")
+  progress = Progress { deeds: walk([1, 2]) + walk([1, 5, 6]), latest: 99 }
+  tab.store(:local, "work", json.encode(Work { progress }))
+  expect their_numbers(tab) == ["1", "2"] and tab.is_visible("Stop exploring")
 }

@@ -1,7 +1,9 @@
 import ../rules/chart { Door, Tag, masters_chart }
 import ../rules/dungeon { Dials, grown, overflowing_dungeon, pinned_recipe }
 import ../rules/names { grid_reference }
-import ../rules/party { Deed, after, down_to_the_crypts, through_secret_door, walk, wanderers }
+import ../rules/party {
+  Deed, Tries, after, down_to_the_crypts, through_secret_door, walk, wanderers,
+}
 import ../rules/party_chart { party_chart, with_party }
 import ../rules/plan { Branching }
 import ../rules/recipe { OpenRecipe }
@@ -215,7 +217,7 @@ test "even two signposts in a tiny room keep off its walls" {
   expect over_walls(masters_chart(grown(Recipe { open, secrets: 9 }), floor)) == []
 }
 
-test "in any dungeon, no signpost covers a wall on any copy" (dials: Dials, tries: u8) {
+test "in any dungeon, no signpost covers a wall on any copy" (dials: Dials, tries: Tries) {
   set_time_limit(120s)
   dungeon = grown(Dials { ..dials, loops: 12 }.recipe())
   party = wanderers(dungeon, tries)

@@ -1,4 +1,4 @@
-import random { Rng }
+import random
 import ./dungeon { Dials, grown }
 import ./recipe { Recipe }
 
@@ -91,11 +91,14 @@ fn every_deed(dungeon: Dungeon, party: Party) -> List<Deed> {
   deeds
 }
 
-// A party that has tried this many things at random, some of which were refused.
-pub fn wanderers(dungeon: Dungeon, tries: Int) -> Party {
+pub type Tries = Int where 0 <= it <= 80
+
+// A party that has done this many things at random, or else all that there is to do.
+pub fn wanderers(dungeon: Dungeon, tries: Tries) -> Party {
   var party = Party(), rng = random.new(dungeon.seed)
   for _ in 0..tries {
-    fresh = every_deed(dungeon, party).filter(deed => not party.deeds.has(deed))
+    fresh = every_deed(dungeon, party)
+      .filter(deed => party.can(dungeon, deed) and not (deed is :go(way) and party.has_taken(way)))
     party.attempt(dungeon, rng.choice(fresh) else break)
   }
 
@@ -116,7 +119,7 @@ pub fn explore_fairly(edit party: Party, dungeon: Dungeon) {
 
 test "wherever a party has got to, it's saved whole, and can go on to every key and open room" (
   dials: Dials,
-  tries: u8,
+  tries: Tries,
 ) {
   set_time_limit(120s)
   dungeon = grown(dials.recipe())

@@ -2,8 +2,8 @@ import ./chart { players_chart }
 import ./dungeon { Dials, grown, with_rest_changed }
 import ./names { grid_reference, room_number }
 import ./party {
-  Deed, after, down_to_the_crypts, exit, explore_fairly, force_lock_a, through_secret_door, walk,
-  wanderers,
+  Deed, Tries, after, down_to_the_crypts, exit, explore_fairly, force_lock_a, through_secret_door,
+  walk, wanderers,
 }
 import ./recipe { OpenRecipe, Recipe }
 import ./work { Work }
@@ -103,8 +103,6 @@ test "the first view is the same with no secrets, nine secrets or no loops" {
     each(Recipe { secrets: 0 }, Recipe { secrets: 9 }, Recipe { open: OpenRecipe { loops: 0 } })
   expect all_floors(grown(other), Party()) == all_floors(grown(Recipe {}), Party())
 }
-
-type Tries = Int where 0 <= it <= 60
 
 test "their map is the same in a dungeon that differs in all that they haven't seen" (
   dials: Dials,
