@@ -67,7 +67,7 @@ pub fn draw_door(edit sheet: Sheet, door: Door) {
 // An arrowhead at the open end of a way that hasn't been taken.
 pub fn draw_onward(edit sheet: Sheet, center: Point, outward: Point) {
   sheet.pen(:onward).line(
-    [(0.3, -0.26), (0.48, 0.0), (0.3, 0.26)].map(
+    [(0.28, -0.26), (0.41, 0.0), (0.28, 0.26)].map(
       ((along, across)) => center.moved(outward, along).moved(outward.leftward(), across)
     )
   )
