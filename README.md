@@ -80,8 +80,8 @@ into the rock that's left over, and the players' copy is drawn from what was the
 
 **A pinned room is never lost without her being told.** A pinned open room never moves, and a pinned
 secret room gives way, as the next section says.
-- Proved (`rules/work.stet`): Regrow and every dial keep all the pins, and put the secret ones in the
-  recipe. All but the Secrets dial put the open ones in too.
+- Proved (`rules/work.stet`): Regrow and every dial keep all the pins. Unless she's exploring, they put
+  the secret ones in the recipe, and all but the Secrets dial put the open ones in too.
 - Proved (`rules/work.stet`): given a dungeon's rooms, the list of those left out has every pin that
   isn't among them. That her screen shows the list for her dungeon is only tested.
 - Proved (`rules/work.stet`): pinning or unpinning a room keeps every other room's pin, unless both
@@ -91,6 +91,28 @@ secret room gives way, as the next section says.
 - Checked every time a dungeon is grown: every secret room has a passage that can be walked.
 - Only tested: that the room itself gets pinned, that pinned open rooms stay, and that a moved room
   keeps its furniture and treasure. Finding a secret room's place is tested against a plain model.
+
+**The party never passes a lock without its key unless she forces it, and can always go on.**
+- Proved (`rules/party.stet`): the way in to a locked room is refused from either end until they have
+  its key or it's forced. Whatever a save or a link says, they've been through no lock that they
+  couldn't open, and have each key from a room that they've entered.
+- Proved (`rules/party.stet`): whatever they've done, either they can walk into the first open room
+  that they haven't entered, by an open way, or there's a key that they can pick up. No deed undoes
+  another, so they can enter every open room without forcing a lock or finding a secret.
+- Proved (`rules/work.stet`): while she's exploring, Regrow and the dials change nothing, and pinning
+  a room changes neither the recipe nor the progress. A link opens only if its progress can be played
+  through again, deed for deed.
+- Only tested: that the room key lists every way out, and that its buttons do what they say.
+
+**Nothing that the party hasn't seen changes their map,** apart from the size of the sheet.
+- Proved (`rules/party_chart.stet`): their chart has just the entered rooms, under their numbers, and
+  no keys. Each corridor or passage on it has been taken. Each door or unfinished way is a way out of
+  an entered room, and a found one if it's secret. Its stairs are in entered rooms, and say where they
+  lead only once taken.
+- Only tested: that the chart is the same, even in its order, in a dungeon whose unseen rooms,
+  corridors, loops and secrets differ. The ink is given nothing but the chart.
+- Only tested: that all they've seen is on it, with the right kind of door, how the sheet grows, and
+  that the screen, the printout and the saved file use that map.
 
 No proof covers a call that panics, as a failed check does. All the rest is only tested, including
 that a dungeon is found at all, that it matches the dials, and what the room key says.
@@ -122,16 +144,25 @@ that a dungeon is found at all, that it matches the dials, and what the room key
 - Pinning changes nothing until you regrow or turn a dial. If the pinned open rooms are hard to join
   up, the dungeon gains a few rooms, and the Size dial says so. If they can't be, the page says so,
   and another Regrow usually works.
-- A stair's sign keeps off the walls, and a key keeps away from a secret door's S. In the order of
-  discoveries, no key or lock touches another, or has a line under it.
+- Whether a way's first square has a door is something that the party can see, though the generator
+  decides it partly by the corridor's length.
+- A press that would change nothing, such as taking the same way into the latest room again, isn't a
+  step of Undo. A save that was edited by hand counts for as much of it as a party could have done.
+- Her own window turns to the latest room's floor too, unless it's on All three. Her printout and her
+  saved floors have the party's rooms ringed. Their legend has a secret door only once one is found.
+- A stair's sign keeps off the walls, even if it has to go outside a cramped room, and a key keeps
+  away from a secret door's S. In the order of discoveries, no key or lock touches another, or has a
+  line under it.
 - On paper, notes are at least 9 point and grid references at least 7, and every map gives its scale.
+  That's for A4 or Letter at full size. On the very largest sheets, the references take turns between
+  opposite edges.
 - A link or a saved dungeon holds a recipe, not a map. Changing the generator changes what it grows.
 
 ## The code
 
-All of it is in site/src. `rules/` grows a dungeon, starting from `dungeon.stet`, and `ink/` turns a
-chart of one floor into strokes. Neither has any vars or views. `desk.stet` has the page's state, and
-the other files are its views.
+All of it is in site/src. `rules/` grows a dungeon, starting from `dungeon.stet`, and explores it, in
+`party.stet`. `ink/` turns a chart of one floor into strokes. Neither has any vars or views.
+`desk.stet` has the page's state, and the other files are its views.
 
 The page uses Stet's look, icons, tabs, toasts, tooltips, shortcuts and extra/zoomable. It leaves out
 extra/undo, since its history can't be saved; extra/data_table, since the room key is prose in a fixed
