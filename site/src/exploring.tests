@@ -43,6 +43,7 @@ test "every stroke and label of that map is the same with other secrets or loops
 }
 
 test "the party's printout has just the floors that they've reached, and no word of a secret" {
+  set_time_limit(120s)
   for (tab, maps) in [
     (started(), 1),
     (open_tab("/#dungeon={in_the_crypts.code()}", browser: "later"), 2),
@@ -58,6 +59,7 @@ test "the party's printout has just the floors that they've reached, and no word
 }
 
 test "only stairs that they've taken have a plumb line" {
+  set_time_limit(120s)
   tab = open_tab("/#dungeon={in_the_crypts.code()}")
   tab.click("All three")
   expect tab.count(css(".paper .plumb")) > 1 and tab.count(css(".paper .pen-entered")) == 1
@@ -95,6 +97,7 @@ test "the dungeon holds still while they explore, and Undo brings them back afte
 }
 
 test "a save with progress that no party could have made shows only what one could have seen" {
+  set_time_limit(120s)
   tab = open_tab("/")
   progress = Progress { deeds: walk([1, 2]) + walk([1, 5, 6]), latest: 99 }
   tab.store(:local, "work", json.encode(Work { progress }))

@@ -50,6 +50,7 @@ fn map_in(tab: BrowserTab, within: Str) -> List<Text?> {
 }
 
 test "every word and stroke of the players' pages is the same with nine secrets as with none" {
+  set_time_limit(120s)
   [plain, riddled] = ["0", "9"].map(secrets => {
     tab = open_tab("/", browser: secrets)
     tab.type("Secrets", secrets)

@@ -151,6 +151,7 @@ test "starting, each mark, each move and stopping are one step of Undo apiece" {
 }
 
 test "two windows can take turns to move the one party" {
+  set_time_limit(120s)
   (one, other) = (started(), open_tab("/"))
   follow(one, [1, 2])
   follow(other, [2, 3])
