@@ -16,8 +16,8 @@ It's written in Stet, whose pages are experimental. It has only been tried in Ch
   new dungeon. Undo goes back through the last 100 changes, even after a reload or from another tab.
 - **Pin** a room, on the map or in the room key, and it keeps its place, shape and name while the
   rest regrows. Its number, doors and stairs may change, and a secret room may move to make way.
-- **Choose a room** to trace the way to it. **All three** stacks the floors, with a plumb line for
-  each flight of stairs.
+- **Choose a room** to trace the way to it, or to **bring a key** there. **All three** stacks the
+  floors, with a plumb line for each flight of stairs.
 - **Print** your map and room key, or the players' copy. For a screen that faces the table, choose
   Players' copy and then **Show only the map**.
 - **Save floor** downloads an SVG of the copy that's showing. **Copy link** shares the whole
@@ -26,12 +26,31 @@ It's written in Stet, whose pages are experimental. It has only been tried in Ch
 - **Start exploring** to run the evening from the page. Each room that the party has entered lists its
   ways out in the room key, and the players' copy becomes a map of just what they've seen.
 
+## Moving a key
+
+- The chosen room's entry offers each key that's elsewhere. One press brings it, from any floor, and
+  it takes that room's hiding place. Her map, the room key, the order of discoveries and her printout
+  follow, and the party finds it there. The players' copy doesn't change.
+- **A move that would leave a key out of reach is refused,** as the brief requires. So a key can't go
+  behind its own door, behind a door whose key can't be had without it, or in a secret room. A secret
+  passage round the lock doesn't count, since the party may never find it.
+- A room that has two keys refuses another, and no key moves while she's exploring. The entry says why
+  beside each key that's refused. Any other move is allowed, even to a room that's numbered after the
+  lock. That key's line then runs leftward in the order of discoveries, and no room is renumbered.
+- The end of a branch has treasure unless the key that was first hidden there is in it. So a room keeps
+  its treasure when it gains a key, and is as it was once its own key comes back.
+- A move is one step of Undo, is saved, and goes in a link. Pinning and the Secrets dial keep her moves.
+  Regrow and the other dials hide the keys afresh.
+- A link with keys where she couldn't have put them is damaged. In a save that was edited by hand, such
+  keys are all back where they were first hidden.
+
 ## Exploring
 
 - The party starts in room 1. One press takes it along a way out of any room that it has entered.
   In such a room she can mark a key or a secret door as found, or a lock as forced.
 - A locked way is refused from either end until they hold its key or she forces it. A secret way is
-  refused until the door at that end is found, and taking it finds the other.
+  refused until the door at that end is found, and taking it finds the other. It's still listed as
+  secret afterward.
 - Regrow, R and the dials are off meanwhile. Starting, stopping, and each move or mark is one step of
   Undo. Progress is saved, and goes in a link. A link with progress that no party could have made is
   damaged.
@@ -150,9 +169,9 @@ that a dungeon is found at all, that it matches the dials, and what the room key
   step of Undo. A save that was edited by hand counts for as much of it as a party could have done.
 - Her own window turns to the latest room's floor too, unless it's on All three. Her printout and her
   saved floors have the party's rooms ringed. Their legend has a secret door only once one is found.
-- A stair's sign keeps off the walls, even if it has to go outside a cramped room, and a key keeps
-  away from a secret door's S. In the order of discoveries, no key or lock touches another, or has a
-  line under it.
+- A stair's sign keeps off the walls, even if it has to go outside a cramped room. A key lies inside
+  its room, clear of the number and of any other key, and keeps away from a secret door's S. In the
+  order of discoveries, no key or lock touches another, or has a line under it.
 - On paper, notes are at least 9 point and grid references at least 7, and every map gives its scale.
   That's for A4 or Letter at full size. On the very largest sheets, the references take turns between
   opposite edges.
