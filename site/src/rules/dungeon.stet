@@ -18,7 +18,7 @@ pub type Dungeon {
   pub readonly secrets: Secrets,
 } where secrets.are_joined_to(layout)
   claim every lock in @locks {
-    keys.bars_its_corridor(@layout, lock) and keys.is_fair(@layout, lock)
+    keys.bars_its_corridor(@layout, lock) and 0 <= lock.key_room < @layout.rooms.size
   }
   claim keys.keys_are_outside_their_doors(@layout, @locks)
   claim keys.nobody_gets_stuck(@layout, @locks)
@@ -44,6 +44,16 @@ pub fn Dungeon.route_to(self, position: Int) -> List<Link> {
 pub fn Dungeon.locks_before(self, position: Int) -> List<Int> {
   @route_to(position)
     .filter_map(link => @locks.find_where(lock => lock.guards == link.to).map(i => Int(i)))
+}
+
+pub fn Dungeon.key_rooms(self) -> List<Int> { @locks.map(lock => lock.key_room) }
+
+// The same dungeon with its keys in these rooms, or none if they can't go there.
+pub fn Dungeon.with_keys_in(self, rooms: [Int]) -> Dungeon? {
+  if rooms.size != @locks.size { return none }
+  locks = keys.with_key_rooms(@locks, rooms)
+  if not keys.are_well_hidden(@layout, locks) { return none }
+  Dungeon { ..self, locks }
 }
 
 const attempts = 16

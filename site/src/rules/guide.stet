@@ -42,11 +42,12 @@ fn story_notes(dungeon: Dungeon, position: Int, room: Room) -> List<Note> {
   [Note { topic: :encounter, text: encounter(room) else return [] }]
 }
 
-// Every branch of the plan ends in something: the finale, a key, or else treasure.
+// Every branch of the plan ends in something: the finale, a key, or else treasure. Only the key
+// that was first hidden there takes the treasure's place, so a room that gains one loses nothing.
 fn treasure_notes(dungeon: Dungeon, position: Int, room: Room) -> List<Note> {
   has_purpose = position == dungeon.layout.rooms.size - 1
     or dungeon.layout.ways_in.any(link => link.from == position)
-    or dungeon.locks.any(lock => lock.key_room == position)
+    or dungeon.locks.any(lock => lock.first_key_room == position and lock.key_room == position)
   if has_purpose { [] } else { [Note { topic: :treasure, text: treasure(room) }] }
 }
 

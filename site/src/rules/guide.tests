@@ -1,4 +1,5 @@
 import ./dungeon { overflowing_dungeon, small_dungeon }
+import ./key_move { opening_dungeon }
 
 fn notes_on(floor: Floor) -> List<Text> {
   entries_on(small_dungeon(), floor).flat_map(
@@ -49,4 +50,31 @@ test "there's treasure in secret rooms, and in dead ends that have nothing else"
 test "a secret door at the edge of the site has a reference that's on the map" {
   notes = entries_on(overflowing_dungeon(), 0)[0].notes.map(note => note.text)
   expect notes.has("A secret door in the north wall, at A4, leads to 8.")
+}
+
+fn every_entry(dungeon: Dungeon) -> List<Entry> {
+  entries_on(dungeon, 0) + entries_on(dungeon, 1) + entries_on(dungeon, 2)
+}
+
+// What's hidden in a room of the opening dungeon, after these moves.
+fn hidden_in(number: Int, moves: [(Str, Int)]) -> List<Topic> {
+  every_entry(opening_dungeon(moves))
+    .filter(entry => entry.position == number - 1)
+    .flat_map(entry => entry.notes.map(note => note.topic))
+    .filter(topic => topic is :key | :treasure)
+}
+
+test "a room that gains a key keeps its treasure, and a branch that loses its key gains some" {
+  expect hidden_in(13, []) == [Topic.treasure] and hidden_in(14, []) == [Topic.key]
+  expect hidden_in(13, [("B", 13)]) == [Topic.treasure, :key]
+  expect hidden_in(14, [("B", 13)]) == [Topic.treasure]
+  expect hidden_in(14, [("B", 13), ("C", 14)]) == [Topic.treasure, :key]
+
+  // Room 4 had no treasure to keep, and room 2 isn't the end of a branch.
+  expect hidden_in(4, [("B", 4)]) == [Topic.key, :key]
+  expect hidden_in(2, [("A", 2), ("A", 3)]) == []
+}
+
+test "once a key is brought back, every note is as it was" {
+  expect every_entry(opening_dungeon([("B", 13), ("B", 14)])) == every_entry(opening_dungeon([]))
 }

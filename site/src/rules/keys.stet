@@ -3,8 +3,11 @@ import random { Rng }
 import ./grid { Floor, Square }
 import ./layout { Layout }
 
-// A locked door, on the way in to the room that it `guards`.
-pub data Lock { floor: Floor, door: Square, guards: Int, key_room: Int }
+pub const most_keys_in_a_room = 2
+
+// A locked door, on the way in to the room that it `guards`. Its key is where it was first hidden,
+// unless she has moved it.
+pub data Lock { floor: Floor, door: Square, guards: Int, key_room: Int, first_key_room: Int }
 
 // The key's room is discovered before any room whose way in crosses the door's square.
 pub spec fn is_fair(layout: Layout, lock: Lock) -> Bool {
@@ -31,7 +34,8 @@ pub fn hide_keys(layout: Layout, guarded: [Int], edit rng: Rng) -> List<Lock> {
     (floor, door) = (way_in.floor, squares[1])
     latest = layout.ways_in.find_where(link => link.passes(floor, door))
       else panic("the door is on its own corridor")
-    locks.push(Lock { floor, door, guards, key_room: hiding_room(layout, locks, latest, edit rng) })
+    key_room = hiding_room(layout, locks, latest, edit rng)
+    locks.push(Lock { floor, door, guards, key_room, first_key_room: key_room })
   }
 
   locks
@@ -56,6 +60,40 @@ fn appeal(layout: Layout, locks: [Lock], latest: Int, room: Int) -> Int {
   if room == layout.ways_in[latest].from { return -100 }
   is_dead_end = not layout.ways_in.any(link => link.from == room)
   room - latest + if is_dead_end { 6 } else { 0 }
+}
+
+// The same locks, with a key in each of these rooms.
+pub fn with_key_rooms(locks: [Lock], rooms: [Int]) -> List<Lock> {
+  require rooms.size == locks.size
+
+  List.filled_by(locks.size, i => Lock { ..locks[i], key_room: rooms[i] })
+}
+
+// Whether she may have the keys where these locks say.
+pub fn are_well_hidden(layout: Layout, locks: [Lock]) -> Bool {
+  locks.all(lock => 0 <= lock.key_room < layout.rooms.size)
+    and locks.all(lock => keys_in(locks, lock.key_room) <= most_keys_in_a_room)
+    and not explorable(layout, locks).has(false)
+}
+
+pub fn keys_in(locks: [Lock], room: Int) -> Int { locks.count(lock => lock.key_room == room) }
+
+// For each room, whether a party that sets out with no keys and finds no secrets can get there.
+// Each round takes them one link further, and there can't be more of those than there are rooms.
+pub fn explorable(layout: Layout, locks: [Lock]) -> List<Bool> {
+  var reached = List.filled_by(layout.rooms.size, room => room == 0)
+  for _ in 0..layout.rooms.size {
+    reached = List.filled_by(
+      reached.size,
+      room => room == 0 or {
+        way_in = layout.ways_in[room - 1]
+        reached[way_in.from]
+          and locks.all(lock => reached[lock.key_room] or not way_in.passes(lock.floor, lock.door))
+      },
+    )
+  }
+
+  reached
 }
 
 // Whether someone who sets out from the first room can get to `room` by at most `moves` links,
