@@ -43,7 +43,7 @@ test "each symbol is drawn on its own square" {
   expect drawing.words(:room_number) == ["7 at 350 450"]
   expect drawing.words(:secret_mark) == ["S at 350 150"]
   expect drawing.words(:lock_letter) == ["B at 650 450"]
-  expect drawing.words(:key_letter) == ["C at 525 650"]
+  expect drawing.words(:key_letter) == ["C at 550 650"]
   expect drawing.words(:stair_sign) == ["▼12 at 270 650"]
   expect drawing.words(:ruler).has("2 at 150 -163") and drawing.words(:ruler).has("G at -163 650")
   expect drawing.path(:stairs_down).starts_with("M104 604L196 604L196 696L104 696Z")

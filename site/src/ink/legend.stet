@@ -4,6 +4,7 @@ import ../rules/grid { Area, Square }
 import ../rules/room { Doorway }
 import ./drawing { Drawing }
 import ./geometry { center_of, east }
+import ./key_place { Key }
 import ./pen { Sheet }
 import ./symbols { draw_door, draw_key, draw_onward, draw_padlock, draw_stairs }
 
@@ -47,7 +48,8 @@ pub fn sample(symbol: Symbol) -> Drawing {
     :locked_door => draw_door(edit sheet, door_of(:locked))
     :secret_door => draw_door(edit sheet, door_of(:secret))
     :padlock => draw_padlock(edit sheet, center_of(square), "A")
-    :key => draw_key(edit sheet, center_of(square), "A")
+    :key =>
+      draw_key(edit sheet, Key { lock: 0, bow: center_of(square).moved(east, -0.25), toward: east })
     :stairs_down | :stairs_up => draw_stairs(edit sheet, center_of(square), symbol == :stairs_down)
     :untaken => draw_onward(edit sheet, center_of(square).moved(east, -0.35), east)
     :entered => sheet.pen(:entered).circle(center_of(square), 0.44)

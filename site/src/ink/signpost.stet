@@ -3,6 +3,7 @@ import ../rules/chart { Chart }
 import ../rules/grid { Square }
 import ../rules/stairs { Stair }
 import ./geometry { Point, at, bearing, center_of, center_of_area, east, rectangle, surrounds }
+import ./key_place { Key }
 import ./pen { Label, hundredths }
 import ./walls { room_outline }
 
@@ -41,20 +42,22 @@ fn mark_of(label: Label) -> Mark {
   size = F64(label.lettering.size) / 100.0
   match label.lettering {
     :stair_sign => Mark { center: label.at, across: half_width + 0.03, down: half_height + 0.03 }
-    :key_letter => Mark { center: label.at.moved(east, 0.29), across: 0.71, down: 0.42 }
     :lock_letter => Mark { center: label.at, across: 0.5, down: 0.7 }
     else => Mark { center: label.at, across: 0.3 * size * F64(label.text.size), down: 0.36 * size }
   }
 }
 
 // Of the best places that cover nothing, it takes the one that has the most space.
-pub fn place_for(stair: Stair, chart: Chart, labels: [Label]) -> Point {
+pub fn place_for(stair: Stair, chart: Chart, labels: [Label], keys: [Key]) -> Point {
   center = center_of(stair.square)
   chamber = chart.chambers.first_where(it => it.room.has(stair.square))
     else panic("stairs are always in a room")
   walls = room_outline(chamber.room)
   stairs = chart.stairs.map(it => Mark { center: center_of(it.square), across: 0.5, down: 0.5 })
-  marks = (stairs + labels.map(mark_of)).filter(mark => mark.center.minus(center).length() < 5.5)
+  brass = keys.flat_map(Key.circles)
+    .map(it => Mark { center: it.center, across: it.radius, down: it.radius })
+  marks =
+    (stairs + brass + labels.map(mark_of)).filter(mark => mark.center.minus(center).length() < 5.5)
   busy = marks.map(mark => mark.center).filter(point => point != center)
     + chart.corridors.flat_map(squares => squares.map(center_of))
 

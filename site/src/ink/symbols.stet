@@ -3,6 +3,7 @@ import ../rules/chart { Chart, Door }
 import ../rules/grid { Area, Square }
 import ../rules/names { letter, not_reached, room_number }
 import ./geometry { Point, at, bearing, center_of, center_of_area, east, heading, rectangle, south }
+import ./key_place { Key, lay_keys }
 import ./pen { Label, Lettering, Sheet }
 import ./signpost
 
@@ -35,14 +36,13 @@ pub fn mark(edit sheet: Sheet, chart: Chart) {
     draw_padlock(edit sheet, center_of(tag.square), letter(tag.lock))
   }
 
-  for tag in chart.key_tags {
-    draw_key(edit sheet, center_of(tag.square), letter(tag.lock))
-  }
+  keys = lay_keys(chart)
+  for key in keys { draw_key(edit sheet, key) }
 
   for stair in chart.stairs {
     draw_stairs(edit sheet, center_of(stair.square), stair.goes_down)
     beyond = stair.leads_to else continue
-    center = signpost.place_for(stair, chart, sheet.labels)
+    center = signpost.place_for(stair, chart, sheet.labels, keys)
     draw_signpost(edit sheet, center, stair.goes_down, beyond)
   }
 }
@@ -101,11 +101,10 @@ const key_blade = [
   at(0.6, 0.26), at(0.6, 0.1),
 ]
 
-pub fn draw_key(edit sheet: Sheet, center: Point, name: Str) {
-  bow = center.moved(east, -0.25)
-  ring = List.filled_by(23, i => bow.moved(bearing(F64(i + 1) / 24.0), 0.42))
-  sheet.pen(:brass).shape(ring + key_blade.map(corner => bow.moved(corner, 1.0)))
-  sheet.write(name, :key_letter, bow)
+pub fn draw_key(edit sheet: Sheet, key: Key) {
+  ring = List.filled_by(23, i => at(0.0, 0.0).moved(bearing(F64(i + 1) / 24.0), 0.42))
+  sheet.pen(:brass).shape((ring + key_blade).map(offset => key.point(offset)))
+  sheet.write(letter(key.lock), :key_letter, key.bow)
 }
 
 fn draw_way_in(edit sheet: Sheet, entrance: [Square]) {

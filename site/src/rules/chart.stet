@@ -187,7 +187,7 @@ pub fn masters_chart(dungeon: Dungeon, floor: Floor) -> Chart {
     if lock.floor == floor { lock_tags.push(Tag { square: lock.door, lock: i }) }
     room = rooms[lock.key_room]
     if room.floor == floor {
-      key_tags.push(Tag { square: key_square(room, open.stairs, doors), lock: i })
+      key_tags.push(Tag { square: key_square(room, open.stairs, doors, key_tags), lock: i })
     }
   }
 
@@ -258,20 +258,27 @@ fn secret_doors(link: Link, rooms: [Room]) -> List<Door> {
   doorways.map(doorway => Door { doorway, kind: :secret })
 }
 
-// A key is marked as far as it can be from the room's number, and from the stairs and doors. But it
-// gives up some of that space to keep well away from a secret door's S.
-fn key_square(room: Room, stairs: [Stair], doors: [Door]) -> Square {
+// A key is marked as far as it can be from the room's number, and from the stairs, the doors and
+// any other key. But it gives up some of that space to have a free square beside it for its blade,
+// and to keep well away from a secret door's S.
+fn key_square(room: Room, stairs: [Stair], doors: [Door], keys: [Tag]) -> Square {
   claim room.has(result)
 
   secret = doors
     .filter(door => door.kind == :secret and room.has(door.doorway.inside))
     .map(door => door.doorway.outside())
-  busy = stairs.map(stair => stair.square)
-    + doors.map(door => door.doorway.outside())
-    + [room.area.middle()]
+  other_keys = keys.map(tag => tag.square).filter(square => room.has(square))
+  flights = stairs.map(stair => stair.square)
+  busy = flights + other_keys + doors.map(door => door.doorway.outside()) + [room.area.middle()]
+
+  // Another key's blade may be on any square beside it.
+  free = room.usable_squares()
+    .filter(it => not flights.has(it) and other_keys.all(other => other.distance(it) > 1))
   best = room.usable_squares().max_by(square => {
     (space, from_secret) = (clearance(square, busy), clearance(square, secret))
-    (space > 0, from_secret > 2, space > 1, min(from_secret, 5), space)
+    is_clear = not room.is_beside_number(square)
+    fits = free.has(square) and free.any(it => it.distance(square) == 1)
+    (space > 0, is_clear, fits, from_secret > 2, space > 1, min(from_secret, 5), space)
   })
 
   best else panic("every room has a usable square")

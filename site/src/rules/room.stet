@@ -92,6 +92,12 @@ pub fn Room.usable_squares(self) -> List<Square> {
   })
 }
 
+// Two digits are wider than a square, so they can run into the squares on either side.
+pub fn Room.is_beside_number(self, square: Square) -> Bool {
+  (across, down) = @offset(square)
+  across <= 2 and down <= 1
+}
+
 // How far a doorway is from the middle of its wall, in half squares.
 pub fn Room.off_center(self, doorway: Doorway) -> Int {
   (across, down) = @offset(doorway.inside)
