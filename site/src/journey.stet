@@ -1,7 +1,7 @@
 // A diagram of the order of discoveries. Rooms run from left to right, on a line for each floor, so
-// every key can be seen to come before its lock.
+// every key can be seen to come before its lock, unless she has moved it to a later room.
 import ./rules/dungeon { Dungeon }
-import ./rules/keys { Lock }
+import ./rules/keys { Lock, keys_in }
 import ./rules/link { Link }
 import ./rules/names { letter, room_number }
 import ./rules/room { Room }
@@ -22,6 +22,9 @@ const key_tip = 19
 const key_top = 9
 const lock_top = 14
 
+// A room's circle, and a little space round it.
+const stop_reach = 14
+
 // No two tokens are nearer than this, and nor are two lines that run side by side over them.
 const gap = 6
 
@@ -30,31 +33,51 @@ data Stop { x: Int, y: Int }
 // A lock and its key, and the height at which the line between them runs.
 data Errand { key: Stop, lock: Stop, lane: Int }
 
-// A room that has both a lock and a key has them side by side.
-fn nudge(locks: [Lock], room: Int) -> Int {
-  if has_key(locks, room) and has_lock(locks, room) { token_side + gap / 2 } else { 0 }
+// A room's tokens stand side by side, its lock first. This is how far each is from the room's
+// middle.
+fn places_over(locks: [Lock], room: Int) -> List<Int> {
+  var places = List<Int>(), next = 0
+  if locks.any(lock => lock.guards == room) {
+    places.push(next)
+    next += token_side + gap + token_side
+  }
+
+  for _ in 0..keys_in(locks, room) {
+    places.push(next)
+    next += key_tip + gap + token_side
+  }
+
+  middle = (places.last() else return []) / 2
+  places.map(place => place - middle)
 }
 
-fn has_key(locks: [Lock], room: Int) -> Bool { locks.any(lock => lock.key_room == room) }
-fn has_lock(locks: [Lock], room: Int) -> Bool { locks.any(lock => lock.guards == room) }
-
-// How far a room's tokens reach to the left and to the right of it.
+// The space that a room's tokens need to the left and to the right of it. That's enough for each to
+// be nearer to its own room than to the next.
 fn reach(locks: [Lock], room: Int) -> (Int, Int) {
-  if not has_key(locks, room) and not has_lock(locks, room) { return (0, 0) }
-  aside = nudge(locks, room)
-  (aside + token_side, aside + if has_key(locks, room) { key_tip } else { token_side })
+  aside = places_over(locks, room).last() else return (0, 0)
+  right = if keys_in(locks, room) > 0 { key_tip } else { token_side }
+  least = 2 * aside - gap / 2
+  (max(aside + token_side, least), max(aside + right, least))
 }
 
 // The rooms are evenly spaced, except where that would crowd their tokens.
 fn stops_for(rooms: [Room], locks: [Lock]) -> List<Stop> {
   var stops = List<Stop>(), extra = 0
   for i, room in rooms {
-    even = margin + i * (usual_width - 2 * margin) / (rooms.size - 1)
+    (even, y) =
+      (margin + i * (usual_width - 2 * margin) / (rooms.size - 1), floor_lines[room.floor])
+    var free_from = gap
     if stops.last() is some(last) {
-      extra = max(extra, last.x + reach(locks, i - 1).1 + gap + reach(locks, i).0 - even)
+      free_from += last.x + reach(locks, i - 1).1
+
+      // The bottom floor's tokens are level with the middle floor's rooms.
+      if (y - token_lift - last.y).abs() < key_top {
+        free_from = max(free_from, last.x + stop_reach)
+      }
     }
 
-    stops.push(Stop { x: even + extra, y: floor_lines[room.floor] })
+    extra = max(extra, free_from + reach(locks, i).0 - even)
+    stops.push(Stop { x: even + extra, y })
   }
 
   stops
@@ -64,31 +87,40 @@ fn stops_for(rooms: [Room], locks: [Lock]) -> List<Stop> {
 // lock.
 fn errands_for(locks: [Lock], stops: [Stop]) -> List<Errand> {
   var errands = List<Errand>()
-  for lock in locks {
-    key = above(stops[lock.key_room], nudge(locks, lock.key_room))
-    door = above(stops[lock.guards], -nudge(locks, lock.guards))
-    highest = stops[lock.key_room..lock.guards + 1].map(stop => stop.y).min()
-      else panic("a key comes before its lock")
+  for i, lock in locks {
+    places = places_over(locks, lock.key_room)
+    key = above(stops[lock.key_room], places[places.size - keys_in(locks[i..], lock.key_room)])
+    door = above(stops[lock.guards], places_over(locks, lock.guards)[0])
+    between = stops[min(lock.key_room, lock.guards)..max(lock.key_room, lock.guards) + 1]
+    highest = between.map(stop => stop.y).min() else panic("a lock has a room")
+    var errand = Errand { key, lock: door, lane: highest - token_lift - lock_top - gap }
     taken =
-      errands.filter(other => other.lock.x > key.x).map(other => other.lane) + [floor_lines[0]]
-    var lane = highest - token_lift - lock_top - gap
-    while taken.any(other => (other - lane).abs() < gap) { lane -= 1 }
-    errands.push(Errand { key, lock: door, lane })
+      errands.filter(other => other.runs_beside(errand)).map(other => other.lane) + [floor_lines[0]]
+    while taken.any(other => (other - errand.lane).abs() < gap) { errand.lane -= 1 }
+    errands.push(errand)
   }
 
   errands
 }
 
+fn Errand.runs_beside(self, other: Errand) -> Bool {
+  max(@key.x, @lock.x) > min(other.key.x, other.lock.x)
+    and min(@key.x, @lock.x) < max(other.key.x, other.lock.x)
+}
+
 fn Errand.path(self) -> Text {
-  up = "M{@key.x} {@key.y - key_top}V{@lane + gap}q0 {-gap} {gap} {-gap}"
-  "{up}H{@lock.x - gap}q{gap} 0 {gap} {gap}V{@lock.y - lock_top}"
+  turn = if @key.x < @lock.x { gap } else { -gap }
+  up = "M{@key.x} {@key.y - key_top}V{@lane + gap}q0 {-gap} {turn} {-gap}"
+  "{up}H{@lock.x - turn}q{turn} 0 {turn} {gap}V{@lock.y - lock_top}"
 }
 
 fn above(stop: Stop, aside: Int) -> Stop { Stop { x: stop.x + aside, y: stop.y - token_lift } }
 
 fn view_box(stops: [Stop], errands: [Errand]) -> Text {
   top = min((errands.map(errand => errand.lane).min() else gap) - gap, 0)
-  "0 {top} {stops[stops.size - 1].x + margin} {height - top}"
+  var right = stops[stops.size - 1].x + margin
+  for errand in errands { right = max(right, errand.key.x + key_tip + gap) }
+  "0 {top} {right} {height - top}"
 }
 
 pub view Journey(dungeon: Dungeon, chosen: Int? = none, on.choose: Room) {
@@ -100,7 +132,7 @@ pub view Journey(dungeon: Dungeon, chosen: Int? = none, on.choose: Room) {
     class="journey"
     viewBox={view_box(@stops, @errands)}
     role="img"
-    aria-label="The rooms in order, with each key before its lock"
+    aria-label="The rooms in order, with a line from each key to its lock"
   >
     for link in dungeon.layout.ways_in key link.to {
       <path

@@ -1,6 +1,7 @@
 import test_tabs { BoundingBox, BrowserTab, css, open_tab, role }
 import ./rules/dungeon { Dials, grown }
 import ./rules/grid { Area, Square }
+import ./rules/key_move { opening_dungeon, shuffled }
 
 with test_tabs
 
@@ -97,9 +98,7 @@ fn points_on(path: Str) -> List<Stop> {
   points
 }
 
-test "in any dungeon, the keys and locks are apart, and no line runs under one" (dials: Dials) {
-  set_time_limit(120s)
-  dungeon = grown(Dials { ..dials, locks: 6 }.recipe())
+fn expect_clear(dungeon: Dungeon) {
   stops = stops_for(dungeon.layout.rooms, dungeon.locks)
   errands = errands_for(dungeon.locks, stops)
   tokens = errands.flat_map(it => [
@@ -108,9 +107,49 @@ test "in any dungeon, the keys and locks are apart, and no line runs under one" 
   ])
   ways = dungeon.layout.ways_in.flat_map(link => points_on(way_between(stops, link)))
   lines = errands.flat_map(errand => points_on(errand.path()))
+  [left, top, width, tall] = view_box(stops, errands)
+      .split(' ')
+      .list()
+      .filter_map(it => it.to_int())
+    else panic("a view box has four numbers")
   for token in tokens {
     expect tokens.count(other => other.touches(token.grown(4))) == 1
     expect not ways.any(it => token.grown(2).has(Square { x: it.x, y: it.y }))
     expect not lines.any(it => token.has(Square { x: it.x, y: it.y }))
+    expect not stops.any(it => token.grown(11).has(Square { x: it.x, y: it.y }))
+    expect Area { left, top, width, height: tall }.encloses(token)
   }
+
+  // Each key is over its own room, and its line goes to its own lock without doubling back.
+  for i, errand in errands {
+    (room, line) = (stops[dungeon.locks[i].key_room], points_on(errand.path()))
+    expect errand.key.y == room.y - 26 and (errand.key.x - room.x).abs() <= 29
+    expect stops.all(
+      other => (other.x - errand.key.x).abs() >= (room.x - errand.key.x).abs() or other.y != room.y
+    )
+    expect line.first()?.x == errand.key.x and line.last()?.x == errand.lock.x
+    expect line.all(it => (it.x - errand.key.x) * (it.x - errand.lock.x) <= 0)
+  }
+}
+
+test "in any dungeon, the keys and locks are apart, and no line runs under one" (dials: Dials) {
+  set_time_limit(120s)
+  expect_clear(grown(Dials { ..dials, locks: 6 }.recipe()))
+}
+
+test "that's still so wherever she has put the keys" (dials: Dials, seed: u16) {
+  set_time_limit(120s)
+  expect_clear(shuffled(grown(Dials { ..dials, locks: 6 }.recipe()), seed))
+}
+
+test "two keys can stand over the first room, over a lock, or over the bottom floor's first room" {
+  number = each(1, 5, 17)
+  expect_clear(opening_dungeon([("B", number), ("C", number)]))
+}
+
+test "a key in the last room has a line back to its lock" {
+  dungeon = opening_dungeon([("B", 24)])
+  expect_clear(dungeon)
+  errands = errands_for(dungeon.locks, stops_for(dungeon.layout.rooms, dungeon.locks))
+  expect errands.map(it => it.key.x > it.lock.x) == [false, true, false]
 }
