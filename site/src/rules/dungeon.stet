@@ -74,10 +74,13 @@ pub fn grow(recipe: Recipe) -> Dungeon? {
 
   open = try grow_open(recipe.open.without_secrets())
   var rng = dice(open.seed, :digging_secrets)
-  Dungeon {
+  dungeon = Dungeon {
     ..open,
     secrets: dig_secrets(open.layout, recipe.secret_pins, recipe.secrets, edit rng),
   }
+
+  // A save that was edited by hand may have keys where they can't go.
+  dungeon.with_keys_in(recipe.key_rooms else return dungeon) else dungeon
 }
 
 // A dungeon that has no secrets yet.

@@ -3,7 +3,7 @@ import ./dungeon { Dungeon }
 import ./keys { are_well_hidden, explorable, keys_in, most_keys_in_a_room, with_key_rooms }
 
 // `behind` has a lock on the way to the room, which the party could then never open.
-pub type Refusal = secret_room | full | behind(Int)
+pub type Refusal = exploring | secret_room | full | behind(Int)
 
 // Each key's room, once this lock's key has been brought to `room`.
 pub fn key_rooms_after(dungeon: Dungeon, lock: Int, room: Int) -> List<Int> {

@@ -103,6 +103,7 @@ test "a move is refused just when the room is full or a key would be out of reac
       match refusal(dungeon, lock, room) {
         none => expect reached.size == dials.rooms
           and key_rooms.all(it => reached.has(it) and key_rooms.count(other => other == it) <= 2)
+        some(:exploring) => panic("only her work knows that")
         some(:secret_room) => expect dungeon.rooms()[room].is_secret()
         some(:full) => expect key_rooms.count(it => it == room) == 3
         some(:behind(other)) => expect not reached.has(room)

@@ -74,12 +74,16 @@ pub data Recipe is Json {
   open: OpenRecipe = OpenRecipe {},
   secrets: SecretCount = 5,
   secret_pins: Pins = [],
+  // Each key's room, if she has moved any. It's the outcome and not the moves, so it never grows.
+  key_rooms: List<Int>? = none,
 }
 
+// The rooms may change, so the keys are hidden afresh.
 pub fn Recipe.around(self, pins: Pins) -> Recipe {
   Recipe {
     open: OpenRecipe { ..@open, pins: open_rooms(pins) },
     secrets: @secrets,
     secret_pins: pins.filter(Room.is_secret),
+    key_rooms: none,
   }
 }

@@ -1,7 +1,8 @@
 // What the game master has chosen so far, and the changes that she can make to it.
 import codec
 import json { Json }
-import ./dungeon { grow }
+import ./dungeon { Dungeon, grow }
+import ./key_move { Refusal, key_rooms_after }
 import ./party { Progress }
 import ./recipe { Pins, Recipe, clash }
 import ./room { Room, open_rooms }
@@ -45,6 +46,10 @@ pub fn Work.turn(edit self, dial: Dial, value: Int) {
   claim @is_exploring() or dial == :secrets or @recipe.open.pins == open_rooms(@pins)
   claim @is_exploring() or @recipe.secret_pins == @pins.filter(Room.is_secret)
 
+  // Secrets keeps the keys where she put them, and the other dials hide them afresh.
+  claim @is_exploring()
+    or @recipe.key_rooms == if dial == :secrets { old @recipe.key_rooms } else { none }
+
   if @is_exploring() { return }
   if dial != :secrets { @recipe = @recipe.around(@pins) }
   match dial {
@@ -65,10 +70,23 @@ pub fn Work.regrow(edit self, seed: u32) {
   claim @pins == old @pins and @progress == old @progress
   claim @is_exploring() or @recipe.open.pins == open_rooms(@pins)
   claim @is_exploring() or @recipe.secret_pins == @pins.filter(Room.is_secret)
+  claim @is_exploring() or @recipe.key_rooms is none
 
   if @is_exploring() { return }
   @recipe = @recipe.around(@pins)
   @recipe.open.seed = seed
+}
+
+// `dungeon` is the one that this work grows.
+pub fn Work.refusal(self, dungeon: Dungeon, lock: Int, room: Int) -> Refusal? {
+  if @is_exploring() { :exploring } else { key_move.refusal(dungeon, lock, room) }
+}
+
+pub fn Work.move_key(edit self, dungeon: Dungeon, lock: Int, room: Int) {
+  if @refusal(dungeon, lock, room) is not none { return }
+  rooms = key_rooms_after(dungeon, lock, room)
+  are_all_back = rooms == dungeon.locks.map(it => it.first_key_room)
+  @recipe.key_rooms = if are_all_back { none } else { rooms }
 }
 
 // A pin keeps the place where she pinned the room, which may not be where the room is now.
@@ -117,6 +135,9 @@ pub fn Work.from_code(code: Str) -> Work? {
 
   bytes = try codec.from_base64(code)
   work = try json.try_decode<Work>(try bytes.utf8())
-  progress = work.progress else return work
-  if progress.is_possible(try grow(work.recipe)) { work } else { none }
+  if work.progress is none and work.recipe.key_rooms is none { return work }
+  dungeon = try grow(work.recipe)
+  if work.recipe.key_rooms is some(rooms) and rooms != dungeon.key_rooms() { return none }
+  if work.progress is some(progress) and not progress.is_possible(dungeon) { return none }
+  work
 }

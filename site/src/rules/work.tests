@@ -2,7 +2,8 @@ import random
 import ./chart { players_chart }
 import ./dungeon { Dials, grown }
 import ./grid { Square }
-import ./party { down_to_the_crypts, walk }
+import ./key_move { lock_of }
+import ./party { down_to_the_crypts, find_key_a, walk }
 import ./recipe { OpenRecipe }
 import ./samples { hall }
 import ./secrets { SecretCount }
@@ -199,4 +200,88 @@ test "a link has the party's progress, and is refused if no party could have mad
 test "work that isn't being explored is saved just as it used to be" {
   expect json.encode(Work {})
     == `{"recipe":{"open":{"seed":1,"rooms":24,"branching":5,"loops":4,"locks":3,"pins":[]},"secrets":5,"secret_pins":[]},"pins":[]}`
+}
+
+// This takes a key's letter and her number for a room.
+pub fn with_keys_moved(take work: Work, moves: [(Str, Int)]) -> Work {
+  for (name, number) in moves { work.move_key(grown(work.recipe), lock_of(name), number - 1) }
+  work
+}
+
+fn Work.key_numbers(self) -> List<Int> { grown(@recipe).key_rooms().map(room => room + 1) }
+
+test "each move starts from the last, and bringing every key back leaves no trace" {
+  expect Work {}.key_numbers() == [4, 14, 23]
+  expect with_keys_moved(Work {}, [("C", 19), ("A", 2)]).key_numbers() == [2, 14, 19]
+  expect with_keys_moved(Work {}, [("B", 13), ("A", 1), ("B", 14), ("A", 4)]) == Work {}
+}
+
+test "a move that's refused changes nothing" {
+  work = with_keys_moved(Work {}, [("B", 4)])
+  expect with_keys_moved(work, [each(("C", 4), ("A", 5), ("C", 25))]) == work
+  expect with_keys_moved(in_the_crypts, [("C", 19)]) == in_the_crypts
+}
+
+test "pins and Secrets keep her moves, and anything else grows what it would have without them" (
+  move: Move,
+) {
+  var plain = Work {}, moved = with_keys_moved(Work {}, [("A", 3), ("C", 19)])
+  rooms = grown(plain.recipe).rooms()
+  plain.make(move, rooms)
+  moved.make(move, rooms)
+  if move is :turn(:secrets, _) | :pin(_) | :pin_secrets {
+    expect moved.key_numbers() == [3, 14, 19]
+  } else {
+    expect moved == plain
+  }
+}
+
+test "a move changes just that key, and nothing on the players' copy" (
+  dials: Dials,
+  moves: [(u8, u8); 4],
+) {
+  set_time_limit(120s)
+  var work = Work { recipe: Dials { ..dials, locks: max(dials.locks, 1) }.recipe() }
+  first = grown(work.recipe)
+  var dungeon = copy first
+  for (a, b) in moves {
+    (lock, room) = (Int(a) % first.locks.size, Int(b) % first.rooms().size)
+    var locks = copy dungeon.locks
+    if work.refusal(dungeon, lock, room) is none { locks[lock].key_room = room }
+    work.move_key(dungeon, lock, room)
+    dungeon = grown(work.recipe)
+    expect (dungeon.layout, dungeon.secrets, dungeon.locks) == (first.layout, first.secrets, locks)
+  }
+
+  for floor in 0..3 {
+    expect players_chart(dungeon, floor) == players_chart(first, floor)
+  }
+
+  expect Work.from_code(work.code()) == work
+}
+
+test "a link is refused if she couldn't have put its keys there, and such a save forgets the moves" {
+  impossible: List<List<Int>> = [
+    [4, 13, 22],
+    [3, 23, 15],
+    [3, 3, 3],
+    [3, 24, 22],
+    [3, -1, 22],
+    [3, Int.max_value(), 22],
+    [1, 13],
+    [1, 13, 22, 0],
+    [],
+  ]
+  for key_rooms in impossible {
+    work = Work { recipe: Recipe { key_rooms } }
+    expect Work.from_code(work.code()) is none and work.key_numbers() == [4, 14, 23]
+  }
+
+  expect from_json(`{"recipe":{"key_rooms":[1,23,1]}}`)?.key_numbers() == [2, 24, 2]
+}
+
+test "a link's progress has to fit where its keys are" {
+  progress = Progress { deeds: walk([1, 2]) + find_key_a + walk([1, 5]), latest: 4 }
+  work = Work { ..with_keys_moved(Work {}, [("A", 2)]), progress }
+  expect Work.from_code(work.code()) == work and Work.from_code(Work { progress }.code()) is none
 }
