@@ -34,9 +34,9 @@ It's written in Stet, whose pages are experimental. It has only been tried in Ch
 - **A move that would leave a key out of reach is refused,** as the brief requires. So a key can't go
   behind its own door, behind a door whose key can't be had without it, or in a secret room. A secret
   passage round the lock doesn't count, since the party may never find it.
-- A room that has two keys refuses another, and no key moves while she's exploring. The entry says why
-  beside each key that's refused. Any other move is allowed, even to a room that's numbered after the
-  lock. That key's line then runs leftward in the order of discoveries, and no room is renumbered.
+- A room that has two keys refuses another, and no key moves while she's exploring. A refused key's
+  button is off, and the entry says why. Any other move is allowed, even to a room that's numbered after
+  the lock. That key's line then runs leftward in the order of discoveries, and no room is renumbered.
 - The end of a branch has treasure unless the key that was first hidden there is in it. So a room keeps
   its treasure when it gains a key, and is as it was once its own key comes back.
 - A move is one step of Undo, is saved, and goes in a link. Pinning and the Secrets dial keep her moves.

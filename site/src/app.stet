@@ -65,7 +65,7 @@ view Controls() {
     <Dials/>
     if desk.is_exploring {
       <p class="why-off">
-        "Regrow, R and the dials are off while you're exploring, so that the dungeon can't change around the party."
+        "Regrow, R, the dials and moving keys are off while you're exploring, so that the dungeon can't change around the party."
       </p>
     }
     <RegrowButtons/>

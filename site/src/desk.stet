@@ -121,6 +121,13 @@ pub fn toggle_pin(room: Room) {
 pub fn unpin_all() { change_to(Work { ..@current, pins: [] }) }
 pub fn open(shared: Work) { change_to(shared) }
 
+pub fn move_key(lock: Int, room: Int) {
+  dungeon = @grown else return
+  var next = copy @current
+  next.move_key(dungeon, lock, room)
+  change_to(next)
+}
+
 pub fn start_exploring() { change_to(Work { ..@current, progress: Progress {} }) }
 pub fn stop_exploring() { change_to(Work { ..@current, progress: none }) }
 

@@ -1,5 +1,6 @@
 // The column beside the map, which describes each room of the floor.
 import icons { Icon }
+import ./bring_key { BringKey }
 import ./desk
 import ./rules/dungeon { Dungeon }
 import ./rules/guide { Entry, Topic, entries_on, keys_held }
@@ -22,7 +23,10 @@ view RoomKey(dungeon: Dungeon) {
       "The party is in {room_number(party.latest)}. {keys_held(dungeon, party)}"
     </p>
   } else {
-    <p>"Pin the rooms that you like, and they'll stay as the rest regrows."</p>
+    <p>
+      "Pin the rooms that you like, and they'll stay as the rest regrows."
+      if not dungeon.locks.is_empty() { " Choose a room to bring a key there." }
+    </p>
   }
   for i, pin in desk.pins_left_out.filter(it => it.floor == desk.floor) key i {
     <PinNote text="{pin.kind.title} is left out, since this floor has no place for it. It's still pinned, and will come back when it fits."/>
@@ -65,6 +69,7 @@ view RoomEntry(dungeon: Dungeon, entry: Entry) {
     if desk.party is some(party) and party.entered.has(position) {
       <WaysOut dungeon={dungeon} party={party} position={position}/>
     }
+    if is_chosen { <BringKey dungeon={dungeon} position={position}/> }
   </li>
 }
 

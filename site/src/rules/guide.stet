@@ -2,6 +2,7 @@
 import ./chart { ends }
 import ./dungeon { Dungeon }
 import ./grid { Floor }
+import ./key_move { Refusal }
 import ./names { grid_reference, letter, room_number }
 import ./party { Exit, Party, way_of }
 import ./party_chart { squares_from }
@@ -130,6 +131,18 @@ pub fn way_out(dungeon: Dungeon, exit: Exit) -> Text {
 
   wall = ends(squares_from(link, exit.from)).0.facing.name
   "{wall[..1].upper_ascii()}{wall[1..]} wall to {beyond}"
+}
+
+pub fn why_refused(refusal: Refusal, lock: Int, position: Int) -> Text {
+  key = letter(lock)
+  match refusal {
+    :exploring => "No key can be moved while you're exploring."
+    :secret_room => "No key can go in a secret room, since the party may never find it."
+    :full => "Room {room_number(position)} already has two keys, and can't take another."
+    :behind(other) if other == lock => "Key {key} can't go here, behind its own door."
+    :behind(other) =>
+      "Key {key} can't go here. The way here needs key {letter(other)}, which the party can't reach without key {key}."
+  }
 }
 
 pub fn keys_held(dungeon: Dungeon, party: Party) -> Text {
