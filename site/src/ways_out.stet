@@ -4,7 +4,7 @@ import ./desk
 import ./rules/dungeon { Dungeon }
 import ./rules/guide { way_out }
 import ./rules/names { letter, room_number }
-import ./rules/party { Exit, Party, exits_of }
+import ./rules/party { Exit, Party, exits_of, is_secret }
 
 pub view WaysOut(dungeon: Dungeon, party: Party, position: Int) {
   <ul class="ways-out" aria-label="The party in room {room_number(position)}">
@@ -52,6 +52,8 @@ view WayOut(dungeon: Dungeon, party: Party, exit: Exit) {
       >
         "Mark as found"
       </button>
+    } else if is_secret(dungeon, exit) {
+      <span class="note-secret">"Secret, and found."</span>
     }
   </li>
 }

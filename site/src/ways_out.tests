@@ -82,6 +82,20 @@ test "they force lock A, and the rooms keep the numbers of the order that they e
   expect their_numbers(tab) == ["1", "2", "5", "3", "4", "6"]
 }
 
+test "a secret way still says so once it's found, from either end, and an open one never does" {
+  set_time_limit(120s)
+  tab = started()
+  tab.click("Force lock A")
+  follow(tab, [1, 5, 10, 9])
+  expect tab.texts(css("#way-9-27 .note-secret")) == ["Secret."]
+  find_door(tab, 9, 27)
+  expect tab.texts(css("#way-9-27 .note-secret")) == ["Secret, and found."]
+  follow(tab, [9, 27])
+  expect tab.texts(css(".ways-out li:has(.note-secret) .go"))
+    == ["West wall to 27", "East wall to 9"]
+  expect tab.texts(css("#way-9-10")) == ["West wall to 10"]
+}
+
 fn their_screen(tab: BrowserTab) -> (List<Text>, List<Text>) {
   (tab.texts(css("[role=tab][aria-selected=true]")), tab.texts(css(".paper .label-room_number")))
 }
