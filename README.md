@@ -169,6 +169,7 @@ that a dungeon is found at all, that it matches the dials, and what the room key
   step of Undo. A save that was edited by hand counts for as much of it as a party could have done.
 - Her own window turns to the latest room's floor too, unless it's on All three. Her printout and her
   saved floors have the party's rooms ringed. Their legend has a secret door only once one is found.
+- On both maps, the latest room's number is pale, on a solid orange disc.
 - A stair's sign keeps off the walls, even if it has to go outside a cramped room. A key lies inside
   its room, clear of the number and of any other key, and keeps away from a secret door's S. In the
   order of discoveries, no key or lock touches another, or has a line under it.

@@ -158,7 +158,7 @@ h2 { font-family: var(--font-heading); }
   text-anchor: middle;
   dominant-baseline: central;
 }
-.upright.latest { stroke: #ffc27d; stroke-width: 70; }
+.upright.latest { fill: var(--paper); stroke: #c4600a; stroke-width: 90; }
 .upright.label-notice { fill: var(--faded-ink); }
 .level-title { font-size: 135px; text-anchor: start; }
 .plumb { fill: var(--stair); pointer-events: none; }

@@ -4,7 +4,9 @@ import test_tabs { BrowserTab, css, open_tab }
 import ./app { on_every_floor, strokes }
 import ./pins { players_files }
 import ./rules/names { not_reached }
-import ./rules/party { Progress, walk }
+import ./rules/dungeon { grown }
+import ./rules/party { Party, Progress, explore_fairly, walk }
+import ./rules/recipe { OpenRecipe, Recipe }
 import ./rules/work { Work, in_the_crypts }
 
 with test_tabs
@@ -102,4 +104,33 @@ test "a save with progress that no party could have made shows only what one cou
   progress = Progress { deeds: walk([1, 2]) + walk([1, 5, 6]), latest: 99 }
   tab.store(:local, "work", json.encode(Work { progress }))
   expect their_numbers(tab) == ["1", "2"] and tab.is_visible("Stop exploring")
+}
+
+// They've been to every open room at Size 42, and are back in her 30.
+fn far_in() -> Work {
+  recipe = Recipe { open: OpenRecipe { rooms: 42 } }
+  var party = Party()
+  explore_fairly(edit party, grown(recipe))
+  Work { recipe, progress: Progress { ..party.progress(), latest: 29 } }
+}
+
+test "on both maps, the latest room has a solid mark that a two-digit number doesn't hide" {
+  set_time_limit(120s)
+  tab = open_tab("/#dungeon={far_in().code()}")
+  tab.resize(1280, 800)
+  for reader in ["Game master", "Players' copy"] {
+    tab.click(reader)
+    number = css(`.paper .label-room_number[stroke-width="0"][fill="#fffdf7"]`)
+    expect tab.texts(number).map(text => text.size) == [2]
+    expect tab.attribute(css(".paper .pen-latest"), "fill") == "#c4600a"
+    (mark, digits) = (tab.bounding_box(css(".paper .pen-latest")), tab.bounding_box(number))
+    expect mark.overlaps(digits) and mark.width > 1.5 * digits.width
+
+    tab.click("Save floor")
+    expect tab.downloads()
+        .last()
+        ?.text()
+        .contains(`font-size="105" fill="#fffdf7" stroke-width="0"`)
+      == true
+  }
 }

@@ -50,8 +50,8 @@ pub view Ink(drawing: Drawing, ruler_size: Int? = none) {
           y={hundredths(label.at.y)}
           dy="0.34em"
           font-size={if style == :ruler { ruler_size else style.size } else { style.size }}
-          fill={style.color}
-          stroke-width={style.halo}
+          fill={label.color()}
+          stroke-width={label.halo()}
         >
           {label.text}
         </text>

@@ -248,7 +248,7 @@ test "the party's first map has one room, and two unfinished ways with their doo
   expect drawing.places(:door) == ["F10"] and drawing.places(:locked_door) == ["E16"]
   expect drawing.places(:onward) == ["E16", "F10"]
   expect drawing.path(:secret_door) == "" and drawing.path(:secret_floor) == ""
-  expect drawing.path(:latest).starts_with("M-618 -950a68 68")
+  expect drawing.path(:latest).starts_with("M-642 -950a92 92")
 }
 
 test "a floor that they haven't reached has only its border, and says so" {
@@ -278,7 +278,9 @@ test "her map is whole while they explore, with a ring in each room that they've
   whole = masters_chart(dungeon, 0)
   marked = draw(with_party(whole, after(dungeon, walk([1, 2, 3]))))
   unmarked = marked.layers.filter(layer => layer.pen is not :entered | :latest)
-  expect Drawing { ..marked, layers: unmarked } == draw(whole)
+  labels = marked.labels.map(label => Label { ..label, is_reversed: false })
+  expect Drawing { ..marked, layers: unmarked, labels } == draw(whole)
+  expect marked.labels.filter(label => label.is_reversed).map(label => label.text) == ["3"]
   expect marked.path(:entered).split('M').list().size == 3
-  expect marked.path(:latest).starts_with("M-418 400a")
+  expect marked.path(:latest).starts_with("M-442 400a")
 }

@@ -53,7 +53,7 @@ pub fn sample(symbol: Symbol) -> Drawing {
     :stairs_down | :stairs_up => draw_stairs(edit sheet, center_of(square), symbol == :stairs_down)
     :untaken => draw_onward(edit sheet, center_of(square).moved(east, -0.35), east)
     :entered => sheet.pen(:entered).circle(center_of(square), 0.44)
-    :latest => sheet.pen(:latest).circle(center_of(square), 0.44)
+    :latest => sheet.pen(:latest).circle(center_of(square), 0.52)
   }
 
   Drawing { frame: Area.of(square), layers: sheet.used_layers(), labels: sheet.labels }

@@ -22,7 +22,7 @@ pub table Pen  | fill: Literal | stroke: Literal | width: Int | dashes: Literal 
   detail       | "none"        | ink             | 4          | "none"
   solid        | ink           | "none"          | 0          | "none"
   entered      | "none"        | party_orange    | 8          | "none"
-  latest       | "#ffc27d"     | party_orange    | 14         | "none"
+  latest       | party_orange  | paper           | 8          | "none"
   onward       | "none"        | party_orange    | 10         | "none"
   door         | paper         | ink             | 7          | "none"
   locked_door  | lock_red      | ink             | 7          | "none"
@@ -47,7 +47,11 @@ pub table Lettering | size: Int | color: Literal | halo: Int {
   ruler             | 38        | "#857a68"      | 0
 }
 
-pub data Label { at: Point, text: Text, lettering: Lettering }
+// A label that's reversed is pale on a dark mark, and has no halo to hide that.
+pub data Label { at: Point, text: Text, lettering: Lettering, is_reversed: Bool = false }
+
+pub fn Label.color(self) -> Literal { if @is_reversed { paper } else { @lettering.color } }
+pub fn Label.halo(self) -> Int { if @is_reversed { 0 } else { @lettering.halo } }
 
 // All that one pen draws, as an SVG path.
 pub data Layer { key pen: Pen, path: Text = "" }
@@ -83,8 +87,8 @@ pub fn Sheet.new() -> Sheet { Sheet { layers: Pen.all.map(pen => Layer { pen }) 
 
 pub fn Sheet.pen(self, pen: Pen) -> edit Layer { @layers[Int(pen)] }
 
-pub fn Sheet.write(edit self, text: Str, lettering: Lettering, center: Point) {
-  @labels.push(Label { at: center, text, lettering })
+pub fn Sheet.write(edit self, text: Str, lettering: Lettering, center: Point, is_reversed: Bool = false) {
+  @labels.push(Label { at: center, text, lettering, is_reversed })
 }
 
 pub fn Sheet.used_layers(self) -> List<Layer> { @layers.filter(layer => not layer.path.is_empty()) }

@@ -28,9 +28,8 @@ fn path_element(layer: Layer) -> Html {
 }
 
 fn text_element(label: Label) -> Html {
-  style = label.lettering
   """
     <text x="{hundredths(label.at.x)}" y="{hundredths(label.at.y)}" dy="0.34em"
-      font-size="{style.size}" fill="{style.color}" stroke-width="{style.halo}">{label.text}</text>
+      font-size="{label.lettering.size}" fill="{label.color()}" stroke-width="{label.halo()}">{label.text}</text>
     """
 }

@@ -7,8 +7,9 @@ import ./key_place { Key, lay_keys }
 import ./pen { Label, Lettering, Sheet }
 import ./signpost
 
-// A ring round a room's number marks where the party has been.
+// A ring round a room's number marks where the party has been, and a solid disc where it is.
 const ring_radius = 0.68
+const disc_radius = 0.92
 
 pub fn mark(edit sheet: Sheet, chart: Chart) {
   draw_border(edit sheet, chart.bounds, chart.site)
@@ -24,9 +25,10 @@ pub fn mark(edit sheet: Sheet, chart: Chart) {
 
   for chamber in chart.chambers {
     center = center_of_area(chamber.room.area)
-    sheet.write(room_number(chamber.position), :room_number, center)
-    if chart.latest == chamber.position {
-      sheet.pen(:latest).circle(center, ring_radius)
+    is_latest = chart.latest == chamber.position
+    sheet.write(room_number(chamber.position), :room_number, center, is_reversed: is_latest)
+    if is_latest {
+      sheet.pen(:latest).circle(center, disc_radius)
     } else if chart.entered.has(chamber.position) {
       sheet.pen(:entered).circle(center, ring_radius)
     }
