@@ -60,8 +60,8 @@ pub fn lay_keys(chart: Chart) -> List<Key> {
   laid
 }
 
-// The worst comes first. The last is only coming so near another key that it may have no way to
-// lie.
+// The worst comes first. The last two are only coming near another key, which may then have no way
+// to lie, and pointing at the ring that the number gets once the party has been there.
 fn Setting.faults(self, key: Key) -> List<Bool> {
   circles = key.circles()
   [
@@ -70,6 +70,7 @@ fn Setting.faults(self, key: Key) -> List<Bool> {
     circles.any(it => @keys.any(other => it.gap_to(other) < 0.0)),
     circles.any(it => @fixtures.any(fixture => it.touches_box(fixture, at(0.48, 0.48)))),
     circles.any(it => @keys.any(other => it.gap_to(other) < 0.5)),
+    circles[1].center.minus(@number).length() < 1.2,
   ]
 }
 

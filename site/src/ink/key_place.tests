@@ -65,10 +65,17 @@ fn faults_on(dungeon: Dungeon, floor: Int) -> List<Text> {
 
 fn faults_in(dungeon: Dungeon) -> List<Text> { [0, 1, 2].flat_map(it => faults_on(dungeon, it)) }
 
-test "the opening dungeon's keys are inside their rooms, and B's blade points away from 14's wall" {
-  dungeon = opening_dungeon([])
-  expect faults_in(dungeon) == []
-  expect lay_keys(masters_chart(dungeon, 1)).map(key => key.toward.x) == [-1.0]
+test "the opening dungeon's keys are inside their rooms, even B in 14" {
+  expect faults_in(opening_dungeon([])) == []
+}
+
+test "a key keeps from under the chosen room's pin, and its blade from the ring round the number" {
+  dungeon = opening_dungeon([("C", each(2, 3, 6, 7, 12, 13, 16))])
+  room = dungeon.layout.rooms[dungeon.locks[2].key_room]
+  [key] = lay_keys(masters_chart(dungeon, room.floor)).filter(it => it.lock == 2)
+    else panic("there's one key C")
+  expect key.bow.minus(at(F64(room.area.right()), F64(room.area.top))).length() > 1.1
+  expect key.point(at(1.0, 0.32)).minus(center_of_area(room.area)).length() > 0.92
 }
 
 test "keys A and B lie in room 4 apart from each other, the number and the S" {

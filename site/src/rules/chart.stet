@@ -269,7 +269,11 @@ fn key_square(room: Room, stairs: [Stair], doors: [Door], keys: [Tag]) -> Square
     .map(door => door.doorway.outside())
   other_keys = keys.map(tag => tag.square).filter(square => room.has(square))
   flights = stairs.map(stair => stair.square)
-  busy = flights + other_keys + doors.map(door => door.doorway.outside()) + [room.area.middle()]
+
+  // On her screen, the chosen room has a pin on its north-east corner.
+  pin = Square { x: room.area.right(), y: room.area.top }
+  busy =
+    flights + other_keys + doors.map(door => door.doorway.outside()) + [room.area.middle(), pin]
 
   // Another key's blade may be on any square beside it.
   free = room.usable_squares()
