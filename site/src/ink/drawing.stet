@@ -31,7 +31,7 @@ pub fn draw(chart: Chart) -> Drawing {
 
 // The brief's rule: the players' copy gives no hint of a secret. Whatever secrets are asked for or
 // pinned, including none at all, the players still get a map, and every stroke and label of it is
-// the same.
+// the same. The two recipes may have their keys in different rooms too, so no move shows either.
 pub proof fn secrets_leave_no_trace(a: Recipe, b: Recipe, floor: Floor) {
   require identical(OpenRecipe { ..a.open, pins: b.open.pins }, b.open)
   require identical(open_rooms(a.open.pins), open_rooms(b.open.pins))

@@ -50,8 +50,13 @@ pub table Lettering | size: Int | color: Literal | halo: Int {
 // A label that's reversed is pale on a dark mark, and has no halo to hide that.
 pub data Label { at: Point, text: Text, lettering: Lettering, is_reversed: Bool = false }
 
-pub fn Label.color(self) -> Literal { if @is_reversed { paper } else { @lettering.color } }
-pub fn Label.halo(self) -> Int { if @is_reversed { 0 } else { @lettering.halo } }
+pub fn Label.color(self) -> Literal {
+  if @is_reversed { paper } else { @lettering.color }
+}
+
+pub fn Label.halo(self) -> Int {
+  if @is_reversed { 0 } else { @lettering.halo }
+}
 
 // All that one pen draws, as an SVG path.
 pub data Layer { key pen: Pen, path: Text = "" }
@@ -87,7 +92,13 @@ pub fn Sheet.new() -> Sheet { Sheet { layers: Pen.all.map(pen => Layer { pen }) 
 
 pub fn Sheet.pen(self, pen: Pen) -> edit Layer { @layers[Int(pen)] }
 
-pub fn Sheet.write(edit self, text: Str, lettering: Lettering, center: Point, is_reversed: Bool = false) {
+pub fn Sheet.write(
+  edit self,
+  text: Str,
+  lettering: Lettering,
+  center: Point,
+  is_reversed: Bool = false,
+) {
   @labels.push(Label { at: center, text, lettering, is_reversed })
 }
 

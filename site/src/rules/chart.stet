@@ -117,7 +117,7 @@ spec fn tags_the_keys(tags: [Tag], locks: [Lock], rooms: [Room], floor: Floor) -
 }
 
 // The players' copy isn't made by rubbing things out. It's made from what was there before the
-// secrets were dug, and the game master's map adds to it.
+// secrets were dug or any key was moved, and the game master's map adds to it.
 pub fn players_chart(dungeon: Dungeon, floor: Floor) -> Chart {
   claim result.stairs == stairs_on(dungeon.layout, floor) and result.site == dungeon.layout.site
   claim result.bounds == result.site
@@ -131,7 +131,7 @@ pub fn players_chart(dungeon: Dungeon, floor: Floor) -> Chart {
   claim every door in result.doors { door.kind != :secret }
   claim result.secret_passages == [] and result.key_tags == [] and result.lock_tags == []
 
-  open_chart(dungeon.seed, dungeon.layout, dungeon.locks, floor)
+  open_chart(dungeon.seed, dungeon.layout, dungeon.first_locks, floor)
 }
 
 fn open_chart(seed: u32, layout: Layout, locks: [Lock], floor: Floor) -> Chart {

@@ -15,11 +15,18 @@ pub type Dungeon {
   pub readonly seed: u32,
   pub readonly layout: Layout,
   pub readonly locks: List<Lock>,
+  // The same locks, with their keys where they were hidden before she moved any.
+  pub readonly first_locks: List<Lock>,
   pub readonly secrets: Secrets,
 } where secrets.are_joined_to(layout)
   claim every lock in @locks {
     keys.bars_its_corridor(@layout, lock) and 0 <= lock.key_room < @layout.rooms.size
   }
+  claim every lock in @first_locks {
+    keys.bars_its_corridor(@layout, lock) and keys.is_fair(@layout, lock)
+  }
+  claim @locks.size == @first_locks.size
+    and every i, lock in @locks { lock == Lock { ..@first_locks[i], key_room: lock.key_room } }
   claim keys.keys_are_outside_their_doors(@layout, @locks)
   claim keys.nobody_gets_stuck(@layout, @locks)
   claim every lock in @locks { none_get_round(@layout.loops, @layout.ways_in, lock.guards) }
@@ -50,9 +57,23 @@ pub fn Dungeon.key_rooms(self) -> List<Int> { @locks.map(lock => lock.key_room) 
 
 // The same dungeon with its keys in these rooms, or none if they can't go there.
 pub fn Dungeon.with_keys_in(self, rooms: [Int]) -> Dungeon? {
+  // It changes no room, way or door, and each lock still has just its one key.
+  claim if result is some(moved) {
+    moved.seed == @seed
+      and identical(moved.layout, @layout)
+      and identical(moved.secrets, @secrets)
+      and identical(moved.first_locks, @first_locks)
+      and identical(moved.locks, keys.with_key_rooms(@locks, rooms))
+  }
+
+  claim (result is not none)
+    == (rooms.size == @locks.size
+      and keys.are_well_hidden(@layout, keys.with_key_rooms(@locks, rooms)))
+
   if rooms.size != @locks.size { return none }
   locks = keys.with_key_rooms(@locks, rooms)
   if not keys.are_well_hidden(@layout, locks) { return none }
+  proof keys.explorable_keys_are_outside(@layout, locks)
   Dungeon { ..self, locks }
 }
 
@@ -89,7 +110,7 @@ fn grow_open(recipe: OpenRecipe) -> Dungeon? {
   var rng = dice(recipe.seed, :hiding_keys)
   locks = keys.hide_keys(layout, guarded, edit rng)
   proof keys.fair_locks_can_be_opened(layout, locks)
-  Dungeon { seed: recipe.seed, layout, locks, secrets: Secrets {} }
+  Dungeon { seed: recipe.seed, layout, locks, first_locks: locks, secrets: Secrets {} }
 }
 
 // A layout, and the rooms to lock.

@@ -42,7 +42,7 @@ pub fn small_dungeon() -> Dungeon {
     ],
   }
 
-  Dungeon { seed: 1, layout: small_layout, locks, secrets }
+  Dungeon { seed: 1, layout: small_layout, locks, first_locks: locks, secrets }
 }
 
 // The small layout with no locks, and a secret room far to the north of room 0, beyond the site.
@@ -53,6 +53,7 @@ pub fn overflowing_dungeon() -> Dungeon {
     seed: 1,
     layout,
     locks: [],
+    first_locks: [],
     secrets: dig_secrets(layout, [hall(0, 1, -20, :treasury)], 0, edit rng),
   }
 }

@@ -48,7 +48,7 @@ fn story_notes(dungeon: Dungeon, position: Int, room: Room) -> List<Note> {
 fn treasure_notes(dungeon: Dungeon, position: Int, room: Room) -> List<Note> {
   has_purpose = position == dungeon.layout.rooms.size - 1
     or dungeon.layout.ways_in.any(link => link.from == position)
-    or dungeon.locks.any(lock => lock.first_key_room == position and lock.key_room == position)
+    or dungeon.first_locks.any(lock => lock.key_room == position and dungeon.locks.has(lock))
   if has_purpose { [] } else { [Note { topic: :treasure, text: treasure(room) }] }
 }
 
@@ -140,8 +140,7 @@ pub fn why_refused(refusal: Refusal, lock: Int, position: Int) -> Text {
     :secret_room => "No key can go in a secret room, since the party may never find it."
     :full => "Room {room_number(position)} already has two keys, and can't take another."
     :behind(other) if other == lock => "Key {key} can't go here, behind its own door."
-    :behind(other) =>
-      "Key {key} can't go here. The way here needs key {letter(other)}, which the party can't reach without key {key}."
+    :behind(other) => "Key {key} can't go here. The way here needs key {letter(other)}, which the party can't reach without key {key}."
   }
 }
 

@@ -15,6 +15,9 @@ pub fn key_rooms_after(dungeon: Dungeon, lock: Int, room: Int) -> List<Int> {
 pub fn refusal(dungeon: Dungeon, lock: Int, room: Int) -> Refusal? {
   require 0 <= lock < dungeon.locks.size and room >= 0
 
+  // It's refused just when the dungeon wouldn't take it.
+  claim (result is none) == (dungeon.with_keys_in(key_rooms_after(dungeon, lock, room)) is not none)
+
   locks = with_key_rooms(dungeon.locks, key_rooms_after(dungeon, lock, room))
   if are_well_hidden(dungeon.layout, locks) { return none }
   if room >= dungeon.layout.rooms.size { return :secret_room }

@@ -5,9 +5,8 @@ import ./layout { Layout }
 
 pub const most_keys_in_a_room = 2
 
-// A locked door, on the way in to the room that it `guards`. Its key is where it was first hidden,
-// unless she has moved it.
-pub data Lock { floor: Floor, door: Square, guards: Int, key_room: Int, first_key_room: Int }
+// A locked door, on the way in to the room that it `guards`.
+pub data Lock { floor: Floor, door: Square, guards: Int, key_room: Int }
 
 // The key's room is discovered before any room whose way in crosses the door's square.
 pub spec fn is_fair(layout: Layout, lock: Lock) -> Bool {
@@ -34,8 +33,7 @@ pub fn hide_keys(layout: Layout, guarded: [Int], edit rng: Rng) -> List<Lock> {
     (floor, door) = (way_in.floor, squares[1])
     latest = layout.ways_in.find_where(link => link.passes(floor, door))
       else panic("the door is on its own corridor")
-    key_room = hiding_room(layout, locks, latest, edit rng)
-    locks.push(Lock { floor, door, guards, key_room, first_key_room: key_room })
+    locks.push(Lock { floor, door, guards, key_room: hiding_room(layout, locks, latest, edit rng) })
   }
 
   locks
@@ -65,12 +63,20 @@ fn appeal(layout: Layout, locks: [Lock], latest: Int, room: Int) -> Int {
 // The same locks, with a key in each of these rooms.
 pub fn with_key_rooms(locks: [Lock], rooms: [Int]) -> List<Lock> {
   require rooms.size == locks.size
+  claim result.size == locks.size
+  claim every i, lock in result { lock == Lock { ..locks[i], key_room: rooms[i] } }
 
   List.filled_by(locks.size, i => Lock { ..locks[i], key_room: rooms[i] })
 }
 
 // Whether she may have the keys where these locks say.
 pub fn are_well_hidden(layout: Layout, locks: [Lock]) -> Bool {
+  claim result
+    == ((every lock in locks {
+      0 <= lock.key_room < layout.rooms.size
+        and locks.count(other => other.key_room == lock.key_room) <= 2
+    }) and nobody_gets_stuck(layout, locks))
+
   locks.all(lock => 0 <= lock.key_room < layout.rooms.size)
     and locks.all(lock => keys_in(locks, lock.key_room) <= most_keys_in_a_room)
     and not explorable(layout, locks).has(false)
@@ -81,8 +87,19 @@ pub fn keys_in(locks: [Lock], room: Int) -> Int { locks.count(lock => lock.key_r
 // For each room, whether a party that sets out with no keys and finds no secrets can get there.
 // Each round takes them one link further, and there can't be more of those than there are rooms.
 pub fn explorable(layout: Layout, locks: [Lock]) -> List<Bool> {
+  require locks.all(lock => 0 <= lock.key_room < layout.rooms.size)
+  claim result.size == layout.rooms.size
+  claim every room, is_reached in result {
+    is_reached == can_explore(layout, locks, room, layout.rooms.size)
+  }
+
   var reached = List.filled_by(layout.rooms.size, room => room == 0)
-  for _ in 0..layout.rooms.size {
+  for moves in 0..layout.rooms.size {
+    invariant reached.size == layout.rooms.size
+    invariant every room, is_reached in reached {
+      is_reached == can_explore(layout, locks, room, moves)
+    }
+
     reached = List.filled_by(
       reached.size,
       room => room == 0 or {
@@ -112,7 +129,7 @@ spec fn can_reach_without(layout: Layout, lock: Lock, room: Int, moves: Int) -> 
 
 // Whether a party that sets out with no keys can get to `room`, if it can only step on a locked
 // door's square once it has been to that door's key.
-spec fn can_explore(layout: Layout, locks: [Lock], room: Int, moves: Int) -> Bool {
+pub spec fn can_explore(layout: Layout, locks: [Lock], room: Int, moves: Int) -> Bool {
   decreases moves
 
   room == 0
@@ -181,5 +198,43 @@ proof fn explores_in_order(layout: Layout, locks: [Lock], room: Int, moves: Int)
     if way_in.passes(lock.floor, lock.door) { can_explore(layout, locks, lock.key_room, moves - 1) }
   } by {
     explores_in_order(layout, locks, lock.key_room, moves - 1)
+  }
+}
+
+// Wherever she has put the keys: if nobody gets stuck, then none is behind its own door.
+pub proof fn explorable_keys_are_outside(layout: Layout, locks: [Lock]) {
+  require every lock in locks { 0 <= lock.key_room < layout.rooms.size }
+  require nobody_gets_stuck(layout, locks)
+  claim keys_are_outside_their_doors(layout, locks)
+
+  prove every lock in locks {
+    can_reach_without(layout, lock, lock.key_room, layout.rooms.size)
+  } by {
+    key_comes_first(layout, locks, lock, lock.key_room, layout.rooms.size)
+  }
+}
+
+// A party that gets to a room has either kept off this door, or has been to its key without it.
+proof fn key_comes_first(layout: Layout, locks: [Lock], lock: Lock, room: Int, moves: Int) {
+  require locks.has(lock) and can_explore(layout, locks, room, moves)
+  decreases moves
+  claim can_reach_without(layout, lock, room, moves)
+    or can_reach_without(layout, lock, lock.key_room, moves)
+
+  if room == 0 { return }
+  way_in = layout.ways_in[room - 1]
+  earlier = if way_in.passes(lock.floor, lock.door) { lock.key_room } else { way_in.from }
+  key_comes_first(layout, locks, lock, earlier, moves - 1)
+  spare_move(layout, lock, lock.key_room, moves - 1)
+}
+
+proof fn spare_move(layout: Layout, lock: Lock, room: Int, moves: Int) {
+  decreases moves
+  claim if can_reach_without(layout, lock, room, moves) {
+    can_reach_without(layout, lock, room, moves + 1)
+  }
+
+  if moves > 0 and layout.ways_in.get(room - 1) is some(way_in) {
+    spare_move(layout, lock, way_in.from, moves - 1)
   }
 }

@@ -1,6 +1,7 @@
 // The party's progress through a dungeon, and what it may do next.
 import json { Json }
 import ./dungeon { Dungeon }
+import ./keys { can_explore }
 import ./link { Link }
 
 // A way, as it's seen from one of its ends. No two ways join the same pair of rooms.
@@ -170,17 +171,41 @@ pub proof fn secrets_hold(dungeon: Dungeon, party: Party, exit: Exit) {
   claim if party.can(dungeon, :go(exit)) { party.has_found(exit) }
 }
 
-// Whatever they've done so far, take the first open room that they haven't entered. Either they can
-// walk into it by an open way, or there's a key that they can pick up. The keys soon run out, so
-// they can enter every open room without forcing a lock or finding a secret.
-pub proof fn can_always_go_on(dungeon: Dungeon, party: Party, room: Int) {
-  require 0 < room < dungeon.layout.rooms.size
-  require every earlier in 0..room { party.entered.has(earlier) }
+// Whether they can walk into an open room that they haven't entered, by an open way, or pick up a
+// key.
+spec fn can_get_further(dungeon: Dungeon, party: Party) -> Bool {
+  (any link in dungeon.layout.ways_in {
+    exit = Exit { from: link.from, to: link.to }
+    not party.entered.has(link.to)
+      and not is_secret(dungeon, exit)
+      and party.can(dungeon, :go(exit))
+  }) or any i in 0..dungeon.locks.size { party.can(dungeon, :find_key(i)) }
+}
 
-  spec exit = Exit { from: dungeon.layout.ways_in[room - 1].from, to: room }
-  claim not is_secret(dungeon, exit)
-  claim party.can(dungeon, :go(exit))
-    or any i in 0..dungeon.locks.size { party.can(dungeon, :find_key(i)) }
+// Whatever they've done so far, and wherever she has put the keys, they can get further for as long
+// as there's an open room that they haven't entered. The rooms and keys soon run out, so they can
+// enter every open room without forcing a lock or finding a secret.
+pub proof fn can_always_go_on(dungeon: Dungeon, party: Party, room: Int) {
+  require 0 <= room < dungeon.layout.rooms.size and not party.entered.has(room)
+  claim can_get_further(dungeon, party)
+
+  works_toward(dungeon, party, room, dungeon.layout.rooms.size)
+}
+
+// If they can't walk into this room yet, they lack a room that's fewer moves away: the one before
+// it, or one that has a key.
+proof fn works_toward(dungeon: Dungeon, party: Party, room: Int, moves: Int) {
+  require can_explore(dungeon.layout, dungeon.locks, room, moves) and not party.entered.has(room)
+  decreases moves
+  claim can_get_further(dungeon, party)
+
+  way_in = dungeon.layout.ways_in[room - 1]
+  if not party.entered.has(way_in.from) {
+    works_toward(dungeon, party, way_in.from, moves - 1)
+  } else if party.obstacle(dungeon, Exit { from: way_in.from, to: room }) is some(:locked(i))
+      and not party.entered.has(dungeon.locks[i].key_room) {
+    works_toward(dungeon, party, dungeon.locks[i].key_room, moves - 1)
+  }
 }
 
 // Every way out of a room, including secret ones.

@@ -83,9 +83,27 @@ pub fn Work.refusal(self, dungeon: Dungeon, lock: Int, room: Int) -> Refusal? {
 }
 
 pub fn Work.move_key(edit self, dungeon: Dungeon, lock: Int, room: Int) {
+  claim if old @is_exploring() { identical(self, old self) }
+  claim if (old self).refusal(dungeon, lock, room) is not none { identical(self, old self) }
+  claim identical(self, Work {
+    ..old self,
+    recipe: Recipe { ..old @recipe, key_rooms: @recipe.key_rooms },
+  })
+
+  // Otherwise the work now grows a dungeon that has this key there, and the others where they were.
+  claim if grow(old @recipe) is some(before)
+      and identical(before, dungeon)
+      and (old self).refusal(dungeon, lock, room) is none {
+    grow(@recipe) is some(after)
+      and after.locks.size == before.locks.size
+      and every i, it in after.locks {
+        it.key_room == if i == lock { room } else { before.locks[i].key_room }
+      }
+  }
+
   if @refusal(dungeon, lock, room) is not none { return }
   rooms = key_rooms_after(dungeon, lock, room)
-  are_all_back = rooms == dungeon.locks.map(it => it.first_key_room)
+  are_all_back = rooms == dungeon.first_locks.map(it => it.key_room)
   @recipe.key_rooms = if are_all_back { none } else { rooms }
 }
 
@@ -131,6 +149,10 @@ pub fn Work.code(self) -> Text { codec.base64_url(json.encode(self)) }
 pub fn Work.from_code(code: Str) -> Work? {
   claim if result is some(work) and work.progress is some(progress) {
     grow(work.recipe) is some(dungeon) and progress.is_possible(dungeon)
+  }
+
+  claim if result is some(work) and work.recipe.key_rooms is some(rooms) {
+    grow(work.recipe) is some(dungeon) and dungeon.key_rooms() == rooms
   }
 
   bytes = try codec.from_base64(code)
