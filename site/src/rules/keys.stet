@@ -95,7 +95,6 @@ pub fn explorable(layout: Layout, locks: [Lock]) -> List<Bool> {
 
   var reached = List.filled_by(layout.rooms.size, room => room == 0)
   for moves in 0..layout.rooms.size {
-    invariant reached.size == layout.rooms.size
     invariant every room, is_reached in reached {
       is_reached == can_explore(layout, locks, room, moves)
     }
