@@ -64,9 +64,9 @@ It's written in Stet, whose pages are experimental. It has only been tried in Ch
 ## The rules that it keeps
 
 **Every key can be reached without passing its own door.**
-- Proved (`rules/keys.stet`): in every dungeon, there's a way from room 1 to each key's room that
-  never steps on its door's square. A party that starts there with no keys, and finds no secrets,
-  can reach every room that isn't secret.
+- Proved (`rules/keys.stet`): in every dungeon, wherever she or a link has put the keys, there's a way
+  from room 1 to each key's room that never steps on its door's square. A party that starts there with
+  no keys, and finds no secrets, can reach every room that isn't secret.
 - Proved (`rules/chart.stet`): both copies chart the entrance, each open room and corridor, and a
   locked door on each lock's square and on no other. The game master's has each lock's letter on its
   door, the key with that letter inside the key's room, and a secret door where each secret passage
@@ -79,6 +79,20 @@ It's written in Stet, whose pages are experimental. It has only been tried in Ch
 - Only tested: that rooms can be crossed, that no tunnel breaks into another on its way, and that
   the ink puts doors and keys on the charted squares. The tests walk generated maps a square at a
   time, and read their strokes back.
+
+**Moving a key moves that key, and changes no room, way or door.**
+- Proved (`rules/keys.stet`, `rules/key_move.stet`, `rules/work.stet`): unless she's exploring, a move
+  is allowed just when it leaves every key in an open room, no room with more than two, and every open
+  room within the party's reach. While she's exploring no key moves, and a refused move changes nothing.
+- Proved (`rules/work.stet`, `rules/dungeon.stet`): after a move, her work grows a dungeon that has that
+  key in that room, and the others where they were. Putting keys in other rooms keeps every room, way
+  and locked door, and each lock has one room for its key.
+- Proved (`ink/drawing.stet`): where she has put the keys changes no stroke or label of the players' copy.
+- Proved (`rules/work.stet`): pinning and Secrets keep her moves in the recipe, and Regrow and the other
+  dials drop them. A link that names rooms for its keys opens only if it grows with them there.
+- Only tested: the reason that's given for a refusal, the treasure, and that the buttons, the room key,
+  the order of discoveries and the printout agree with her chart. So is that each key is drawn once,
+  inside its walls, and clear of the number, the stairs and any other key.
 
 **Stairs occupy the same square on both floors.**
 - Proved (`rules/stairs.stet`): on both copies, every flight is charted, and a square has stairs
@@ -115,9 +129,9 @@ secret room gives way, as the next section says.
 - Proved (`rules/party.stet`): the way in to a locked room is refused from either end until they have
   its key or it's forced. Whatever a save or a link says, they've been through no lock that they
   couldn't open, and have each key from a room that they've entered.
-- Proved (`rules/party.stet`): whatever they've done, either they can walk into the first open room
-  that they haven't entered, by an open way, or there's a key that they can pick up. No deed undoes
-  another, so they can enter every open room without forcing a lock or finding a secret.
+- Proved (`rules/party.stet`): whatever they've done, while there's an open room that they haven't
+  entered, either they can walk into such a room by an open way, or there's a key that they can pick up.
+  No deed undoes another, so they can enter every open room without forcing a lock or finding a secret.
 - Proved (`rules/work.stet`): while she's exploring, Regrow and the dials change nothing, and pinning
   a room changes neither the recipe nor the progress. A link opens only if its progress can be played
   through again, deed for deed.
@@ -171,8 +185,8 @@ that a dungeon is found at all, that it matches the dials, and what the room key
   saved floors have the party's rooms ringed. Their legend has a secret door only once one is found.
 - On both maps, the latest room's number is pale, on a solid orange disc.
 - A stair's sign keeps off the walls, even if it has to go outside a cramped room. A key lies inside
-  its room, clear of the number and of any other key, and keeps away from a secret door's S. In the
-  order of discoveries, no key or lock touches another, or has a line under it.
+  its room, clear of the number and of any other key, and keeps away from a secret door's S if it can.
+  In the order of discoveries, no key or lock touches another, or has a line under it.
 - On paper, notes are at least 9 point and grid references at least 7, and every map gives its scale.
   That's for A4 or Letter at full size. On the very largest sheets, the references take turns between
   opposite edges.

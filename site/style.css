@@ -216,7 +216,7 @@ h2 { font-family: var(--font-heading); }
 .margin .note-pin { color: var(--pin); }
 .note-finale { color: var(--ink); font-weight: 600; }
 .bring-key { display: flex; flex-wrap: wrap; gap: 0.3rem; margin-top: 0.5rem; }
-.bring-key :enabled { border-color: #a9801a; background: var(--paper); }
+.bring-key :enabled { background: var(--paper); }
 .bring-key .refusal { flex-basis: 100%; margin: 0; }
 
 /* Exploring */
