@@ -63,92 +63,84 @@ It's written in Stet, whose pages are experimental. It has only been tried in Ch
 
 ## The rules that it keeps
 
+An *open* room is one that isn't secret. A *chart* is the list of what one floor's map has to show.
+
+The proofs are about the dungeon, her saved work and the charts, and don't cover a step that panics, as
+a failed check does. **What she sees is only tested:** that a map is inked as it's charted, that the
+screen, the printout and the saved file use the right map, and what the buttons, the room key and the
+order of discoveries do and say. So is anything else that isn't called proved or checked below, such as
+that a dungeon is found at all, that it matches the dials, and that a reload or a good link brings back
+all her work.
+
 **Every key can be reached without passing its own door.**
-- Proved (`rules/keys.stet`): in every dungeon, wherever she or a link has put the keys, there's a way
-  from room 1 to each key's room that never steps on its door's square. A party that starts there with
-  no keys, and finds no secrets, can reach every room that isn't secret.
-- Proved (`rules/chart.stet`): both copies chart the entrance, each open room and corridor, and a
-  locked door on each lock's square and on no other. The game master's has each lock's letter on its
-  door, the key with that letter inside the key's room, and a secret door where each secret passage
-  starts.
-- Proved (`rules/loops.stet`): each lock is on the corridor to the room that it guards, and no loop
-  joins a room that's behind it to one that isn't.
-- Checked every time a dungeon is grown: the entrance leads from outside to room 1, each other open
-  room is joined to an earlier one, each secret room is joined to an open one, and every corridor
-  and secret passage is an unbroken line of squares between its rooms. The proofs rely on this.
-- Only tested: that rooms can be crossed, that no tunnel breaks into another on its way, and that
-  the ink puts doors and keys on the charted squares. The tests walk generated maps a square at a
-  time, and read their strokes back.
+- Proved (`rules/keys.stet`): wherever she or a link has put the keys, there's a way from room 1 to each
+  key's room that never steps on its door's square. A party that starts with no keys, and finds no
+  secrets, can reach every open room.
+- Proved (`rules/chart.stet`): her chart and the players' both have the entrance, each open room and
+  corridor, and just the doors that are locked marked as locked. Hers also has each lock's letter on its
+  door, its key inside the right room, and a secret door where each secret passage starts.
+- Proved (`rules/loops.stet`): each lock is on the corridor to the room that it guards, and no loop gets
+  round it.
+- Checked every time a dungeon is grown: the entrance leads from outside to room 1, every other room is
+  joined to an earlier open one, and every corridor and secret passage is an unbroken line of squares
+  between its rooms. The proofs rely on this.
+- Only tested: that rooms can be crossed, and that no tunnel breaks into another on its way.
 
 **Moving a key moves that key, and changes no room, way or door.**
-- Proved (`rules/keys.stet`, `rules/key_move.stet`, `rules/work.stet`): unless she's exploring, a move
-  is allowed just when it leaves every key in an open room, no room with more than two, and every open
-  room within the party's reach. While she's exploring no key moves, and a refused move changes nothing.
-- Proved (`rules/work.stet`, `rules/dungeon.stet`): after a move, her work grows a dungeon that has that
-  key in that room, and the others where they were. Putting keys in other rooms keeps every room, way
-  and locked door, and each lock has one room for its key.
-- Proved (`ink/drawing.stet`): where she has put the keys changes no stroke or label of the players' copy.
-- Proved (`rules/work.stet`): pinning and Secrets keep her moves in the recipe, and Regrow and the other
-  dials drop them. A link that names rooms for its keys opens only if it grows with them there.
-- Only tested: the reason that's given for a refusal, the treasure, and that the buttons, the room key,
-  the order of discoveries and the printout agree with her chart. So is that each key is drawn once,
-  inside its walls, and clear of the number, the stairs and any other key.
+- Proved (`rules/key_move.stet`): a room can take a key just when that leaves every key in an open room,
+  no room with more than two, and every open room within the party's reach.
+- Proved (`rules/work.stet`): a move that's allowed puts that key in that room, and leaves the others
+  where they were. A refused move changes nothing, and no key moves while she's exploring.
+- Proved (`ink/drawing.stet`): no move changes a stroke or label of the players' copy.
+- Proved (`rules/work.stet`): pinning and the Secrets dial keep her moves, and Regrow and the other dials
+  drop them. A link opens only if its keys can go where it says.
+- Only tested: that the page refuses a move for no other reason, and that a move leaves the secret rooms
+  and passages as they were.
 
 **Stairs occupy the same square on both floors.**
-- Proved (`rules/stairs.stet`): on both copies, every flight is charted, and a square has stairs
-  down just when that square of the next floor has stairs up.
-- That both ends are inside rooms is checked every time a dungeon is grown.
-- Only tested: that the ink puts the symbol on the charted square, and that the three floors' sheets
-  line up.
+- Proved (`rules/stairs.stet`): her chart and the players' both have every flight, and a square has
+  stairs down just when that square of the next floor has stairs up.
+- Checked every time a dungeon is grown: both ends are inside rooms.
 
 **The players' copy gives no hint of a secret door, even in its hatching.** Secrets are dug last,
 into the rock that's left over, and the players' copy is drawn from what was there before.
 - Proved (`ink/drawing.stet`, `rules/work.stet`): neither the Secrets dial nor any pinned secret room
   changes one stroke or label of the players' copy, or whether there is one.
 - Proved (`rules/chart.stet`): their chart has only the open rooms, and no secret door, secret
-  passage or key. That no secret room is among the open ones is checked every time.
-- Only tested: that the screen, the printout and the saved file use that map, that the printout, the
-  file and **Show only the map** have no word of a secret, a pin or a move, and that the room numbers
-  have no gaps.
+  passage or key.
+- Checked every time a dungeon is grown: no secret room is counted among the open ones.
+- Only tested: that their printout, their saved file and **Show only the map** have no word of a secret,
+  a pin or a move, and that their room numbers have no gaps.
 
 **A pinned room is never lost without her being told.** A pinned open room never moves, and a pinned
 secret room gives way, as the next section says.
-- Proved (`rules/work.stet`): Regrow and every dial keep all the pins. Unless she's exploring, they put
-  the secret ones in the recipe, and all but the Secrets dial put the open ones in too.
-- Proved (`rules/work.stet`): given a dungeon's rooms, the list of those left out has every pin that
-  isn't among them. That her screen shows the list for her dungeon is only tested.
-- Proved (`rules/work.stet`): pinning or unpinning a room keeps every other room's pin, unless both
-  rooms are open and they touch.
-- Proved (`rules/room.stet`, `rules/dungeon.stet`): moving a room keeps its floor, shape, size and
-  name. Once a place has been found for a pinned secret room, the dungeon has it there.
-- Checked every time a dungeon is grown: every secret room has a passage that can be walked.
-- Only tested: that the room itself gets pinned, that pinned open rooms stay, and that a moved room
-  keeps its furniture and treasure. Finding a secret room's place is tested against a plain model.
+- Proved (`rules/work.stet`): Regrow and the dials drop no pin, and hand the pins to the generator. The
+  Secrets dial hands over just the secret ones, since it regrows no open room.
+- Proved (`rules/work.stet`): any pinned room that the dungeon lacks is on the list of those left out.
+  Pinning or unpinning a room keeps every other pin, unless both rooms are open and they touch.
+- Proved (`rules/room.stet`, `rules/dungeon.stet`): a secret room that moves keeps its floor, shape, size
+  and name. Once a place has been found for it, the dungeon has it there.
+- Only tested: that the room she presses gets pinned, that pinned open rooms stay, that a pin is never
+  taken for another room's, where a secret room moves to, and that it keeps its furniture and treasure.
 
 **The party never passes a lock without its key unless she forces it, and can always go on.**
-- Proved (`rules/party.stet`): the way in to a locked room is refused from either end until they have
-  its key or it's forced. Whatever a save or a link says, they've been through no lock that they
-  couldn't open, and have each key from a room that they've entered.
-- Proved (`rules/party.stet`): whatever they've done, while there's an open room that they haven't
-  entered, either they can walk into such a room by an open way, or there's a key that they can pick up.
-  No deed undoes another, so they can enter every open room without forcing a lock or finding a secret.
+- Proved (`rules/party.stet`): a locked way is refused from either end until they have its key or it's
+  forced. Whatever a save or a link says, they have the key to each lock that they've passed, or it was
+  forced, and each of their keys is from a room that they've entered.
+- Proved (`rules/party.stet`): until they've entered every open room, there's always a new one that they
+  can walk into, or a key that they can pick up. Nothing that they do undoes their progress, so they
+  need never force a lock or find a secret.
 - Proved (`rules/work.stet`): while she's exploring, Regrow and the dials change nothing, and pinning
-  a room changes neither the recipe nor the progress. A link opens only if its progress can be played
-  through again, deed for deed.
-- Only tested: that the room key lists every way out, and that its buttons do what they say.
+  changes neither the dungeon nor their progress. A link opens only if its moves can all be played again.
 
-**Nothing that the party hasn't seen changes their map,** apart from the size of the sheet.
-- Proved (`rules/party_chart.stet`): their chart has just the entered rooms, under their numbers, and
-  no keys. Each corridor or passage on it has been taken. Each door or unfinished way is a way out of
-  an entered room, and a found one if it's secret. Its stairs are in entered rooms, and say where they
-  lead only once taken.
-- Only tested: that the chart is the same, even in its order, in a dungeon whose unseen rooms,
-  corridors, loops and secrets differ. The ink is given nothing but the chart.
-- Only tested: that all they've seen is on it, with the right kind of door, how the sheet grows, and
-  that the screen, the printout and the saved file use that map.
-
-No proof covers a call that panics, as a failed check does. All the rest is only tested, including
-that a dungeon is found at all, that it matches the dials, and what the room key says.
+**Nothing that the party hasn't seen changes their map,** apart from the size of the sheet. That's only
+tested as a whole, by comparing their charts of dungeons that differ in all that they haven't seen.
+- Proved (`rules/party_chart.stet`): their charts have just the rooms that they've entered, under their
+  numbers, and no keys. Each corridor or passage there has been taken. Each door, unfinished way or
+  flight of stairs is a way out of an entered room. A secret door shows only if it counts as found, and
+  stairs say where they lead only once taken.
+- Only tested: which secret doors count as found, that nothing is charted on the wrong floor, that every
+  way they've seen is there with the right kind of door, and how the sheet grows.
 
 ## Where a pinned secret room goes
 
