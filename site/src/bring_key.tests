@@ -10,7 +10,7 @@ with test_tabs
 
 fn choose(tab: BrowserTab, number: Int) { tab.click(css(".discoveries .stop", text: "{number}")) }
 
-fn bring_to(tab: BrowserTab, name: Str, number: Int) {
+pub fn bring_to(tab: BrowserTab, name: Str, number: Int) {
   choose(tab, number)
   tab.click("Bring key {name} here")
 }

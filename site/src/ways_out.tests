@@ -11,7 +11,7 @@ with test_tabs
 
 fn way(from: Int, to: Int) -> Text { css("#way-{from}-{to} .go") }
 
-fn follow(tab: BrowserTab, rooms: [Int]) {
+pub fn follow(tab: BrowserTab, rooms: [Int]) {
   for i in 1..rooms.size { tab.click(way(rooms[i - 1], rooms[i])) }
 }
 
