@@ -1,8 +1,12 @@
 // A window on Show only the map, which faces the table.
+import random
 import test_tabs { BrowserTab, css, open_tab }
 import ./app { floor_tabs }
 import ./bring_key { bring_to }
 import ./exploring { started }
+import ./rules/party { Progress }
+import ./rules/recipe { OpenRecipe, Recipe }
+import ./rules/work { Work }
 import ./ways_out { follow }
 
 with test_tabs
@@ -75,4 +79,56 @@ test "a link that ends the exploring shows the table nothing, even for a moment"
   fourth = facing_the_table()
   fourth.click("All three")
   expect rooms_shown(fourth) == 24
+}
+
+// What can happen without a press in the table's window.
+type Step =
+  | start_or_stop
+  | undo
+  | redo
+  | regrow
+  | link
+  | link_there
+  | party_link
+  | wipe
+  | reload
+  | hide
+
+// Its Cellars have three rooms.
+const small = Work { recipe: Recipe { open: OpenRecipe { rooms: 9 }, secrets: 0 } }
+
+fn take_step(step: Step, hers: BrowserTab, theirs: BrowserTab) {
+  match step {
+    :start_or_stop => hers.click(css(".explore"))
+    :undo => hers.press("ctrl+z")
+    :redo => hers.press("ctrl+shift+z")
+    :regrow => hers.press("r")
+    :link => hers.visit("/#dungeon={small.code()}")
+    :link_there => theirs.visit("/#dungeon={small.code()}")
+    :party_link => hers.visit("/#dungeon={Work { ..small, progress: Progress {} }.code()}")
+    :wipe => open_tab("/").store(:local, "work", none)
+    :reload => theirs.reload()
+    :hide => theirs.hide()
+  }
+}
+
+// Every kind of step comes first in turn, while they're exploring, and the rest follow in any
+// order.
+test "once it has had the party's map, the table has that or none, whatever happens elsewhere" {
+  set_time_limit(120s)
+  first = each(0..Step.all.size)
+  var rng = random.new(first), steps = Step.all[..] + [Step.start_or_stop]
+  rng.shuffle(edit steps)
+
+  (hers, theirs) = (open_tab("/#dungeon={small.code()}"), facing_the_table())
+  expect rooms_shown(theirs) == 3
+  hers.click("Start exploring")
+  for step in [Step.all[first]] + steps {
+    always(() => rooms_shown(theirs) <= 1, () => take_step(step, hers, theirs))
+    if hers.is_visible("Stop exploring") {
+      expect rooms_shown(theirs) == 1 and not theirs.screen().contains(stopped)
+    } else {
+      expect has_no_map(theirs)
+    }
+  }
 }
