@@ -60,6 +60,10 @@ It's written in Stet, whose pages are experimental. It has only been tried in Ch
 - A floor that they haven't reached says so, and isn't printed. Their sheet grows only to take in a
   secret that they've found.
 - A window on **Show only the map** follows each move, and turns to the latest room's floor.
+- When exploring ends, by whatever means, such a window that had the party's map shows and prints no
+  map, and says that exploring has stopped. That lasts through a reload and her later changes, until
+  she's exploring again or presses **Show the whole players' copy** in that window. **Bring back the
+  dials** ends it too, and shows that copy. A window that never had the party's map keeps the whole copy.
 
 ## The rules that it keeps
 
@@ -141,6 +145,9 @@ tested as a whole, by comparing their charts of dungeons that differ in all that
   stairs say where they lead only once taken.
 - Only tested: which secret doors count as found, that nothing is charted on the wrong floor, that every
   way they've seen is there with the right kind of door, and how the sheet grows.
+
+**Once a window on Show only the map has had the party's map, only a press in that window makes it show
+the whole players' copy.** That's only tested, by watching it through each way that exploring can end.
 
 ## Where a pinned secret room goes
 

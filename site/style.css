@@ -128,6 +128,10 @@ h2 { font-family: var(--font-heading); }
   .paper .zoomable-buttons { flex-direction: column; }
 }
 
+.paper .stopped { height: 100cqh; }
+.stopped { display: grid; place-content: center; justify-items: center; gap: 0.75rem; }
+.stopped p { margin: 0; font: italic 1.75rem var(--font-heading); color: var(--ink); }
+
 .target { cursor: pointer; }
 .target .outline { fill: transparent; transition: fill 0.15s; }
 .target:hover .outline { fill: #f2c14b26; }

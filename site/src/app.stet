@@ -2,12 +2,13 @@ import icons { Icon }
 import widgets/shortcuts
 import widgets/toasts
 import widgets/tooltips
-import ./board { Board, BringBackDials }
+import ./board { Board, BringBackDials, ExploringStopped }
 import ./desk
 import ./dials { Dials }
 import ./map { Legend }
 import ./printout { Printout }
 import ./room_key { Margin }
+import ./rules/names { exploring_stopped }
 import ./take_away { TakeAway }
 
 type Shortcut = regrow | undo | redo
@@ -44,7 +45,10 @@ view Page() {
       <Printout dungeon={dungeon}/>
     } else if desk.is_presenting {
       <main class="board">
-        <div class="empty"><p>"There's no map to show."</p><BringBackDials/></div>
+        <div class="empty">
+          if desk.is_map_withheld { <ExploringStopped/> } else { <p>"There's no map to show."</p> }
+          <BringBackDials/>
+        </div>
       </main>
     } else {
       <main class="board">
@@ -53,6 +57,7 @@ view Page() {
         </p>
       </main>
     }
+    if desk.is_map_withheld { <p class="printout">{exploring_stopped}</p> }
     // The notices are for the game master.
     if not desk.is_presenting { <toasts.ToastList/> }
     <tooltips.Tooltips/>

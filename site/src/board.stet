@@ -8,7 +8,7 @@ import ./overlay { Overlay }
 import ./rules/dungeon { Dungeon }
 import ./rules/grid { Floor }
 import ./rules/guide { directions }
-import ./rules/names { floor_title, not_reached }
+import ./rules/names { exploring_stopped, floor_title, not_reached }
 import ./rules/story { story_of }
 import ./stack { Stack }
 
@@ -37,6 +37,12 @@ pub view Board(dungeon: Dungeon) {
     }
   </div>
   <tabs.Panel id="floors" class="paper">
+    if desk.is_map_withheld { <ExploringStopped/> } else { <ChosenMap dungeon={dungeon}/> }
+  </tabs.Panel>
+  if desk.audience == :master { <Discoveries dungeon={dungeon}/> }
+}
+
+view ChosenMap(dungeon: Dungeon) {
     <Zoomable label="Map" fills={true} most={4.0}>
       if desk.is_stacked {
         <Stack charts={desk.charts} drawings={desk.drawings} on.choose={desk.show_floor(value)}/>
@@ -47,8 +53,14 @@ pub view Board(dungeon: Dungeon) {
         </InkedMap>
       }
     </Zoomable>
-  </tabs.Panel>
-  if desk.audience == :master { <Discoveries dungeon={dungeon}/> }
+}
+
+pub view ExploringStopped() {
+  <div class="empty stopped">
+    <p role="status">{exploring_stopped}</p>
+    <button on.click={desk.show_whole_copy()}>"Show the whole players' copy"</button>
+    <small>"That includes the rooms that the party hasn't seen."</small>
+  </div>
 }
 
 pub view BringBackDials() {

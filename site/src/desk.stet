@@ -35,6 +35,17 @@ live saved_presenting = storage.slot("presenting", false, area: :session)
 pub live is_presenting = @saved_presenting.value
 pub live audience: Audience = if @is_presenting { :players } else { @saved_audience.value }
 
+// The players can't unsee a map, so a window that has shown them the party's has none when the
+// exploring ends. That can happen in any window, and only a press in this one lets it go on.
+live had_party_map = storage.slot("had_party_map", false, area: :session)
+pub live is_map_withheld = @is_presenting and @had_party_map.value and not @is_exploring
+
+task note_party_map {
+  run while @is_presenting and @is_exploring
+
+  @had_party_map.set(true)
+}
+
 pub var floor: Floor = 0
 pub var is_stacked = false
 var chosen_room: Room? = none
@@ -60,7 +71,7 @@ pub live pins_left_out: List<Room> = if @grown is some(dungeon) {
   []
 }
 
-pub live charts: List<Chart> = if @grown is some(dungeon) {
+pub live charts: List<Chart> = if not @is_map_withheld and @grown is some(dungeon) {
   charts_for(@audience, dungeon, @party)
 } else {
   []
@@ -177,7 +188,12 @@ pub fn turn_to_party() {
 }
 
 pub fn show_to(reader: Audience) { @saved_audience.set(reader) }
-pub fn set_presenting(is_on: Bool) { @saved_presenting.set(is_on) }
+pub fn show_whole_copy() { @had_party_map.set(false) }
+
+pub fn set_presenting(is_on: Bool) {
+  @saved_presenting.set(is_on)
+  if not is_on { @had_party_map.set(false) }
+}
 
 // Choosing the same room again lets it go.
 pub fn choose(room: Room) {

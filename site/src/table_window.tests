@@ -7,6 +7,7 @@ import ./exploring { started }
 import ./rules/party { Progress }
 import ./rules/recipe { OpenRecipe, Recipe }
 import ./rules/work { Work }
+import ./take_away { link_to_no_dungeon }
 import ./ways_out { follow }
 
 with test_tabs
@@ -79,6 +80,25 @@ test "a link that ends the exploring shows the table nothing, even for a moment"
   fourth = facing_the_table()
   fourth.click("All three")
   expect rooms_shown(fourth) == 24
+}
+
+test "the table is still told why it has no map when her work then grows no dungeon" {
+  set_time_limit(120s)
+  (hers, theirs) = (started(), facing_the_table())
+  hers.visit(link_to_no_dungeon())
+  expect has_no_map(theirs) and theirs.is_visible(show_it_all)
+  hers.click("Regrow")
+  expect has_no_map(theirs)
+}
+
+test "once the dials are brought back, Show only the map starts afresh" {
+  set_time_limit(120s)
+  (hers, theirs) = (started(), facing_the_table())
+  hers.click("Stop exploring")
+  for button in ["Bring back the dials", "Show only the map"] {
+    theirs.click(button)
+    expect rooms_shown(theirs) == 8
+  }
 }
 
 // What can happen without a press in the table's window.

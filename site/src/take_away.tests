@@ -107,7 +107,7 @@ fn scattered_pins() -> Work {
   Work { recipe, pins: [0, 8, 10, 13, 15, 17, 21, 27, 28, 36].map(position => rooms[position]) }
 }
 
-fn link_to_no_dungeon() -> Text {
+pub fn link_to_no_dungeon() -> Text {
   var work = scattered_pins()
   work.turn(:size, 9)
   "/?dungeon={work.code()}"

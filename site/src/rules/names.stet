@@ -4,6 +4,7 @@ import ./grid { Area, Floor, Square }
 pub fn floor_title(floor: Floor) -> Str { ["I. Cellars", "II. Crypts", "III. Deeps"][floor] }
 
 pub const not_reached = "This floor hasn't been reached."
+pub const exploring_stopped = "Exploring has stopped."
 
 pub fn room_number(position: Int) -> Text { "{position + 1}" }
 
