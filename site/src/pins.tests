@@ -4,9 +4,10 @@ import json
 import test_tabs { BrowserTab, css, open_tab }
 import ./app { floor_tabs, strokes }
 import ./rules/dungeon { grown }
-import ./rules/grid { Square }
+import ./rules/grid { Area, Square }
 import ./rules/names { grid_reference }
-import ./rules/recipe { OpenRecipe }
+import ./rules/recipe { OpenRecipe, Recipe }
+import ./rules/secrets { in_the_way_in }
 import ./rules/work { Work, all_pinned }
 
 with test_tabs
@@ -39,10 +40,13 @@ test "pinning the Priest Hole doesn't change the players' map at Branching 8" {
 
 const moved = "It has moved to make way, and will go back when its place is free."
 
+fn saved_work(tab: BrowserTab) -> Work {
+  json.try_decode<Work>(tab.stored(:local, "work") else "") else panic("nothing is saved")
+}
+
 // Where room 25 is in the dungeon that the tab has saved.
 fn priest_hole(tab: BrowserTab) -> Text {
-  work = json.try_decode<Work>(tab.stored(:local, "work") else "") else panic("nothing is saved")
-  dungeon = grown(work.recipe)
+  dungeon = grown(saved_work(tab).recipe)
   area = dungeon.rooms()[24].area
   [area.corner(), Square { x: area.right() - 1, y: area.bottom() - 1 }]
     .map(square => grid_reference(dungeon.layout.site, square))
@@ -178,4 +182,36 @@ test "an older link, save or Undo step still opens, and its secret room gives wa
   for tab in [linked, saved, undone] {
     expect strokes(tab, "wall") == walls and tab.is_visible(moved)
   }
+}
+
+fn at_size_12(seed: Int, secrets: Int, pinned: Int?) -> BrowserTab {
+  work = Work { recipe: Recipe { open: OpenRecipe { seed: u32(seed) }, secrets } }
+  tab = open_tab("/#dungeon={work.code()}", browser: if pinned is none { "plain" } else { "tab" })
+  if pinned is some(number) { tab.click("Pin room {number}") }
+  tab.type("Size", "12")
+  tab
+}
+
+test "a pinned secret room moves off the way in, and goes back afterward" {
+  set_time_limit(120s)
+  tab = at_size_12(123, 5, 25)
+  pin = saved_work(tab).pins[0]
+  expect grown(saved_work(tab).recipe).rooms()[12].area
+    == Area { ..pin.area, left: pin.area.left - 3 }
+  expect tab.is_visible("13. Priest Hole") and tab.has_text(css("#entry-12"), moved)
+
+  tab.type("Size", "24")
+  expect grown(saved_work(tab).recipe).rooms()[24] == pin
+  expect tab.is_visible("25. Priest Hole") and not tab.has_text(css(".margin"), moved)
+}
+
+test "a pinned room and its passage keep off the way in, and the players' copy doesn't change" {
+  set_time_limit(120s)
+  (seed, secrets, number, name, has_moved) =
+    each((91, 5, 25, "Priest Hole", false), (74, 9, 28, "Smugglers' Cache", true))
+  tab = at_size_12(seed, secrets, number)
+  expect tab.is_visible("13. {name}") and tab.has_text(css("#entry-12"), moved) == has_moved
+  dungeon = grown(saved_work(tab).recipe)
+  expect in_the_way_in(dungeon.layout, dungeon.secrets) == []
+  expect players_files(tab) == players_files(at_size_12(seed, secrets, none))
 }

@@ -137,6 +137,23 @@ test "a pinned room is reached however far off the site it is, but can't block t
   expect corners([hall(0, -6, 1, :treasury)]) == [(-7, 1)]
 }
 
+// How far a square is straight out from the entrance's mouth, and how far to one side.
+fn from_the_mouth(layout: Layout, square: Square) -> (Int, Int) {
+  [.., inner, mouth] = layout.entrance else panic("an entrance has two ends")
+  (dx, dy) = (mouth.x - inner.x, mouth.y - inner.y)
+  (x, y) = (square.x - mouth.x, square.y - mouth.y)
+  (x * dx + y * dy, (x * dy - y * dx).abs())
+}
+
+// The secret squares that are straight out from the mouth, or in the line on either side.
+pub fn in_the_way_in(layout: Layout, secrets: Secrets) -> List<Square> {
+  rooms = secrets.rooms.filter(it => it.floor == 0).flat_map(it => it.area.squares())
+  passages = secrets.passages.filter(it => it.floor == 0).flat_map(it => it.corridor() else [])
+  (rooms + passages).filter(
+    square => from_the_mouth(layout, square) is (out, aside) and out >= 0 and aside <= 1
+  )
+}
+
 // A slow, plain model of one floor, which knows nothing of Rock or of the search for a corridor.
 data Ground { open: List<Room>, dug: List<Area>, doors_and_stairs: List<Square> }
 
