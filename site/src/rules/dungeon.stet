@@ -18,7 +18,7 @@ pub type Dungeon {
   // The same locks, with their keys where they were hidden before she moved any.
   pub readonly first_locks: List<Lock>,
   pub readonly secrets: Secrets,
-} where secrets.are_joined_to(layout)
+} where secrets.are_joined_to(layout) and secrets.keep_off_the_way_in(layout)
   claim every lock in @locks {
     keys.bars_its_corridor(@layout, lock) and 0 <= lock.key_room < @layout.rooms.size
   }

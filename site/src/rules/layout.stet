@@ -1,5 +1,5 @@
 // The rooms that anyone can find, and how they're joined. Nothing here is secret.
-import ./grid { Area, Floor, Square, floor_count }
+import ./grid { Area, Direction, Floor, Square, floor_count }
 import ./link { Link, is_outside, is_unbroken }
 import ./rock { Rock, dig_link }
 import ./room { Room }
@@ -36,6 +36,12 @@ pub fn reach_every_room(ways_in: [Link], rooms: [Room]) -> Bool {
   }
 
   rooms.size == ways_in.size + 1
+}
+
+// The entrance's last square, and the way out from it.
+pub fn Layout.mouth(self) -> (Square, Direction) {
+  last = @entrance.size - 1
+  (@entrance[last], @entrance[last - 1].direction_to(@entrance[last]))
 }
 
 pub fn Layout.links(self) -> List<Link> { @ways_in + @loops }

@@ -36,6 +36,18 @@ pub fn Secrets.are_joined_to(self, layout: Layout) -> Bool {
   )
 }
 
+// Whether none of them is straight out from the entrance's mouth, or in the line on either side.
+pub fn Secrets.keep_off_the_way_in(self, layout: Layout) -> Bool {
+  (mouth, outward) = layout.mouth()
+  squares = @rooms.filter(room => room.floor == 0).flat_map(room => room.area.squares())
+    + @passages.filter(link => link.floor == 0).flat_map(link => link.corridor() else [])
+  squares.all(square => {
+    (x, y) = (square.x - mouth.x, square.y - mouth.y)
+    (out, aside) = if outward.dx == 0 { (y * outward.dy, x) } else { (x * outward.dx, y) }
+    out < 0 or aside.abs() > 1
+  })
+}
+
 // All the ground that they take up.
 pub fn Secrets.areas(self) -> List<Area> {
   squares = @passages.flat_map(link => link.corridor() else [])

@@ -163,6 +163,9 @@ fn ground(layout: Layout, secrets: Secrets, floor: Floor) -> Ground {
   if floor == 0 {
     used.push(layout.entrance[0])
     hollows += layout.entrance[1..].map(Area.of)
+    hollows += largest_site.squares()
+      .filter(it => from_the_mouth(layout, it) is (1.., 0))
+      .map(Area.of)
   }
 
   for link in layout.links() + secrets.passages {
@@ -251,4 +254,43 @@ test "the model agrees about rooms that are walled in, or too many" {
   set_time_limit(120s)
   block = List.filled_by(9, i => hall(0, -34 + 6 * (i % 3), -26 + 6 * (i / 3), :hoard))
   expect_the_models_places(small_layout, each(walled_in[..], block[..], too_many[..12]))
+}
+
+// A room at each of these places is on the way in or beside it, or has to be reached across it.
+test "wherever a room is pinned near the way in, it's dug, and the way in stays clear" (
+  dials: Dials,
+  places: [(u8, u8); 3],
+) {
+  set_time_limit(120s)
+  layout = grown(dials.recipe()).layout
+  mouth = layout.entrance[layout.entrance.size - 1]
+  pins = List.filled_by(
+    3,
+    i => hall(
+      0,
+      mouth.x - 10 + Int(places[i].0) % 16,
+      mouth.y - 10 + Int(places[i].1) % 16,
+      [Kind.hoard, :study, :cache][i],
+    ),
+  )
+
+  var rng = random.new(dials.seed)
+  secrets = dig_secrets(layout, pins, dials.secrets, edit rng)
+  expect in_the_way_in(layout, secrets) == []
+  expect pins.all(pin => secrets.rooms.any(room => room.is_same(pin)))
+}
+
+// The small layout's mouth is at -1, 3, and faces west.
+test "the way in is three squares wide, on the top floor, and runs outward from the mouth" {
+  for (floor, left, top, is_clear) in [
+    (0, -34, -3, true), (0, -34, -2, false), (0, -34, 4, false), (0, -34, 5, true),
+    (0, -1, 4, false), (0, 0, 4, true), (1, -9, 1, true),
+  ] {
+    expect Secrets { rooms: [hall(floor, left, top, :hoard)] }.keep_off_the_way_in(small_layout)
+      == is_clear
+  }
+
+  across = passage(0, 7, (-9, 0), (-9, 6))
+  expect Secrets { passages: [across] }.keep_off_the_way_in(small_layout)
+  expect not Secrets { passages: [Link { ..across, floor: 0 }] }.keep_off_the_way_in(small_layout)
 }
