@@ -101,6 +101,10 @@ all her work.
 - Only tested: that the page refuses a move for no other reason, and that a move leaves the secret rooms
   and passages as they were.
 
+**The way in from outside is clear on every map.**
+- Checked every time a dungeon is grown: the entrance runs through no open room, and no secret room or
+  passage is straight out from its mouth, or in the line of squares on either side.
+
 **Stairs occupy the same square on both floors.**
 - Proved (`rules/stairs.stet`): her chart and the players' both have every flight, and a square has
   stairs down just when that square of the next floor has stairs up.
@@ -151,6 +155,8 @@ the whole players' copy.** That's only tested, by watching it through each way t
 
 ## Where a pinned secret room goes
 
+- **The way in is taken ground:** all that's straight out from the entrance's mouth, and the line of
+  squares on either side, to the floor's edge. No secret room or passage lies there.
 - It stays where she pinned it, if there's solid rock there and a passage can reach it. Otherwise it
   moves to the nearest place on its floor where both are so, and goes back when its own is free.
 - **Distance is squares across plus squares down, from where she pinned it. A tie goes to the

@@ -61,8 +61,16 @@ pub fn Layout.excavate(self, ground: Area? = none) -> List<Rock> {
   var floors = break_ground(ground else @site, @rooms)
   floors[0].dig_corridor(@entrance)
 
-  // On wider ground, there's rock round the entrance's mouth too.
-  if ground is not none { floors[0].dig(Area.of(@entrance[@entrance.size - 1])) }
+  // On wider ground, the way in goes straight on from the entrance's mouth to the edge.
+  if ground is some(wider) {
+    (mouth, outward) = @mouth()
+    var at = mouth
+    while wider.grown(1).has(at) {
+      floors[0].dig(Area.of(at))
+      at = at.step(outward)
+    }
+  }
+
   for link in @links() { dig_link(edit floors, link) }
   floors
 }

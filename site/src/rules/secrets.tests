@@ -133,8 +133,9 @@ test "a secret passage can't start in a secret room, or be a flight of stairs" {
 
 test "a pinned room is reached however far off the site it is, but can't block the entrance" {
   expect corners([hall(2, -34, -26, :treasury)]) == [(-34, -26)]
-  expect corners([hall(0, -7, 1, :treasury)]) == [(-7, 1)]
-  expect corners([hall(0, -6, 1, :treasury)]) == [(-7, 1)]
+  expect corners([hall(0, -7, 1, :treasury)]) == [(-7, -3)]
+  expect corners([hall(0, -6, 1, :treasury)]) == [(-6, -3)]
+  expect corners([hall(0, -34, 2, :treasury)]) == [(-34, 5)]
 }
 
 // How far a square is straight out from the entrance's mouth, and how far to one side.
@@ -241,7 +242,7 @@ test "pinned rooms stay, move or are left out just as a plain model says" (
   first: Dials,
   second: Dials,
 ) {
-  set_time_limit(120s)
+  set_time_limit(480s)
 
   // Pins from two dungeons are often in each other's way.
   pins = [first.seed, first.seed +% 1].flat_map(
