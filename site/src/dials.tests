@@ -1,7 +1,14 @@
 // Dragging the dials, with a real pointer.
+import json
+import random
 import test_tabs { BrowserTab, css, open_tab }
 import ./app { strokes }
 import ./bring_key { bring_to }
+import ./pins { saved_work }
+import ./rules/dungeon { grown }
+import ./rules/history { History }
+import ./rules/recipe { OpenRecipe, Recipe }
+import ./rules/work { Work }
 
 with test_tabs
 
@@ -60,4 +67,88 @@ test "a drag away and back keeps her key moves, Undo and Redo" {
   drag(tab, :loops, [5, 4])
   tab.click("Redo")
   expect has_key_a_in(tab, 2)
+}
+
+fn saved_history(tab: BrowserTab) -> History {
+  json.try_decode<History>(tab.stored(:local, "history") else "") else History {}
+}
+
+// A small dungeon, with a pin that has yet to be used and a key that she has moved.
+fn fragile_work() -> Work {
+  recipe = Recipe { open: OpenRecipe { rooms: 12 } }
+  dungeon = grown(recipe)
+  var work = Work { recipe, pins: [dungeon.rooms()[1]] }
+  for room in 0..2 {
+    if work.recipe.key_rooms is none { work.move_key(dungeon, 0, room) }
+  }
+
+  expect work.recipe.key_rooms is not none
+  work
+}
+
+type Step = away | away_and_back | back_and_away | just_held | arrow_key | undo | redo
+
+// The model is a plain list of her works, in which a drag is one turn to where it's let go.
+test "wherever a drag goes, only the value that it's let go at counts" {
+  set_time_limit(120s)
+  dial = Dial.all[each(0..Dial.all.size)]
+  var rng = random.new(Int(dial)), steps = Step.all[..] + [Step.away, :away_and_back, :undo]
+  rng.shuffle(edit steps)
+
+  var works: List<Work> = [Work {}, fragile_work()], at = 1
+  tab = open_tab("/#dungeon={works[1].code()}")
+  for step in [Step.away_and_back] + steps {
+    before = works[at].reading(dial)
+    other = if before == dial.least { before + 1 } else { before - 1 }
+    match step {
+      :away => drag(tab, dial, [other])
+      :away_and_back => drag(tab, dial, [other, before])
+      :back_and_away => drag(tab, dial, [dial.least, before, other])
+      :just_held => drag(tab, dial, [])
+      :arrow_key => tab.press_in(dial.label, if other < before { "left" } else { "right" })
+      :undo => tab.press("ctrl+z")
+      :redo => tab.press("ctrl+shift+z")
+    }
+
+    if step is :away | :back_and_away | :arrow_key {
+      var next = copy works[at]
+      next.turn(dial, other)
+      at += 1
+      works = works[..at] + [next]
+    }
+
+    if step == :undo { at = max(at - 1, 0) }
+    if step == :redo { at = min(at + 1, works.size - 1) }
+    expect saved_work(tab) == works[at] and tab.value(dial.label) == "{works[at].reading(dial)}"
+    expect saved_history(tab) == History { earlier: works[..at], later: works[at + 1..].reversed() }
+  }
+}
+
+test "the map follows a drag in every window, there and back" {
+  set_time_limit(120s)
+  (other, tab) = (open_tab("/"), open_tab("/"))
+  tab.click("Pin room 5")
+  walls = strokes(tab, "wall")
+  take_hold(tab, :size)
+  point_to(tab, :size, 12)
+  expect other.is_visible("12 rooms on three floors")
+  expect strokes(tab, "wall") != walls and strokes(other, "wall") == strokes(tab, "wall")
+  point_to(tab, :size, 24)
+  expect strokes(tab, "wall") == walls and strokes(other, "wall") == walls
+}
+
+test "a change that's made in the middle of a drag is kept, and each is one step" {
+  set_time_limit(120s)
+  (other, tab) = (open_tab("/"), open_tab("/"))
+  take_hold(tab, :size)
+  point_to(tab, :size, 12)
+  each(tab, other).press("r")
+  point_to(tab, :size, 14)
+  tab.pointer_up()
+  expect other.value("Size") == "14" and saved_work(tab).recipe.open.seed != 1
+
+  tab.click("Undo")
+  expect tab.value("Size") == "24" and saved_work(tab).recipe.open.seed != 1
+  tab.click("Undo")
+  expect saved_work(tab) == Work {} and tab.is_disabled("Undo")
 }

@@ -40,7 +40,7 @@ test "pinning the Priest Hole doesn't change the players' map at Branching 8" {
 
 const moved = "It has moved to make way, and will go back when its place is free."
 
-fn saved_work(tab: BrowserTab) -> Work {
+pub fn saved_work(tab: BrowserTab) -> Work {
   json.try_decode<Work>(tab.stored(:local, "work") else "") else panic("nothing is saved")
 }
 
