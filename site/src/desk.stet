@@ -10,7 +10,7 @@ import ./rules/history { History }
 import ./rules/party { Deed, Party, Progress, replay }
 import ./rules/party_chart { party_chart, with_party }
 import ./rules/room { Room }
-import ./rules/work { Dial, Work }
+import ./rules/work { Drag, Work }
 
 pub table Audience | label: Str {
   master           | "Game master"
@@ -19,15 +19,23 @@ pub table Audience | label: Str {
 
 pub Audience is Json
 
-live saved = storage.slot("work", Work {}, on.outside_change: let_go())
-pub live current = @saved.value
+live saved = storage.slot("work", Work {})
+live settled = @saved.value
+
+// Every window shows a drag while it lasts, but the work doesn't change until it's let go.
+live shown_drag = storage.slot<Drag?>("drag", none)
+pub live current = if @shown_drag.value is some(drag) { @settled.after(drag) } else { @settled }
+
+// A drag is never let go if its window crashes, or its dial is turned off or put away.
+task drop_drag {
+  restart on @is_exploring, @is_presenting
+
+  show_drag(none)
+}
 
 // Every tab shares the work, so they share its history too, and that lasts just as long.
 live saved_history = storage.slot("history", History {})
 pub live history = @saved_history.value
-
-// A whole drag of one dial is a single step to undo.
-var held_dial: Dial? = none
 
 // Each window remembers its own, so one that faces the players still does after a reload.
 live saved_audience = storage.slot("audience", Audience.master, area: :session)
@@ -101,64 +109,64 @@ fn charts_for(reader: Audience, dungeon: Dungeon, explorers: Party?) -> List<Cha
   })
 }
 
-fn change_to(next: Work, dragging: Dial? = none) {
-  replaced = copy @current
+fn change_to(next: Work) {
+  replaced = copy @settled
   if next == replaced { return }
-  if dragging is none or dragging != @held_dial { @saved_history.change(it => it.record(replaced)) }
-  @held_dial = dragging
+  @saved_history.change(it => it.record(replaced))
   @saved.set(next)
 }
 
-pub fn turn(dial: Dial, value: Int) {
-  var next = copy @current
-  next.turn(dial, value)
-  change_to(next, dragging: dial)
+pub fn show_drag(drag: Drag?) {
+  if drag != @shown_drag.value { @shown_drag.set(drag) }
 }
 
-pub fn let_go() { @held_dial = none }
+pub fn finish_drag(drag: Drag) {
+  change_to(@settled.after(drag))
+  show_drag(none)
+}
 
 pub fn regrow() {
-  var next = copy @current
+  var next = copy @settled
   next.regrow(u32(Random.below(1_000_000_000)))
   change_to(next)
 }
 
 pub fn toggle_pin(room: Room) {
-  var next = copy @current
+  var next = copy @settled
   next.toggle_pin(room)
   change_to(next)
 }
 
-pub fn unpin_all() { change_to(Work { ..@current, pins: [] }) }
+pub fn unpin_all() { change_to(Work { ..@settled, pins: [] }) }
 pub fn open(shared: Work) { change_to(shared) }
 
 pub fn move_key(lock: Int, room: Int) {
+  // The room is one that's on screen, which mid-drag isn't one of the settled work's.
+  if @current != @settled { return }
   dungeon = @grown else return
-  var next = copy @current
+  var next = copy @settled
   next.move_key(dungeon, lock, room)
   change_to(next)
 }
 
-pub fn start_exploring() { change_to(Work { ..@current, progress: Progress {} }) }
-pub fn stop_exploring() { change_to(Work { ..@current, progress: none }) }
+pub fn start_exploring() { change_to(Work { ..@settled, progress: Progress {} }) }
+pub fn stop_exploring() { change_to(Work { ..@settled, progress: none }) }
 
 pub fn attempt(deed: Deed) {
   dungeon = @grown else return
   var next = copy @party else return
   next.attempt(dungeon, deed)
-  change_to(Work { ..@current, progress: next.progress() })
+  change_to(Work { ..@settled, progress: next.progress() })
 }
 
 pub fn step_back() {
-  replaced = copy @current
+  replaced = copy @settled
   if @saved_history.change(it => it.undo(replaced)) is some(restored) { @saved.set(restored) }
-  let_go()
 }
 
 pub fn step_forward() {
-  replaced = copy @current
+  replaced = copy @settled
   if @saved_history.change(it => it.redo(replaced)) is some(restored) { @saved.set(restored) }
-  let_go()
 }
 
 // Given none, it shows all three. The room key then stays on the floor that was last showing.

@@ -152,3 +152,30 @@ test "a change that's made in the middle of a drag is kept, and each is one step
   tab.click("Undo")
   expect saved_work(tab) == Work {} and tab.is_disabled("Undo")
 }
+
+test "a drag whose window is reloaded ends there, and one that was left by a crash is dropped" {
+  set_time_limit(120s)
+  tab = open_tab("/")
+  take_hold(tab, :size)
+  point_to(tab, :size, 12)
+  tab.reload()
+  expect tab.value("Size") == "12" and saved_history(tab) == History { earlier: [Work {}] }
+
+  tab.store(:local, "drag", json.encode(Drag { dial: :size, value: 9 }))
+  expect tab.value("Size") == "9"
+  tab.reload()
+  expect tab.value("Size") == "12"
+}
+
+test "a drag is dropped if exploring starts before it's let go" {
+  set_time_limit(120s)
+  (other, tab) = (open_tab("/"), open_tab("/"))
+  take_hold(tab, :size)
+  point_to(tab, :size, 12)
+  other.click("Start exploring")
+  tab.pointer_up()
+  other.click("Stop exploring")
+  expect tab.value("Size") == "24" and saved_work(tab) == Work {}
+  tab.press_in("Size", "left")
+  expect saved_work(other).reading(:size) == 23
+}

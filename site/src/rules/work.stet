@@ -15,6 +15,11 @@ pub table Dial | label: Str     | least: Int | most: Int {
   secrets      | "Secrets"      | 0          | 9
 }
 
+pub Dial is Json
+
+// A dial, and the value that she has dragged it to.
+pub data Drag is Json { dial: Dial, value: Int } where dial.least <= value <= dial.most
+
 // Pinning a room mustn't change the map, so `pins` only joins the recipe when that's next changed.
 pub data Work is Json { recipe: Recipe = Recipe {}, pins: Pins = [], progress: Progress? = none }
 
@@ -63,6 +68,17 @@ pub fn Work.turn(edit self, dial: Dial, value: Int) {
       secret_pins: @pins.filter(Room.is_secret),
     }
   }
+}
+
+// The work as it is once the drag is let go. The values that it passed on the way don't count.
+pub fn Work.after(self, drag: Drag) -> Work {
+  claim if @is_exploring() or drag.value == @reading(drag.dial) { identical(result, self) }
+  claim @is_exploring() or result.reading(drag.dial) == drag.value
+  claim result.pins == @pins
+
+  var next = copy self
+  if drag.value != @reading(drag.dial) { next.turn(drag.dial, drag.value) }
+  next
 }
 
 pub fn Work.regrow(edit self, seed: u32) {
