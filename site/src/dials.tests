@@ -1,7 +1,7 @@
 // Dragging the dials, with a real pointer.
 import json
 import random
-import test_tabs { BrowserTab, css, open_tab }
+import test_tabs { BrowserTab, css, open_blank_tab, open_tab }
 import ./app { strokes }
 import ./bring_key { bring_to }
 import ./pins { saved_work }
@@ -178,4 +178,46 @@ test "a drag is dropped if exploring starts before it's let go" {
   expect tab.value("Size") == "24" and saved_work(tab) == Work {}
   tab.press_in("Size", "left")
   expect saved_work(other).reading(:size) == 23
+}
+
+fn on_a_phone(address: Str) -> BrowserTab {
+  tab = open_blank_tab()
+  tab.add_touch_screen()
+  tab.resize(390, 800)
+  tab.visit(address)
+  tab
+}
+
+fn scroll_to_middle(tab: BrowserTab, dial: Dial) {
+  tab.scroll_by(css("html"), 0.0, tab.bounding_box(dial.label).y - 400.0)
+}
+
+// A finger lands where the dial has this value, and goes to each of these offsets from there.
+fn slide_finger(tab: BrowserTab, dial: Dial, value: Int, offsets: [(F64, F64)]) {
+  (x, y) = place_of(tab, dial, value)
+  tab.finger_down(dial.label, x, y)
+  for (across, down) in offsets { tab.finger_move(dial.label, x + across, y + down) }
+}
+
+test "a swipe up from a dial only scrolls, and a sideways drag turns it" {
+  set_time_limit(120s)
+  tab = on_a_phone("/")
+  bring_to(tab, "A", 2)
+  tab.click("Pin room 5")
+  tab.click("Undo")
+
+  scroll_to_middle(tab, :size)
+  top = tab.bounding_box("Size").y
+  slide_finger(tab, :size, 39, [(0.0, -150.0)])
+  tab.finger_up()
+  expect tab.bounding_box("Size").y < top - 100.0
+  expect tab.value("Size") == "24" and has_key_a_in(tab, 2)
+  tab.click("Redo")
+  expect tab.attribute("Pin room 5", "aria-pressed") == "true"
+
+  slide_finger(tab, :size, 24, [(place_of(tab, :size, 30).0 - place_of(tab, :size, 24).0, 0.0)])
+  tab.finger_up()
+  expect tab.value("Size") == "30" and tab.is_visible("30 rooms on three floors")
+  tab.click("Undo")
+  expect tab.value("Size") == "24" and has_key_a_in(tab, 2)
 }
