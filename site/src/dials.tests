@@ -221,3 +221,51 @@ test "a swipe up from a dial only scrolls, and a sideways drag turns it" {
   tab.click("Undo")
   expect tab.value("Size") == "24" and has_key_a_in(tab, 2)
 }
+
+fn readings(tab: BrowserTab) -> List<Text> { tab.texts(css(".dial b")) }
+fn thumbs(tab: BrowserTab) -> List<Text> { Dial.all.map(dial => tab.value(dial.label)) }
+
+test "no swipe up or down from any dial changes anything, even for a moment" {
+  set_time_limit(120s)
+  dial = Dial.all[each(0..Dial.all.size)]
+  var rng = random.new(Int(dial))
+  tab = on_a_phone("/#dungeon={fragile_work().code()}")
+  (before, history) = (readings(tab), saved_history(tab))
+  for down in [-120.0, 120.0, -30.0, 30.0] {
+    scroll_to_middle(tab, dial)
+    top = tab.bounding_box(dial.label).y
+    landing = rng.between(dial.least, dial.most)
+
+    // It leans toward the middle of the dial, by up to 30 degrees.
+    lean = down.abs() * rng.float()
+      * if 2 * landing < dial.least + dial.most { 0.57 } else { -0.57 }
+    always(
+      () => readings(tab) == before,
+      () => {
+        slide_finger(tab, dial, landing, [(lean, down)])
+        tab.finger_up()
+      },
+    )
+
+    expect (tab.bounding_box(dial.label).y - top) * down > 0.0 and thumbs(tab) == before
+    expect saved_work(tab) == fragile_work() and saved_history(tab) == history
+  }
+}
+
+test "a tap turns a dial, the map follows a finger, and a touch that's cut short is dropped" {
+  set_time_limit(120s)
+  tab = on_a_phone("/")
+  scroll_to_middle(tab, :size)
+  slide_finger(tab, :size, 12, [])
+  tab.finger_up()
+  expect tab.is_visible("12 rooms on three floors")
+
+  across = place_of(tab, :size, 20).0 - place_of(tab, :size, 12).0
+  slide_finger(tab, :size, 12, [(across, 0.0), (0.0, 0.0)])
+  tab.finger_up()
+  slide_finger(tab, :size, 12, [(across, 0.0)])
+  expect tab.is_visible("20 rooms on three floors")
+  tab.cancel_touch()
+  expect tab.value("Size") == "12" and tab.is_visible("12 rooms on three floors")
+  expect saved_history(tab) == History { earlier: [Work {}] }
+}
