@@ -43,16 +43,16 @@ pub view Board(dungeon: Dungeon) {
 }
 
 view ChosenMap(dungeon: Dungeon) {
-    <Zoomable label="Map" fills={true} most={4.0}>
-      if desk.is_stacked {
-        <Stack charts={desk.charts} drawings={desk.drawings} on.choose={desk.show_floor(value)}/>
-      } else if desk.drawings.get(desk.floor) is some(drawing) {
-        notice = if desk.charts[desk.floor].is_blank() { ". {not_reached}" } else { "" }
-        <InkedMap drawing={drawing} label="Map of {floor_title(desk.floor)}{notice}">
-          if desk.audience == :master { <Overlay dungeon={dungeon} floor={desk.floor}/> }
-        </InkedMap>
-      }
-    </Zoomable>
+  <Zoomable label="Map" fills={true} most={4.0}>
+    if desk.is_stacked {
+      <Stack charts={desk.charts} drawings={desk.drawings} on.choose={desk.show_floor(value)}/>
+    } else if desk.drawings.get(desk.floor) is some(drawing) {
+      notice = if desk.charts[desk.floor].is_blank() { ". {not_reached}" } else { "" }
+      <InkedMap drawing={drawing} label="Map of {floor_title(desk.floor)}{notice}">
+        if desk.audience == :master { <Overlay dungeon={dungeon} floor={desk.floor}/> }
+      </InkedMap>
+    }
+  </Zoomable>
 }
 
 pub view ExploringStopped() {
