@@ -17,6 +17,8 @@ It's written in Stet, whose pages are experimental. It has only been tried in Ch
 - The map follows a dial as it's dragged, and only the value that it's let go at counts. If that's the
   value that it had, everything is as it was: the dungeon, her key moves, Undo and Redo. Any other drag
   is one step of Undo, which comes after any change that was made meanwhile.
+- On a touch screen, a swipe up or down that starts on a dial only scrolls. A tap or a sideways drag
+  turns it, unless the touch is cut short, as by a call.
 - **Pin** a room, on the map or in the room key, and it keeps its place, shape and name while the
   rest regrows. Its number, doors and stairs may change, and a secret room may move to make way.
 - **Choose a room** to trace the way to it, or to **bring a key** there. **All three** stacks the
@@ -159,7 +161,7 @@ the whole players' copy.** That's only tested, by watching it through each way t
 **One drag is at most one step of Undo, and two drags never share one.**
 - Proved (`rules/work.stet`): a drag to the value that the dial already has leaves her work just as it
   was. Any other sets the dial to that value, unless she's exploring, and none drops a pin.
-- Only tested: where a drag begins and ends, and the steps of Undo and Redo that it leaves.
+- Only tested: where a drag begins and ends, that a swipe isn't one, and the steps of Undo and Redo that it leaves.
 
 ## Where a pinned secret room goes
 

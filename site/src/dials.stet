@@ -9,24 +9,72 @@ pub view Dials() {
   </div>
 }
 
+// A slider jumps to a finger that has only just landed, though that may turn out to be scrolling.
+type Grip = free | landed(x: F64, y: F64) | dragging
+
+type Gesture = tap | sideways | swipe
+
+// How many pixels a finger may stray in a tap.
+const tap_radius = 15.0
+
+fn gesture(across: F64, down: F64) -> Gesture {
+  if max(across.abs(), down.abs()) <= tap_radius { return :tap }
+  if across.abs() > down.abs() { :sideways } else { :swipe }
+}
+
 // A drag lasts while the pointer is down. There's no `change` event for one that ends where it
 // began.
 view Slider(dial: Dial) {
-  var is_held = false
+  var grip = Grip.free
   var drag: Drag? = none
+  var drags_dropped = 0
+
+  fn take_hold(pointer: PointerEvent) {
+    if pointer.button != 0 { return }
+    is_finger = pointer.touch or pointer.pen
+    @grip = if is_finger { :landed(pointer.client_x, pointer.client_y) } else { :dragging }
+  }
+
+  fn gesture_of(pointer: PointerEvent) -> Gesture? {
+    :landed(x, y) = @grip else return none
+    gesture(pointer.client_x - x, pointer.client_y - y)
+  }
+
+  fn follow(pointer: PointerEvent) {
+    if gesture_of(pointer) != :sideways { return }
+    @grip = :dragging
+    desk.show_drag(@drag)
+  }
+
+  // The browser cancels a touch that scrolls, but on a busy page a quick flick can end first.
+  fn lift(pointer: PointerEvent) {
+    if gesture_of(pointer) == :swipe { drop() } else { let_go() }
+  }
 
   fn slide_to(value: Int) {
     @drag = Drag { dial, value }
-    if @is_held { desk.show_drag(@drag) } else { let_go() }
+    match @grip {
+      :free => let_go()
+      :landed(_, _) => {}
+      :dragging => desk.show_drag(@drag)
+    }
   }
 
   fn let_go() {
-    @is_held = false
+    @grip = :free
     if @drag.take() is some(drag) { desk.finish_drag(drag) }
   }
 
+  // The slider is replaced, since that's the way to put its thumb back under a finger.
+  fn drop() {
+    @grip = :free
+    @drag = none
+    @drags_dropped += 1
+    desk.show_drag(none)
+  }
+
   task let_go_on_leaving {
-    run while @is_held
+    run while @grip is not :free
 
     await Window.wait_for(["pagehide"])
     let_go()
@@ -39,15 +87,18 @@ view Slider(dial: Dial) {
     <b aria-hidden="true">"{reading}"</b>
     <input
       id="dial-{dial.name}"
+      key={@drags_dropped}
       type="range"
       min={dial.least}
       max={dial.most}
       value={reading}
       disabled={desk.is_exploring}
       aria-describedby="outcome-{dial.name}"
-      on.pointerdown={if event.button == 0 { @is_held = true }}
+      on.pointerdown={take_hold(event)}
+      on.pointermove={follow(event)}
       on.input={slide_to(value)}
-      on.pointerup={let_go()}
+      on.pointerup={lift(event)}
+      on.pointercancel={drop()}
       on.lostpointercapture={let_go()}
     />
     <small id="outcome-{dial.name}">

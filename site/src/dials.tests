@@ -269,3 +269,13 @@ test "a tap turns a dial, the map follows a finger, and a touch that's cut short
   expect tab.value("Size") == "12" and tab.is_visible("12 rooms on three floors")
   expect saved_history(tab) == History { earlier: [Work {}] }
 }
+
+test "a finger's gesture is a tap until it has strayed, and then goes by its longer side" {
+  sign = each(1.0, -1.0)
+  for (across, down, expected) in [
+    (0.0, 0.0, Gesture.tap), (15.0, 15.0, :tap), (16.0, 0.0, :sideways), (41.0, 40.0, :sideways),
+    (0.0, 16.0, :swipe), (40.0, 40.0, :swipe),
+  ] {
+    expect gesture(sign * across, down) == expected and gesture(across, sign * down) == expected
+  }
+}
