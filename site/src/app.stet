@@ -42,7 +42,7 @@ view Page() {
     if desk.grown is some(dungeon) {
       <main class="board"><Board dungeon={dungeon}/></main>
       if not desk.is_presenting { <Margin key={desk.floor} dungeon={dungeon}/> }
-      <Printout dungeon={dungeon}/>
+      if not desk.is_map_withheld { <Printout dungeon={dungeon}/> }
     } else if desk.is_presenting {
       <main class="board">
         <div class="empty">

@@ -35,7 +35,7 @@ fn expect_no_map_anywhere(tab: BrowserTab) {
   }
 
   tab.set_printing(true)
-  expect has_no_map(tab)
+  expect has_no_map(tab) and tab.texts(css(".printout")) == [stopped]
   tab.set_printing(false)
 }
 
