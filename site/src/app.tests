@@ -1,4 +1,5 @@
 import test_tabs { BrowserTab, css, open_tab }
+import ./bring_key { bring_to }
 
 with test_tabs
 
@@ -120,4 +121,29 @@ test "the page fits a phone, a tablet and a laptop" {
     expect not tab.overflows_horizontally(css("html"))
     expect tab.bounding_box(css(".paper .map")).height > 280.0
   }
+}
+
+fn hold(tab: BrowserTab, key: Str, repeats: Int) {
+  tab.key_down(key)
+  for _ in 0..repeats { tab.key_repeat(key) }
+  tab.key_up(key)
+}
+
+test "however long R is held, one Undo brings back her dungeon, and each new press is a step" {
+  set_time_limit(480s)
+  tab = open_tab("/")
+  bring_to(tab, "A", 2)
+  hers = tab.stored(:local, "work")
+  hold(tab, "r", 150)
+  expect tab.stored(:local, "work") != hers
+  tab.click("Undo")
+  expect tab.stored(:local, "work") == hers and tab.has_text(css("#entry-0"), "Key A is in 2.")
+
+  for _ in 0..3 { tab.press("r") }
+  for _ in 0..3 {
+    expect tab.stored(:local, "work") != hers
+    tab.click("Undo")
+  }
+
+  expect tab.stored(:local, "work") == hers
 }
