@@ -1,5 +1,6 @@
 import test_tabs { BrowserTab, css, open_tab }
 import ./bring_key { bring_to }
+import ./dials { saved_history }
 
 with test_tabs
 
@@ -123,10 +124,11 @@ test "the page fits a phone, a tablet and a laptop" {
   }
 }
 
-fn hold(tab: BrowserTab, key: Str, repeats: Int) {
-  tab.key_down(key)
-  for _ in 0..repeats { tab.key_repeat(key) }
-  tab.key_up(key)
+fn hold(tab: BrowserTab, chord: Str, repeats: Int) {
+  keys = chord.replace("mod", "ctrl").split('+').list().map(key => Text(key))
+  for key in keys { tab.key_down(key) }
+  for _ in 0..repeats { tab.key_repeat(keys[keys.size - 1]) }
+  for key in reverse keys { tab.key_up(key) }
 }
 
 test "however long R is held, one Undo brings back her dungeon, and each new press is a step" {
@@ -146,4 +148,25 @@ test "however long R is held, one Undo brings back her dungeon, and each new pre
   }
 
   expect tab.stored(:local, "work") == hers
+}
+
+test "a held shortcut or button is one step, and only Undo's and Redo's keys repeat" {
+  set_time_limit(120s)
+  tab = open_tab("/")
+  tab.type("Size", "9")
+  chords = commands.filter(it => it.id is not :undo | :redo).map(it => it.keys) + ["enter", "space"]
+  var steps = 1
+  for button in ["Regrow", "Pin room 1"] {
+    for chord in chords {
+      tab.focus(button)
+      hold(tab, chord, 3)
+      steps += 1
+      expect saved_history(tab).earlier.size == steps
+    }
+  }
+
+  hold(tab, "mod+z", 3)
+  expect saved_history(tab).earlier.size == steps - 4
+  hold(tab, "mod+shift+z", 2)
+  expect saved_history(tab).earlier.size == steps - 1
 }

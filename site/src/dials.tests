@@ -69,7 +69,7 @@ test "a drag away and back keeps her key moves, Undo and Redo" {
   expect has_key_a_in(tab, 2)
 }
 
-fn saved_history(tab: BrowserTab) -> History {
+pub fn saved_history(tab: BrowserTab) -> History {
   json.try_decode<History>(tab.stored(:local, "history") else "") else History {}
 }
 
