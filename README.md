@@ -13,7 +13,8 @@ It's written in Stet, whose pages are experimental. It has only been tried in Ch
 ## Using it
 
 - **Turn the dials** for size, branching, loops, locked doors and secrets. **Regrow** (or R) rolls a
-  new dungeon. Undo goes back through the last 100 changes, even after a reload or from another tab.
+  new dungeon, just once however long R is held. Undo goes back through the last 100 changes, even after
+  a reload or from another tab.
 - The map follows a dial as it's dragged, and only the value that it's let go at counts. If that's the
   value that it had, everything is as it was: the dungeon, her key moves, Undo and Redo. Any other drag
   is one step of Undo, which comes after any change that was made meanwhile.
@@ -158,10 +159,11 @@ tested as a whole, by comparing their charts of dungeons that differ in all that
 **Once a window on Show only the map has had the party's map, only a press in that window makes it show
 the whole players' copy.** That's only tested, by watching it through each way that exploring can end.
 
-**One drag is at most one step of Undo, and two drags never share one.**
+**One drag or one press of R is at most one step of Undo, and two drags never share one.**
 - Proved (`rules/work.stet`): a drag to the value that the dial already has leaves her work just as it
   was. Any other sets the dial to that value, unless she's exploring, and none drops a pin.
-- Only tested: where a drag begins and ends, that a swipe isn't one, and the steps of Undo and Redo that it leaves.
+- Only tested: where a drag begins and ends, that a swipe isn't one, that a held R regrows once, and the
+  steps of Undo and Redo that they leave.
 
 ## Where a pinned secret room goes
 

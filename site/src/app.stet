@@ -19,9 +19,10 @@ const commands = [
   shortcuts.Command { id: Shortcut.redo, label: "Redo", keys: "mod+shift+z" },
 ]
 
-fn run(shortcut: Shortcut) {
+// A held key that made a change at each repeat would soon push her dungeon out of Undo.
+fn run(shortcut: Shortcut, is_repeat: Bool) {
   match shortcut {
-    :regrow => desk.regrow()
+    :regrow => if not is_repeat { desk.regrow() }
     :undo => desk.step_back()
     :redo => desk.step_forward()
   }
@@ -35,7 +36,9 @@ view Page() {
     class.presenting={desk.is_presenting}
     class.exploring={desk.is_exploring}
     on.keydown={
-      if not desk.is_presenting and @listener.press(event, commands) is some(id) { run(id) }
+      if not desk.is_presenting and @listener.press(event, commands) is some(id) {
+        run(id, event.repeat)
+      }
     }
   >
     if not desk.is_presenting { <Controls/> }
