@@ -32,6 +32,14 @@ It's written in Stet, whose pages are experimental. It has only been tried in Ch
 - **Start exploring** to run the evening from the page. Each room that the party has entered lists its
   ways out in the room key, and the players' copy becomes a map of just what they've seen.
 
+## Take care
+
+- **A new window opens on your own map,** secrets and all, even while you're exploring. Put it on Show
+  only the map before the table can see it.
+- **A dial other than Secrets that's left at a new value hides the keys afresh,** and turning it back
+  later doesn't restore your moves. Undo does.
+- **Pins keep rooms, but not the ways between them or where the prize is,** even if every room is pinned.
+
 ## Moving a key
 
 - The chosen room's entry offers each key that's elsewhere. One press brings it, from any floor, and
@@ -46,7 +54,7 @@ It's written in Stet, whose pages are experimental. It has only been tried in Ch
 - The end of a branch has treasure unless the key that was first hidden there is in it. So a room keeps
   its treasure when it gains a key, and is as it was once its own key comes back.
 - A move is one step of Undo, is saved, and goes in a link. Pinning and the Secrets dial keep her moves.
-  Regrow and the other dials hide the keys afresh.
+  Regrow hides the keys afresh, and so does any other dial that's left at a new value.
 - A link with keys where she couldn't have put them is damaged. In a save that was edited by hand, such
   keys are all back where they were first hidden.
 
@@ -208,6 +216,7 @@ the whole players' copy.** That's only tested, by watching it through each way t
   That's for A4 or Letter at full size. On the very largest sheets, the references take turns between
   opposite edges.
 - A link or a saved dungeon holds a recipe, not a map. Changing the generator changes what it grows.
+  A link is then damaged if its party took a way that's no longer there, and a save keeps what it can.
 
 ## The code
 
