@@ -110,8 +110,8 @@ all her work.
 - Proved (`rules/work.stet`): a move that's allowed puts that key in that room, and leaves the others
   where they were. A refused move changes nothing, and no key moves while she's exploring.
 - Proved (`ink/drawing.stet`): no move changes a stroke or label of the players' copy.
-- Proved (`rules/work.stet`): pinning and the Secrets dial keep her moves, and Regrow and the other dials
-  drop them. A link opens only if its keys can go where it says.
+- Proved (`rules/work.stet`): pinning and the Secrets dial keep her moves, and Regrow or a new value
+  on another dial drops them. A link opens only if its keys can go where it says.
 - Only tested: that the page refuses a move for no other reason, and that a move leaves the secret rooms
   and passages as they were.
 
@@ -216,7 +216,7 @@ the whole players' copy.** That's only tested, by watching it through each way t
   That's for A4 or Letter at full size. On the very largest sheets, the references take turns between
   opposite edges.
 - A link or a saved dungeon holds a recipe, not a map. Changing the generator changes what it grows.
-  A link is then damaged if its party took a way that's no longer there, and a save keeps what it can.
+  A link is then damaged if its party found a way that's no longer there, and a save keeps what it can.
 
 ## The code
 

@@ -72,9 +72,19 @@ pub fn Work.turn(edit self, dial: Dial, value: Int) {
 
 // The work as it is once the drag is let go. The values that it passed on the way don't count.
 pub fn Work.after(self, drag: Drag) -> Work {
-  claim if @is_exploring() or drag.value == @reading(drag.dial) { identical(result, self) }
-  claim @is_exploring() or result.reading(drag.dial) == drag.value
+  spec is_turned = not @is_exploring() and drag.value != @reading(drag.dial)
+  claim if is_turned { result.reading(drag.dial) == drag.value } else { identical(result, self) }
   claim result.pins == @pins
+
+  // The page turns every dial through here, so what `turn` promises of pins and keys holds here
+  // too.
+  claim if is_turned { result.recipe.secret_pins == @pins.filter(Room.is_secret) }
+  claim if drag.dial == :secrets {
+    identical(result.recipe.open, @recipe.open) and result.recipe.key_rooms == @recipe.key_rooms
+  } else {
+    not is_turned
+      or (result.recipe.open.pins == open_rooms(@pins) and result.recipe.key_rooms is none)
+  }
 
   var next = copy self
   if drag.value != @reading(drag.dial) { next.turn(drag.dial, drag.value) }
