@@ -14,7 +14,7 @@ It's written in Stet, whose pages are experimental. It has only been tried in Ch
 
 - **Turn the dials** for size, branching, loops, locked doors and secrets. **Regrow** (or R) rolls a
   new dungeon, just once however long R is held. Undo goes back through the last 100 changes, even after
-  a reload or from another tab.
+  a reload or from another tab. An evening's moves count toward those 100.
 - The map follows a dial as it's dragged, and only the value that it's let go at counts. If that's the
   value that it had, everything is as it was: the dungeon, her key moves, Undo and Redo. Any other drag
   is one step of Undo, which comes after any change that was made meanwhile.
@@ -51,6 +51,7 @@ It's written in Stet, whose pages are experimental. It has only been tried in Ch
 - A room that has two keys refuses another, and no key moves while she's exploring. A refused key's
   button is off, and the entry says why. Any other move is allowed, even to a room that's numbered after
   the lock. That key's line then runs leftward in the order of discoveries, and no room is renumbered.
+- No key can be brought while a drag has changed the map, in any window.
 - The end of a branch has treasure unless the key that was first hidden there is in it. So a room keeps
   its treasure when it gains a key, and is as it was once its own key comes back.
 - A move is one step of Undo, is saved, and goes in a link. Pinning and the Secrets dial keep her moves.
@@ -190,7 +191,7 @@ the whole players' copy.** That's only tested, by watching it through each way t
   but only the squares that both copies have are lettered and numbered, so a grid reference means the
   same on each.
 - If its floor has no place for it, it's left out until it fits. The count of pins says so, and that
-  floor's room key names it.
+  floor's room key names it. It has no pin button meanwhile, so only Unpin all releases it.
 
 ## Where the brief is silent
 
