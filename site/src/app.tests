@@ -1,22 +1,10 @@
 import test_tabs { BrowserTab, css, open_tab }
-import ./bring_key { bring_to }
-import ./dials { saved_history }
+import ./helpers {
+  bring_to, facing_the_table, has_key_a_in, on_every_floor, saved_history, show_only_the_map,
+  strokes,
+}
 
 with test_tabs
-
-pub const floor_tabs = ["I. Cellars", "II. Crypts", "III. Deeps"]
-
-// Reads one kind of label from the maps of all three floors.
-pub fn on_every_floor(tab: BrowserTab, lettering: Str) -> List<Text> {
-  floor_tabs.flat_map(floor => {
-    tab.click(floor)
-    tab.texts(css(".paper .label-{lettering}"))
-  })
-}
-
-pub fn strokes(tab: BrowserTab, pen: Str) -> Text {
-  tab.attribute(css(".paper .pen-{pen}"), "d") else panic("nothing is drawn")
-}
 
 test "the map has the rooms, locks and keys that the dials ask for" {
   tab = open_tab("/")
@@ -106,12 +94,8 @@ test "whatever she did just before, the players' screen has only what a fresh on
       "Copy link",
     )
   )
-  fresh = open_tab("/")
-  for screen in [fresh, tab] {
-    screen.click("Players' copy")
-    screen.click("Show only the map")
-  }
-
+  fresh = facing_the_table()
+  show_only_the_map(tab)
   expect tab.screen() == fresh.screen()
 }
 
@@ -139,7 +123,7 @@ test "however long R is held, one Undo brings back her dungeon, and each new pre
   hold(tab, "r", 150)
   expect tab.stored(:local, "work") != hers
   tab.click("Undo")
-  expect tab.stored(:local, "work") == hers and tab.has_text(css("#entry-0"), "Key A is in 2.")
+  expect tab.stored(:local, "work") == hers and has_key_a_in(tab, 2)
 
   for _ in 0..3 { tab.press("r") }
   for _ in 0..3 {

@@ -1,19 +1,11 @@
 // The ticket's cases, and the moves that the brief rules out.
 import test_tabs { BrowserTab, css, open_tab }
-import ./app { floor_tabs }
-import ./pins { players_files }
+import ./helpers { bring_to, choose, floor_tabs, party_status, players_files, way }
 import ./rules/dungeon { grown }
 import ./rules/grid { Square }
 import ./rules/recipe { OpenRecipe, Recipe }
 
 with test_tabs
-
-fn choose(tab: BrowserTab, number: Int) { tab.click(css(".discoveries .stop", text: "{number}")) }
-
-pub fn bring_to(tab: BrowserTab, name: Str, number: Int) {
-  choose(tab, number)
-  tab.click("Bring key {name} here")
-}
 
 fn notes(tab: BrowserTab, number: Int) -> List<Text> {
   tab.texts(css("#entry-{number - 1} > .note"))
@@ -107,9 +99,7 @@ test "the party finds key A in 2, where it stays through a reload, a link and st
   set_time_limit(120s)
   tab = open_tab("/")
   bring_to(tab, "A", 2)
-  for step in ["Start exploring", css("#way-1-2 .go"), "Mark key A as found", css("#way-1-5 .go")] {
-    tab.click(step)
-  }
+  for step in ["Start exploring", way(1, 2), "Mark key A as found", way(1, 5)] { tab.click(step) }
 
   choose(tab, 3)
   for name in ["A", "B", "C"] { expect tab.is_disabled("Bring key {name} here") }
@@ -119,7 +109,7 @@ test "the party finds key A in 2, where it stays through a reload, a link and st
   code = (tab.copied() else "").cut('=').1 else panic("nothing was copied")
   tab.reload()
   for screen in [tab, open_tab("/#dungeon={code}", browser: "friend")] {
-    expect screen.texts(css(".party")) == ["The party is in 5. They hold key A."]
+    expect party_status(screen) == ["The party is in 5. They hold key A."]
     expect screen.count(css(".margin .their-number")) == 3
     expect keys_on_map(screen) == ["A2", "B14", "C23"]
   }

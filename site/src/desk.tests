@@ -1,6 +1,6 @@
 import random
-import test_tabs { css, open_tab }
-import ./app { strokes }
+import test_tabs { open_tab }
+import ./helpers { rooms_shown, strokes }
 import ./rules/plan { RoomCount }
 import ./rules/recipe { OpenRecipe, Recipe }
 
@@ -102,12 +102,12 @@ test "a second window can show the players' copy while the first makes changes" 
   theirs.click("Players' copy")
   hers.type("Size", "9")
   hers.type("Secrets", "1")
-  expect theirs.count(css(".paper .label-room_number")) == 3
-  expect hers.count(css(".paper .label-room_number")) == 4
+  expect rooms_shown(theirs) == 3
+  expect rooms_shown(hers) == 4
 
   // A reload mustn't put the secrets up in front of the table.
   theirs.reload()
-  expect theirs.count(css(".paper .label-room_number")) == 3
+  expect rooms_shown(theirs) == 3
 
   // Undo takes back just the latest change, whichever window made it.
   theirs.click("Undo")

@@ -2,9 +2,7 @@
 import json
 import random
 import test_tabs { BrowserTab, css, open_blank_tab, open_tab }
-import ./app { strokes }
-import ./bring_key { bring_to }
-import ./pins { saved_work }
+import ./helpers { bring_to, has_key_a_in, saved_history, saved_work, strokes }
 import ./rules/dungeon { grown }
 import ./rules/history { History }
 import ./rules/recipe { OpenRecipe, Recipe }
@@ -35,10 +33,6 @@ fn drag(tab: BrowserTab, dial: Dial, values: [Int]) {
   tab.pointer_up()
 }
 
-fn has_key_a_in(tab: BrowserTab, room: Int) -> Bool {
-  tab.has_text(css("#entry-0"), "Key A is in {room}.")
-}
-
 test "a drag away and back keeps the dungeon, and the next drag is a step of its own" {
   set_time_limit(120s)
   tab = open_tab("/")
@@ -67,10 +61,6 @@ test "a drag away and back keeps her key moves, Undo and Redo" {
   drag(tab, :loops, [5, 4])
   tab.click("Redo")
   expect has_key_a_in(tab, 2)
-}
-
-pub fn saved_history(tab: BrowserTab) -> History {
-  json.try_decode<History>(tab.stored(:local, "history") else "") else History {}
 }
 
 // A small dungeon, with a pin that has yet to be used and a key that she has moved.

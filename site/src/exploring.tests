@@ -1,26 +1,14 @@
 // An evening's exploring, as she and her players see it.
 import json
-import test_tabs { BrowserTab, css, open_tab }
-import ./app { on_every_floor, strokes }
-import ./pins { players_files }
-import ./rules/names { not_reached }
+import test_tabs { css, open_tab }
+import ./helpers { on_every_floor, players_files, started, strokes, their_numbers }
 import ./rules/dungeon { grown }
+import ./rules/names { not_reached }
 import ./rules/party { Party, Progress, explore_fairly, walk }
 import ./rules/recipe { OpenRecipe, Recipe }
 import ./rules/work { Work, in_the_crypts }
 
 with test_tabs
-
-pub fn started() -> BrowserTab {
-  tab = open_tab("/")
-  tab.click("Start exploring")
-  tab
-}
-
-pub fn their_numbers(tab: BrowserTab) -> List<Text> {
-  tab.click("Players' copy")
-  on_every_floor(tab, "room_number")
-}
 
 test "at the start the party's map has room 1 alone, on screen, stacked and saved" {
   set_time_limit(120s)

@@ -1,4 +1,5 @@
 import test_tabs { BoundingBox, BrowserTab, css, open_tab, role }
+import ./helpers { choose }
 import ./rules/dungeon { Dials, grown }
 import ./rules/grid { Area, Square }
 import ./rules/key_move { opening_dungeon, shuffled }
@@ -29,7 +30,7 @@ test "the diagram puts a key over the room that the room key names, and its lock
 
 test "choosing a room in the diagram goes to its floor, and gives directions" {
   tab = open_chain()
-  tab.click(css(".discoveries .stop", text: "9"))
+  choose(tab, 9)
   expect tab.attribute(role(:tab, "III. Deeps"), "aria-selected") == "true"
   expect tab.is_visible("1 → 2 → 3 → 4 → 5 → 6 → 7 → 8 → 9, with key A.")
   expect tab.count(css(".way.taken")) == 8
@@ -42,7 +43,7 @@ test "choosing a room in the diagram goes to its floor, and gives directions" {
 
 test "a fork is drawn from the room that it leaves" {
   tab = open_tab("/")
-  tab.click(css(".discoveries .stop", text: "5"))
+  choose(tab, 5)
   expect tab.is_visible("1 → 5, with key A.")
   expect tab.attribute(css(".way.taken"), "d") == "M16 54C16 86 184 86 184 54"
 }

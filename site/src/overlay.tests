@@ -1,5 +1,5 @@
 import test_tabs { BrowserTab, css, open_tab }
-import ./app { strokes }
+import ./helpers { strokes }
 import ./rules/dungeon { small_dungeon }
 
 test "the trail follows the route, and goes through the stairs' square on both floors" {

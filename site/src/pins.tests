@@ -1,8 +1,7 @@
 // Pinned secret rooms, as she and her players see them.
 import codec
-import json
 import test_tabs { BrowserTab, css, open_tab }
-import ./app { floor_tabs, strokes }
+import ./helpers { players_files, saved_work, strokes }
 import ./rules/dungeon { grown }
 import ./rules/grid { Area, Square }
 import ./rules/names { grid_reference }
@@ -20,17 +19,6 @@ fn with_priest_hole_in_the_way() -> BrowserTab {
   tab
 }
 
-// Every stroke and label of the players' three floors.
-pub fn players_files(tab: BrowserTab) -> List<Text> {
-  tab.click("Players' copy")
-  for floor in floor_tabs {
-    tab.click(floor)
-    tab.click("Save floor")
-  }
-
-  tab.downloads().map(file => file.text())
-}
-
 test "pinning the Priest Hole doesn't change the players' map at Branching 8" {
   set_time_limit(120s)
   plain = open_tab("/", browser: "other")
@@ -39,10 +27,6 @@ test "pinning the Priest Hole doesn't change the players' map at Branching 8" {
 }
 
 const moved = "It has moved to make way, and will go back when its place is free."
-
-pub fn saved_work(tab: BrowserTab) -> Work {
-  json.try_decode<Work>(tab.stored(:local, "work") else "") else panic("nothing is saved")
-}
 
 // Where room 25 is in the dungeon that the tab has saved.
 fn priest_hole(tab: BrowserTab) -> Text {

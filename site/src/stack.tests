@@ -1,4 +1,5 @@
 import test_tabs { BoundingBox, css, open_tab, role }
+import ./helpers { rooms_shown }
 
 with test_tabs
 
@@ -22,9 +23,9 @@ test "each plumb line is on a square where the room key has stairs down, and the
 test "the stack leaves secrets off the players' copy too, and a floor of it can be opened" {
   tab = open_tab("/")
   tab.click("All three")
-  expect tab.count(css(".paper .label-room_number")) == 27
+  expect rooms_shown(tab) == 27
   tab.click("Players' copy")
-  expect tab.count(css(".paper .label-room_number")) == 24
+  expect rooms_shown(tab) == 24
   tab.click(css(".level-title", text: "II. Crypts"))
   expect tab.is_visible(role(:img, "Map of II. Crypts"))
 }

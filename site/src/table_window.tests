@@ -1,28 +1,17 @@
 // A window on Show only the map, which faces the table.
 import random
 import test_tabs { BrowserTab, css, open_tab }
-import ./app { floor_tabs }
-import ./bring_key { bring_to }
-import ./exploring { started }
+import ./helpers {
+  bring_to, facing_the_table, floor_tabs, follow, link_to_no_dungeon, rooms_shown, started,
+}
 import ./rules/party { Progress }
 import ./rules/recipe { OpenRecipe, Recipe }
 import ./rules/work { Work }
-import ./take_away { link_to_no_dungeon }
-import ./ways_out { follow }
 
 with test_tabs
 
 const stopped = "Exploring has stopped."
 const show_it_all = "Show the whole players' copy"
-
-fn facing_the_table() -> BrowserTab {
-  tab = open_tab("/")
-  tab.click("Players' copy")
-  tab.click("Show only the map")
-  tab
-}
-
-fn rooms_shown(tab: BrowserTab) -> Int { tab.count(css(".paper .label-room_number")) }
 
 fn has_no_map(tab: BrowserTab) -> Bool {
   tab.count(css(".map")) == 0 and tab.screen().contains(stopped)

@@ -1,6 +1,6 @@
 import json
 import test_tabs { css, open_tab }
-import ./app { strokes }
+import ./helpers { facing_the_table, link_to_no_dungeon, scattered_pins, strokes }
 import ./rules/dungeon { grown }
 import ./rules/recipe { OpenRecipe, Pins, Recipe }
 import ./rules/secrets { too_many }
@@ -100,19 +100,6 @@ test "secret rooms that have no place are reported, and the players keep their m
   expect tab.is_visible("24 rooms pinned, but {missing} couldn't be joined up")
 }
 
-// These ten open rooms of a large dungeon can't be joined up at Size 9, with this seed.
-fn scattered_pins() -> Work {
-  recipe = Recipe { open: OpenRecipe { seed: 1860, rooms: 42 } }
-  rooms = grown(recipe).rooms()
-  Work { recipe, pins: [0, 8, 10, 13, 15, 17, 21, 27, 28, 36].map(position => rooms[position]) }
-}
-
-pub fn link_to_no_dungeon() -> Text {
-  var work = scattered_pins()
-  work.turn(:size, 9)
-  "/?dungeon={work.code()}"
-}
-
 test "pins that can't be joined get an explanation, and a way out" {
   set_time_limit(120s)
   tab = open_tab(link_to_no_dungeon())
@@ -134,9 +121,7 @@ test "after an unlucky roll she's told to regrow, which keeps her pins" {
 
 test "a screen that faces the players keeps the dials away, even when there's no dungeon" {
   set_time_limit(120s)
-  theirs = open_tab("/")
-  theirs.click("Players' copy")
-  theirs.click("Show only the map")
+  theirs = facing_the_table()
   _ = open_tab(link_to_no_dungeon())
   words = theirs.screen().lower_ascii()
   expect not words.contains("secret") and not words.contains("pinned")

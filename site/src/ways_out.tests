@@ -1,19 +1,14 @@
 // The ticket's cases, played from the room key.
 import test_tabs { BrowserTab, css, open_tab }
-import ./app { on_every_floor }
-import ./exploring { started, their_numbers }
+import ./helpers {
+  facing_the_table, follow, on_every_floor, party_status, started, their_numbers, way,
+}
 import ./rules/names { not_reached }
 import ./rules/party { Progress, walk }
 import ./rules/party_chart { with_cache_off_the_sheet }
 import ./rules/work { Work }
 
 with test_tabs
-
-fn way(from: Int, to: Int) -> Text { css("#way-{from}-{to} .go") }
-
-pub fn follow(tab: BrowserTab, rooms: [Int]) {
-  for i in 1..rooms.size { tab.click(way(rooms[i - 1], rooms[i])) }
-}
 
 fn find_door(tab: BrowserTab, from: Int, to: Int) {
   tab.click("Mark as found: the secret door from {from} to {to}")
@@ -24,7 +19,6 @@ fn needs_key_a(tab: BrowserTab, from: Int, to: Int) -> Bool {
 }
 
 fn headings(tab: BrowserTab) -> List<Text> { tab.texts(css(".margin h3:has(.their-number)")) }
-fn status(tab: BrowserTab) -> List<Text> { tab.texts(css(".party")) }
 
 test "they fetch key A, unlock room 5 and take its stairs" {
   set_time_limit(120s)
@@ -32,14 +26,14 @@ test "they fetch key A, unlock room 5 and take its stairs" {
   expect tab.texts(css(".go")) == ["West wall to 2", "East wall to 5", "West wall to 25"]
   expect needs_key_a(tab, 1, 5) and not tab.is_visible("Mark key A as found")
   follow(tab, [1, 2, 3, 4])
-  expect needs_key_a(tab, 1, 5) and status(tab) == ["The party is in 4. They hold no keys."]
+  expect needs_key_a(tab, 1, 5) and party_status(tab) == ["The party is in 4. They hold no keys."]
 
   tab.click("Mark key A as found")
   follow(tab, [1, 5])
   expect tab.texts(css("#entry-4 .go")) == ["West wall to 1", "East wall to 6", "Stairs down to 10"]
   follow(tab, [5, 10])
   expect headings(tab) == ["10. Embalming Room their 6"] and tab.is_focused(css("#entry-9"))
-  expect status(tab) == ["The party is in 10. They hold key A."]
+  expect party_status(tab) == ["The party is in 10. They hold key A."]
 
   // Those stairs take her to the Crypts again, though the party is there already.
   tab.click("I. Cellars")
@@ -77,7 +71,7 @@ test "they force lock A, and the rooms keep the numbers of the order that they e
 
   tab.click("I. Cellars")
   follow(tab, [6, 5])
-  expect status(tab) == ["The party is in 5. They hold no keys, and have forced lock A."]
+  expect party_status(tab) == ["The party is in 5. They hold no keys, and have forced lock A."]
   expect tab.texts(css(".entry.latest h3")) == ["5. Armory their 2"]
   expect their_numbers(tab) == ["1", "2", "5", "3", "4", "6"]
 }
@@ -102,9 +96,7 @@ fn their_screen(tab: BrowserTab) -> (List<Text>, List<Text>) {
 
 test "a second window follows each move, and the progress outlasts Undo, a reload and a link" {
   set_time_limit(120s)
-  (hers, theirs) = (started(), open_tab("/"))
-  theirs.click("Players' copy")
-  theirs.click("Show only the map")
+  (hers, theirs) = (started(), facing_the_table())
   for count, (from, to) in [(1, 2), (2, 3), (3, 4), (1, 5)] {
     theirs.click(["I. Cellars", "III. Deeps", "All three", "II. Crypts"][count])
     if to == 5 { hers.click("Mark key A as found") }
@@ -128,7 +120,7 @@ test "a second window follows each move, and the progress outlasts Undo, a reloa
   hers.click("Copy link")
   code = (hers.copied() else "").cut('=').1 else panic("nothing was copied")
   friend = open_tab("/#dungeon={code}", browser: "friend")
-  expect status(friend) == ["The party is in 10. They hold key A."]
+  expect party_status(friend) == ["The party is in 10. They hold key A."]
   friend.click("Players' copy")
   expect their_screen(theirs) == end and their_screen(friend) == end
 
@@ -172,7 +164,7 @@ test "two windows can take turns to move the one party" {
   follow(one, [3, 4])
   other.click("Mark key A as found")
   for tab in [one, other] {
-    expect status(tab) == ["The party is in 4. They hold key A."]
+    expect party_status(tab) == ["The party is in 4. They hold key A."]
   }
 }
 
