@@ -1,6 +1,6 @@
 // The ticket's cases, and the moves that the brief rules out.
 import test_tabs { BrowserTab, css, open_tab }
-import ./helpers { bring_to, choose, floor_tabs, party_status, players_files, way }
+import ./helpers { bring_to, choose, copied_link, floor_tabs, party_status, players_files, way }
 import ./rules/dungeon { grown }
 import ./rules/grid { Square }
 import ./rules/recipe { OpenRecipe, Recipe }
@@ -105,10 +105,9 @@ test "the party finds key A in 2, where it stays through a reload, a link and st
   for name in ["A", "B", "C"] { expect tab.is_disabled("Bring key {name} here") }
   expect reasons(tab) == ["No key can be moved while you're exploring."]
 
-  tab.click("Copy link")
-  code = (tab.copied() else "").cut('=').1 else panic("nothing was copied")
+  link = copied_link(tab)
   tab.reload()
-  for screen in [tab, open_tab("/#dungeon={code}", browser: "friend")] {
+  for screen in [tab, open_tab(link, browser: "friend")] {
     expect party_status(screen) == ["The party is in 5. They hold key A."]
     expect screen.count(css(".margin .their-number")) == 3
     expect keys_on_map(screen) == ["A2", "B14", "C23"]

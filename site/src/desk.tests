@@ -1,6 +1,6 @@
 import random
 import test_tabs { open_tab }
-import ./helpers { rooms_shown, strokes }
+import ./helpers { link_to, rooms_shown, strokes }
 import ./rules/plan { RoomCount }
 import ./rules/recipe { OpenRecipe, Recipe }
 
@@ -30,7 +30,7 @@ test "Undo brings back a dungeon that was regrown by mistake" {
 type Step = turn_dial | open_link | undo | redo | reload | change_tabs
 
 fn link_to_size(rooms: RoomCount) -> Text {
-  "/?dungeon={Work { recipe: Recipe { open: OpenRecipe { rooms }, secrets: 0 } }.code()}"
+  link_to(Work { recipe: Recipe { open: OpenRecipe { rooms }, secrets: 0 } })
 }
 
 // Each dungeon has a size of its own, and the model is a plain list of those.

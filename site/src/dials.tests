@@ -2,7 +2,7 @@
 import json
 import random
 import test_tabs { BrowserTab, css, open_blank_tab, open_tab }
-import ./helpers { bring_to, has_key_a_in, saved_history, saved_work, strokes }
+import ./helpers { bring_to, has_key_a_in, link_to, saved_history, saved_work, strokes }
 import ./rules/dungeon { grown }
 import ./rules/history { History }
 import ./rules/recipe { OpenRecipe, Recipe }
@@ -86,7 +86,7 @@ test "wherever a drag goes, only the value that it's let go at counts" {
   rng.shuffle(edit steps)
 
   var works: List<Work> = [Work {}, fragile_work()], at = 1
-  tab = open_tab("/#dungeon={works[1].code()}")
+  tab = open_tab(link_to(works[1]))
   for step in [Step.away_and_back] + steps {
     before = works[at].reading(dial)
     other = if before == dial.least { before + 1 } else { before - 1 }
@@ -219,7 +219,7 @@ test "no swipe up or down from any dial changes anything, even for a moment" {
   set_time_limit(120s)
   dial = Dial.all[each(0..Dial.all.size)]
   var rng = random.new(Int(dial))
-  tab = on_a_phone("/#dungeon={fragile_work().code()}")
+  tab = on_a_phone(link_to(fragile_work()))
   (before, history) = (readings(tab), saved_history(tab))
   for down in [-120.0, 120.0, -30.0, 30.0] {
     scroll_to_middle(tab, dial)

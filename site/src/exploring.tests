@@ -1,7 +1,7 @@
 // An evening's exploring, as she and her players see it.
 import json
 import test_tabs { css, open_tab }
-import ./helpers { on_every_floor, players_files, started, strokes, their_numbers }
+import ./helpers { link_to, on_every_floor, players_files, started, strokes, their_numbers }
 import ./rules/dungeon { grown }
 import ./rules/names { not_reached }
 import ./rules/party { Party, Progress, explore_fairly, walk }
@@ -34,10 +34,7 @@ test "every stroke and label of that map is the same with other secrets or loops
 
 test "the party's printout has just the floors that they've reached, and no word of a secret" {
   set_time_limit(120s)
-  for (tab, maps) in [
-    (started(), 1),
-    (open_tab("/#dungeon={in_the_crypts.code()}", browser: "later"), 2),
-  ] {
+  for (tab, maps) in [(started(), 1), (open_tab(link_to(in_the_crypts), browser: "later"), 2)] {
     tab.click("Print players' copy")
     tab.set_printing(true)
     words = tab.screen().lower_ascii()
@@ -50,7 +47,7 @@ test "the party's printout has just the floors that they've reached, and no word
 
 test "only stairs that they've taken have a plumb line" {
   set_time_limit(120s)
-  tab = open_tab("/#dungeon={in_the_crypts.code()}")
+  tab = open_tab(link_to(in_the_crypts))
   tab.click("All three")
   expect tab.count(css(".paper .plumb")) > 1 and tab.count(css(".paper .pen-entered")) == 1
   tab.click("Players' copy")
@@ -59,7 +56,7 @@ test "only stairs that they've taken have a plumb line" {
 
 test "the dungeon holds still while they explore, and Undo brings them back after she stops" {
   set_time_limit(120s)
-  tab = open_tab("/#dungeon={in_the_crypts.code()}")
+  tab = open_tab(link_to(in_the_crypts))
   saved = tab.stored(:local, "work")
   tab.press("r")
   expect tab.stored(:local, "work") == saved
@@ -72,8 +69,7 @@ test "the dungeon holds still while they explore, and Undo brings them back afte
   hers = (strokes(tab, "wall"), strokes(tab, "entered"))
   tab.click("Pin room 5")
   expect (strokes(tab, "wall"), strokes(tab, "entered")) == hers and tab.is_visible("1 room pinned")
-  expect players_files(tab)
-    == players_files(open_tab("/#dungeon={in_the_crypts.code()}", browser: "other"))
+  expect players_files(tab) == players_files(open_tab(link_to(in_the_crypts), browser: "other"))
 
   tab.click("Stop exploring")
   expect their_numbers(tab).size == 24 and not tab.is_disabled("Size")
@@ -104,7 +100,7 @@ fn far_in() -> Work {
 
 test "on both maps, the latest room has a solid mark that a two-digit number doesn't hide" {
   set_time_limit(120s)
-  tab = open_tab("/#dungeon={far_in().code()}")
+  tab = open_tab(link_to(far_in()))
   tab.resize(1280, 800)
   for reader in ["Game master", "Players' copy"] {
     tab.click(reader)

@@ -92,6 +92,16 @@ pub fn facing_the_table() -> BrowserTab {
 
 // Links.
 
+pub fn link_to(work: Work) -> Text { "/#dungeon={work.code()}" }
+
+// Presses Copy link, and gives all of the link but its site's name, which a test's tab doesn't
+// take.
+pub fn copied_link(tab: BrowserTab) -> Text {
+  tab.click("Copy link")
+  link = tab.copied() else panic("nothing was copied")
+  "/{link.cut_last('/').1 else panic("it isn't a link")}"
+}
+
 // These ten open rooms of a large dungeon can't be joined up at Size 9, with this seed.
 pub fn scattered_pins() -> Work {
   recipe = Recipe { open: OpenRecipe { seed: 1860, rooms: 42 } }
@@ -102,5 +112,5 @@ pub fn scattered_pins() -> Work {
 pub fn link_to_no_dungeon() -> Text {
   var work = scattered_pins()
   work.turn(:size, 9)
-  "/?dungeon={work.code()}"
+  link_to(work)
 }

@@ -56,7 +56,7 @@ test "a pinned secret room leaves no mark on the players' copy" with test_tabs {
 
 test "a secret room that's pinned far out doesn't stretch the players' sheet" with test_tabs {
   // Seed 3, at Size 42.
-  link = "/?dungeon=eyJyZWNpcGUiOnsib3BlbiI6eyJzZWVkIjozLCJyb29tcyI6NDJ9fX0"
+  link = "/#dungeon=eyJyZWNpcGUiOnsib3BlbiI6eyJzZWVkIjozLCJyb29tcyI6NDJ9fX0"
   (tab, unpinned) = (open_tab(link), open_tab(link, browser: "other"))
   tab.click("Pin room 43")
   kept = pinned(tab)

@@ -1,7 +1,7 @@
 // Pinned secret rooms, as she and her players see them.
 import codec
 import test_tabs { BrowserTab, css, open_tab }
-import ./helpers { players_files, saved_work, strokes }
+import ./helpers { copied_link, link_to, players_files, saved_work, strokes }
 import ./rules/dungeon { grown }
 import ./rules/grid { Area, Square }
 import ./rules/names { grid_reference }
@@ -54,8 +54,7 @@ test "it moves if it must, with its name, treasure and pin, and a reload or a li
   set_time_limit(120s)
   tab = with_priest_hole_in_the_way()
   walls = strokes(tab, "wall")
-  tab.click("Copy link")
-  friend = open_tab("/#{(tab.copied() else "").cut('#').1 else ""}", browser: "friend")
+  friend = open_tab(copied_link(tab), browser: "friend")
   for screen in [tab, tab, friend] {
     expect screen.is_visible("1. Barracks") and screen.is_visible("25. Priest Hole")
     expect priest_hole(screen) == "B1 to D3" and strokes(screen, "wall") == walls
@@ -134,7 +133,7 @@ test "nothing for the players has a word of a pin, a move or a secret" {
 
 test "a room that has no place is named, stays pinned, and comes back when it fits" {
   set_time_limit(120s)
-  tab = open_tab("/#dungeon={all_pinned(OpenRecipe { seed: 2119, rooms: 9 }, 9).code()}")
+  tab = open_tab(link_to(all_pinned(OpenRecipe { seed: 2119, rooms: 9 }, 9)))
   tab.type("Loops", "5")
   expect tab.is_visible("17 rooms pinned, but 1 couldn't be joined up")
   expect not tab.has_text(css(".margin"), "left out")
@@ -170,7 +169,7 @@ test "an older link, save or Undo step still opens, and its secret room gives wa
 
 fn at_size_12(seed: Int, secrets: Int, pinned: Int?) -> BrowserTab {
   work = Work { recipe: Recipe { open: OpenRecipe { seed: u32(seed) }, secrets } }
-  tab = open_tab("/#dungeon={work.code()}", browser: if pinned is none { "plain" } else { "tab" })
+  tab = open_tab(link_to(work), browser: if pinned is none { "plain" } else { "tab" })
   if pinned is some(number) { tab.click("Pin room {number}") }
   tab.type("Size", "12")
   tab

@@ -1,4 +1,5 @@
 import test_tabs { BoundingBox, BrowserTab, css, open_tab }
+import ./helpers { link_to }
 import ./ink/pen { Pen }
 import ./rules/recipe { OpenRecipe, Recipe }
 import ./rules/samples { hall }
@@ -91,7 +92,7 @@ test "every printed map says that a square is five feet" {
 }
 
 test "her printed key has the party's numbers, and no buttons" {
-  tab = open_tab("/#dungeon={in_the_crypts.code()}")
+  tab = open_tab(link_to(in_the_crypts))
   tab.set_printing(true)
   expect tab.texts(css(".leaf h3")).has("10. Embalming Room their 6")
   expect tab.count(css(".leaf .their-number")) == 6 and tab.count(css(".leaf button")) == 0
@@ -123,7 +124,7 @@ test "on A4, every grid reference is at least 7 point, whole, and clear of the n
     Work { recipe: Recipe { open: OpenRecipe { rooms: 42 } } },
     on_the_largest_sheet,
   )
-  tab = open_tab("/#dungeon={work.code()}")
+  tab = open_tab(link_to(work))
   tab.resize(718, 1047)
   tab.set_printing(true)
   plumb = tab.attribute(css(".cover .plumb:last-of-type text"), "style")

@@ -1,4 +1,5 @@
 import test_tabs { BrowserTab, css, open_tab }
+import ./helpers { link_to }
 import ./rules/dungeon { grown }
 import ./rules/recipe { Recipe }
 import ./rules/work { Work }
@@ -29,7 +30,7 @@ fn players_walls(tab: BrowserTab) -> List<Text?> {
 
 test "the page promises a map that's the same with no secrets at all, and it is" {
   set_time_limit(120s)
-  tab = open_tab("/#dungeon={Work { pins: grown(Recipe {}).secrets.rooms }.code()}")
+  tab = open_tab(link_to(Work { pins: grown(Recipe {}).secrets.rooms }))
   plain = open_tab("/", browser: "other")
   plain.type("Secrets", "0")
   (dial, value) = each(("Size", "12"), ("Branching", "0"), ("Loops", "12"))

@@ -2,7 +2,8 @@
 import random
 import test_tabs { BrowserTab, css, open_tab }
 import ./helpers {
-  bring_to, facing_the_table, floor_tabs, follow, link_to_no_dungeon, rooms_shown, started,
+  bring_to, copied_link, facing_the_table, floor_tabs, follow, link_to, link_to_no_dungeon,
+  rooms_shown, started,
 }
 import ./rules/party { Progress }
 import ./rules/recipe { OpenRecipe, Recipe }
@@ -55,8 +56,7 @@ test "a link that ends the exploring shows the table nothing, even for a moment"
   set_time_limit(120s)
   hers = open_tab("/")
   bring_to(hers, "A", 2)
-  hers.click("Copy link")
-  link = "/#{(hers.copied() else "").cut('#').1 else panic("nothing was copied")}"
+  link = copied_link(hers)
   hers.click("Start exploring")
   follow(hers, [1, 2])
   theirs = facing_the_table()
@@ -112,9 +112,9 @@ fn take_step(step: Step, hers: BrowserTab, theirs: BrowserTab) {
     :undo => hers.press("ctrl+z")
     :redo => hers.press("ctrl+shift+z")
     :regrow => hers.press("r")
-    :link => hers.visit("/#dungeon={small.code()}")
-    :link_there => theirs.visit("/#dungeon={small.code()}")
-    :party_link => hers.visit("/#dungeon={Work { ..small, progress: Progress {} }.code()}")
+    :link => hers.visit(link_to(small))
+    :link_there => theirs.visit(link_to(small))
+    :party_link => hers.visit(link_to(Work { ..small, progress: Progress {} }))
     :wipe => open_tab("/").store(:local, "work", none)
     :reload => theirs.reload()
     :hide => theirs.hide()
@@ -129,7 +129,7 @@ test "once it has had the party's map, the table has that or none, whatever happ
   var rng = random.new(first), steps = Step.all[..] + [Step.start_or_stop]
   rng.shuffle(edit steps)
 
-  (hers, theirs) = (open_tab("/#dungeon={small.code()}"), facing_the_table())
+  (hers, theirs) = (open_tab(link_to(small)), facing_the_table())
   expect rooms_shown(theirs) == 3
   hers.click("Start exploring")
   for step in [Step.all[first]] + steps {

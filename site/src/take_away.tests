@@ -1,6 +1,8 @@
 import json
 import test_tabs { css, open_tab }
-import ./helpers { facing_the_table, link_to_no_dungeon, scattered_pins, strokes }
+import ./helpers {
+  copied_link, facing_the_table, link_to, link_to_no_dungeon, saved_work, scattered_pins, strokes,
+}
 import ./rules/dungeon { grown }
 import ./rules/recipe { OpenRecipe, Pins, Recipe }
 import ./rules/secrets { too_many }
@@ -11,10 +13,8 @@ test "a copied link opens the same dungeon in another browser, and only once" {
   tab = open_tab("/")
   tab.click("Pin room 3")
   tab.click("Regrow")
-  tab.click("Copy link")
-  link = tab.copied() else panic("nothing was copied")
 
-  friend = open_tab("/#{link.cut('#').1 else ""}", browser: "friend")
+  friend = open_tab(copied_link(tab), browser: "friend")
   expect strokes(friend, "wall") == strokes(tab, "wall") and friend.is_visible("1 room pinned")
   friend.type("Size", "10")
   friend.reload()
@@ -25,7 +25,7 @@ test "a link can be pasted into a tab that already has the page, more than once"
   tab = open_tab("/")
   for _ in 0..2 {
     tab.type("Size", "9")
-    tab.visit("/#dungeon={Work {}.code()}")
+    tab.visit(link_to(Work {}))
     expect tab.value("Size") == "24" and tab.address() == "/"
   }
 }
@@ -34,10 +34,9 @@ test "a link can be pasted into a tab that already has the page, more than once"
 fn request_for(link: Str) -> Text { link.cut('#').0 }
 
 test "a link to a dungeon with every room pinned isn't too long for a web server" {
-  tab = open_tab("/?dungeon={Work { pins: grown(Recipe {}).rooms() }.code()}")
+  tab = open_tab(link_to(Work { pins: grown(Recipe {}).rooms() }))
   tab.click("Regrow")
-  tab.click("Copy link")
-  expect request_for(tab.copied() else panic("nothing was copied")).size < 8000
+  expect request_for(copied_link(tab)).size < 8000
 }
 
 test "however much is pinned, a link brings a friend all of the work and the server none of it" {
@@ -45,11 +44,10 @@ test "however much is pinned, a link brings a friend all of the work and the ser
   recipe = Recipe { open: OpenRecipe { rooms: each(9, 42) }, secrets: 9 }
   pins: Pins = if each(false, true) { grown(recipe).rooms() } else { [] }
   work = Work { recipe: recipe.around(pins), pins }
-  tab = open_tab("/?dungeon={work.code()}")
-  tab.click("Copy link")
-  address = "/{(tab.copied() else "").cut_last('/').1 else ""}"
-  expect request_for(address) == "/"
-  expect open_tab(address, browser: "friend").stored(:local, "work") == json.encode(work)
+  tab = open_tab(link_to(work))
+  link = copied_link(tab)
+  expect request_for(link) == "/"
+  expect open_tab(link, browser: "friend").stored(:local, "work") == json.encode(work)
 }
 
 test "her own dungeon can be brought back after she looks at a link in another tab" {
@@ -58,16 +56,25 @@ test "her own dungeon can be brought back after she looks at a link in another t
   tab.click("Pin room 3")
   walls = strokes(tab, "wall")
 
-  open_tab("/?dungeon={Work {}.code()}").close()
+  open_tab(link_to(Work {})).close()
   expect strokes(tab, "wall") != walls and not tab.is_disabled("Undo")
   tab.click("Undo")
   expect strokes(tab, "wall") == walls and tab.is_visible("1 room pinned")
 }
 
-test "a damaged link leaves her own dungeon alone" {
+test "an older link, whose code is in the query, opens all of its work" {
+  set_time_limit(120s)
+  recipe = Recipe { open: OpenRecipe { rooms: 42 }, secrets: 9 }
+  pins = grown(recipe).rooms()
+  work = Work { recipe: recipe.around(pins), pins }
+  tab = open_tab("/?dungeon={work.code()}")
+  expect saved_work(tab) == work and tab.address() == "/"
+}
+
+test "a damaged link, of either form, leaves her own dungeon alone" {
   tab = open_tab("/")
   tab.type("Size", "10")
-  tab.visit("/?dungeon=eyJyZWNpc")
+  tab.visit(each("/#dungeon=eyJyZWNpc", "/?dungeon=eyJyZWNpc"))
   expect tab.is_visible("That link is damaged, so its dungeon couldn't be opened.")
   expect tab.value("Size") == "10"
 }
@@ -89,7 +96,7 @@ test "a saved floor is the one on screen, and the players' file holds nothing of
 
 test "secret rooms that have no place are reported, and the players keep their map" {
   set_time_limit(120s)
-  tab = open_tab("/?dungeon={Work { pins: too_many }.code()}")
+  tab = open_tab(link_to(Work { pins: too_many }))
   tab.click("Players' copy")
   walls = strokes(tab, "wall")
   tab.type("Secrets", "8")
@@ -112,7 +119,7 @@ test "pins that can't be joined get an explanation, and a way out" {
 
 test "after an unlucky roll she's told to regrow, which keeps her pins" {
   set_time_limit(120s)
-  tab = open_tab("/#dungeon={scattered_pins().code()}")
+  tab = open_tab(link_to(scattered_pins()))
   tab.type("Size", "9")
   expect tab.has_text(css("main"), "Regrow to try again")
   tab.click("Regrow")

@@ -1,12 +1,12 @@
 // The ticket's cases, played from the room key.
 import test_tabs { BrowserTab, css, open_tab }
 import ./helpers {
-  facing_the_table, follow, on_every_floor, party_status, started, their_numbers, way,
+  copied_link, facing_the_table, follow, link_to, on_every_floor, party_status, saved_work, started,
+  their_numbers, way,
 }
 import ./rules/names { not_reached }
 import ./rules/party { Progress, walk }
 import ./rules/party_chart { with_cache_off_the_sheet }
-import ./rules/work { Work }
 
 with test_tabs
 
@@ -117,17 +117,15 @@ test "a second window follows each move, and the progress outlasts Undo, a reloa
 
   hers.click("Redo")
   theirs.reload()
-  hers.click("Copy link")
-  code = (hers.copied() else "").cut('=').1 else panic("nothing was copied")
-  friend = open_tab("/#dungeon={code}", browser: "friend")
+  friend = open_tab(copied_link(hers), browser: "friend")
   expect party_status(friend) == ["The party is in 10. They hold key A."]
   friend.click("Players' copy")
   expect their_screen(theirs) == end and their_screen(friend) == end
 
-  var edited = Work.from_code(code) else panic("the link is damaged")
+  var edited = saved_work(friend)
   edited.progress = Progress { deeds: (edited.progress?.deeds else []) + walk([23, 24]), latest: 9 }
   kept = hers.stored(:local, "work")
-  hers.visit("/#dungeon={edited.code()}")
+  hers.visit(link_to(edited))
   expect hers.is_visible("That link is damaged, so its dungeon couldn't be opened.")
   expect hers.stored(:local, "work") == kept
 }
@@ -170,7 +168,7 @@ test "two windows can take turns to move the one party" {
 
 test "their sheet grows to take in a secret room, and keeps its grid references" {
   set_time_limit(120s)
-  tab = open_tab("/#dungeon={with_cache_off_the_sheet().code()}")
+  tab = open_tab(link_to(with_cache_off_the_sheet()))
   tab.click("Start exploring")
   tab.click("Force lock B")
   follow(tab, [1, 6])
