@@ -1,4 +1,4 @@
-// The ticket's cases, and the moves that the brief rules out.
+// Moving a key from the room key, and the moves that the brief rules out.
 import test_tabs { BrowserTab, css, open_tab }
 import ./helpers { bring_to, choose, copied_link, floor_tabs, party_status, players_files, way }
 import ./rules/dungeon { grown }

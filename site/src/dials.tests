@@ -1,14 +1,55 @@
-// Dragging the dials, with a real pointer.
+// The dials: what they grow and say, and turning them with a mouse, the keys or a finger.
 import json
 import random
 import test_tabs { BrowserTab, css, open_blank_tab, open_tab }
-import ./helpers { bring_to, has_key_a_in, link_to, saved_history, saved_work, strokes }
+import ./helpers {
+  bring_to, has_key_a_in, link_to, on_every_floor, saved_history, saved_work, strokes,
+}
 import ./rules/dungeon { grown }
 import ./rules/history { History }
 import ./rules/recipe { OpenRecipe, Recipe }
 import ./rules/work { Work }
 
 with test_tabs
+
+test "the map has the rooms, locks and keys that the dials ask for" {
+  tab = open_tab("/")
+  tab.type("Size", "9")
+  tab.type("Locked doors", "2")
+  tab.type("Secrets", "0")
+  expect on_every_floor(tab, "room_number") == ["1", "2", "3", "4", "5", "6", "7", "8", "9"]
+  expect on_every_floor(tab, "lock_letter") == ["A", "B"]
+  expect on_every_floor(tab, "key_letter").sorted() == ["A", "B"]
+}
+
+test "each dial says what it came to" {
+  tab = open_tab("/")
+  for (dial, value) in [
+    ("Size", "9"), ("Branching", "0"), ("Loops", "0"), ("Locked doors", "6"), ("Secrets", "3"),
+  ] {
+    tab.type(dial, value)
+  }
+
+  expect tab.texts(css(".dial small")) == [
+    "9 rooms on three floors",
+    "1 dead end",
+    "0 extra routes",
+    "6 keys to find",
+    "2 hidden rooms, 1 shortcut",
+  ]
+
+  // Every corridor is locked, so any loop would get round a lock.
+  tab.type("Loops", "5")
+  expect tab.is_visible("Space for 0. Try fewer locks.")
+}
+
+test "Regrow draws another map, and leaves the dials alone" {
+  tab = open_tab("/")
+  tab.type("Size", "12")
+  before = strokes(tab, "wall")
+  tab.click("Regrow")
+  expect strokes(tab, "wall") != before and tab.value("Size") == "12"
+}
 
 // The point of the dial where its thumb, which is 16 pixels wide, has this value.
 fn place_of(tab: BrowserTab, dial: Dial, value: Int) -> (F64, F64) {
@@ -31,6 +72,17 @@ fn drag(tab: BrowserTab, dial: Dial, values: [Int]) {
   take_hold(tab, dial)
   for value in values { point_to(tab, dial, value) }
   tab.pointer_up()
+}
+
+test "each drag of a dial is one step to undo" {
+  tab = open_tab("/")
+  drag(tab, :size, [19, 14, 9])
+  drag(tab, :size, [22, 32, 42])
+  expect tab.value("Size") == "42"
+  tab.click("Undo")
+  expect tab.value("Size") == "9"
+  tab.click("Undo")
+  expect tab.value("Size") == "24" and tab.is_disabled("Undo")
 }
 
 test "a drag away and back keeps the dungeon, and the next drag is a step of its own" {

@@ -40,6 +40,11 @@ pub fn players_files(tab: BrowserTab) -> List<Text> {
   tab.downloads().map(file => file.text())
 }
 
+// The outline and the description of the one pinned room.
+pub fn pinned(tab: BrowserTab) -> (Text?, List<Text>) {
+  (tab.attribute(css(".pinned .outline"), "d"), tab.texts(css(".pin[aria-pressed=true] + .sight")))
+}
+
 pub fn party_status(tab: BrowserTab) -> List<Text> { tab.texts(css(".party")) }
 
 pub fn has_key_a_in(tab: BrowserTab, room: Int) -> Bool {

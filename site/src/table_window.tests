@@ -3,9 +3,10 @@ import random
 import test_tabs { BrowserTab, css, open_tab }
 import ./helpers {
   bring_to, copied_link, facing_the_table, floor_tabs, follow, link_to, link_to_no_dungeon,
-  rooms_shown, started,
+  party_status, rooms_shown, saved_work, show_only_the_map, started, strokes,
 }
-import ./rules/party { Progress }
+import ./rules/names { not_reached }
+import ./rules/party { Progress, walk }
 import ./rules/recipe { OpenRecipe, Recipe }
 import ./rules/work { Work }
 
@@ -140,4 +141,95 @@ test "once it has had the party's map, the table has that or none, whatever happ
       expect has_no_map(theirs)
     }
   }
+}
+
+test "a screen that's turned to the players has no word of secrets, and ignores stray keys" {
+  tab = open_tab("/")
+  tab.click("Players' copy")
+  walls = strokes(tab, "wall")
+  tab.click("Show only the map")
+  tab.press("r")
+  tab.reload()
+  expect not tab.screen().lower_ascii().contains("secret") and strokes(tab, "wall") == walls
+  tab.click("Bring back the dials")
+  expect tab.is_visible("Secrets")
+}
+
+test "the notice about a copied link doesn't follow the map onto the players' screen" {
+  tab = open_tab("/")
+  tab.click("Players' copy")
+  tab.click("Copy link")
+  expect tab.screen().contains("It shows the secrets")
+  tab.click("Show only the map")
+  expect not tab.screen().contains("It shows the secrets")
+}
+
+test "whatever she did just before, the players' screen has only what a fresh one would" {
+  set_time_limit(120s)
+  tab = open_tab("/")
+  tab.click(
+    each(
+      "Regrow",
+      "Pin room 25",
+      "25. Priest Hole",
+      "Print map and room key",
+      "Save floor",
+      "Copy link",
+    )
+  )
+  fresh = facing_the_table()
+  show_only_the_map(tab)
+  expect tab.screen() == fresh.screen()
+}
+
+test "a screen that faces the players keeps the dials away, even when there's no dungeon" {
+  set_time_limit(120s)
+  theirs = facing_the_table()
+  _ = open_tab(link_to_no_dungeon())
+  words = theirs.screen().lower_ascii()
+  expect not words.contains("secret") and not words.contains("pinned")
+  expect theirs.is_visible("There's no map to show.")
+  theirs.click("Bring back the dials")
+  expect theirs.has_text(css("main"), "couldn't all be joined up")
+    and theirs.is_visible("Unpin all")
+}
+
+fn their_screen(tab: BrowserTab) -> (List<Text>, List<Text>) {
+  (tab.texts(css("[role=tab][aria-selected=true]")), tab.texts(css(".paper .label-room_number")))
+}
+
+test "a second window follows each move, and the progress outlasts Undo, a reload and a link" {
+  set_time_limit(120s)
+  (hers, theirs) = (started(), facing_the_table())
+  for count, (from, to) in [(1, 2), (2, 3), (3, 4), (1, 5)] {
+    theirs.click(["I. Cellars", "III. Deeps", "All three", "II. Crypts"][count])
+    if to == 5 { hers.click("Mark key A as found") }
+    follow(hers, [from, to])
+    expect their_screen(theirs).0 == ["I. Cellars"] and their_screen(theirs).1.size == count + 2
+    words = theirs.screen().lower_ascii()
+    expect ["key", "pin", "secret"].filter(word => words.contains(word)) == []
+  }
+
+  follow(hers, [5, 10])
+  end = their_screen(theirs)
+  expect end == (["II. Crypts"], ["6"])
+
+  hers.click("Undo")
+  expect their_screen(theirs).0 == ["I. Cellars"]
+  theirs.click("II. Crypts")
+  expect theirs.texts(css(".paper .label-notice")) == [not_reached]
+
+  hers.click("Redo")
+  theirs.reload()
+  friend = open_tab(copied_link(hers), browser: "friend")
+  expect party_status(friend) == ["The party is in 10. They hold key A."]
+  friend.click("Players' copy")
+  expect their_screen(theirs) == end and their_screen(friend) == end
+
+  var edited = saved_work(friend)
+  edited.progress = Progress { deeds: (edited.progress?.deeds else []) + walk([23, 24]), latest: 9 }
+  kept = hers.stored(:local, "work")
+  hers.visit(link_to(edited))
+  expect hers.is_visible("That link is damaged, so its dungeon couldn't be opened.")
+  expect hers.stored(:local, "work") == kept
 }

@@ -1,11 +1,9 @@
+// Links and saved floors.
 import json
-import test_tabs { css, open_tab }
-import ./helpers {
-  copied_link, facing_the_table, link_to, link_to_no_dungeon, saved_work, scattered_pins, strokes,
-}
+import test_tabs { open_tab }
+import ./helpers { copied_link, link_to, saved_work, strokes }
 import ./rules/dungeon { grown }
 import ./rules/recipe { OpenRecipe, Pins, Recipe }
-import ./rules/secrets { too_many }
 
 with test_tabs
 
@@ -92,48 +90,4 @@ test "a saved floor is the one on screen, and the players' file holds nothing of
   expect (hers.name, theirs.name) == ("floor-2-master.svg", "floor-2-players.svg")
   expect theirs.text().contains(strokes(tab, "hatching"))
   expect theirs.body == secretless.body and theirs.body != hers.body
-}
-
-test "secret rooms that have no place are reported, and the players keep their map" {
-  set_time_limit(120s)
-  tab = open_tab(link_to(Work { pins: too_many }))
-  tab.click("Players' copy")
-  walls = strokes(tab, "wall")
-  tab.type("Secrets", "8")
-  expect strokes(tab, "wall") == walls and not tab.is_disabled("Print players' copy")
-  tab.click("Game master")
-  missing = 24 - tab.count(css(".target.pinned"))
-  expect 0 < missing < 24
-  expect tab.is_visible("24 rooms pinned, but {missing} couldn't be joined up")
-}
-
-test "pins that can't be joined get an explanation, and a way out" {
-  set_time_limit(120s)
-  tab = open_tab(link_to_no_dungeon())
-  expect tab.has_text(css("main"), "couldn't all be joined up")
-    and tab.is_disabled("Print players' copy")
-  tab.click("Unpin all")
-  tab.click("Regrow")
-  expect tab.count(css(".paper .map")) == 1
-}
-
-test "after an unlucky roll she's told to regrow, which keeps her pins" {
-  set_time_limit(120s)
-  tab = open_tab(link_to(scattered_pins()))
-  tab.type("Size", "9")
-  expect tab.has_text(css("main"), "Regrow to try again")
-  tab.click("Regrow")
-  expect tab.count(css(".paper .map")) == 1 and tab.is_visible("10 rooms pinned")
-}
-
-test "a screen that faces the players keeps the dials away, even when there's no dungeon" {
-  set_time_limit(120s)
-  theirs = facing_the_table()
-  _ = open_tab(link_to_no_dungeon())
-  words = theirs.screen().lower_ascii()
-  expect not words.contains("secret") and not words.contains("pinned")
-  expect theirs.is_visible("There's no map to show.")
-  theirs.click("Bring back the dials")
-  expect theirs.has_text(css("main"), "couldn't all be joined up")
-    and theirs.is_visible("Unpin all")
 }

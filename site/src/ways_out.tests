@@ -1,11 +1,6 @@
-// The ticket's cases, played from the room key.
+// Moving the party from the room key.
 import test_tabs { BrowserTab, css, open_tab }
-import ./helpers {
-  copied_link, facing_the_table, follow, link_to, on_every_floor, party_status, saved_work, started,
-  their_numbers, way,
-}
-import ./rules/names { not_reached }
-import ./rules/party { Progress, walk }
+import ./helpers { follow, link_to, on_every_floor, party_status, started, their_numbers, way }
 import ./rules/party_chart { with_cache_off_the_sheet }
 
 with test_tabs
@@ -88,46 +83,6 @@ test "a secret way still says so once it's found, from either end, and an open o
   expect tab.texts(css(".ways-out li:has(.note-secret) .go"))
     == ["West wall to 27", "East wall to 9"]
   expect tab.texts(css("#way-9-10")) == ["West wall to 10"]
-}
-
-fn their_screen(tab: BrowserTab) -> (List<Text>, List<Text>) {
-  (tab.texts(css("[role=tab][aria-selected=true]")), tab.texts(css(".paper .label-room_number")))
-}
-
-test "a second window follows each move, and the progress outlasts Undo, a reload and a link" {
-  set_time_limit(120s)
-  (hers, theirs) = (started(), facing_the_table())
-  for count, (from, to) in [(1, 2), (2, 3), (3, 4), (1, 5)] {
-    theirs.click(["I. Cellars", "III. Deeps", "All three", "II. Crypts"][count])
-    if to == 5 { hers.click("Mark key A as found") }
-    follow(hers, [from, to])
-    expect their_screen(theirs).0 == ["I. Cellars"] and their_screen(theirs).1.size == count + 2
-    words = theirs.screen().lower_ascii()
-    expect ["key", "pin", "secret"].filter(word => words.contains(word)) == []
-  }
-
-  follow(hers, [5, 10])
-  end = their_screen(theirs)
-  expect end == (["II. Crypts"], ["6"])
-
-  hers.click("Undo")
-  expect their_screen(theirs).0 == ["I. Cellars"]
-  theirs.click("II. Crypts")
-  expect theirs.texts(css(".paper .label-notice")) == [not_reached]
-
-  hers.click("Redo")
-  theirs.reload()
-  friend = open_tab(copied_link(hers), browser: "friend")
-  expect party_status(friend) == ["The party is in 10. They hold key A."]
-  friend.click("Players' copy")
-  expect their_screen(theirs) == end and their_screen(friend) == end
-
-  var edited = saved_work(friend)
-  edited.progress = Progress { deeds: (edited.progress?.deeds else []) + walk([23, 24]), latest: 9 }
-  kept = hers.stored(:local, "work")
-  hers.visit(link_to(edited))
-  expect hers.is_visible("That link is damaged, so its dungeon couldn't be opened.")
-  expect hers.stored(:local, "work") == kept
 }
 
 test "starting, each mark, each move and stopping are one step of Undo apiece" {

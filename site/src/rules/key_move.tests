@@ -3,7 +3,7 @@ import ./dungeon { Dials, grown }
 import ./party { Party, after, explore_fairly, find_key_a, walk }
 import ./recipe { Recipe }
 
-// These take a key's letter and her number for a room, as the ticket's cases do.
+// These take a key's letter and her number for a room, which starts at 1.
 pub fn lock_of(name: Str) -> Int { Int(name[0]) - 'A' }
 
 pub fn opening_dungeon(moves: [(Str, Int)]) -> Dungeon {

@@ -2,7 +2,7 @@ import random
 import ./dungeon { Dials, grown }
 import ./recipe { Recipe }
 
-// These take her numbers for the rooms, as the ticket's cases do.
+// These take her numbers for the rooms, which start at 1.
 pub fn exit(from: Int, to: Int) -> Exit { Exit { from: from - 1, to: to - 1 } }
 
 pub fn walk(rooms: [Int]) -> List<Deed> {

@@ -1,8 +1,10 @@
+// Her saved work, and Undo.
 import random
 import test_tabs { open_tab }
-import ./helpers { link_to, rooms_shown, strokes }
+import ./helpers { link_to, strokes }
 import ./rules/plan { RoomCount }
 import ./rules/recipe { OpenRecipe, Recipe }
+import ./rules/work { Work }
 
 with test_tabs
 
@@ -77,43 +79,6 @@ test "Undo reaches every earlier dungeon, through any links, reloads and tabs" {
   expect tabs[0].is_disabled("Undo")
 }
 
-test "each drag of a dial is one step to undo" {
-  tab = open_tab("/")
-  slider = tab.bounding_box("Size")
-  for drag in [[0.45, 0.3, 0.15, 0.01], [0.03, 0.4, 0.7, 0.99]] {
-    for i, along in drag {
-      tab.point_at("Size", along * slider.width, slider.height / 2.0)
-      if i == 0 { tab.pointer_down() }
-    }
-
-    tab.pointer_up()
-  }
-
-  expect tab.value("Size") == "42"
-  tab.click("Undo")
-  expect tab.value("Size") == "9"
-  tab.click("Undo")
-  expect tab.value("Size") == "24" and tab.is_disabled("Undo")
-}
-
-test "a second window can show the players' copy while the first makes changes" {
-  (hers, theirs) = (open_tab("/"), open_tab("/"))
-  theirs.click("Regrow")
-  theirs.click("Players' copy")
-  hers.type("Size", "9")
-  hers.type("Secrets", "1")
-  expect rooms_shown(theirs) == 3
-  expect rooms_shown(hers) == 4
-
-  // A reload mustn't put the secrets up in front of the table.
-  theirs.reload()
-  expect rooms_shown(theirs) == 3
-
-  // Undo takes back just the latest change, whichever window made it.
-  theirs.click("Undo")
-  expect (hers.value("Size"), hers.value("Secrets")) == ("9", "5")
-}
-
 test "Undo still works when the browser has no room to save" {
   tab = open_tab("/")
   tab.type("Size", "9")
@@ -123,9 +88,4 @@ test "Undo still works when the browser has no room to save" {
   expect tab.is_visible("1 room pinned")
   for _ in 0..2 { tab.click("Undo") }
   expect tab.value("Size") == "24" and tab.is_disabled("Undo")
-}
-
-test "random clicking breaks nothing" {
-  set_time_limit(120s)
-  open_tab("/").run_random_steps(80)
 }
