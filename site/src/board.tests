@@ -32,3 +32,14 @@ test "on any screen, the whole map and the zoom buttons are on the paper, and cl
     }
   }
 }
+
+test "the map stays zoomed in as the dials are put away and brought back" {
+  set_time_limit(120s)
+  tab = open_tab("/")
+  expect tab.is_disabled("Zoom out")
+  tab.click("Zoom in")
+  for button in ["Players' copy", "Show only the map", "Bring back the dials"] {
+    tab.click(button)
+    expect not tab.is_disabled("Zoom out")
+  }
+}

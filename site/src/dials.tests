@@ -3,7 +3,7 @@ import json
 import random
 import test_tabs { BrowserTab, css, open_blank_tab, open_tab }
 import ./helpers {
-  bring_to, has_key_a_in, link_to, on_every_floor, saved_history, saved_work, strokes,
+  bring_to, choose, has_key_a_in, link_to, on_every_floor, saved_history, saved_work, strokes,
 }
 import ./rules/dungeon { grown }
 import ./rules/history { History }
@@ -41,6 +41,17 @@ test "each dial says what it came to" {
   // Every corridor is locked, so any loop would get round a lock.
   tab.type("Loops", "5")
   expect tab.is_visible("Space for 0. Try fewer locks.")
+}
+
+test "when the loops don't fit, it asks for more rooms with one lock, and for fewer locks with two" {
+  tab = open_tab("/")
+  for (dial, value) in [("Size", "9"), ("Locked doors", "1"), ("Loops", "12")] {
+    tab.type(dial, value)
+  }
+
+  expect tab.texts(css("#outcome-loops")) == ["Space for 4. Try more rooms."]
+  tab.type("Locked doors", "2")
+  expect tab.texts(css("#outcome-loops")) == ["Space for 2. Try fewer locks."]
 }
 
 test "Regrow draws another map, and leaves the dials alone" {
@@ -193,6 +204,20 @@ test "a change that's made in the middle of a drag is kept, and each is one step
   expect tab.value("Size") == "24" and saved_work(tab).recipe.open.seed != 1
   tab.click("Undo")
   expect saved_work(tab) == Work {} and tab.is_disabled("Undo")
+}
+
+test "no key can be brought while a drag has changed the map" {
+  set_time_limit(120s)
+  (other, tab) = (open_tab("/"), open_tab("/"))
+  choose(other, 2)
+  take_hold(tab, :secrets)
+  point_to(tab, :secrets, 7)
+  other.click("Bring key A here")
+  expect other.value("Secrets") == "7" and has_key_a_in(other, 4)
+  tab.pointer_up()
+  expect saved_work(other).reading(:secrets) == 7 and has_key_a_in(other, 4)
+  other.click("Bring key A here")
+  expect other.value("Secrets") == "7" and has_key_a_in(other, 2)
 }
 
 test "a drag whose window is reloaded ends there, and one that was left by a crash is dropped" {

@@ -22,6 +22,10 @@ pub fn strokes(tab: BrowserTab, pen: Str) -> Text {
   tab.attribute(css(".paper .pen-{pen}"), "d") else panic("nothing is drawn")
 }
 
+pub fn selected_tab(tab: BrowserTab) -> List<Text> {
+  tab.texts(css("[role=tab][aria-selected=true]"))
+}
+
 pub fn rooms_shown(tab: BrowserTab) -> Int { tab.count(css(".paper .label-room_number")) }
 
 pub fn their_numbers(tab: BrowserTab) -> List<Text> {

@@ -3,7 +3,7 @@ import random
 import test_tabs { BrowserTab, css, open_tab }
 import ./helpers {
   bring_to, copied_link, facing_the_table, floor_tabs, follow, link_to, link_to_no_dungeon,
-  party_status, rooms_shown, saved_work, show_only_the_map, started, strokes,
+  party_status, rooms_shown, saved_work, selected_tab, show_only_the_map, started, strokes,
 }
 import ./rules/names { not_reached }
 import ./rules/party { Progress, walk }
@@ -155,6 +155,17 @@ test "a screen that's turned to the players has no word of secrets, and ignores 
   expect tab.is_visible("Secrets")
 }
 
+test "the keys for Undo and Redo do nothing in the table's window" {
+  hers = open_tab("/")
+  hers.click("Pin room 5")
+  theirs = facing_the_table()
+  theirs.press("ctrl+z")
+  expect hers.attribute("Pin room 5", "aria-pressed") == "true"
+  hers.click("Undo")
+  theirs.press("ctrl+shift+z")
+  expect hers.is_visible("No rooms pinned")
+}
+
 test "the notice about a copied link doesn't follow the map onto the players' screen" {
   tab = open_tab("/")
   tab.click("Players' copy")
@@ -195,7 +206,7 @@ test "a screen that faces the players keeps the dials away, even when there's no
 }
 
 fn their_screen(tab: BrowserTab) -> (List<Text>, List<Text>) {
-  (tab.texts(css("[role=tab][aria-selected=true]")), tab.texts(css(".paper .label-room_number")))
+  (selected_tab(tab), tab.texts(css(".paper .label-room_number")))
 }
 
 test "a second window follows each move, and the progress outlasts Undo, a reload and a link" {

@@ -1,6 +1,6 @@
 // Links and saved floors.
 import json
-import test_tabs { open_tab }
+import test_tabs { BrowserTab, css, open_tab }
 import ./helpers { copied_link, link_to, saved_work, strokes }
 import ./rules/dungeon { grown }
 import ./rules/recipe { OpenRecipe, Pins, Recipe }
@@ -60,6 +60,19 @@ test "her own dungeon can be brought back after she looks at a link in another t
   expect strokes(tab, "wall") == walls and tab.is_visible("1 room pinned")
 }
 
+fn title(tab: BrowserTab) -> List<Text> { tab.texts(css(".board .cartouche h2")) }
+
+test "a link of either form opens, and has a notice only if it takes the place of her own dungeon" {
+  first = open_tab("/#dungeon=eyJyZWNpcGUiOnsib3BlbiI6eyJzZWVkIjoxMjN9fX0")
+  expect not first.screen().contains("link's dungeon") and not first.screen().contains("damaged")
+
+  older = open_tab("/?dungeon=eyJyZWNpcGUiOnsib3BlbiI6eyJzZWVkIjo5MX19fQ")
+  expect title(older) == ["The Ashen Vaults of Saint Quill"] and older.address() == "/"
+  expect older.is_visible("This is the link's dungeon. Undo brings yours back.")
+  older.click("Undo")
+  expect title(older) == ["The Whispering Undercroft of King Marrow"]
+}
+
 test "an older link, whose code is in the query, opens all of its work" {
   set_time_limit(120s)
   recipe = Recipe { open: OpenRecipe { rooms: 42 }, secrets: 9 }
@@ -90,4 +103,11 @@ test "a saved floor is the one on screen, and the players' file holds nothing of
   expect (hers.name, theirs.name) == ("floor-2-master.svg", "floor-2-players.svg")
   expect theirs.text().contains(strokes(tab, "hatching"))
   expect theirs.body == secretless.body and theirs.body != hers.body
+}
+
+test "on All three, the floor that was last showing is saved, at 70 pixels a square" {
+  tab = open_tab("/")
+  for button in ["II. Crypts", "All three", "Save floor"] { tab.click(button) }
+  [file] = tab.downloads() else panic("one file was saved")
+  expect file.name == "floor-2-master.svg" and file.text().contains(`width="2800" height="2240"`)
 }

@@ -1,6 +1,8 @@
 // Moving the party from the room key.
 import test_tabs { BrowserTab, css, open_tab }
-import ./helpers { follow, link_to, on_every_floor, party_status, started, their_numbers, way }
+import ./helpers {
+  follow, link_to, on_every_floor, party_status, selected_tab, started, their_numbers, way,
+}
 import ./rules/party_chart { with_cache_off_the_sheet }
 
 with test_tabs
@@ -69,6 +71,16 @@ test "they force lock A, and the rooms keep the numbers of the order that they e
   expect party_status(tab) == ["The party is in 5. They hold no keys, and have forced lock A."]
   expect tab.texts(css(".entry.latest h3")) == ["5. Armory their 2"]
   expect their_numbers(tab) == ["1", "2", "5", "3", "4", "6"]
+}
+
+test "her window stays on All three as the party takes the stairs, and its room key follows" {
+  set_time_limit(120s)
+  tab = started()
+  tab.click("Force lock A")
+  follow(tab, [1, 5])
+  tab.click("All three")
+  follow(tab, [5, 10])
+  expect selected_tab(tab) == ["All three"] and tab.texts(css(".margin h2")) == ["II. Crypts"]
 }
 
 test "a secret way still says so once it's found, from either end, and an open one never does" {
