@@ -3,12 +3,16 @@ import widgets/shortcuts
 import widgets/toasts
 import widgets/tooltips
 import ./board { Board, BringBackDials, ExploringStopped }
-import ./desk
 import ./dials { Dials }
 import ./map { Legend }
 import ./printout { Printout }
 import ./room_key { Margin }
 import ./rules/names { exploring_stopped }
+import ./state/choice
+import ./state/desk
+import ./state/maps
+import ./state/saved
+import ./state/this_window
 import ./take_away { TakeAway }
 
 type Shortcut = regrow | undo | redo
@@ -23,8 +27,8 @@ const commands = [
 fn run(shortcut: Shortcut, is_repeat: Bool) {
   match shortcut {
     :regrow => if not is_repeat { desk.regrow() }
-    :undo => desk.step_back()
-    :redo => desk.step_forward()
+    :undo => saved.undo()
+    :redo => saved.redo()
   }
 }
 
@@ -33,23 +37,27 @@ view Page() {
 
   <div
     class="app light"
-    class.presenting={desk.is_presenting}
-    class.exploring={desk.is_exploring}
+    class.presenting={this_window.faces_table}
+    class.exploring={saved.is_exploring}
     on.keydown={
-      if not desk.is_presenting and @listener.press(event, commands) is some(id) {
+      if not this_window.faces_table and @listener.press(event, commands) is some(id) {
         run(id, event.repeat)
       }
     }
   >
-    if not desk.is_presenting { <Controls/> }
+    if not this_window.faces_table { <Controls/> }
     if desk.grown is some(dungeon) {
       <main class="board"><Board dungeon={dungeon}/></main>
-      if not desk.is_presenting { <Margin key={desk.floor} dungeon={dungeon}/> }
-      if not desk.is_map_withheld { <Printout dungeon={dungeon}/> }
-    } else if desk.is_presenting {
+      if not this_window.faces_table { <Margin key={choice.floor} dungeon={dungeon}/> }
+      if not this_window.is_map_withheld { <Printout dungeon={dungeon}/> }
+    } else if this_window.faces_table {
       <main class="board">
         <div class="empty">
-          if desk.is_map_withheld { <ExploringStopped/> } else { <p>"There's no map to show."</p> }
+          if this_window.is_map_withheld {
+            <ExploringStopped/>
+          } else {
+            <p>"There's no map to show."</p>
+          }
           <BringBackDials/>
         </div>
       </main>
@@ -60,9 +68,9 @@ view Page() {
         </p>
       </main>
     }
-    if desk.is_map_withheld { <p class="printout">{exploring_stopped}</p> }
+    if this_window.is_map_withheld { <p class="printout">{exploring_stopped}</p> }
     // The notices are for the game master.
-    if not desk.is_presenting { <toasts.ToastList/> }
+    if not this_window.faces_table { <toasts.ToastList/> }
     <tooltips.Tooltips/>
   </div>
 }
@@ -71,7 +79,7 @@ view Controls() {
   <aside class="controls dark" aria-label="Controls">
     <h1><span>"Three "</span><span>"Floors "</span><span>"Down"</span></h1>
     <Dials/>
-    if desk.is_exploring {
+    if saved.is_exploring {
       <p class="why-off">
         "Regrow, R, the dials and moving keys are off while you're exploring, so that the dungeon can't change around the party."
       </p>
@@ -80,7 +88,7 @@ view Controls() {
     <PinCount/>
     <ExploreButton/>
     <TakeAway/>
-    <Legend symbols={desk.symbols}/>
+    <Legend symbols={maps.symbols}/>
   </aside>
 }
 
@@ -90,7 +98,7 @@ view RegrowButtons() {
       class="primary regrow"
       data-tip="New rooms, same dials"
       data-tip-keys="R"
-      disabled={desk.is_exploring}
+      disabled={saved.is_exploring}
       on.click={desk.regrow()}
     >
       <Icon name={icons.dices}/>"Regrow"
@@ -99,8 +107,8 @@ view RegrowButtons() {
       class="ghost icon"
       aria-label="Undo"
       data-tip="Undo"
-      disabled={not desk.history.can_undo()}
-      on.click={desk.step_back()}
+      disabled={not saved.can_undo}
+      on.click={saved.undo()}
     >
       <Icon name={icons.undo_2}/>
     </button>
@@ -108,8 +116,8 @@ view RegrowButtons() {
       class="ghost icon"
       aria-label="Redo"
       data-tip="Redo"
-      disabled={not desk.history.can_redo()}
-      on.click={desk.step_forward()}
+      disabled={not saved.can_redo}
+      on.click={saved.redo()}
     >
       <Icon name={icons.redo_2}/>
     </button>
@@ -119,16 +127,16 @@ view RegrowButtons() {
 view ExploreButton() {
   <button
     class="explore"
-    disabled={desk.grown is none and not desk.is_exploring}
-    on.click={if desk.is_exploring { desk.stop_exploring() } else { desk.start_exploring() }}
+    disabled={desk.grown is none and not saved.is_exploring}
+    on.click={if saved.is_exploring { desk.stop_exploring() } else { desk.start_exploring() }}
   >
     <Icon name={icons.footprints}/>
-    if desk.is_exploring { "Stop exploring" } else { "Start exploring" }
+    if saved.is_exploring { "Stop exploring" } else { "Start exploring" }
   </button>
 }
 
 view PinCount() {
-  (count, left_out) = (desk.current.pins.size, desk.pins_left_out.size)
+  (count, left_out) = (desk.work.pins.size, desk.pins_left_out.size)
 
   <p class="pin-count">
     <span role="status">

@@ -1,7 +1,6 @@
 // The middle of the page: the map, and the choice of which one to show.
 import extra/zoomable { Zoomable }
 import widgets/tabs
-import ./desk { Audience }
 import ./journey { Journey }
 import ./map { InkedMap }
 import ./overlay { Overlay }
@@ -11,6 +10,9 @@ import ./rules/guide { directions }
 import ./rules/names { exploring_stopped, floor_title, not_reached }
 import ./rules/story { story_of }
 import ./stack { Stack }
+import ./state/choice
+import ./state/maps
+import ./state/this_window { Audience }
 
 const floors: List<Floor?> = [0, 1, 2, none]
 
@@ -23,33 +25,33 @@ pub view Board(dungeon: Dungeon) {
       id="floors"
       aria-label="Floors"
       items={floors}
-      selected={if desk.is_stacked { none } else { some(desk.floor) }}
-      on.select={desk.show_floor(value)}
+      selected={if choice.is_stacked { none } else { some(choice.floor) }}
+      on.select={choice.show_floor(value)}
     >
       view label(tab) {
         if tab is some(floor) { {floor_title(floor)} } else { "All three" }
       }
     </tabs.Tabs>
-    if desk.is_presenting {
+    if this_window.faces_table {
       <BringBackDials/>
     } else {
       <AudienceSwitch/>
     }
   </div>
   <tabs.Panel id="floors" class="paper">
-    if desk.is_map_withheld { <ExploringStopped/> } else { <ChosenMap dungeon={dungeon}/> }
+    if this_window.is_map_withheld { <ExploringStopped/> } else { <ChosenMap dungeon={dungeon}/> }
   </tabs.Panel>
-  if desk.audience == :master { <Discoveries dungeon={dungeon}/> }
+  if this_window.audience == :master { <Discoveries dungeon={dungeon}/> }
 }
 
 view ChosenMap(dungeon: Dungeon) {
   <Zoomable label="Map" fills={true} most={4.0}>
-    if desk.is_stacked {
-      <Stack charts={desk.charts} drawings={desk.drawings} on.choose={desk.show_floor(value)}/>
-    } else if desk.drawings.get(desk.floor) is some(drawing) {
-      notice = if desk.charts[desk.floor].is_blank() { ". {not_reached}" } else { "" }
-      <InkedMap drawing={drawing} label="Map of {floor_title(desk.floor)}{notice}">
-        if desk.audience == :master { <Overlay dungeon={dungeon} floor={desk.floor}/> }
+    if choice.is_stacked {
+      <Stack charts={maps.charts} drawings={maps.drawings} on.choose={choice.show_floor(value)}/>
+    } else if maps.drawings.get(choice.floor) is some(drawing) {
+      notice = if maps.charts[choice.floor].is_blank() { ". {not_reached}" } else { "" }
+      <InkedMap drawing={drawing} label="Map of {floor_title(choice.floor)}{notice}">
+        if this_window.audience == :master { <Overlay dungeon={dungeon} floor={choice.floor}/> }
       </InkedMap>
     }
   </Zoomable>
@@ -58,19 +60,25 @@ view ChosenMap(dungeon: Dungeon) {
 pub view ExploringStopped() {
   <div class="empty stopped">
     <p role="status">{exploring_stopped}</p>
-    <button on.click={desk.show_whole_copy()}>"Show the whole players' copy"</button>
+    <button on.click={this_window.show_whole_copy()}>"Show the whole players' copy"</button>
     <small>"That includes the rooms that the party hasn't seen."</small>
   </div>
 }
 
 pub view BringBackDials() {
-  <button class="ghost small" on.click={desk.set_presenting(false)}>"Bring back the dials"</button>
+  <button class="ghost small" on.click={this_window.bring_back_dials()}>
+    "Bring back the dials"
+  </button>
 }
 
 view AudienceSwitch() {
   <div class="segmented" role="group" aria-label="Whose map">
     for reader in Audience.all {
-      <button class="small" aria-pressed={desk.audience == reader} on.click={desk.show_to(reader)}>
+      <button
+        class="small"
+        aria-pressed={this_window.audience == reader}
+        on.click={this_window.show_to(reader)}
+      >
         {reader.label}
       </button>
     }
@@ -82,13 +90,15 @@ view Discoveries(dungeon: Dungeon) {
     <header>
       <h3>"Order of discoveries"</h3>
       <p role="status">
-        if desk.chosen is some(position) {
+        if choice.position is some(position) {
           {directions(dungeon, position)}
         } else {
           "Choose a room to trace the way to it."
         }
       </p>
     </header>
-    <div><Journey dungeon={dungeon} chosen={desk.chosen} on.choose={desk.choose(value)}/></div>
+    <div>
+      <Journey dungeon={dungeon} chosen={choice.position} on.choose={choice.choose(value)}/>
+    </div>
   </section>
 }

@@ -1,10 +1,10 @@
 // The chosen room's offer to bring a key there.
 import icons { Icon }
-import ./desk
 import ./rules/dungeon { Dungeon }
 import ./rules/guide { why_refused }
 import ./rules/key_move { Refusal }
 import ./rules/names { letter, room_number }
+import ./state/desk
 
 data Offer { key lock: Int, refusal: Refusal? }
 
@@ -12,7 +12,7 @@ pub view BringKey(dungeon: Dungeon, position: Int) {
   live offers = List
     .filled_by(dungeon.locks.size, i => Int(i))
     .filter(lock => dungeon.locks[lock].key_room != position)
-    .map(lock => Offer { lock, refusal: desk.current.refusal(dungeon, lock, position) })
+    .map(lock => Offer { lock, refusal: desk.work.refusal(dungeon, lock, position) })
 
   // A reason that goes for every key is only given once.
   live reasons =

@@ -1,11 +1,13 @@
 // The dials, each with a line that says what it came to in this dungeon.
-import ./desk
 import ./rules/dungeon { Dungeon }
 import ./rules/work { Dial, Drag }
+import ./state/desk
+import ./state/dragging
+import ./state/saved
 
 pub view Dials() {
   <div class="dials">
-    for dial in Dial.all { <Slider key={desk.is_exploring} dial={dial}/> }
+    for dial in Dial.all { <Slider key={saved.is_exploring} dial={dial}/> }
   </div>
 }
 
@@ -43,7 +45,7 @@ view Slider(dial: Dial) {
   fn follow(pointer: PointerEvent) {
     if gesture_of(pointer) != :sideways { return }
     @grip = :dragging
-    desk.show_drag(@drag)
+    dragging.show(@drag)
   }
 
   // The browser cancels a touch that scrolls, but on a busy page a quick flick can end first.
@@ -56,13 +58,13 @@ view Slider(dial: Dial) {
     match @grip {
       :free => let_go()
       :landed(_, _) => {}
-      :dragging => desk.show_drag(@drag)
+      :dragging => dragging.show(@drag)
     }
   }
 
   fn let_go() {
     @grip = :free
-    if @drag.take() is some(drag) { desk.finish_drag(drag) }
+    if @drag.take() is some(drag) { dragging.finish(drag) }
   }
 
   // The slider is replaced, since that's the way to put its thumb back under a finger.
@@ -70,7 +72,7 @@ view Slider(dial: Dial) {
     @grip = :free
     @drag = none
     @drags_dropped += 1
-    desk.show_drag(none)
+    dragging.show(none)
   }
 
   task let_go_on_leaving {
@@ -80,7 +82,7 @@ view Slider(dial: Dial) {
     let_go()
   }
 
-  reading = desk.current.reading(dial)
+  reading = desk.work.reading(dial)
 
   <div class="dial dial-{dial.name}">
     <label for="dial-{dial.name}">{dial.label}</label>
@@ -92,7 +94,7 @@ view Slider(dial: Dial) {
       min={dial.least}
       max={dial.most}
       value={reading}
-      disabled={desk.is_exploring}
+      disabled={saved.is_exploring}
       aria-describedby="outcome-{dial.name}"
       on.pointerdown={take_hold(event)}
       on.pointermove={follow(event)}

@@ -1,5 +1,4 @@
 // What lies over the game master's map on screen: rooms to choose, pins, and the chosen route.
-import ./desk
 import ./ink/geometry { Point, center_of, center_of_area }
 import ./ink/pen { Layer }
 import ./ink/walls { room_outline }
@@ -7,9 +6,11 @@ import ./rules/dungeon { Dungeon }
 import ./rules/grid { Floor, Square }
 import ./rules/names { room_number }
 import ./rules/room { Room }
+import ./state/choice
+import ./state/desk
 
 pub view Overlay(dungeon: Dungeon, floor: Floor) {
-  if desk.chosen is some(position) { <path class="trail" d={trail(dungeon, position, floor)}/> }
+  if choice.position is some(position) { <path class="trail" d={trail(dungeon, position, floor)}/> }
   for position, room in dungeon.rooms() key position {
     if room.floor == floor { <Target room={room} position={position}/> }
   }
@@ -17,17 +18,17 @@ pub view Overlay(dungeon: Dungeon, floor: Floor) {
 
 // The room key has a button for each of these, which serves the keyboard and screen readers.
 view Target(room: Room, position: Int) {
-  live is_pinned = desk.current.is_pinned(room)
+  live is_pinned = desk.work.is_pinned(room)
 
   inset = 30 * room.corner_cut()
 
   <g
     class="target"
     data-room={room_number(position)}
-    class.chosen={desk.chosen == position}
+    class.chosen={choice.position == position}
     class.pinned={@is_pinned}
   >
-    <path class="outline" role="presentation" d={outline(room)} on.click={desk.choose(room)}/>
+    <path class="outline" role="presentation" d={outline(room)} on.click={choice.choose(room)}/>
     <g
       class="pin"
       role="presentation"

@@ -1,6 +1,5 @@
 // What goes on paper. It's always the copy that's on screen, so the browser's own Print command
 // can't put a secret on the players' sheets.
-import ./desk
 import ./ink/drawing { Drawing }
 import ./ink/print_size { printed_rulers }
 import ./journey { Journey }
@@ -13,29 +12,31 @@ import ./rules/guide { entries_on }
 import ./rules/names { floor_title }
 import ./rules/story { story_of }
 import ./stack { Stack }
+import ./state/maps
+import ./state/this_window
 
 pub view Printout(dungeon: Dungeon) {
   tale = story_of(dungeon.seed)
 
-  <div class="printout for-{desk.audience.name}">
-    if desk.audience == :master {
+  <div class="printout for-{this_window.audience.name}">
+    if this_window.audience == :master {
       <section class="leaf cover">
         <hgroup class="cartouche"><h2>{tale.title}</h2><p>{tale.rumor}</p></hgroup>
-        <Stack charts={desk.charts} drawings={desk.drawings} is_printed={true}/>
+        <Stack charts={maps.charts} drawings={maps.drawings} is_printed={true}/>
         <h3>"Order of discoveries"</h3>
         <Journey dungeon={dungeon}/>
         <p>"For the game master's eyes only. One square is five feet."</p>
       </section>
     }
-    for floor, drawing in desk.drawings key floor {
-      if desk.charts[floor].is_blank() { continue }
+    for floor, drawing in maps.drawings key floor {
+      if maps.charts[floor].is_blank() { continue }
       <section class="leaf">
         <header>
           <h2>{floor_title(floor)}</h2><p>"{tale.title}. One square is five feet."</p>
         </header>
-        <PrintedMap chart={desk.charts[floor]} drawing={drawing}/>
-        <Legend symbols={desk.symbols}/>
-        if desk.audience == :master { <PrintedKey dungeon={dungeon} floor={floor}/> }
+        <PrintedMap chart={maps.charts[floor]} drawing={drawing}/>
+        <Legend symbols={maps.symbols}/>
+        if this_window.audience == :master { <PrintedKey dungeon={dungeon} floor={floor}/> }
       </section>
     }
   </div>

@@ -1,15 +1,18 @@
 // The column beside the map, which describes each room of the floor.
 import icons { Icon }
 import ./bring_key { BringKey }
-import ./desk
 import ./rules/dungeon { Dungeon }
 import ./rules/guide { Entry, Topic, entries_on, keys_held }
 import ./rules/names { floor_title, room_number }
+import ./state/choice
+import ./state/desk
+import ./state/saved
+import ./state/this_window
 import ./ways_out { WaysOut }
 
 pub view Margin(dungeon: Dungeon) {
   <aside class="margin" aria-label="Notes">
-    match desk.audience {
+    match this_window.audience {
       :master => <RoomKey dungeon={dungeon}/>
       :players => <AboutPlayersCopy/>
     }
@@ -17,7 +20,7 @@ pub view Margin(dungeon: Dungeon) {
 }
 
 view RoomKey(dungeon: Dungeon) {
-  <h2>{floor_title(desk.floor)}</h2>
+  <h2>{floor_title(choice.floor)}</h2>
   if desk.party is some(party) {
     <p class="party" role="status">
       "The party is in {room_number(party.latest)}. {keys_held(dungeon, party)}"
@@ -28,17 +31,17 @@ view RoomKey(dungeon: Dungeon) {
       if not dungeon.locks.is_empty() { " Choose a room to bring a key there." }
     </p>
   }
-  for i, pin in desk.pins_left_out.filter(it => it.floor == desk.floor) key i {
+  for i, pin in desk.pins_left_out.filter(it => it.floor == choice.floor) key i {
     <PinNote text="{pin.kind.title} is left out, since this floor has no place for it. It's still pinned, and will come back when it fits."/>
   }
   <ol class="entries">
-    for entry in entries_on(dungeon, desk.floor) { <RoomEntry dungeon={dungeon} entry={entry}/> }
+    for entry in entries_on(dungeon, choice.floor) { <RoomEntry dungeon={dungeon} entry={entry}/> }
   </ol>
 }
 
 view RoomEntry(dungeon: Dungeon, entry: Entry) {
   Entry { position, room, .. } = entry
-  is_chosen = desk.chosen == position
+  is_chosen = choice.position == position
 
   <li
     id="entry-{position}"
@@ -49,7 +52,7 @@ view RoomEntry(dungeon: Dungeon, entry: Entry) {
     tabindex="-1"
   >
     <h3>
-      <button class="plain" aria-pressed={is_chosen} on.click={desk.choose(room)}>
+      <button class="plain" aria-pressed={is_chosen} on.click={choice.choose(room)}>
         {entry.heading()}
       </button>
       <TheirNumber position={position}/>
@@ -57,13 +60,13 @@ view RoomEntry(dungeon: Dungeon, entry: Entry) {
     <button
       class="ghost icon small pin"
       aria-label="Pin room {room_number(position)}"
-      aria-pressed={desk.current.is_pinned(room)}
+      aria-pressed={desk.work.is_pinned(room)}
       on.click={desk.toggle_pin(room)}
     >
       <Icon name={icons.pin}/>
     </button>
     <Description entry={entry}/>
-    if desk.current.has_moved(room) {
+    if desk.work.has_moved(room) {
       <PinNote text="It has moved to make way, and will go back when its place is free."/>
     }
     if desk.party is some(party) and party.entered.has(position) {
@@ -106,7 +109,7 @@ view TopicIcon(topic: Topic) {
 }
 
 view AboutPlayersCopy() {
-  if desk.is_exploring {
+  if saved.is_exploring {
     <h2>"The party's map"</h2>
     <p>
       "It has the rooms that they've entered, numbered in that order, and the ways that they've taken. Any other way shows only its first square."
@@ -127,7 +130,7 @@ view AboutPlayersCopy() {
   }
   <p>"If your players can see this screen, put the dials away first."</p>
   <p>
-    <button on.click={desk.set_presenting(true)}>
+    <button on.click={this_window.show_only_the_map()}>
       <Icon name={icons.presentation}/>"Show only the map"
     </button>
   </p>

@@ -3,10 +3,13 @@ import browser
 import icons { Icon }
 import router
 import widgets/toasts
-import ./desk { Audience }
 import ./ink/svg_file { svg_file }
 import ./rules/names { floor_title }
 import ./rules/work { Work }
+import ./state/choice
+import ./state/desk
+import ./state/maps
+import ./state/this_window { Audience }
 
 pub view TakeAway() {
   is_blank = desk.grown is none
@@ -21,7 +24,7 @@ pub view TakeAway() {
     <button
       class="ghost small"
       disabled={is_blank}
-      data-tip="{floor_title(desk.floor)}, as an SVG picture"
+      data-tip="{floor_title(choice.floor)}, as an SVG picture"
       on.click={save_floor()}
     >
       <Icon name={icons.download}/>"Save floor"
@@ -33,19 +36,21 @@ pub view TakeAway() {
 }
 
 fn print_for(reader: Audience) {
-  desk.show_to(reader)
+  this_window.show_to(reader)
   await next_draw()
   Window.print()
 }
 
 fn save_floor() {
-  drawing = desk.drawings.get(desk.floor) else return
-  Files.download(File([svg_file(drawing)], "floor-{desk.floor + 1}-{desk.audience.name}.svg"))
+  drawing = maps.drawings.get(choice.floor) else return
+  Files.download(
+    File([svg_file(drawing)], "floor-{choice.floor + 1}-{this_window.audience.name}.svg")
+  )
 }
 
 // The code goes after the #, which isn't sent to the server. With many pins, it's too long for one.
 fn copy_link() {
-  address = "{window.location.origin}{window.location.pathname}#dungeon={desk.current.code()}"
+  address = "{window.location.origin}{window.location.pathname}#dungeon={desk.work.code()}"
   if await Clipboard.write(address) {
     toasts.show("Link copied. It shows the secrets, so keep it from your players.", kind: :success)
   } else {
@@ -72,7 +77,7 @@ task open_link {
     "That link is damaged, so its dungeon couldn't be opened.",
     kind: :error,
   )
-  if desk.current != Work {} and desk.current != shared {
+  if desk.work != Work {} and desk.work != shared {
     toasts.show("This is the link's dungeon. Undo brings yours back.")
   }
 

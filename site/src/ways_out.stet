@@ -1,10 +1,11 @@
 // What she can do for the party in a room that they've entered.
 import icons { Icon }
-import ./desk
 import ./rules/dungeon { Dungeon }
 import ./rules/guide { way_out }
 import ./rules/names { letter, room_number }
 import ./rules/party { Exit, Party, exits_of, is_secret }
+import ./state/choice
+import ./state/desk
 
 pub view WaysOut(dungeon: Dungeon, party: Party, position: Int) {
   <ul class="ways-out" aria-label="The party in room {room_number(position)}">
@@ -63,7 +64,7 @@ action go(exit: Exit) {
   restart if running
 
   desk.attempt(:go(exit))
-  desk.turn_to_party()
+  choice.turn_to_party()
   await next_draw()
   Window.focus("entry-{exit.to}")
   Window.scroll_into_view("entry-{exit.to}")
