@@ -2,12 +2,11 @@ import icons { Icon }
 import widgets/shortcuts
 import widgets/toasts
 import widgets/tooltips
-import ./board { Board, BringBackDials, ExploringStopped }
+import ./board { Board }
 import ./dials { Dials }
 import ./map { Legend }
 import ./printout { Printout }
 import ./room_key { Margin }
-import ./rules/names { exploring_stopped }
 import ./state/choice
 import ./state/desk
 import ./state/maps
@@ -35,42 +34,24 @@ fn run(shortcut: Shortcut, is_repeat: Bool) {
 view Page() {
   var listener = shortcuts.Listener()
 
+  // The table's window has none of her controls, shortcuts, notes or notices.
+  live is_hers = not this_window.faces_table
+
   <div
     class="app light"
-    class.presenting={this_window.faces_table}
+    class.presenting={not @is_hers}
     class.exploring={saved.is_exploring}
     on.keydown={
-      if not this_window.faces_table and @listener.press(event, commands) is some(id) {
-        run(id, event.repeat)
-      }
+      if @is_hers and @listener.press(event, commands) is some(id) { run(id, event.repeat) }
     }
   >
-    if not this_window.faces_table { <Controls/> }
-    if desk.grown is some(dungeon) {
-      <main class="board"><Board dungeon={dungeon}/></main>
-      if not this_window.faces_table { <Margin key={choice.floor} dungeon={dungeon}/> }
-      if not this_window.is_map_withheld { <Printout dungeon={dungeon}/> }
-    } else if this_window.faces_table {
-      <main class="board">
-        <div class="empty">
-          if this_window.is_map_withheld {
-            <ExploringStopped/>
-          } else {
-            <p>"There's no map to show."</p>
-          }
-          <BringBackDials/>
-        </div>
-      </main>
-    } else {
-      <main class="board">
-        <p class="empty" role="alert">
-          "The pinned rooms couldn't all be joined up. Regrow to try again, or Undo. If that keeps happening, unpin them and regrow."
-        </p>
-      </main>
+    if @is_hers { <Controls/> }
+    <Board/>
+    if @is_hers {
+      if desk.grown is some(dungeon) { <Margin key={choice.floor} dungeon={dungeon}/> }
+      <toasts.ToastList/>
     }
-    if this_window.is_map_withheld { <p class="printout">{exploring_stopped}</p> }
-    // The notices are for the game master.
-    if not this_window.faces_table { <toasts.ToastList/> }
+    <Printout/>
     <tooltips.Tooltips/>
   </div>
 }

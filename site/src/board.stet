@@ -8,15 +8,31 @@ import ./rules/dungeon { Dungeon }
 import ./rules/grid { Floor }
 import ./rules/guide { directions }
 import ./rules/names { exploring_stopped, floor_title, not_reached }
+import ./rules/showing { Audience }
 import ./rules/story { story_of }
 import ./stack { Stack }
 import ./state/choice
+import ./state/desk
 import ./state/maps
-import ./state/this_window { Audience }
+import ./state/this_window
 
 const floors: List<Floor?> = [0, 1, 2, none]
 
-pub view Board(dungeon: Dungeon) {
+pub view Board() {
+  <main class="board">
+    if desk.grown is some(dungeon) {
+      <Floors dungeon={dungeon}/>
+    } else if this_window.faces_table {
+      <div class="empty"><MapOrWhyNot/><BringBackDials/></div>
+    } else {
+      <p class="empty" role="alert">
+        "The pinned rooms couldn't all be joined up. Regrow to try again, or Undo. If that keeps happening, unpin them and regrow."
+      </p>
+    }
+  </main>
+}
+
+view Floors(dungeon: Dungeon) {
   live tale = story_of(dungeon.seed)
 
   <hgroup class="cartouche"><h2>{@tale.title}</h2><p>{@tale.rumor}</p></hgroup>
@@ -38,10 +54,18 @@ pub view Board(dungeon: Dungeon) {
       <AudienceSwitch/>
     }
   </div>
-  <tabs.Panel id="floors" class="paper">
-    if this_window.is_map_withheld { <ExploringStopped/> } else { <ChosenMap dungeon={dungeon}/> }
-  </tabs.Panel>
+  <tabs.Panel id="floors" class="paper"><MapOrWhyNot/></tabs.Panel>
   if this_window.audience == :master { <Discoveries dungeon={dungeon}/> }
+}
+
+view MapOrWhyNot() {
+  if this_window.showing == :no_map {
+    <ExploringStopped/>
+  } else if desk.grown is some(dungeon) {
+    <ChosenMap dungeon={dungeon}/>
+  } else {
+    <p>"There's no map to show."</p>
+  }
 }
 
 view ChosenMap(dungeon: Dungeon) {
@@ -57,7 +81,7 @@ view ChosenMap(dungeon: Dungeon) {
   </Zoomable>
 }
 
-pub view ExploringStopped() {
+view ExploringStopped() {
   <div class="empty stopped">
     <p role="status">{exploring_stopped}</p>
     <button on.click={this_window.show_whole_copy()}>"Show the whole players' copy"</button>
@@ -65,7 +89,7 @@ pub view ExploringStopped() {
   </div>
 }
 
-pub view BringBackDials() {
+view BringBackDials() {
   <button class="ghost small" on.click={this_window.bring_back_dials()}>
     "Bring back the dials"
   </button>

@@ -9,13 +9,22 @@ import ./rules/chart { Chart }
 import ./rules/dungeon { Dungeon }
 import ./rules/grid { Floor }
 import ./rules/guide { entries_on }
-import ./rules/names { floor_title }
+import ./rules/names { exploring_stopped, floor_title }
 import ./rules/story { story_of }
 import ./stack { Stack }
+import ./state/desk
 import ./state/maps
 import ./state/this_window
 
-pub view Printout(dungeon: Dungeon) {
+pub view Printout() {
+  if this_window.showing == :no_map {
+    <p class="printout">{exploring_stopped}</p>
+  } else if desk.grown is some(dungeon) {
+    <Leaves dungeon={dungeon}/>
+  }
+}
+
+view Leaves(dungeon: Dungeon) {
   tale = story_of(dungeon.seed)
 
   <div class="printout for-{this_window.audience.name}">

@@ -5,11 +5,12 @@ import router
 import widgets/toasts
 import ./ink/svg_file { svg_file }
 import ./rules/names { floor_title }
+import ./rules/showing { Audience }
 import ./rules/work { Work }
 import ./state/choice
 import ./state/desk
 import ./state/maps
-import ./state/this_window { Audience }
+import ./state/this_window
 
 pub view TakeAway() {
   is_blank = desk.grown is none
