@@ -164,8 +164,7 @@ test "wherever a drag goes, only the value that it's let go at counts" {
     }
 
     if step is :away | :back_and_away | :arrow_key {
-      var next = copy works[at]
-      next.turn(dial, other)
+      next = works[at].with_dial_turned(dial, other)
       at += 1
       works = works[..at] + [next]
     }

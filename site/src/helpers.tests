@@ -118,8 +118,4 @@ pub fn scattered_pins() -> Work {
   Work { recipe, pins: [0, 8, 10, 13, 15, 17, 21, 27, 28, 36].map(position => rooms[position]) }
 }
 
-pub fn link_to_no_dungeon() -> Text {
-  var work = scattered_pins()
-  work.turn(:size, 9)
-  link_to(work)
-}
+pub fn link_to_no_dungeon() -> Text { link_to(scattered_pins().with_dial_turned(:size, 9)) }

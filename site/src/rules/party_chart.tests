@@ -80,8 +80,7 @@ test "a corridor between two entered rooms shows only its ends until it's taken"
 pub fn with_cache_off_the_sheet() -> Work {
   var work = Work { recipe: Recipe { open: OpenRecipe { seed: 3, rooms: 42 } } }
   work.toggle_pin(grown(work.recipe).rooms()[42])
-  work.turn(:size, 9)
-  work
+  work.with_dial_turned(:size, 9)
 }
 
 test "the sheet grows, on every floor, only when they find something beyond it" {

@@ -87,3 +87,8 @@ pub fn Recipe.around(self, pins: Pins) -> Recipe {
     key_rooms: none,
   }
 }
+
+// Secrets are dug last, so the open rooms and the keys stay as they are.
+pub fn Recipe.with_secrets(self, secrets: SecretCount, pins: Pins) -> Recipe {
+  Recipe { ..self, secrets, secret_pins: pins.filter(Room.is_secret) }
+}

@@ -35,60 +35,37 @@ pub fn Work.reading(self, dial: Dial) -> Int {
   }
 }
 
-pub fn Work.turn(edit self, dial: Dial, value: Int) {
+pub fn Work.with_dial_turned(self, dial: Dial, value: Int) -> Work {
   require dial.least <= value <= dial.most
 
-  // The dungeon never changes under the party's feet.
-  claim if old @is_exploring() { identical(self, old self) }
-  claim @pins == old @pins and @progress == old @progress
-  claim @is_exploring() or @reading(dial) == value
-  claim every other: Dial {
-    other == dial or @reading(other) == (old self).reading(other)
-  }
-
-  // A players' copy that has been handed out stays right, whatever she then does about secrets.
-  claim if dial == :secrets { identical(@recipe.open, old @recipe.open) }
-  claim @is_exploring() or dial == :secrets or @recipe.open.pins == open_rooms(@pins)
-  claim @is_exploring() or @recipe.secret_pins == @pins.filter(Room.is_secret)
-
-  // Secrets keeps the keys where she put them, and the other dials hide them afresh.
-  claim @is_exploring()
-    or @recipe.key_rooms == if dial == :secrets { old @recipe.key_rooms } else { none }
-
-  if @is_exploring() { return }
-  if dial != :secrets { @recipe = @recipe.around(@pins) }
-  match dial {
-    :size => @recipe.open.rooms = value
-    :branching => @recipe.open.branching = value
-    :loops => @recipe.open.loops = value
-    :locks => @recipe.open.locks = value
-    :secrets => @recipe = Recipe {
-      ..@recipe,
-      secrets: value,
-      secret_pins: @pins.filter(Room.is_secret),
-    }
-  }
-}
-
-// The work as it is once the drag is let go. The values that it passed on the way don't count.
-pub fn Work.after(self, drag: Drag) -> Work {
-  spec is_turned = not @is_exploring() and drag.value != @reading(drag.dial)
-  claim if is_turned { result.reading(drag.dial) == drag.value } else { identical(result, self) }
-  claim result.pins == @pins
-
-  // The page turns every dial through here, so what `turn` promises of pins and keys holds here
-  // too.
+  // The dungeon never changes under the party's feet, or for a dial that's left where it was.
+  spec is_turned = not @is_exploring() and value != @reading(dial)
+  claim if is_turned { result.reading(dial) == value } else { identical(result, self) }
+  claim every other: Dial { other == dial or result.reading(other) == @reading(other) }
+  claim result.pins == @pins and result.progress == @progress
   claim if is_turned { result.recipe.secret_pins == @pins.filter(Room.is_secret) }
-  claim if drag.dial == :secrets {
+
+  // Secrets keeps the keys where she put them, and a players' copy that was handed out stays right.
+  claim if dial == :secrets {
     identical(result.recipe.open, @recipe.open) and result.recipe.key_rooms == @recipe.key_rooms
-  } else {
-    not is_turned
-      or (result.recipe.open.pins == open_rooms(@pins) and result.recipe.key_rooms is none)
   }
 
-  var next = copy self
-  if drag.value != @reading(drag.dial) { next.turn(drag.dial, drag.value) }
-  next
+  // Any other dial regrows the open rooms round her pins, and hides the keys afresh.
+  claim if is_turned and dial != :secrets {
+    result.recipe.open.pins == open_rooms(@pins) and result.recipe.key_rooms is none
+  }
+
+  if @is_exploring() or value == @reading(dial) { return self }
+  var recipe = copy @recipe
+  match dial {
+    :size => recipe.open.rooms = value
+    :branching => recipe.open.branching = value
+    :loops => recipe.open.loops = value
+    :locks => recipe.open.locks = value
+    :secrets => return Work { ..self, recipe: recipe.with_secrets(value, @pins) }
+  }
+
+  Work { ..self, recipe: recipe.around(@pins) }
 }
 
 pub fn Work.regrow(edit self, seed: u32) {

@@ -8,11 +8,20 @@ import ./recipe { OpenRecipe }
 import ./samples { hall }
 import ./secrets { SecretCount }
 
-type Move = turn(Dial, u8) | regrow(u32) | pin(u8) | pin_secrets
+type Move = turn(Dial, u8) | away_and_back(Dial) | regrow(u32) | pin(u8) | pin_secrets
+
+fn value_on(dial: Dial, n: u8) -> Int { dial.least + Int(n) % (dial.most - dial.least + 1) }
+
+// It's left at another value first, so the pins are put to use even if it had this one already.
+fn Work.turned_away_and_to(self, dial: Dial, value: Int) -> Work {
+  other = if value == dial.least { dial.most } else { dial.least }
+  @with_dial_turned(dial, other).with_dial_turned(dial, value)
+}
 
 fn Work.make(edit self, move: Move, rooms: [Room]) {
   match move {
-    :turn(dial, n) => @turn(dial, dial.least + Int(n) % (dial.most - dial.least + 1))
+    :turn(dial, n) => self = @with_dial_turned(dial, value_on(dial, n))
+    :away_and_back(dial) => self = @turned_away_and_to(dial, @reading(dial))
     :regrow(seed) => @regrow(seed)
     :pin(n) => @toggle_pin(rooms[Int(n) % rooms.size])
     :pin_secrets => for room in rooms.filter(Room.is_secret) { @toggle_pin(room) }
@@ -41,7 +50,7 @@ test "whatever she does, the players get what they would if she'd had nothing to
   for move in moves {
     rooms = hers.rooms()
     is_about_secrets = match move {
-      :turn(:secrets, _) | :pin_secrets => true
+      :turn(:secrets, _) | :away_and_back(:secrets) | :pin_secrets => true
       :pin(n) => rooms[Int(n) % rooms.size].is_secret()
       else => false
     }
@@ -62,8 +71,7 @@ test "two secret rooms that were joined up still are when Secrets is turned, whi
   var work = Work { recipe: Recipe { open: OpenRecipe { seed: 1466 }, secrets: 9 } }
   before = grown(work.recipe).rooms()
   for number in each([26, 29], [29, 26]) { work.toggle_pin(before[number - 1]) }
-  work.turn(:secrets, 8)
-  after = grown(work.recipe).rooms()
+  after = grown(work.with_dial_turned(:secrets, 8).recipe).rooms()
   expect work.pins.size == 2 and work.pins.all(pin => pin.is_secret() and after.has(pin))
 }
 
@@ -75,8 +83,7 @@ test "every secret room can be pinned, in any order, and stays when Secrets is t
   var hidden = grown(work.recipe).secrets.rooms
   rng.shuffle(edit hidden)
   for room in hidden { work.toggle_pin(room) }
-  work.turn(:secrets, dials.secrets)
-  after = grown(work.recipe).secrets.rooms
+  after = grown(work.turned_away_and_to(:secrets, dials.secrets).recipe).secrets.rooms
   expect hidden.all(room => after.has(room))
 }
 
@@ -86,9 +93,8 @@ pub fn all_pinned(open: OpenRecipe, secrets: SecretCount) -> Work {
 }
 
 // How many open rooms there are, and how many pinned secret ones. No pinned open room may move.
-fn after_turning(take work: Work, dial: Dial, value: Int) -> (Int, Int)? {
-  work.turn(dial, value)
-  after = try grow(work.recipe)
+fn after_turning(work: Work, dial: Dial, value: Int) -> (Int, Int)? {
+  after = try grow(work.with_dial_turned(dial, value).recipe)
   expect work.pins.all(pin => pin.is_secret() or after.layout.rooms.has(pin))
   (after.layout.rooms.size, after.secrets.rooms.count(room => work.is_pinned(room)))
 }
@@ -104,14 +110,13 @@ test "a dungeon with every room pinned outlasts turning Size down" {
 }
 
 test "a dungeon gains no open rooms for the sake of its pinned secret ones" {
-  var all = all_pinned(OpenRecipe { seed: 3 }, 5)
+  all = all_pinned(OpenRecipe { seed: 3 }, 5)
   expect after_turning(all, :loops, 5) == (24, 3)
 
-  var just_open = Work { ..all, pins: all.pins[..24] }
-  all.turn(:loops, 5)
-  just_open.turn(:loops, 5)
+  with_all = grown(all.with_dial_turned(:loops, 5).recipe)
+  just_open = grown(Work { ..all, pins: all.pins[..24] }.with_dial_turned(:loops, 5).recipe)
   for floor in 0..3 {
-    expect players_chart(grown(all.recipe), floor) == players_chart(grown(just_open.recipe), floor)
+    expect players_chart(with_all, floor) == players_chart(just_open, floor)
   }
 }
 
@@ -227,12 +232,21 @@ test "pins and Secrets keep her moves, and anything else grows what it would hav
 ) {
   var plain = Work {}, moved = with_keys_moved(Work {}, [("A", 3), ("C", 19)])
   rooms = grown(plain.recipe).rooms()
+  is_left_alone = move is :turn(dial, n) and value_on(dial, n) == moved.reading(dial)
   plain.make(move, rooms)
   moved.make(move, rooms)
-  if move is :turn(:secrets, _) | :pin(_) | :pin_secrets {
+  if is_left_alone
+      or move is :turn(:secrets, _) | :away_and_back(:secrets) | :pin(_) | :pin_secrets {
     expect moved.key_numbers() == [3, 14, 19]
   } else {
     expect moved == plain
+  }
+}
+
+test "a dial that's given the value that it has leaves her work alone, pins and key moves too" {
+  work = Work { ..with_keys_moved(Work {}, [("A", 3)]), pins: [hoard] }
+  for dial in Dial.all {
+    expect work.with_dial_turned(dial, work.reading(dial)) == work
   }
 }
 

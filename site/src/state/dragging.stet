@@ -8,14 +8,18 @@ import ./this_window
 live held = storage.slot<Drag?>("drag", none)
 
 // Her work as it would be if the dial were let go now.
-pub live preview: Work = if @held.value is some(drag) { saved.work.after(drag) } else { saved.work }
+pub live preview: Work = if @held.value is some(drag) {
+  saved.work.with_dial_turned(drag.dial, drag.value)
+} else {
+  saved.work
+}
 
 pub fn show(drag: Drag?) {
   if drag != @held.value { @held.set(drag) }
 }
 
 pub fn finish(drag: Drag) {
-  saved.change_to(saved.work.after(drag))
+  saved.change_to(saved.work.with_dial_turned(drag.dial, drag.value))
   show(none)
 }
 
