@@ -134,7 +134,7 @@ pub view Journey(dungeon: Dungeon, chosen: Int? = none, on.choose: Room) {
     role="img"
     aria-label="The rooms in order, with a line from each key to its lock"
   >
-    for link in dungeon.layout.ways_in key link.to {
+    for link in dungeon.layout.main_links key link.to {
       <path
         class="way"
         class.stairs={link.is_stairs()}

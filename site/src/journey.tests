@@ -106,7 +106,7 @@ fn expect_clear(dungeon: Dungeon) {
     Area { left: it.key.x - 9, top: it.key.y - 8, width: 28, height: 17 },
     Area { left: it.lock.x - 9, top: it.lock.y - 13, width: 18, height: 22 },
   ])
-  ways = dungeon.layout.ways_in.flat_map(link => points_on(way_between(stops, link)))
+  ways = dungeon.layout.main_links.flat_map(link => points_on(way_between(stops, link)))
   lines = errands.flat_map(errand => points_on(errand.path()))
   [left, top, width, tall] = view_box(stops, errands)
       .split(' ')

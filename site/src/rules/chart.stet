@@ -143,10 +143,10 @@ fn open_chart(seed: u32, layout: Layout, locks: [Lock], floor: Floor) -> Chart {
   prove every lock in locks {
     if lock.floor == floor { has_locked_door(doors, lock.door) }
   } by {
-    prove layout.ways_in[lock.guards - 1].joins(layout.rooms)
-    prove links.has(layout.ways_in[lock.guards - 1])
+    prove layout.main_links[lock.guards - 1].joins(layout.rooms)
+    prove links.has(layout.main_links[lock.guards - 1])
     prove has_locked_door(
-      open_doors(layout.ways_in[lock.guards - 1], layout.rooms, locks),
+      open_doors(layout.main_links[lock.guards - 1], layout.rooms, locks),
       lock.door,
     )
   }

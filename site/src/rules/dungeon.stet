@@ -29,19 +29,21 @@ pub type Dungeon {
     and every i, lock in @locks { lock == Lock { ..@first_locks[i], key_room: lock.key_room } }
   claim keys.keys_are_outside_their_doors(@layout, @locks)
   claim keys.nobody_gets_stuck(@layout, @locks)
-  claim every lock in @locks { none_get_round(@layout.loops, @layout.ways_in, lock.guards) }
+  claim every lock in @locks {
+    none_get_round(@layout.loops, @layout.main_links, lock.guards)
+  }
 
 // The open rooms in the order of discovery, and then the secret ones.
 pub fn Dungeon.rooms(self) -> List<Room> { @layout.rooms + @secrets.rooms }
 
 // The links by which a room is first reached, from the entrance on.
 pub fn Dungeon.route_to(self, position: Int) -> List<Link> {
-  links = @layout.ways_in + @secrets.passages
+  links = @layout.main_links + @secrets.passages
   var route = List<Link>(), at = position
   while at != 0 {
-    way_in = links.first_where(link => link.to == at) else panic("there's no such room")
-    route.push(way_in)
-    at = way_in.from
+    main_link = links.first_where(link => link.to == at) else panic("there's no such room")
+    route.push(main_link)
+    at = main_link.from
   }
 
   route.reversed()
@@ -115,7 +117,7 @@ fn grow_open(recipe: OpenRecipe) -> Dungeon? {
 
 // A layout, and the rooms to lock.
 type Draft { layout: Layout, guarded: List<Int> }
-  claim every gate in @guarded { none_get_round(@layout.loops, @layout.ways_in, gate) }
+  claim every gate in @guarded { none_get_round(@layout.loops, @layout.main_links, gate) }
 
 // If the rooms don't fit, it tries again on a larger site, and in the end with spare rooms to go
 // between the pinned ones.
@@ -128,10 +130,10 @@ fn lay_out(recipe: OpenRecipe) -> Draft? {
     tree = fit(steps, site, recipe.pins, edit fitting) else continue
 
     // With only a few pins in the way, it's worth holding out for a layout that's true to the plan.
-    is_true_to_plan = tree.ways_in.all(link => link.from == steps[link.to].from)
+    is_true_to_plan = tree.main_links.all(link => link.from == steps[link.to].from)
     if not is_true_to_plan and attempt < 5 and recipe.pins.size <= 3 { continue }
 
-    guarded = tree.ways_in.map(link => link.to).filter(room => steps[room].is_locked)
+    guarded = tree.main_links.map(link => link.to).filter(room => steps[room].is_locked)
     var looping = dice(recipe.seed, :looping)
     loops = find_loops(tree, guarded, recipe.loops, edit looping)
     return Draft { layout: Layout { ..tree, loops }, guarded }

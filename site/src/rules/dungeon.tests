@@ -88,7 +88,7 @@ pub fn with_rest_changed(dungeon: Dungeon, party: Party) -> Dungeon {
     layout: Layout {
       ..layout,
       rooms: changed[..layout.rooms.size],
-      ways_in: layout.ways_in.map(link => wandering(link, party)),
+      main_links: layout.main_links.map(link => wandering(link, party)),
       loops: loops.reversed().map(link => wandering(link, party)),
     },
     secrets: Secrets {
@@ -136,7 +136,7 @@ test "with no branching, the rooms make one chain" {
     open: OpenRecipe { seed: u32(each(0..20)), rooms: each(9, 24, 42), branching: 0 },
   })
 
-  expect dungeon.layout.ways_in.all(link => link.to == link.from + 1)
+  expect dungeon.layout.main_links.all(link => link.to == link.from + 1)
 }
 
 test "the dials for loops and locks don't move the rooms" {

@@ -23,7 +23,7 @@ type Dig {
   floors: List<Rock>,
   rooms: Map<Int, Room> = Map(),
   entrance: List<Square> = [],
-  ways_in: List<Link> = [],
+  main_links: List<Link> = [],
   // Pinned rooms are dug first, and wait here until the plan reaches them.
   waiting: List<Room>,
   // How many rooms had to be joined to a different room from the one in the plan.
@@ -38,7 +38,12 @@ pub fn fit(steps: [Step], site: Area, pins: [Room], edit rng: Rng) -> Layout? {
   for floor in 0..floor_count { dig = try dig.with_best_floor(steps, floor, edit rng) }
 
   rooms = List.filled_by(steps.size, position => dig.room(position))
-  Layout { site, rooms, entrance: dig.entrance, ways_in: dig.ways_in.sorted_by(link => link.to) }
+  Layout {
+    site,
+    rooms,
+    entrance: dig.entrance,
+    main_links: dig.main_links.sorted_by(link => link.to),
+  }
 }
 
 fn Dig.room(self, position: Int) -> Room {
@@ -151,7 +156,7 @@ fn Dig.join_first(edit self, from: Int, to: Int, choices: [Room], longest: Int) 
     link = Link { from, to, floor: origin.floor, way }
     @settle(to, room)
     dig_link(edit @floors, link)
-    @ways_in.push(link)
+    @main_links.push(link)
     return true
   }
 

@@ -23,7 +23,7 @@ test "with space to spare, the rooms follow the plan and keep apart" {
   steps = plan.plan(seed, [5, 5, 5], seed, 3)
   layout = fitted(seed, steps, [])
   expect layout.rooms.map(room => room.floor) == steps.map(step => step.floor)
-  expect layout.ways_in.map(link => link.from) == steps[1..].map(step => step.from)
+  expect layout.main_links.map(link => link.from) == steps[1..].map(step => step.from)
   expect Set.of(layout.rooms.map(room => room.kind)).size == 15
   for room in layout.rooms {
     expect site.encloses(room.area) and layout.rooms.count(other => other.touches(room)) == 1

@@ -47,7 +47,7 @@ fn story_notes(dungeon: Dungeon, position: Int, room: Room) -> List<Note> {
 // that was first hidden there takes the treasure's place, so a room that gains one loses nothing.
 fn treasure_notes(dungeon: Dungeon, position: Int, room: Room) -> List<Note> {
   has_purpose = position == dungeon.layout.rooms.size - 1
-    or dungeon.layout.ways_in.any(link => link.from == position)
+    or dungeon.layout.main_links.any(link => link.from == position)
     or dungeon.first_locks.any(lock => lock.key_room == position and dungeon.locks.has(lock))
   if has_purpose { [] } else { [Note { topic: :treasure, text: treasure(room) }] }
 }
@@ -55,14 +55,14 @@ fn treasure_notes(dungeon: Dungeon, position: Int, room: Room) -> List<Note> {
 fn lock_notes(dungeon: Dungeon, position: Int, room: Room) -> List<Note> {
   var notes = List<Note>()
   for i, lock in dungeon.locks {
-    way_in = dungeon.layout.ways_in[lock.guards - 1]
+    main_link = dungeon.layout.main_links[lock.guards - 1]
     (name, beyond) = (letter(i), room_number(lock.guards))
     if lock.key_room == position {
-      opens = "It opens the door from {room_number(way_in.from)} to {beyond}."
+      opens = "It opens the door from {room_number(main_link.from)} to {beyond}."
       notes.push(Note { topic: :key, text: "Key {name} is {room.kind.hiding_place}. {opens}" })
     }
 
-    if way_in.from == position and way_in.corridor() is some(squares) {
+    if main_link.from == position and main_link.corridor() is some(squares) {
       door = "The {ends(squares).0.facing.name} door to {beyond} is locked."
       notes.push(Note {
         topic: :lock,

@@ -5,22 +5,24 @@ import ./layout { Layout }
 
 pub const most_keys_in_a_room = 2
 
-// A locked door, on the way in to the room that it `guards`.
+// A locked door, on the main link to the room that it `guards`.
 pub data Lock { floor: Floor, door: Square, guards: Int, key_room: Int }
 
-// The key's room is discovered before any room whose way in crosses the door's square.
+// The key's room is discovered before any room whose main link crosses the door's square.
 pub spec fn is_fair(layout: Layout, lock: Lock) -> Bool {
-  0 <= lock.key_room <= layout.ways_in.size
-    and every i in 0..lock.key_room { not layout.ways_in[i].passes(lock.floor, lock.door) }
+  0 <= lock.key_room <= layout.main_links.size
+    and every i in 0..lock.key_room { not layout.main_links[i].passes(lock.floor, lock.door) }
 }
 
 // The door is on the first square of the corridor that leads to the room that it guards.
 pub spec fn bars_its_corridor(layout: Layout, lock: Lock) -> Bool {
-  way_in = layout.ways_in.get(lock.guards - 1) else return false
-  way_in.floor == lock.floor and way_in.way is :corridor(squares) and squares.get(1) == lock.door
+  main_link = layout.main_links.get(lock.guards - 1) else return false
+  main_link.floor == lock.floor
+    and main_link.way is :corridor(squares)
+    and squares.get(1) == lock.door
 }
 
-// Locks the way in to each of the `guarded` rooms, which has to be a corridor.
+// Locks the main link to each of the `guarded` rooms, which has to be a corridor.
 pub fn hide_keys(layout: Layout, guarded: [Int], edit rng: Rng) -> List<Lock> {
   claim result.map(lock => lock.guards) == guarded
   claim every lock in result { is_fair(layout, lock) }
@@ -28,10 +30,10 @@ pub fn hide_keys(layout: Layout, guarded: [Int], edit rng: Rng) -> List<Lock> {
 
   var locks = List<Lock>()
   for guards in guarded {
-    way_in = layout.ways_in[guards - 1]
-    :corridor(squares) = way_in.way else panic("stairs have no door")
-    (floor, door) = (way_in.floor, squares[1])
-    latest = layout.ways_in.find_where(link => link.passes(floor, door))
+    main_link = layout.main_links[guards - 1]
+    :corridor(squares) = main_link.way else panic("stairs have no door")
+    (floor, door) = (main_link.floor, squares[1])
+    latest = layout.main_links.find_where(link => link.passes(floor, door))
       else panic("the door is on its own corridor")
     locks.push(Lock { floor, door, guards, key_room: hiding_room(layout, locks, latest, edit rng) })
   }
@@ -55,8 +57,8 @@ fn hiding_room(layout: Layout, locks: [Lock], latest: Size, edit rng: Rng) -> In
 // A key should have a room to itself, and reward a trip down a side branch that isn't too far back.
 fn appeal(layout: Layout, locks: [Lock], latest: Int, room: Int) -> Int {
   if locks.any(lock => lock.key_room == room) { return -1000 }
-  if room == layout.ways_in[latest].from { return -100 }
-  is_dead_end = not layout.ways_in.any(link => link.from == room)
+  if room == layout.main_links[latest].from { return -100 }
+  is_dead_end = not layout.main_links.any(link => link.from == room)
   room - latest + if is_dead_end { 6 } else { 0 }
 }
 
@@ -102,9 +104,11 @@ pub fn explorable(layout: Layout, locks: [Lock]) -> List<Bool> {
     reached = List.filled_by(
       reached.size,
       room => room == 0 or {
-        way_in = layout.ways_in[room - 1]
-        reached[way_in.from]
-          and locks.all(lock => reached[lock.key_room] or not way_in.passes(lock.floor, lock.door))
+        main_link = layout.main_links[room - 1]
+        reached[main_link.from]
+          and locks.all(
+            lock => reached[lock.key_room] or not main_link.passes(lock.floor, lock.door)
+          )
       },
     )
   }
@@ -118,7 +122,7 @@ spec fn can_reach_without(layout: Layout, lock: Lock, room: Int, moves: Int) -> 
   decreases moves
 
   room == 0
-    or (moves > 0 and any link in layout.ways_in {
+    or (moves > 0 and any link in layout.main_links {
       link.to == room
         and link.joins(layout.rooms)
         and not link.passes(lock.floor, lock.door)
@@ -132,7 +136,7 @@ pub spec fn can_explore(layout: Layout, locks: [Lock], room: Int, moves: Int) ->
   decreases moves
 
   room == 0
-    or (moves > 0 and any link in layout.ways_in {
+    or (moves > 0 and any link in layout.main_links {
       link.to == room
         and link.joins(layout.rooms)
         and can_explore(layout, locks, link.from, moves - 1)
@@ -180,7 +184,7 @@ proof fn reaches_rooms_before_key(layout: Layout, lock: Lock, room: Int, moves: 
   claim can_reach_without(layout, lock, room, moves)
 
   if room > 0 {
-    reaches_rooms_before_key(layout, lock, layout.ways_in[room - 1].from, moves - 1)
+    reaches_rooms_before_key(layout, lock, layout.main_links[room - 1].from, moves - 1)
   }
 }
 
@@ -191,10 +195,12 @@ proof fn explores_in_order(layout: Layout, locks: [Lock], room: Int, moves: Int)
   claim can_explore(layout, locks, room, moves)
 
   if room == 0 { return }
-  way_in = layout.ways_in[room - 1]
-  explores_in_order(layout, locks, way_in.from, moves - 1)
+  main_link = layout.main_links[room - 1]
+  explores_in_order(layout, locks, main_link.from, moves - 1)
   prove every lock in locks {
-    if way_in.passes(lock.floor, lock.door) { can_explore(layout, locks, lock.key_room, moves - 1) }
+    if main_link.passes(lock.floor, lock.door) {
+      can_explore(layout, locks, lock.key_room, moves - 1)
+    }
   } by {
     explores_in_order(layout, locks, lock.key_room, moves - 1)
   }
@@ -221,8 +227,8 @@ proof fn key_comes_first(layout: Layout, locks: [Lock], lock: Lock, room: Int, m
     or can_reach_without(layout, lock, lock.key_room, moves)
 
   if room == 0 { return }
-  way_in = layout.ways_in[room - 1]
-  earlier = if way_in.passes(lock.floor, lock.door) { lock.key_room } else { way_in.from }
+  main_link = layout.main_links[room - 1]
+  earlier = if main_link.passes(lock.floor, lock.door) { lock.key_room } else { main_link.from }
   key_comes_first(layout, locks, lock, earlier, moves - 1)
   spare_move(layout, lock, lock.key_room, moves - 1)
 }
@@ -233,7 +239,7 @@ proof fn spare_move(layout: Layout, lock: Lock, room: Int, moves: Int) {
     can_reach_without(layout, lock, room, moves + 1)
   }
 
-  if moves > 0 and layout.ways_in.get(room - 1) is some(way_in) {
-    spare_move(layout, lock, way_in.from, moves - 1)
+  if moves > 0 and layout.main_links.get(room - 1) is some(main_link) {
+    spare_move(layout, lock, main_link.from, moves - 1)
   }
 }

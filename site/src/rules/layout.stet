@@ -5,17 +5,17 @@ import ./rock { Rock, dig_link }
 import ./room { Room }
 
 // `rooms` is in the order of discovery. The entrance runs from inside the first one to the outside,
-// and `ways_in` has the link by which each of the others is first reached.
+// and each of the others has a main link, by which it's first reached. A loop is any other link.
 pub data Layout {
   site: Area,
   rooms: List<Room>,
   entrance: List<Square>,
-  ways_in: List<Link>,
+  main_links: List<Link>,
   loops: List<Link> = [],
 }
   where not rooms.any(Room.is_secret)
     and leads_outside(entrance, rooms, site)
-    and reach_every_room(ways_in, rooms)
+    and reach_every_room(main_links, rooms)
     and loops.all(link => link.joins(rooms))
 
 // Whether the entrance can be walked from the first room, on the top floor, to beyond the site.
@@ -30,12 +30,12 @@ fn leads_outside(entrance: [Square], rooms: [Room], site: Area) -> Bool {
 }
 
 // Whether each room after the first can be walked to from an earlier one.
-pub fn reach_every_room(ways_in: [Link], rooms: [Room]) -> Bool {
-  for i, link in ways_in {
+pub fn reach_every_room(main_links: [Link], rooms: [Room]) -> Bool {
+  for i, link in main_links {
     if not (link.from <= i and link.to == i + 1 and link.joins(rooms)) { return false }
   }
 
-  rooms.size == ways_in.size + 1
+  rooms.size == main_links.size + 1
 }
 
 // The entrance's last square, and the way out from it.
@@ -44,12 +44,12 @@ pub fn Layout.mouth(self) -> (Square, Direction) {
   (@entrance[last], @entrance[last - 1].direction_to(@entrance[last]))
 }
 
-pub fn Layout.links(self) -> List<Link> { @ways_in + @loops }
+pub fn Layout.links(self) -> List<Link> { @main_links + @loops }
 
 // The rooms that have only one way out. The first room isn't one, since it also has the entrance.
 pub fn Layout.dead_ends(self) -> Int {
-  onward = @ways_in.map(link => link.from) + @loops.flat_map(link => [link.from, link.to])
-  @ways_in.count(link => not onward.has(link.to))
+  onward = @main_links.map(link => link.from) + @loops.flat_map(link => [link.from, link.to])
+  @main_links.count(link => not onward.has(link.to))
 }
 
 pub fn Layout.positions_on(self, floor: Floor) -> List<Int> {

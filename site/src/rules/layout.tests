@@ -11,9 +11,9 @@ test "a loop opens up a dead end" {
 }
 
 test "a layout can't leave a room out, or reach them out of order" {
-  Layout { ways_in, rooms, .. } = small_layout
-  expect not reach_every_room(ways_in[..5], rooms)
-    and not reach_every_room(ways_in.reversed(), rooms)
+  Layout { main_links, rooms, .. } = small_layout
+  expect not reach_every_room(main_links[..5], rooms)
+    and not reach_every_room(main_links.reversed(), rooms)
 }
 
 test "the entrance has to run from the first room to the outside, past no other room" {

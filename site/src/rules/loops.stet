@@ -11,45 +11,45 @@ pub type LoopCount = Int where 0 <= it <= 12
 const longest_corridor = 22
 
 // Whether the way by which `room` is first reached goes through `gate`, or ends there.
-spec fn is_behind(ways_in: [Link], gate: Int, room: Int) -> Bool {
+spec fn is_behind(main_links: [Link], gate: Int, room: Int) -> Bool {
   decreases room
 
   if room == gate { return true }
-  way_in = ways_in.get(room - 1) else return false
-  0 <= way_in.from < room and is_behind(ways_in, gate, way_in.from)
+  main_link = main_links.get(room - 1) else return false
+  0 <= main_link.from < room and is_behind(main_links, gate, main_link.from)
 }
 
 // No loop runs from a room that's behind `gate` to one that isn't.
-pub spec fn none_get_round(loops: [Link], ways_in: [Link], gate: Int) -> Bool {
+pub spec fn none_get_round(loops: [Link], main_links: [Link], gate: Int) -> Bool {
   every link in loops {
-    is_behind(ways_in, gate, link.from) == is_behind(ways_in, gate, link.to)
+    is_behind(main_links, gate, link.from) == is_behind(main_links, gate, link.to)
   }
 }
 
 // For each room, the last locked room on the way to it, or else 0. Rooms that have the same number
 // are behind exactly the same locks.
 pub fn zones(layout: Layout, guarded: [Int]) -> List<Int> {
-  claim result.size == layout.rooms.size and are_zones(result, layout.ways_in, guarded)
+  claim result.size == layout.rooms.size and are_zones(result, layout.main_links, guarded)
 
   var found: List<Int> = [0]
-  for link in layout.ways_in {
+  for link in layout.main_links {
     found.push(if guarded.has(link.to) { link.to } else { found[link.from] })
   }
 
   found
 }
 
-spec fn are_zones(zones: [Int], ways_in: [Link], guarded: [Int]) -> Bool {
+spec fn are_zones(zones: [Int], main_links: [Link], guarded: [Int]) -> Bool {
   every room, zone in zones {
     every gate in guarded {
-      is_behind(ways_in, gate, room) == is_behind(ways_in, gate, zone)
+      is_behind(main_links, gate, room) == is_behind(main_links, gate, zone)
     }
   }
 }
 
 // Finds as many loops as fit, up to `count`. Each stays in one zone, so it can't get round a lock.
 pub fn find_loops(layout: Layout, guarded: [Int], count: LoopCount, edit rng: Rng) -> List<Link> {
-  claim every gate in guarded { none_get_round(result, layout.ways_in, gate) }
+  claim every gate in guarded { none_get_round(result, layout.main_links, gate) }
 
   zone = zones(layout, guarded)
   var floors = layout.excavate(), loops = List<Link>()

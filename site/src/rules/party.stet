@@ -45,7 +45,7 @@ pub fn Party.has_found(self, exit: Exit) -> Bool {
 }
 
 fn open_way(dungeon: Dungeon, exit: Exit) -> read Link? {
-  dungeon.layout.ways_in.first_where(link => link.is_between(exit.from, exit.to))
+  dungeon.layout.main_links.first_where(link => link.is_between(exit.from, exit.to))
     else dungeon.layout.loops.first_where(link => link.is_between(exit.from, exit.to))
 }
 
@@ -80,8 +80,8 @@ pub fn Party.can(self, dungeon: Dungeon, deed: Deed) -> Bool {
       dungeon.locks.get(i) is some(lock) and @entered.has(lock.key_room) and not @holds_key(i)
     :force(i) => {
       lock = dungeon.locks.get(i) else return false
-      way_in = dungeon.layout.ways_in[lock.guards - 1]
-      (@entered.has(way_in.from) or @entered.has(way_in.to)) and not @can_open(i)
+      main_link = dungeon.layout.main_links[lock.guards - 1]
+      (@entered.has(main_link.from) or @entered.has(main_link.to)) and not @can_open(i)
     }
   }
 }
@@ -154,15 +154,16 @@ pub fn Progress.is_possible(self, dungeon: Dungeon) -> Bool {
   replay(dungeon, self).progress() == self
 }
 
-// The way in to a locked room is refused from either end, until they have its key or she forces it.
+// The main link to a locked room is refused from either end, until they have its key or she forces
+// it.
 pub proof fn locks_hold(dungeon: Dungeon, party: Party, lock: Int) {
   require 0 <= lock < dungeon.locks.size
     and not party.holds_key(lock)
     and not party.has_forced(lock)
 
-  spec way_in = dungeon.layout.ways_in[dungeon.locks[lock].guards - 1]
-  claim not party.can(dungeon, :go(Exit { from: way_in.from, to: way_in.to }))
-  claim not party.can(dungeon, :go(Exit { from: way_in.to, to: way_in.from }))
+  spec main_link = dungeon.layout.main_links[dungeon.locks[lock].guards - 1]
+  claim not party.can(dungeon, :go(Exit { from: main_link.from, to: main_link.to }))
+  claim not party.can(dungeon, :go(Exit { from: main_link.to, to: main_link.from }))
 }
 
 // A secret way is refused until they've found its door at this end, or come through it.
@@ -174,7 +175,7 @@ pub proof fn secrets_hold(dungeon: Dungeon, party: Party, exit: Exit) {
 // Whether they can walk into an open room that they haven't entered, by an open way, or pick up a
 // key.
 spec fn can_get_further(dungeon: Dungeon, party: Party) -> Bool {
-  (any link in dungeon.layout.ways_in {
+  (any link in dungeon.layout.main_links {
     exit = Exit { from: link.from, to: link.to }
     not party.entered.has(link.to)
       and not is_secret(dungeon, exit)
@@ -199,10 +200,10 @@ proof fn works_toward(dungeon: Dungeon, party: Party, room: Int, moves: Int) {
   decreases moves
   claim can_get_further(dungeon, party)
 
-  way_in = dungeon.layout.ways_in[room - 1]
-  if not party.entered.has(way_in.from) {
-    works_toward(dungeon, party, way_in.from, moves - 1)
-  } else if party.obstacle(dungeon, Exit { from: way_in.from, to: room }) is some(:locked(i))
+  main_link = dungeon.layout.main_links[room - 1]
+  if not party.entered.has(main_link.from) {
+    works_toward(dungeon, party, main_link.from, moves - 1)
+  } else if party.obstacle(dungeon, Exit { from: main_link.from, to: room }) is some(:locked(i))
       and not party.entered.has(dungeon.locks[i].key_room) {
     works_toward(dungeon, party, dungeon.locks[i].key_room, moves - 1)
   }
@@ -210,7 +211,7 @@ proof fn works_toward(dungeon: Dungeon, party: Party, room: Int, moves: Int) {
 
 // Every way out of a room, including secret ones.
 pub fn exits_of(dungeon: Dungeon, room: Int) -> List<Exit> {
-  exits_among(dungeon.layout.ways_in, room)
+  exits_among(dungeon.layout.main_links, room)
     + exits_among(dungeon.layout.loops, room)
     + exits_among(dungeon.secrets.passages, room)
 }

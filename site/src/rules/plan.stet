@@ -71,7 +71,7 @@ fn branch(edit steps: [Step], positions: [Int], branching: Branching, edit rng: 
   }
 }
 
-// The rooms whose way in can be locked, best first. Stairs have no door to lock.
+// The rooms whose main link can be locked, best first. Stairs have no door to lock.
 fn doors_to_lock(steps: [Step], put_off: Int?, edit rng: random.Rng) -> List<Int> {
   var doors = List<Int>()
   for i in 1..steps.size {

@@ -31,7 +31,7 @@ pub const small_layout = Layout {
     hall(2, 17, 1, :nest),
   ],
   entrance: line((1, 3), (-1, 3)),
-  ways_in: [
+  main_links: [
     Link { from: 0, to: 1, floor: 0, way: :corridor(line((5, 3), (9, 3))) },
     Link { from: 1, to: 2, floor: 0, way: :corridor(line((13, 3), (15, 3))) },
     Link { from: 0, to: 3, floor: 0, way: :corridor(line((3, 5), (3, 9))) },
