@@ -2,6 +2,7 @@
 import ../rules/chart { Chart, Stub, players_chart }
 import ../rules/dungeon { Dungeon, grow }
 import ../rules/grid { Area, Floor, Square }
+import ../rules/layout { Mouth, mouth_of }
 import ../rules/recipe { OpenRecipe, Recipe }
 import ../rules/room { open_rooms }
 import ./furniture { furnish }
@@ -47,7 +48,7 @@ fn draw_stone(edit sheet: Sheet, chart: Chart) {
   secret = outlines(chart, chart.secret_passages, is_secret: true)
   if chart.entrance is some(entrance) {
     open.push(corridor_outline(entrance, false))
-    sheet.pen(:floor).shape(mouth(entrance))
+    sheet.pen(:floor).shape(open_end(mouth_of(entrance)))
   }
 
   hatch(edit sheet.pen(:hatching), open + secret, Int(chart.seed) + 3 * chart.floor)
@@ -82,12 +83,7 @@ fn outlines(chart: Chart, corridors: [List<Square>], is_secret: Bool = false) ->
 }
 
 // A patch of floor that rubs out the wall across the end of the entrance.
-fn mouth(entrance: [Square]) -> List<Point> {
-  outward = heading(entrance[0].direction_to(entrance[1]))
-  rectangle(
-    center_of(entrance[entrance.size - 1]).moved(outward, 0.4),
-    outward,
-    0.6,
-    walls.corridor_half_width,
-  )
+fn open_end(mouth: Mouth) -> List<Point> {
+  outward = heading(mouth.outward)
+  rectangle(center_of(mouth.square).moved(outward, 0.4), outward, 0.6, walls.corridor_half_width)
 }

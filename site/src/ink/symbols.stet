@@ -1,6 +1,7 @@
 // The marks that give a map its meaning: doors, stairs, keys, numbers and the ruled border.
 import ../rules/chart { Chart, Door }
-import ../rules/grid { Area, Square }
+import ../rules/grid { Area }
+import ../rules/layout { Mouth, mouth_of }
 import ../rules/names { letter, not_reached, room_number }
 import ./geometry { Point, at, bearing, center_of, center_of_area, east, heading, rectangle, south }
 import ./key_place { Key, lay_keys }
@@ -13,7 +14,7 @@ const disc_radius = 0.92
 
 pub fn mark(edit sheet: Sheet, chart: Chart) {
   draw_border(edit sheet, chart.bounds, chart.site)
-  if chart.entrance is some(squares) { draw_way_in(edit sheet, squares) }
+  if chart.entrance is some(squares) { draw_way_in(edit sheet, mouth_of(squares)) }
   for door in chart.doors { draw_door(edit sheet, door) }
   for stub in chart.stubs {
     draw_onward(edit sheet, center_of(stub.doorway.outside()), heading(stub.doorway.facing))
@@ -109,12 +110,12 @@ pub fn draw_key(edit sheet: Sheet, key: Key) {
   sheet.write(letter(key.lock), :key_letter, key.bow)
 }
 
-fn draw_way_in(edit sheet: Sheet, entrance: [Square]) {
-  inward = heading(entrance[1].direction_to(entrance[0]))
-  mouth = center_of(entrance[entrance.size - 1])
-  arrow = [(0.6, 0.0), (-0.4, 0.36), (-0.15, 0.0), (-0.4, -0.36)]
+// An arrow on the entrance's mouth, which points into the dungeon.
+fn draw_way_in(edit sheet: Sheet, mouth: Mouth) {
+  (center, outward) = (center_of(mouth.square), heading(mouth.outward))
+  arrow = [(-0.6, 0.0), (0.4, -0.36), (0.15, 0.0), (0.4, 0.36)]
   sheet.pen(:solid).shape(
-    arrow.map(((along, across)) => mouth.moved(inward, along).moved(inward.leftward(), across))
+    arrow.map(((along, across)) => center.moved(outward, along).moved(outward.leftward(), across))
   )
 }
 

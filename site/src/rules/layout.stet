@@ -38,10 +38,25 @@ pub fn reach_every_room(main_links: [Link], rooms: [Room]) -> Bool {
   rooms.size == main_links.size + 1
 }
 
-// The entrance's last square, and the way out from it.
-pub fn Layout.mouth(self) -> (Square, Direction) {
-  last = @entrance.size - 1
-  (@entrance[last], @entrance[last - 1].direction_to(@entrance[last]))
+// The entrance's last square, and the direction that leads away from the dungeon there.
+pub data Mouth { square: Square, outward: Direction }
+
+pub fn mouth_of(entrance: [Square]) -> Mouth {
+  last = entrance.size - 1
+  Mouth { square: entrance[last], outward: entrance[last - 1].direction_to(entrance[last]) }
+}
+
+// The way in is the party's approach from outside. These are the squares down the middle of it,
+// from the mouth straight out to just past the edge of this ground.
+fn Layout.way_in(self, ground: Area) -> List<Square> {
+  Mouth { square, outward } = mouth_of(@entrance)
+  var squares = List<Square>(), at = square
+  while ground.grown(1).has(at) {
+    squares.push(at)
+    at = at.step(outward)
+  }
+
+  squares
 }
 
 pub fn Layout.links(self) -> List<Link> { @main_links + @loops }
@@ -56,21 +71,12 @@ pub fn Layout.positions_on(self, floor: Floor) -> List<Int> {
   List.filled_by(@rooms.size, i => Int(i)).filter(i => @rooms[i].floor == floor)
 }
 
-// The three floors with all of this dug out of them, ready for more.
-pub fn Layout.excavate(self, ground: Area? = none) -> List<Rock> {
-  var floors = break_ground(ground else @site, @rooms)
+// Three floors of this ground with the whole layout dug out of them, ready for more. The way in is
+// dug too. Nothing can be dug next to what's there already, so its one line keeps three clear.
+pub fn Layout.excavate(self, ground: Area) -> List<Rock> {
+  var floors = break_ground(ground, @rooms)
   floors[0].dig_corridor(@entrance)
-
-  // On wider ground, the way in goes straight on from the entrance's mouth to the edge.
-  if ground is some(wider) {
-    (mouth, outward) = @mouth()
-    var at = mouth
-    while wider.grown(1).has(at) {
-      floors[0].dig(Area.of(at))
-      at = at.step(outward)
-    }
-  }
-
+  for square in @way_in(ground) { floors[0].dig(Area.of(square)) }
   for link in @links() { dig_link(edit floors, link) }
   floors
 }

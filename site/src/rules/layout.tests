@@ -24,3 +24,9 @@ test "the entrance has to run from the first room to the outside, past no other 
   expect not leads_outside(line((1, 11), (-1, 11)), rooms, site)
   expect not leads_outside(line((2, 5), (2, 18)), rooms, site)
 }
+
+test "the way in runs straight out from the mouth, and on the layout's own site is just that square" {
+  expect mouth_of(small_layout.entrance) == Mouth { square: Square { x: -1, y: 3 }, outward: :west }
+  expect small_layout.way_in(small_layout.site.grown(4)) == line((-1, 3), (-5, 3))
+  expect small_layout.way_in(small_layout.site) == [Square { x: -1, y: 3 }]
+}

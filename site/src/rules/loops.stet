@@ -52,7 +52,7 @@ pub fn find_loops(layout: Layout, guarded: [Int], count: LoopCount, edit rng: Rn
   claim every gate in guarded { none_get_round(result, layout.main_links, gate) }
 
   zone = zones(layout, guarded)
-  var floors = layout.excavate(), loops = List<Link>()
+  var floors = layout.excavate(layout.site), loops = List<Link>()
   for (from, to) in unjoined_pairs(layout, edit rng) {
     if loops.size == count { break }
     if zone[from] != zone[to] { continue }

@@ -2,7 +2,7 @@
 // the dungeon is shaped by them.
 import random { Rng }
 import ./grid { Area, Floor, Square, floor_count }
-import ./layout { Layout }
+import ./layout { Layout, Mouth, mouth_of }
 import ./link { Link }
 import ./loops { find_link, unjoined_pairs }
 import ./recipe { largest_site }
@@ -37,8 +37,9 @@ pub fn Secrets.are_joined_to(self, layout: Layout) -> Bool {
 }
 
 // Whether none of them is straight out from the entrance's mouth, or in the line on either side.
+// This checks what `Layout.excavate` keeps clear, so it measures the way in for itself.
 pub fn Secrets.keep_off_the_way_in(self, layout: Layout) -> Bool {
-  (mouth, outward) = layout.mouth()
+  Mouth { square: mouth, outward } = mouth_of(layout.entrance)
   squares = @rooms.filter(room => room.floor == 0).flat_map(room => room.area.squares())
     + @passages.filter(link => link.floor == 0).flat_map(link => link.corridor() else [])
   squares.all(square => {
@@ -60,7 +61,9 @@ type Burrow { floors: List<Rock>, secrets: Secrets = Secrets {} }
 pub fn dig_secrets(layout: Layout, pins: [Room], count: SecretCount, edit rng: Rng) -> Secrets {
   claim every room in dig_pinned(layout, pins).rooms { result.rooms.has(room) }
 
-  var burrow = Burrow { floors: layout.excavate(), secrets: dig_pinned(layout, pins) }
+  // Only the pinned ones may lie beyond the site. The way in starts there, so the rest never meet
+  // it.
+  var burrow = Burrow { floors: layout.excavate(layout.site), secrets: dig_pinned(layout, pins) }
   for room in burrow.secrets.rooms { burrow.floors[room.floor].dig(room.area) }
   for link in burrow.secrets.passages { dig_link(edit burrow.floors, link) }
 
@@ -98,7 +101,7 @@ pub fn dig_pinned(layout: Layout, pins: [Room]) -> Secrets {
 
 // The rooms are all dug before their passages, so that none is run through another's place.
 fn dig_in_place(layout: Layout, pins: [Room]) -> Burrow {
-  var floors = layout.excavate(ground: largest_site), order = List<Room>()
+  var floors = layout.excavate(largest_site), order = List<Room>()
   for room in pins {
     if floors[room.floor].has_space_for(room.area) {
       floors[room.floor].dig(room.area)
