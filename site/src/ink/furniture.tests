@@ -1,6 +1,7 @@
-import ../rules/chart { Chamber, Stub, ends }
+import ../rules/chart { Chamber, Stub }
 import ../rules/grid { Area }
 import ../rules/kinds { Kind }
+import ../rules/link { ends }
 import ../rules/samples { hall, line }
 import ./pen { Layer }
 

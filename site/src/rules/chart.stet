@@ -4,7 +4,7 @@ import ./dungeon { Dungeon }
 import ./grid { Area, Floor, Square }
 import ./keys { Lock, bars_its_corridor }
 import ./layout { Layout }
-import ./link { Link }
+import ./link { Link, ends }
 import ./recipe { widened }
 import ./room { Doorway, Room }
 import ./stairs { Stair, stairs_on }
@@ -207,15 +207,6 @@ pub fn chambers_on(rooms: [Room], floor: Floor) -> List<Chamber> {
 
   all = List.filled_by(rooms.size, position => Chamber { position, room: rooms[position] })
   all.filter(chamber => chamber.room.floor == floor)
-}
-
-// The doorways at the start and the end of a corridor.
-pub fn ends(squares: [Square]) -> (Doorway, Doorway) {
-  last = squares.size - 1
-  (
-    Doorway { inside: squares[0], facing: squares[0].direction_to(squares[1]) },
-    Doorway { inside: squares[last], facing: squares[last].direction_to(squares[last - 1]) },
-  )
 }
 
 // Caves have no doors unless they're locked, and a very short corridor has just one.

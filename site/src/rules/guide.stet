@@ -1,11 +1,9 @@
 // The words of the room key.
-import ./chart { ends }
 import ./dungeon { Dungeon }
 import ./grid { Floor }
 import ./key_move { Refusal }
 import ./names { grid_reference, letter, room_number }
 import ./party { Exit, Party, way_of }
-import ./party_chart { squares_from }
 import ./room { Room }
 import ./stairs { stairs_on }
 import ./story { encounter, story_of, treasure }
@@ -62,8 +60,8 @@ fn lock_notes(dungeon: Dungeon, position: Int, room: Room) -> List<Note> {
       notes.push(Note { topic: :key, text: "Key {name} is {room.kind.hiding_place}. {opens}" })
     }
 
-    if main_link.from == position and main_link.corridor() is some(squares) {
-      door = "The {ends(squares).0.facing.name} door to {beyond} is locked."
+    if main_link.from == position and main_link.doorway_in(position) is some(doorway) {
+      door = "The {doorway.facing.name} door to {beyond} is locked."
       notes.push(Note {
         topic: :lock,
         text: "{door} Key {name} is in {room_number(lock.key_room)}.",
@@ -93,8 +91,8 @@ fn secret_notes(dungeon: Dungeon, position: Int) -> List<Note> {
       }
     }
 
-    (near, far) = ends(try link.corridor())
-    (doorway, beyond) = if position == link.from { (near, link.to) } else { (far, link.from) }
+    doorway = try link.doorway_in(position)
+    beyond = if position == link.from { link.to } else { link.from }
 
     // A door that's just off the site has no reference of its own, so it takes the one beside it.
     site = dungeon.layout.site
@@ -125,11 +123,11 @@ pub fn directions(dungeon: Dungeon, position: Int) -> Text {
 pub fn way_out(dungeon: Dungeon, exit: Exit) -> Text {
   link = way_of(dungeon, exit) else panic("there's no such way")
   beyond = room_number(exit.to)
-  if link.is_stairs() {
+  doorway = link.doorway_in(exit.from) else {
     return "Stairs {if link.from == exit.from { "down" } else { "up" }} to {beyond}"
   }
 
-  wall = ends(squares_from(link, exit.from)).0.facing.name
+  wall = doorway.facing.name
   "{wall[..1].upper_ascii()}{wall[1..]} wall to {beyond}"
 }
 

@@ -1,6 +1,6 @@
 // The corridors and stairs between rooms, and what it takes for one to be walkable.
 import ./grid { Floor, Square }
-import ./room { Room }
+import ./room { Doorway, Room }
 
 // A corridor's first and last squares are inside the rooms that it joins. Stairs have just one
 // square, which serves both floors, so their two ends can't drift apart.
@@ -17,6 +17,30 @@ pub fn Link.corridor(self) -> List<Square>? {
 
 pub fn Link.is_between(self, a: Int, b: Int) -> Bool {
   (@from, @to) == (a, b) or (@from, @to) == (b, a)
+}
+
+// Its squares, starting from the end that's in this room.
+pub fn Link.squares_from(self, position: Int) -> List<Square> {
+  match @way {
+    :stairs(square) => [square]
+    :corridor(squares) => if @from == position { squares } else { squares.reversed() }
+  }
+}
+
+// The doorway by which it leaves this room. Stairs have none.
+pub fn Link.doorway_in(self, position: Int) -> Doorway? {
+  :corridor(squares) = @way else return none
+  (near, far) = ends(squares)
+  if @from == position { near } else { far }
+}
+
+// The doorways at the start and the end of a corridor.
+pub fn ends(squares: [Square]) -> (Doorway, Doorway) {
+  last = squares.size - 1
+  (
+    Doorway { inside: squares[0], facing: squares[0].direction_to(squares[1]) },
+    Doorway { inside: squares[last], facing: squares[last].direction_to(squares[last - 1]) },
+  )
 }
 
 // Whether someone who takes this link steps on the given square of a corridor.

@@ -34,3 +34,11 @@ test "stairs need a square in both rooms, one floor apart" {
   expect not stairs(3, 3).joins(rooms)
   expect not stairs(4, 2).joins(rooms)
 }
+
+test "a corridor has a doorway in each of its rooms, and stairs have none" {
+  link = corridor(1, [2, 3, 4, 5])
+  expect link.doorway_in(0) == Doorway { inside: Square { x: 2, y: 1 }, facing: :east }
+  expect link.doorway_in(1) == Doorway { inside: Square { x: 5, y: 1 }, facing: :west }
+  expect link.squares_from(1).map(square => square.x) == [5, 4, 3, 2]
+  expect stairs(3, 2).doorway_in(0) is none
+}

@@ -1,9 +1,9 @@
 // The party's map. It's put together from what they can see in each room that they've entered, in
 // the order that they entered them, so not even the order of its strokes comes from anything else.
-import ./chart { Chart, Door, DoorKind, Stub, chambers_on, ends, open_doors }
+import ./chart { Chart, Door, DoorKind, Stub, chambers_on, open_doors }
 import ./dungeon { Dungeon }
 import ./grid { Area, Floor, Square }
-import ./link { Link }
+import ./link { Link, ends }
 import ./party { Exit, Party, exits_of, is_secret, way_of }
 import ./recipe { widened }
 import ./room { Doorway, Room }
@@ -18,7 +18,7 @@ spec fn was_walked(squares: [Square], dungeon: Dungeon, party: Party) -> Bool {
   any exit: Exit {
     party.has_taken(exit)
       and way_of(dungeon, exit) is some(link)
-      and squares_from(link, exit.from) == squares
+      and link.squares_from(exit.from) == squares
   }
 }
 
@@ -28,7 +28,7 @@ spec fn is_in_sight(doorway: Doorway, dungeon: Dungeon, party: Party) -> Bool {
     party.entered.has(exit.from)
       and (not is_secret(dungeon, exit) or party.has_found(exit))
       and way_of(dungeon, exit) is some(link)
-      and ends(squares_from(link, exit.from)).0 == doorway
+      and ends(link.squares_from(exit.from)).0 == doorway
   }
 }
 
@@ -88,18 +88,11 @@ fn exits_round(dungeon: Dungeon, position: Int) -> List<Exit> {
   claim every exit in result { exit.from == position }
 
   exits_of(dungeon, position).sorted_by(exit => {
-    squares = squares_from(way_of(dungeon, exit) else panic("every exit has a way"), position)
+    link = way_of(dungeon, exit) else panic("every exit has a way")
+    squares = link.squares_from(position)
     square = squares[min(1, squares.size - 1)]
     (square.y, square.x)
   })
-}
-
-// The squares of a way, starting from the end that's in this room.
-pub fn squares_from(link: Link, position: Int) -> List<Square> {
-  match link.way {
-    :stairs(square) => [square]
-    :corridor(squares) => if link.from == position { squares } else { squares.reversed() }
-  }
 }
 
 spec fn is_seen(opening: Opening, dungeon: Dungeon, party: Party) -> Bool {
@@ -123,7 +116,7 @@ fn opening_at(dungeon: Dungeon, party: Party, exit: Exit) -> Opening? {
   hides = is_secret(dungeon, exit)
   if link.is_stairs() or (hides and not party.has_found(exit)) { return none }
 
-  squares = squares_from(link, exit.from)
+  squares = link.squares_from(exit.from)
   (doorway, is_taken) = (ends(squares).0, party.has_taken(exit))
   kind: DoorKind? = if not hides {
     open_door_at(dungeon, link, doorway).map(it => if is_taken { :plain } else { it })
