@@ -1,6 +1,7 @@
 // What lies over the game master's map on screen: rooms to choose, pins, and the chosen route.
 import ./ink/geometry { Point, center_of, center_of_area }
 import ./ink/pen { Layer }
+import ./ink/pin_place { pin_square }
 import ./ink/walls { room_outline }
 import ./rules/dungeon { Dungeon }
 import ./rules/grid { Floor, Square }
@@ -20,7 +21,7 @@ pub view Overlay(dungeon: Dungeon, floor: Floor) {
 view Target(room: Room, position: Int) {
   live is_pinned = desk.work.is_pinned(room)
 
-  inset = 30 * room.corner_cut()
+  (corner, inset) = (pin_square(room), 30 * room.corner_cut())
 
   <g
     class="target"
@@ -32,7 +33,7 @@ view Target(room: Room, position: Int) {
     <g
       class="pin"
       role="presentation"
-      transform="translate({room.area.right() * 100 - inset} {room.area.top * 100 + inset})"
+      transform="translate({corner.x * 100 - inset} {corner.y * 100 + inset})"
       on.click={desk.toggle_pin(room)}
     >
       <circle r="68"/>

@@ -1,4 +1,4 @@
-import ../rules/chart { Door, Tag, masters_chart }
+import ../rules/chart { Door, KeyTag, Tag, masters_chart }
 import ../rules/dungeon { Dials, grown, overflowing_dungeon, pinned_recipe }
 import ../rules/names { grid_reference }
 import ../rules/party {
@@ -37,13 +37,15 @@ test "each symbol is drawn on its own square" {
     ],
     stairs: [Stair { square: Square { x: 1, y: 6 }, goes_down: true, leads_to: 11 }],
     lock_tags: [Tag { square: Square { x: 6, y: 4 }, lock: 1 }],
-    key_tags: [Tag { square: Square { x: 5, y: 6 }, lock: 2 }],
+    key_tags: [KeyTag { room: hall(1, 1, 2, :kitchen), lock: 2 }],
   })
 
   expect drawing.words(:room_number) == ["7 at 350 450"]
   expect drawing.words(:secret_mark) == ["S at 350 150"]
   expect drawing.words(:lock_letter) == ["B at 650 450"]
-  expect drawing.words(:key_letter) == ["C at 550 650"]
+
+  // Of the two squares that are three from everything else, the key takes the western one.
+  expect drawing.words(:key_letter) == ["C at 450 650"]
   expect drawing.words(:stair_sign) == ["▼12 at 270 650"]
   expect drawing.words(:ruler).has("2 at 150 -163") and drawing.words(:ruler).has("G at -163 650")
   expect drawing.path(:stairs_down).starts_with("M104 604L196 604L196 696L104 696Z")

@@ -1,14 +1,14 @@
-// These read each key's outline back from the strokes.
-import ../rules/chart { masters_chart }
-import ../rules/dungeon { Dials, Dungeon, grown }
+import ../rules/chart { masters_charts }
+import ../rules/dungeon { Dials, grown }
 import ../rules/key_move { opening_dungeon, shuffled }
-import ../rules/names { letter }
+import ../rules/names { grid_reference, letter }
 import ../rules/plan { LockCount }
 import ../rules/recipe { OpenRecipe, Recipe }
 import ./pen { Sheet }
 import ./symbols
 
-// Each shape of a path, with a point at every fifth of each side.
+// A key's outline is read back from the strokes. This gives each shape of a path, with a point at
+// every fifth of each side.
 fn outlines(path: Str) -> List<List<Point>> {
   path.split('M').list()[1..].map(shape => {
     corners = shape.cut('Z').0.split('L').list().map(pair => {
@@ -114,4 +114,34 @@ test "two keys fit in a cave that's pinched at the corner, and in a tiny hall th
 
 test "in a tiny hall with three secret doors, a key keeps off the number and every S" {
   expect faults_in(riddled(each(8058, 8098), 6)) == []
+}
+
+test "no square has two sets of stairs, or stairs and a key" (dials: Dials) {
+  for chart in masters_charts(grown(dials.recipe())) {
+    squares = chart.stairs.map(stair => stair.square) + key_squares(chart).map(tag => tag.square)
+    expect not chart.stairs.is_empty() and Set.of(squares).size == squares.size
+  }
+}
+
+test "the opening dungeon's key A is at the far end of its room from the secret door at P23" {
+  charted = masters_chart(grown(Recipe {}), 0)
+  expect key_squares(charted).map(tag => grid_reference(charted.site, tag.square)) == ["U20"]
+}
+
+fn has_crowded_key(recipe: Recipe) -> Bool {
+  masters_charts(grown(recipe)).any(
+    chart => chart.doors.any(
+      door => door.kind == :secret
+        and key_squares(chart).any(tag => tag.square.distance(door.doorway.outside()) <= 2)
+    )
+  )
+}
+
+test "no key is within two squares of a secret door" (dials: Dials) {
+  expect not has_crowded_key(Dials { ..dials, locks: 6, secrets: 9 }.recipe())
+}
+
+test "nor is one in a room where all the other squares are beside something else" {
+  open = OpenRecipe { seed: 1000, rooms: 9, branching: 1, loops: 0, locks: 6 }
+  expect not has_crowded_key(Recipe { open, secrets: 9 })
 }

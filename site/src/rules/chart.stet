@@ -19,6 +19,9 @@ pub data Stub { doorway: Doorway, is_secret: Bool }
 // A place that's marked with the letter of a lock, which is given by its position.
 pub data Tag { square: Square, lock: Int }
 
+// The room that has a lock's key. The ink chooses where in the room it lies.
+pub data KeyTag { room: Room, lock: Int }
+
 pub data Chart {
   seed: u32,
   floor: Floor,
@@ -34,7 +37,7 @@ pub data Chart {
   secret_passages: List<List<Square>> = [],
   // These are only on the game master's map.
   lock_tags: List<Tag> = [],
-  key_tags: List<Tag> = [],
+  key_tags: List<KeyTag> = [],
   // These are only there while she's exploring. The rooms to mark are given by their positions.
   stubs: List<Stub> = [],
   entered: List<Int> = [],
@@ -102,8 +105,8 @@ spec fn tags_the_doors(tags: [Tag], locks: [Lock], floor: Floor) -> Bool {
     }
 }
 
-// Each key of this floor is marked inside its room with its lock's letter, and nowhere else.
-spec fn tags_the_keys(tags: [Tag], locks: [Lock], rooms: [Room], floor: Floor) -> Bool {
+// Each key of this floor is charted in its room, and nowhere else.
+spec fn tags_the_key_rooms(tags: [KeyTag], locks: [Lock], rooms: [Room], floor: Floor) -> Bool {
   (every i, lock in locks {
     if rooms[lock.key_room].floor == floor {
       any tag in tags { tag.lock == i }
@@ -111,8 +114,8 @@ spec fn tags_the_keys(tags: [Tag], locks: [Lock], rooms: [Room], floor: Floor) -
   })
     and every tag in tags {
       locks.get(tag.lock) is some(lock)
-        and rooms[lock.key_room].floor == floor
-        and rooms[lock.key_room].has(tag.square)
+        and tag.room == rooms[lock.key_room]
+        and tag.room.floor == floor
     }
 }
 
@@ -176,26 +179,23 @@ pub fn masters_chart(dungeon: Dungeon, floor: Floor) -> Chart {
   }
 
   claim tags_the_doors(result.lock_tags, dungeon.locks, floor)
-  claim tags_the_keys(result.key_tags, dungeon.locks, dungeon.layout.rooms, floor)
+  claim tags_the_key_rooms(result.key_tags, dungeon.locks, dungeon.layout.rooms, floor)
 
   open = players_chart(dungeon, floor)
   rooms = dungeon.rooms()
   passages = dungeon.secrets.passages.filter(link => link.floor == floor)
-  doors = open.doors + passages.flat_map(link => secret_doors(link, rooms))
-  var lock_tags = List<Tag>(), key_tags = List<Tag>()
+  var lock_tags = List<Tag>(), key_tags = List<KeyTag>()
   for i, lock in dungeon.locks {
     if lock.floor == floor { lock_tags.push(Tag { square: lock.door, lock: i }) }
     room = rooms[lock.key_room]
-    if room.floor == floor {
-      key_tags.push(Tag { square: key_square(room, open.stairs, doors, key_tags), lock: i })
-    }
+    if room.floor == floor { key_tags.push(KeyTag { room, lock: i }) }
   }
 
   Chart {
     ..open,
     bounds: widened(open.site, dungeon.secrets.areas()),
     chambers: chambers_on(rooms, floor),
-    doors,
+    doors: open.doors + passages.flat_map(link => secret_doors(link, rooms)),
     secret_passages: passages.filter_map(Link.corridor),
     lock_tags,
     key_tags,
@@ -247,38 +247,4 @@ fn secret_doors(link: Link, rooms: [Room]) -> List<Door> {
   (near, far) = ends(link.corridor() else return [])
   doorways: List<Doorway> = if rooms[link.to].is_secret() { [near] } else { [near, far] }
   doorways.map(doorway => Door { doorway, kind: :secret })
-}
-
-// A key is marked as far as it can be from the room's number, and from the stairs, the doors and
-// any other key. But it gives up some of that space to have a free square beside it for its blade,
-// and to keep well away from a secret door's S.
-fn key_square(room: Room, stairs: [Stair], doors: [Door], keys: [Tag]) -> Square {
-  claim room.has(result)
-
-  secret = doors
-    .filter(door => door.kind == :secret and room.has(door.doorway.inside))
-    .map(door => door.doorway.outside())
-  other_keys = keys.map(tag => tag.square).filter(square => room.has(square))
-  flights = stairs.map(stair => stair.square)
-
-  // On her screen, the chosen room has a pin on its north-east corner.
-  pin = Square { x: room.area.right(), y: room.area.top }
-  busy =
-    flights + other_keys + doors.map(door => door.doorway.outside()) + [room.area.middle(), pin]
-
-  // Another key's blade may be on any square beside it.
-  free = room.usable_squares()
-    .filter(it => not flights.has(it) and other_keys.all(other => other.distance(it) > 1))
-  best = room.usable_squares().max_by(square => {
-    (space, from_secret) = (clearance(square, busy), clearance(square, secret))
-    is_clear = not room.is_beside_number(square)
-    fits = free.has(square) and free.any(it => it.distance(square) == 1)
-    (space > 0, is_clear, fits, from_secret > 2, space > 1, min(from_secret, 5), space)
-  })
-
-  best else panic("every room has a usable square")
-}
-
-fn clearance(square: Square, others: [Square]) -> Int {
-  others.map(other => other.distance(square)).min() else 0
 }

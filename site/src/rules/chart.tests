@@ -1,10 +1,9 @@
 // These tests walk the charts a square at a time, as a party would. They don't look at the plan or
 // the links, so they'd notice a corridor that broke into another by accident.
+import ../ink/key_place { key_squares }
 import ./dungeon { Dials, grown, pinned_recipe }
 import ./grid { Direction }
-import ./names { grid_reference }
 import ./plan { Branching }
-import ./recipe { OpenRecipe, Recipe }
 
 data Spot { floor: Int, square: Square }
 
@@ -12,7 +11,7 @@ fn players_charts(dungeon: Dungeon) -> List<Chart> {
   List.filled_by(3, floor => players_chart(dungeon, floor))
 }
 
-fn masters_charts(dungeon: Dungeon) -> List<Chart> {
+pub fn masters_charts(dungeon: Dungeon) -> List<Chart> {
   List.filled_by(3, floor => masters_chart(dungeon, floor))
 }
 
@@ -58,7 +57,7 @@ fn doors_and_keys(charts: [Chart]) -> List<(Spot, Spot)> {
   }
 
   for chart in charts {
-    for tag in chart.key_tags {
+    for tag in key_squares(chart) {
       door = doors.get(tag.lock) else panic("a key has no door")
       found.push((door, Spot { floor: chart.floor, square: tag.square }))
     }
@@ -124,36 +123,6 @@ test "the players' copy has just what can be reached with the secret doors shut"
   // A gap in the numbers would give away a secret room.
   positions = copies.flat_map(chart => chart.chambers.map(chamber => chamber.position)).sorted()
   expect positions == List.filled_by(positions.size, i => Int(i))
-}
-
-test "no square has two sets of stairs, or stairs and a key" (dials: Dials) {
-  for chart in masters_charts(grown(dials.recipe())) {
-    squares = chart.stairs.map(stair => stair.square) + chart.key_tags.map(tag => tag.square)
-    expect not chart.stairs.is_empty() and Set.of(squares).size == squares.size
-  }
-}
-
-test "the opening dungeon's key A is at the far end of its room from the secret door at P23" {
-  charted = masters_chart(grown(Recipe {}), 0)
-  expect charted.key_tags.map(tag => grid_reference(charted.site, tag.square)) == ["U20"]
-}
-
-fn has_crowded_key(recipe: Recipe) -> Bool {
-  masters_charts(grown(recipe)).any(
-    chart => chart.doors.any(
-      door => door.kind == :secret
-        and chart.key_tags.any(tag => tag.square.distance(door.doorway.outside()) <= 2)
-    )
-  )
-}
-
-test "no key is within two squares of a secret door" (dials: Dials) {
-  expect not has_crowded_key(Dials { ..dials, locks: 6, secrets: 9 }.recipe())
-}
-
-test "nor is one in a room where all the other squares are beside something else" {
-  open = OpenRecipe { seed: 1000, rooms: 9, branching: 1, loops: 0, locks: 6 }
-  expect not has_crowded_key(Recipe { open, secrets: 9 })
 }
 
 test "no tunnel, secret or open, runs into another or off the game master's sheet" (
