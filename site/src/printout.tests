@@ -147,3 +147,25 @@ test "printed notes are at least 9 point" {
   notes = tab.bounding_boxes(css(".leaf :is(.note, .sight)"))
   expect notes.size > 27 and notes.all(it => it.height > 13.7)
 }
+
+test "the example in README.md goes as it says" {
+  set_time_limit(120s)
+  tab = open_tab("/")
+  expect tab.is_visible("The Crooked Catacombs of Baron Hob")
+  tab.type("Size", "12")
+  tab.type("Locked doors", "2")
+  expect tab.is_visible("12 rooms on three floors") and tab.is_visible("2 keys to find")
+  expect tab.texts(css(".margin .entry:has(.note-key) h3")) == ["4. Record Room"]
+  expect tab.texts(css(".margin .entry.secret h3")) == ["13. Forgotten Treasury"]
+
+  for (button, leaves, rooms) in [
+    ("Print map and room key", 4, "1 2 3 4 13"),
+    ("Print players' copy", 3, "1 2 3 4"),
+  ] {
+    tab.click(button)
+    expect tab.texts(css(".paper .label-room_number")).join(" ") == rooms
+    tab.set_printing(true)
+    expect tab.count(css(".leaf")) == leaves
+    tab.set_printing(false)
+  }
+}
