@@ -61,8 +61,8 @@ type Burrow { floors: List<Rock>, secrets: Secrets = Secrets {} }
 pub fn dig_secrets(layout: Layout, pins: [Room], count: SecretCount, edit rng: Rng) -> Secrets {
   claim every room in dig_pinned(layout, pins).rooms { result.rooms.has(room) }
 
-  // Only the pinned ones may lie beyond the site. The way in starts there, so the rest never meet
-  // it.
+  // New secrets keep to the site, and the way in starts beyond it. Only a pinned room or its
+  // passage can go far enough to meet the way in, and `dig_pinned` sees to those.
   var burrow = Burrow { floors: layout.excavate(layout.site), secrets: dig_pinned(layout, pins) }
   for room in burrow.secrets.rooms { burrow.floors[room.floor].dig(room.area) }
   for link in burrow.secrets.passages { dig_link(edit burrow.floors, link) }
